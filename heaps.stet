@@ -1,9 +1,9 @@
 // The heaps that a queue's workers share, each behind a lock of its own.
 
-import ./quickheap { Item, QuickHeap }
+part of multiqueue
 
 // A List of LockedHeaps provides this, and the first argument picks one of them.
-pub port Heaps<T: Owned> {
+port Heaps<T: Copy + Owned> {
   // Returns the heap's smallest priority, or none if it's empty.
   top(heap: Int) -> Int?
 
@@ -18,7 +18,7 @@ pub port Heaps<T: Owned> {
   size(heap: Int) -> Size
 }
 
-pub locked type LockedHeap<T: Owned> {
+pub locked type LockedHeap<T: Copy + Owned> {
   items: QuickHeap<T>,
 
   // This repeats items.top(), so that comparing two heaps reads one cache line of each.
@@ -29,9 +29,9 @@ pub locked type LockedHeap<T: Owned> {
   _padding: [u8; 128] = [0; 128],
 }
 
-pub fn LockedHeap.new() -> LockedHeap<T> { LockedHeap { items: QuickHeap.new() } }
+fn LockedHeap.new() -> LockedHeap<T> { LockedHeap { items: QuickHeap.new() } }
 
-pub LockedHeap<T> is Heaps<T> {
+LockedHeap<T> is Heaps<T> {
   fn top(self, _heap: Int) -> Int? { @top_priority }
 
   fn insert(edit self, _heap: Int, edit items: List<Item<T>>) -> Bool {
