@@ -20,6 +20,7 @@ type Plan {
   worker_count: Int,
   heap_count: Int,
   max_buffer: Int,
+  redo_tolerance: Percent,
   seed: Int,
 
   // This is woken whenever the Progress changes.

@@ -16,6 +16,7 @@ part crew, heaps, worker
 import cores
 import random
 import tasks
+import ./core/buffer_size { BufferSize }
 import ./core/quickheap { QuickHeap }
 import ./core/roster { Roster }
 
@@ -27,6 +28,7 @@ pub type Item<T: Owned> = quickheap.Item<T>
 // The upper limit is the most threads that Stet starts.
 pub type WorkerCount = Int where 1 <= it <= 256
 pub type Positive = Int where it >= 1
+pub type Percent = buffer_size.Percent
 
 pub data Options {
   // How many threads a run has. The default is one for each core.
@@ -37,6 +39,10 @@ pub data Options {
 
   // The most items in each of a worker's two buffers. With 1, nothing is buffered.
   max_buffer: Positive = 64,
+
+  // A worker's buffers shrink when more than this share of its items are marked as redone, and grow
+  // back when at most half as many are.
+  redo_tolerance: Percent = 10,
 
   // Seeds the workers' choices of heaps.
   seed: Int = 0,
@@ -62,6 +68,7 @@ pub fn new<T: Copy + Owned>(options: Options = Options {}) -> MultiQueue<T> uses
     worker_count,
     heap_count,
     max_buffer: options.max_buffer,
+    redo_tolerance: options.redo_tolerance,
     seed: options.seed,
     changed: tasks.Notify.new(),
   }
@@ -83,6 +90,10 @@ pub data Report<R: Copy + Owned> {
   // The items that are still in the queue, because every worker returned before it was finished.
   // The next run gets them.
   remaining: Int = 0,
+
+  // The items that were marked as redone, and how many times a worker's buffers shrank.
+  redone: Int = 0,
+  shrinks: Int = 0,
 }
 
 // Inserts the `first` items, and calls `work` once on each worker's thread. Only main's own task
@@ -116,6 +127,8 @@ pub fn run<T: Copy + Owned, R: Copy + Owned, E: Copy>(
   for outcome in take outcomes.all {
     report.inserted += outcome.counts.inserted
     report.removed += outcome.counts.removed
+    report.redone += outcome.counts.redone
+    report.shrinks += outcome.counts.shrinks
     report.results.push(outcome.result)
   }
 

@@ -197,3 +197,35 @@ test "a worker that gave up waiting counts as busy again" {
     expect report.results == [[1], []]
   }
 }
+
+test "buffers shrink while work is redone, and then grow back" {
+  with Queue = new<Int>(Options { workers: 1, max_buffer: 16 }) {
+    report = run(numbers(4000).map(item), (edit worker) => {
+      var sizes = List<Int>(), popped = 0
+      while worker.pop() is not none {
+        popped += 1
+        if popped <= 2000 { worker.mark_redone() }
+        sizes.push(worker.buffer_size())
+      }
+
+      sizes.dedup()
+      sizes
+    })
+
+    expect report.results == [[16, 8, 4, 2, 1, 2, 4, 8, 16]]
+    expect (report.removed, report.redone, report.shrinks) == (4000, 2000, 4)
+  }
+}
+
+test "a shrunken buffer holds nothing back" {
+  with Queue = new<Int>(Options { workers: 1, heaps: 1, max_buffer: 2 }) {
+    _ = run(numbers(1000).map(item), (edit worker) => {
+      while worker.buffer_size() > 1 and worker.pop() is not none { worker.mark_redone() }
+      size = Heaps<Int>.size(0)
+      worker.push(0, 0)
+      expect Heaps<Int>.size(0) == size + 1
+      expect worker.pop() == item(0) and worker.pop() is not none
+      expect Heaps<Int>.size(0) == size - 1
+    })
+  }
+}

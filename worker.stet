@@ -9,7 +9,7 @@ Canceled is Shown {
   fn text(self) -> Text { "the queue's run was canceled" }
 }
 
-type Counts { inserted: Int = 0, removed: Int = 0 }
+type Counts { inserted: Int = 0, removed: Int = 0, redone: Int = 0, shrinks: Int = 0 }
 
 // It's unique because a copy would have the same items in its buffers.
 pub unique type Worker<T: Copy + Owned> {
@@ -17,6 +17,7 @@ pub unique type Worker<T: Copy + Owned> {
   pub readonly index: Size,
   plan: Plan,
   rng: random.Rng,
+  buffer: BufferSize,
 
   // Items that were pushed, and aren't in a heap yet.
   outgoing: List<Item<T>> = [],
@@ -30,7 +31,8 @@ pub unique type Worker<T: Copy + Owned> {
 }
 
 fn Worker.new(index: Size, plan: Plan) -> Worker<T> {
-  Worker { index, plan, rng: random.stream(plan.seed, index) }
+  buffer = BufferSize.new(plan.max_buffer, plan.redo_tolerance)
+  Worker { index, plan, rng: random.stream(plan.seed, index), buffer }
 }
 
 // Inserts an item. Other workers can't take it until this one's buffer fills, or it calls `flush`,
@@ -40,7 +42,7 @@ pub fn Worker.push(edit self, priority: Int, take value: T) uses Crew, Heaps {
 
   @outgoing.push(Item { priority, value })
   @counts.inserted += 1
-  if @outgoing.size >= @plan.max_buffer { @flush() }
+  if @outgoing.size >= @buffer.items { @flush() }
 }
 
 // Removes an item that's among the most urgent. If there's none to take, it waits, since another
@@ -64,19 +66,33 @@ pub fn Worker.flush(edit self) uses Crew, Heaps {
   if was_found_empty { Crew<T>.start_round() }
 }
 
+// Says that `count` of the popped items repeated work that had been done out of order. If that
+// happens too often, this worker's buffers shrink, which tightens the order.
+pub fn Worker.mark_redone(edit self, count: Size = 1) {
+  @counts.redone += count
+  @buffer.count_redone(count)
+}
+
+// The most items that each of this worker's buffers takes at present.
+pub fn Worker.buffer_size(self) -> Int { @buffer.items }
+
 // Whether `pop` has returned none.
 pub fn Worker.is_finished(self) -> Bool { @progress is :finished }
 
 // Fills `incoming`, with the most urgent item first, unless the queue is finished.
 fn Worker.refill(edit self) fails Canceled {
+  size_before = @buffer.items
+  @buffer.adjust()
+  @counts.shrinks += Int(@buffer.items < size_before)
+
   // The roster relies on this order: flush, find every heap empty, and only then rest.
   @flush()
   while @progress is :in_round(round) {
     if not tasks.may_wait() { fail Canceled {} }
     better = @better_of_two_heaps()
     for offset in 0..@plan.heap_count {
-      Heaps<T>.remove((better + offset) % @plan.heap_count, @plan.max_buffer, edit @incoming)
-      if not @incoming.is_empty() { return }
+      Heaps<T>.remove((better + offset) % @plan.heap_count, @buffer.items, edit @incoming)
+      if not @incoming.is_empty() { return @buffer.count_removed(@incoming.size) }
     }
 
     @rest(round)
