@@ -4,8 +4,8 @@ part of multiqueue
 
 // T only tells the crews of two queues apart.
 port Crew<T: Copy + Owned> {
-  // Starts a run, in which every worker is busy.
-  begin() -> Plan
+  // Returns the next worker's index, or none if they have all joined.
+  join() -> (Size, Plan)?
 
   // These change the Roster, as its methods of the same names do.
   rest(worker: Size, round: Size)
@@ -13,31 +13,35 @@ port Crew<T: Copy + Owned> {
   leave(worker: Size)
 
   progress() -> Progress
+  heap_count() -> Int
+  add_counts(counts: Counts)
+  totals() -> Counts
 }
 
 // What a worker needs to know about its queue.
 type Plan {
-  worker_count: Int,
-  heap_count: Int,
-  max_buffer: Int,
-  redo_tolerance: Percent,
-  seed: Int,
+  options: Options,
+  heap_count: Positive,
 
   // This is woken whenever the Progress changes.
   changed: tasks.Notify,
-} where 1 <= worker_count <= 256 and heap_count >= 1 and max_buffer >= 1
+}
 
 type Progress = in_round(Size) | finished
 
-pub locked type LockedCrew<T: Copy + Owned> { plan: Plan, roster: Roster }
-
-fn LockedCrew.new(plan: Plan) -> LockedCrew<T> { LockedCrew { plan, roster: Roster.new(0) } }
+pub locked type LockedCrew<T: Copy + Owned> {
+  plan: Plan,
+  roster: Roster,
+  joined: Size = 0,
+  counts: Counts,
+}
 
 LockedCrew<T> is Crew<T> {
-  fn begin(edit self) -> Plan {
-    if @roster.workers.has(:busy) { panic("a queue can't have two runs at once") }
-    @roster = Roster.new(@plan.worker_count)
-    @plan
+  fn join(edit self) -> (Size, Plan)? {
+    index = @joined
+    if index >= @roster.workers.size { return none }
+    @joined += 1
+    (index, @plan)
   }
 
   fn rest(edit self, worker: Size, round: Size) {
@@ -59,4 +63,15 @@ LockedCrew<T> is Crew<T> {
   fn progress(self) -> Progress {
     if @roster.is_finished { :finished } else { :in_round(@roster.round) }
   }
+
+  fn heap_count(self) -> Int { @plan.heap_count }
+
+  fn add_counts(edit self, counts: Counts) {
+    @counts.inserted += counts.inserted
+    @counts.removed += counts.removed
+    @counts.redone += counts.redone
+    @counts.shrinks += counts.shrinks
+  }
+
+  fn totals(self) -> Counts { @counts }
 }

@@ -15,21 +15,25 @@ port Heaps<T: Copy + Owned> {
   // the heap, rounded up, so that one worker can't hoard the last of the work.
   remove(heap: Int, limit: Size, edit out: List<Item<T>>)
 
-  size(heap: Int) -> Size
+  remove_all(heap: Int, edit out: List<Item<T>>)
 }
 
 pub locked type LockedHeap<T: Copy + Owned> {
   items: QuickHeap<T>,
 
   // This repeats items.top(), so that comparing two heaps reads one cache line of each.
-  top_priority: Int? = none,
+  top_priority: Int?,
   was_found_empty: Bool = false,
 
   // This keeps neighboring heaps out of each other's cache lines.
   _padding: [u8; 128] = [0; 128],
 }
 
-fn LockedHeap.new() -> LockedHeap<T> { LockedHeap { items: QuickHeap.new() } }
+fn LockedHeap.of(take first: List<Item<T>>) -> LockedHeap<T> {
+  var items = QuickHeap<T>.new()
+  items.push_all(edit first)
+  LockedHeap { top_priority: items.top(), items }
+}
 
 LockedHeap<T> is Heaps<T> {
   fn top(self, _heap: Int) -> Int? { @top_priority }
@@ -46,5 +50,8 @@ LockedHeap<T> is Heaps<T> {
     @top_priority = @items.top()
   }
 
-  fn size(self, _heap: Int) -> Size { @items.size }
+  fn remove_all(edit self, _heap: Int, edit out: List<Item<T>>) {
+    @items.pop_into(@items.size, edit out)
+    @top_priority = none
+  }
 }

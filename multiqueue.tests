@@ -1,9 +1,8 @@
+import cores
 import sim
 
 type Few = Int where 1 <= it <= 4
 type Jobs = Int where 1 <= it <= 24
-
-const no_items: List<Item<Int>> = []
 
 fn item(priority: Int) -> Item<Int> { Item { priority, value: priority } }
 
@@ -20,21 +19,43 @@ fn push_children(edit worker: Worker<Int>, job: Int, last: Int) {
 
 fn numbers(last: Int) -> List<Int> { List.filled_by(last, i => i + 1) }
 
+locked port Results = ResultList { set, all }
+
+type ResultList { lists: List<List<Int>> }
+
+fn ResultList.set(edit self, index: Int, take values: List<Int>) { @lists[index] = values }
+fn ResultList.all(self) -> List<List<Int>> { @lists }
+
+// Runs each worker on a core of its own, in many different orders, and returns their results.
+fn race<E: Copy>(
+  workers: Few,
+  work: concurrent fn(edit Worker<Int>) -> List<Int> fails E,
+) -> List<List<Int>> fails E {
+  with Results = ResultList { lists: List.filled(workers, List<Int>()) } {
+    simulate(only: [], () => cores.each(workers, _ => {
+      join((edit worker: Worker<Int>) => Results.set(worker.index, work(edit worker)))
+    }))
+
+    Results.all()
+  }
+}
+
 test "an empty queue is finished at once" {
-  with Queue = new<Int>(Options { workers: 3 }) {
-    expect run([], pop_all) == Report { results: [[], [], []] }
+  with Queue = new<Int>(3) {
+    expect race(3, pop_all) == [[], [], []]
+    expect counts<Int>() == Counts {}
   }
 }
 
 test "one heap and one worker give exact order" (priorities: List<Int>, max_buffer: Few) {
-  with Queue = new<Int>(Options { workers: 1, heaps: 1, max_buffer }) {
-    expect run(priorities.map(item), pop_all).results == [priorities.sorted()]
+  with Queue = new(1, priorities.map(item), Options { heaps: 1, max_buffer }) {
+    expect join(pop_all) == priorities.sorted()
   }
 }
 
 test "a removal takes the better top of two heaps" (priorities: List<Int>, seed: Int) {
-  with Queue = new<Int>(Options { workers: 1, heaps: 2, max_buffer: 1, seed }) {
-    expect run(priorities.map(item), pop_all).results == [priorities.sorted()]
+  with Queue = new(1, priorities.map(item), Options { heaps: 2, max_buffer: 1, seed }) {
+    expect join(pop_all) == priorities.sorted()
   }
 }
 
@@ -45,8 +66,8 @@ test "workers at once remove each item exactly once" (
   last: Jobs,
   seed: Int,
 ) {
-  with Queue = new<Int>(Options { workers, heaps, max_buffer, seed }) {
-    report = simulate(only: [], () => run([item(1)], (edit worker) => {
+  with Queue = new(workers, [item(1)], Options { heaps, max_buffer, seed }) {
+    results = race(workers, (edit worker) => {
       var done = List<Int>()
       while worker.pop() is some(job) {
         done.push(job.value)
@@ -54,10 +75,11 @@ test "workers at once remove each item exactly once" (
       }
 
       done
-    }))
+    })
 
-    expect report.results.flatten().sorted() == numbers(last)
-    expect (report.inserted, report.removed, report.remaining) == (last, last, 0)
+    expect results.flatten().sorted() == numbers(last)
+    expect counts<Int>() == Counts { inserted: last, removed: last }
+    expect drain<Int>().is_empty()
   }
 }
 
@@ -70,9 +92,9 @@ fn JobCount.add(edit self, change: Int) { @jobs += change }
 fn JobCount.count(self) -> Int { @jobs }
 
 test "it isn't finished while a slow worker holds work" (heaps: Few, max_buffer: Few, last: Jobs) {
-  with Queue = new<Int>(Options { workers: 3, heaps, max_buffer }),
+  with Queue = new(3, [item(1)], Options { heaps, max_buffer }),
       Unfinished = JobCount { jobs: last } {
-    report = simulate(only: [], () => run([item(1)], (edit worker) => {
+    results = race(3, (edit worker) => {
       if worker.index == 2 { _ = tasks.sleep(1s) }
       while worker.pop() is some(job) {
         push_children(edit worker, job.value, last)
@@ -80,31 +102,36 @@ test "it isn't finished while a slow worker holds work" (heaps: Few, max_buffer:
         Unfinished.add(-1)
       }
 
-      Unfinished.count()
-    }))
+      [Unfinished.count()]
+    })
 
-    expect report.results == [0, 0, 0]
+    expect results == [[0], [0], [0]]
   }
 }
 
 test "it isn't finished before a late worker has pushed its items" {
-  with Queue = new<Int>(Options { workers: 2 }) {
-    report = simulate(only: [], () => run(no_items, (edit worker) => {
-      if worker.index == 0 { return pop_all(edit worker) }
-      _ = tasks.sleep(1h)
-      worker.push(1, 1)
-      []
-    }))
+  with Queue = new<Int>(2) {
+    (popped, _) = simulate(
+      only: [],
+      () => tasks.all(
+        () => join(pop_all),
+        () => {
+          _ = tasks.sleep(1h)
+          join((edit worker: Worker<Int>) => worker.push(1, 1))
+        },
+      ),
+    )
 
-    expect report.results == [[1], []]
+    expect popped == [1]
   }
 }
 
 test "the others do the work that a worker leaves behind" {
   last = 7
-  options = Options { workers: each(2, 3), heaps: each(1, 2), max_buffer: 4, seed: each(0..3) }
-  with Queue = new<Int>(options), Unfinished = JobCount { jobs: last } {
-    report = simulate(only: [], () => run([item(1)], (edit worker) => {
+  workers = each(2, 3)
+  options = Options { heaps: each(1, 2), max_buffer: 4, seed: each(0..3) }
+  with Queue = new(workers, [item(1)], options), Unfinished = JobCount { jobs: last } {
+    results = race(workers, (edit worker) => {
       var done = List<Int>()
       while worker.pop() is some(job) {
         done.push(job.value)
@@ -115,74 +142,82 @@ test "the others do the work that a worker leaves behind" {
 
       expect Unfinished.count() == 0
       done
-    }))
+    })
 
-    expect report.results.flatten().sorted() == numbers(last)
+    expect results.flatten().sorted() == numbers(last)
   }
 }
 
 test "a resting worker is woken to share new work" {
   sim.set_max_delay(0ms)
   start = Clock.monotonic()
-  with Queue = new<Int>(Options { workers: 2 }) {
-    report = simulate(only: [], () => run(no_items, (edit worker) => {
+  with Queue = new<Int>(2) {
+    results = race(2, (edit worker) => {
       if worker.index == 0 {
-        return worker.pop() is not none and Clock.monotonic() - start < 1m
+        popped = worker.pop() else return []
+        expect Clock.monotonic() - start < 1m
+        return [popped.value]
       }
 
       _ = tasks.sleep(1s)
       worker.push(1, 1)
       worker.flush()
-      tasks.sleep(1h) is :woke
-    }))
+      _ = tasks.sleep(1h)
+      []
+    })
 
-    expect report.results == [true, true]
+    expect results == [[1], []]
   }
 }
 
-test "what every worker leaves behind is kept for the next run" {
-  with Queue = new<Int>(Options { workers: 2, heaps: 1 }) {
-    first = run(numbers(10).map(item), (edit worker) => {
+test "what every worker leaves behind can be drained" {
+  with Queue = new(2, numbers(10).map(item), Options { heaps: each(1, 3) }) {
+    popped = race(2, (edit worker) => {
       worker.push(0, 11 + worker.index)
-      worker.pop()?.value else panic("there are enough items")
+      [worker.pop()?.value else panic("there are enough items")]
     })
 
-    expect (first.inserted, first.removed, first.remaining) == (12, 2, 10)
-    second = run([], pop_all)
-    expect (first.results + second.results.flatten()).sorted() == numbers(12)
+    expect counts<Int>() == Counts { inserted: 12, removed: 2 }
+    left = drain<Int>()
+    expect left.map(job => job.priority).is_sorted()
+    expect (popped.flatten() + left.map(job => job.value)).sorted() == numbers(12)
+    expect counts<Int>() == Counts { inserted: 12, removed: 12 }
   }
 }
 
 data Broken { job: Int }
 
 test "a failure stops the other workers, and loses no item" {
-  with Queue = new<Int>(Options { workers: 3, max_buffer: 2 }), Unfinished = JobCount { jobs: 9 } {
-    expect simulate(only: [], () => run(numbers(9).map(item), (edit worker) => {
+  with Queue = new(3, numbers(9).map(item), Options { max_buffer: 2 }),
+      Unfinished = JobCount { jobs: 9 } {
+    expect race(3, (edit worker) => {
       while worker.pop() is some(job) {
         Unfinished.add(-1)
         if job.value == 3 { fail Broken { job: 3 } }
         _ = tasks.sleep(1s)
       }
-    })) fails Broken { job: 3 }
 
-    expect run([], pop_all).removed == Unfinished.count()
+      []
+    }) fails Broken { job: 3 }
+
+    expect drain<Int>().size == Unfinished.count()
   }
 }
 
 test "endless work ends at a deadline, as a failure" {
-  with Queue = new<Int>(Options { workers: 2 }) {
-    expect tasks.limit_waits(1m, () => run([item(1)], (edit worker) => {
+  with Queue = new(2, [item(1)]) {
+    expect tasks.limit_waits(1m, () => cores.each(2, _ => join((edit worker: Worker<Int>) => {
       while worker.pop() is some(job) {
         _ = tasks.sleep(1s)
         worker.push(job.priority, job.value)
       }
-    })) fails Canceled {}
+    }))) fails Canceled {}
   }
 }
 
 test "a worker that gave up waiting counts as busy again" {
-  with Queue = new<Int>(Options { workers: 2 }) {
-    report = simulate(only: [], () => run(no_items, (edit worker) => {
+  with Queue = new<Int>(2) {
+    results = race(2, (edit worker) => {
       if worker.index == 0 {
         _ = tasks.sleep(1m)
         return pop_all(edit worker)
@@ -192,40 +227,38 @@ test "a worker that gave up waiting counts as busy again" {
       _ = tasks.sleep(1h)
       worker.push(1, 1)
       []
-    }))
+    })
 
-    expect report.results == [[1], []]
+    expect results == [[1], []]
   }
 }
 
 test "buffers shrink while work is redone, and then grow back" {
-  with Queue = new<Int>(Options { workers: 1, max_buffer: 16 }) {
-    report = run(numbers(4000).map(item), (edit worker) => {
-      var sizes = List<Int>(), popped = 0
+  with Queue = new(1, numbers(4000).map(item), Options { max_buffer: 16 }) {
+    var sizes = List<Int>(), popped = 0
+    join((edit worker: Worker<Int>) => {
       while worker.pop() is not none {
         popped += 1
         if popped <= 2000 { worker.mark_redone() }
         sizes.push(worker.buffer_size())
       }
-
-      sizes.dedup()
-      sizes
     })
 
-    expect report.results == [[16, 8, 4, 2, 1, 2, 4, 8, 16]]
-    expect (report.removed, report.redone, report.shrinks) == (4000, 2000, 4)
+    sizes.dedup()
+    expect sizes == [16, 8, 4, 2, 1, 2, 4, 8, 16]
+    expect counts<Int>() == Counts { inserted: 4000, removed: 4000, redone: 2000, shrinks: 4 }
   }
 }
 
 test "a shrunken buffer holds nothing back" {
-  with Queue = new<Int>(Options { workers: 1, heaps: 1, max_buffer: 2 }) {
-    _ = run(numbers(1000).map(item), (edit worker) => {
+  with Queue = new(1, numbers(1000).map(item), Options { heaps: 1, max_buffer: 2 }) {
+    join((edit worker: Worker<Int>) => {
       while worker.buffer_size() > 1 and worker.pop() is not none { worker.mark_redone() }
-      size = Heaps<Int>.size(0)
       worker.push(0, 0)
-      expect Heaps<Int>.size(0) == size + 1
-      expect worker.pop() == item(0) and worker.pop() is not none
-      expect Heaps<Int>.size(0) == size - 1
+      expect Heaps<Int>.top(0) == 0
+      expect worker.pop() == item(0)
+      next = worker.pop() else panic("there are enough items")
+      expect Heaps<Int>.top(0) == next.priority + 1
     })
   }
 }

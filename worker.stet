@@ -2,18 +2,17 @@
 
 part of multiqueue
 
-// The run was canceled, or passed its deadline, or another worker failed.
+// The worker's task was canceled, or passed its deadline. `cores.each` cancels it when another
+// fails.
 pub data Canceled {}
 
 Canceled is Shown {
-  fn text(self) -> Text { "the queue's run was canceled" }
+  fn text(self) -> Text { "a worker of the queue was canceled" }
 }
-
-type Counts { inserted: Int = 0, removed: Int = 0, redone: Int = 0, shrinks: Int = 0 }
 
 // It's unique because a copy would have the same items in its buffers.
 pub unique type Worker<T: Copy + Owned> {
-  // Which of the run's workers this is, counting from 0.
+  // The workers are numbered from 0, in the order that they joined.
   pub readonly index: Size,
   plan: Plan,
   rng: random.Rng,
@@ -31,8 +30,8 @@ pub unique type Worker<T: Copy + Owned> {
 }
 
 fn Worker.new(index: Size, plan: Plan) -> Worker<T> {
-  buffer = BufferSize.new(plan.max_buffer, plan.redo_tolerance)
-  Worker { index, plan, rng: random.stream(plan.seed, index), buffer }
+  buffer = BufferSize.new(plan.options.max_buffer, plan.options.redo_tolerance)
+  Worker { index, plan, rng: random.stream(plan.options.seed, index), buffer }
 }
 
 // Inserts an item. Other workers can't take it until this one's buffer fills, or it calls `flush`,
@@ -122,5 +121,6 @@ fn Worker.rest(edit self, round: Size) {
 fn Worker.leave(edit self) {
   while @incoming.pop() is some(item) { @outgoing.push(item) }
   @flush()
+  Crew<T>.add_counts(@counts)
   Crew<T>.leave(@index)
 }
