@@ -262,3 +262,31 @@ test "a shrunken buffer holds nothing back" {
     })
   }
 }
+
+test "batches and single pops can be mixed" (priorities: List<Int>, max_buffer: Few, seed: u8) {
+  var rng = random.new(seed), popped = List<Int>(), batch = List<Item<Int>>()
+  with Queue = new(1, priorities.map(item), Options { heaps: 1, max_buffer }) {
+    join((edit worker: Worker<Int>) => {
+      while worker.pop_batch(edit batch) {
+        expect 1 <= batch.size <= max_buffer
+        for job in batch { popped.push(job.value) }
+        if rng.chance(0.5) and worker.pop() is some(job) { popped.push(job.value) }
+      }
+
+      expect batch.is_empty() and worker.is_finished()
+    })
+
+    expect popped == priorities.sorted()
+    expect counts<Int>().removed == priorities.size
+  }
+}
+
+test "queues of two types don't disturb each other" {
+  with Queue = new(1, [item(2), item(1)], Options { heaps: 1 }), Queue = new<Text>(1) {
+    join((edit texts: Worker<Text>) => {
+      for number in join(pop_all) { texts.push(number, "job {number}") }
+    })
+
+    expect drain<Text>().map(job => job.value) == ["job 1", "job 2"]
+  }
+}

@@ -58,6 +58,18 @@ pub fn Worker.pop(edit self) -> Item<T>? fails Canceled uses Crew, Heaps, tasks 
   item
 }
 
+// Like `pop`, but replaces the contents of `batch` with a whole buffer of items, the most urgent
+// first. That lets the caller's own locks and cache misses serve many items too. Returns false,
+// with an empty batch, when all the work is done.
+pub fn Worker.pop_batch(edit self, edit batch: List<Item<T>>) -> Bool fails Canceled
+    uses Crew, Heaps, tasks {
+  batch.clear()
+  if @incoming.is_empty() { @refill() } else { @incoming.reverse() }
+  swap(edit batch, edit @incoming)
+  @counts.removed += batch.size
+  not batch.is_empty()
+}
+
 // Lets other workers take the items that this one has pushed. Call it before a long job.
 pub fn Worker.flush(edit self) uses Crew, Heaps {
   if @outgoing.is_empty() { return }
@@ -75,7 +87,7 @@ pub fn Worker.mark_redone(edit self, count: Size = 1) {
 // The most items that each of this worker's buffers takes at present.
 pub fn Worker.buffer_size(self) -> Int { @buffer.items }
 
-// Whether `pop` has returned none.
+// Whether this worker has been told that all the work is done.
 pub fn Worker.is_finished(self) -> Bool { @progress is :finished }
 
 // Fills `incoming`, with the most urgent item first, unless the queue is finished.
