@@ -8,7 +8,7 @@ import ./streets { Limits }
 const barred: u32 = 0
 
 // Each junction's efforts are in the order of Direction.all.
-pub type Moves { side: Side, efforts: List<[u32; 4]> }
+pub type Moves { pub readonly side: Side, efforts: List<[u32; 4]> }
 
 pub fn Moves.of(city: City, limits: Limits) -> Moves {
   efforts = parallel.filled_by(city.junctions.size, from => {
@@ -21,6 +21,8 @@ pub fn Moves.of(city: City, limits: Limits) -> Moves {
 }
 
 pub fn Moves.junction_count(self) -> Size { @efforts.size }
+
+pub fn Moves.prefetch(self, junction: Int) { @efforts.prefetch(junction) }
 
 // Calls `visit` with each junction that the user can go to next, and the effort of getting there.
 pub inline fn Moves.each_from(self, from: Int, visit: fn(Int, Int)) {

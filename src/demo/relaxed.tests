@@ -1,0 +1,34 @@
+import ./samples { SmallSide, sample }
+
+type Few = Int where 1 <= it <= 4
+
+test "in any order of the threads, the efforts are the model's" (
+  side: SmallSide,
+  seed: u16,
+  workers: Few,
+  heaps: Few,
+  max_buffer: Few,
+) {
+  given = sample(side, seed)
+  moves = Moves.of(given.city, given.limits)
+  options = multiqueue.Options { heaps, max_buffer, seed }
+  found = simulate(only: [], () => search(moves, given.start, workers, options))
+  expect found.map.efforts == given.efforts()
+  expect found.counts.removed == found.counts.inserted
+}
+
+test "work is redone only when the order is loose" {
+  var redone_when_loose = 0
+  for seed in 0..20 {
+    given = sample(7, u16(seed))
+    moves = Moves.of(given.city, given.limits)
+    in_order = search(moves, given.start, 1, multiqueue.Options { heaps: 1, max_buffer: 1 })
+    expect in_order.counts.redone == 0
+
+    loose = search(moves, given.start, 1, multiqueue.Options { heaps: 16 })
+    expect loose.map.efforts == given.efforts()
+    redone_when_loose += loose.counts.redone
+  }
+
+  expect redone_when_loose > 0
+}
