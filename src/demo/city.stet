@@ -62,3 +62,7 @@ pub fn offset(direction: Direction, side: Side) -> Int {
     :north => -side
   }
 }
+
+pub fn City.street_count(self) -> Int {
+  @junctions.sum(junction => Int(junction.east is not none) + Int(junction.south is not none))
+}

@@ -52,3 +52,15 @@ fn EffortMap.last_leg_to(self, junction: Size, city: City, limits: Limits) -> Le
 
   none
 }
+
+pub fn EffortMap.reachable_count(self) -> Size { @efforts.count(effort => effort != unreachable) }
+
+// The reachable junction that takes the most effort, or the first of several that tie.
+pub fn EffortMap.hardest(self) -> Size {
+  var found = @start
+  for junction, effort in @efforts {
+    if effort != unreachable and effort > @efforts[found] { found = junction }
+  }
+
+  found
+}

@@ -19,3 +19,8 @@ test "each route is unbroken, within the limits and as easy as any" (side: Small
     expect at == goal and total == least
   }
 }
+
+test "the hardest junction is one that can be reached" {
+  map = EffortMap { start: 1, efforts: [unreachable, 0, 9, 4, 9] }
+  expect map.hardest() == 2 and map.reachable_count() == 4
+}

@@ -1,0 +1,44 @@
+import server/scenarios { run_command }
+
+fn with_demo(scene: fn()) { scenarios.run(main, autostart: false, scene) }
+
+// Returns the text of the row that has this label.
+fn row(output: Str, label: Str) -> Str {
+  line = output.lines().first_where(line => line.starts_with(label)) else panic("no such row")
+  line[14..]
+}
+
+test "it maps a city, and agrees with the exact search" with scenarios {
+  with_demo(() => {
+    result = run_command("--size 20 --workers 3")
+    expect result.exit_code == 0 and result.stderr == ""
+    expect row(result.stdout, "City").starts_with("400 junctions")
+    expect row(result.stdout, "Limits") == "6% up, 8% down, 30 mm curbs, no stairs"
+    expect row(result.stdout, "MultiQueue").ends_with("on 3 threads, with the same efforts")
+  })
+}
+
+test "a user who can take no slope stays at the start" with scenarios {
+  with_demo(() => {
+    result = run_command("--size 20 --uphill 0 --downhill 0")
+    expect row(result.stdout, "Reachable") == "1 junction"
+    expect row(result.stdout, "Hardest") == "0 J, by 0 streets"
+  })
+}
+
+test "a number that's out of range is refused" with scenarios {
+  with_demo(() => {
+    for arguments in ["--size 0", "--workers 257", "--heaps 0", "--buffer 0", "--uphill 101"] {
+      result = run_command(arguments)
+      expect result.exit_code == 2 and result.stdout == ""
+    }
+  })
+}
+
+test "wrong efforts and lost items are reported" {
+  expected = EffortMap { start: 0, efforts: [0, 5] }
+  wrong = EffortMap { start: 0, efforts: [0, 6] }
+  expect check(relaxed.Search { map: wrong, counts: multiqueue.Counts {} }, expected) fails _
+  lost = multiqueue.Counts { inserted: 2, removed: 1 }
+  expect check(relaxed.Search { map: expected, counts: lost }, expected) fails _
+}
