@@ -3,12 +3,14 @@
 import cli
 import cores
 import error
+import io
 import multiqueue { Positive }
 import ./city { Side }
 import ./effort_map { EffortMap }
 import ./exact
 import ./invent
 import ./moves { Moves }
+import ./picture
 import ./relaxed { WorkerCount }
 import ./streets { Limits, Percent }
 
@@ -23,6 +25,7 @@ data Arguments {
   heaps: Positive?,       // heaps in the queue (default: four for each thread)
   buffer: Positive = 64,  // the most items in a thread's buffer
   redo: Percent = 10,     // the percentage of redone work that shrinks a buffer
+  out: cli.File?,         // save the map as a BMP picture
 }
 
 Arguments is cli.Cli
@@ -67,6 +70,11 @@ fn main() -> u8 {
   print_row("Exact search", "{exact_time.ms()} ms on 1 thread")
   print_row("MultiQueue", "{time.ms()} ms on {counted(workers, "thread")}, with the same efforts")
   print_counts(found.counts)
+
+  Console.print("")
+  for line in picture.text(map, town) { Console.print(line) }
+  Console.print("0 to 9: tenths of the hardest effort    . out of reach    ~ water")
+  if arguments.out is some(file) { io.save(file.path(), picture.bmp(map, town, route)) }
   0
 }
 

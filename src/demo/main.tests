@@ -1,4 +1,4 @@
-import server/scenarios { run_command }
+import server/scenarios { read_file_bytes, run_command }
 
 fn with_demo(scene: fn()) { scenarios.run(main, autostart: false, scene) }
 
@@ -15,6 +15,14 @@ test "it maps a city, and agrees with the exact search" with scenarios {
     expect row(result.stdout, "City").starts_with("400 junctions")
     expect row(result.stdout, "Limits") == "6% up, 8% down, 30 mm curbs, no stairs"
     expect row(result.stdout, "MultiQueue").ends_with("on 3 threads, with the same efforts")
+  })
+}
+
+test "it saves the map as a picture" with scenarios {
+  with_demo(() => {
+    expect run_command("--size 4 --out map.bmp").exit_code == 0
+    expect read_file_bytes("map.bmp")?.size == 54 + 4 * 4 * 3
+    expect run_command("--size 4 --out missing/map.bmp").exit_code == 1
   })
 }
 
