@@ -11,10 +11,12 @@ import ./streets { Obstacle, Street, Surface }
 const avenue_spacing = 16
 const bridge_spacing = 8 * avenue_spacing
 
+// As a share of the side.
+const river_half_width: F32 = 0.012
+
 // The same seed gives the same city, on any number of cores.
 pub fn city(side: Side, seed: Int) -> City {
-  var rng = random.new(seed)
-  land = Land { side, shift_x: F32(rng.below(200)), shift_y: F32(rng.below(200)) }
+  land = Land.new(side, seed)
   ground = parallel.filled_by(side * side, at => land.junction(at % side, at / side))
 
   var junctions = copy ground
@@ -38,14 +40,22 @@ pub fn city(side: Side, seed: Int) -> City {
   City { side, junctions }
 }
 
-// The crossing of two avenues that's nearest to the middle, on its northwest side.
-pub fn center(side: Side) -> Size {
-  middle = side / 2 / avenue_spacing * avenue_spacing
-  middle * side + middle
+// Where the middle avenue meets the river's north bank. The ground there is nearly level, so that
+// even a user with strict limits can set out.
+pub fn quay(side: Side, seed: Int) -> Size {
+  x = side / 2 / avenue_spacing * avenue_spacing
+  bank = Land.new(side, seed).river_at(x) - 2.0 * river_half_width
+  y = (bank * F32(side)).to_int() else panic("noise is finite")
+  y * side + x
 }
 
 // The shifts choose which part of the noise this city is built on.
 type Land { side: Side, shift_x: F32, shift_y: F32 }
+
+fn Land.new(side: Side, seed: Int) -> Land {
+  var rng = random.new(seed)
+  Land { side, shift_x: F32(rng.below(200)), shift_y: F32(rng.below(200)) }
+}
 
 // Smooth noise from 0 to 1, with this many bumps across the city.
 fn Land.noise(self, x: Int, y: Int, bumps: F32) -> F32 {
@@ -53,16 +63,18 @@ fn Land.noise(self, x: Int, y: Int, bumps: F32) -> F32 {
   shading.noise(shading.vec2(F32(x) * scale + @shift_x, F32(y) * scale + @shift_y))
 }
 
+// How far south the middle of the river is, as a share of the side.
+fn Land.river_at(self, x: Int) -> F32 { 0.55 + 0.25 * @noise(x, 0, 4.0) }
+
 // Heights grow with the side, so that a city of any size has the same slopes.
 fn Land.junction(self, x: Int, y: Int) -> Junction {
   side = F32(@side)
-  river_y = 0.55 + 0.25 * @noise(x, 0, 4.0)
-  from_river = shading.abs(F32(y) / side - river_y)
+  from_river = shading.abs(F32(y) / side - @river_at(x))
   valley = shading.smoothstep(0.0, 0.3, from_river)
   hills = 0.66 * @noise(x, y, 5.0) + 0.26 * @noise(x, y, 12.0) + 0.08 * @noise(x, y, 29.0)
   height = 400.0 * side * hills * (0.1 + 0.9 * valley)
   height_mm = height.to_int() else panic("noise is finite")
-  Junction { height_mm: i32(height_mm), is_water: from_river < 0.012 }
+  Junction { height_mm: i32(height_mm), is_water: from_river < river_half_width }
 }
 
 fn Land.surface(self, x: Int, y: Int) -> Surface {

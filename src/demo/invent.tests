@@ -3,9 +3,9 @@ test "a seed decides the city" {
   expect city(20, 1) != city(20, 2)
 }
 
-test "the center is a junction on dry land" (seed: Int) {
+test "the quay is a junction on dry land" (seed: Int) {
   side = each(1, 2, 17, 32, 33)
-  expect not city(side, seed).junctions[center(side)].is_water
+  expect not city(side, seed).junctions[quay(side, seed)].is_water
 }
 
 test "a city has every kind of obstacle and surface, and only bridges cross its river" {

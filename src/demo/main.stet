@@ -48,7 +48,7 @@ fn main() -> u8 {
 
   town = invent.city(arguments.size, arguments.seed)
   open_streets = Moves.of(town, limits)
-  start = invent.center(town.side)
+  start = invent.quay(town.side, arguments.seed)
   print_row(
     "City",
     "{counted(town.junctions.size, "junction")}, {counted(town.street_count(), "street")}",
