@@ -6,6 +6,7 @@ import error
 import io
 import multiqueue { Positive }
 import ./city { Side }
+import ./disorder { Disorder, Journal }
 import ./effort_map { EffortMap }
 import ./exact
 import ./invent
@@ -59,8 +60,17 @@ fn main() -> u8 {
   )
 
   (expected, exact_time) = timed(() => exact.search(open_streets, start))
-  (found, time) = timed(() => relaxed.search(open_streets, start, workers, options))
+  (found, time) = with Journal = disorder.Unrecorded {} {
+    timed(() => relaxed.search(open_streets, start, workers, options))
+  }
+
   check(found, expected)
+
+  // Recording slows the workers down, so the order is measured in a search of its own.
+  var recording = disorder.Recording {}
+  with Journal = edit recording {
+    check(relaxed.search(open_streets, start, workers, options), expected)
+  }
 
   map = found.map
   hardest = map.hardest()
@@ -70,6 +80,7 @@ fn main() -> u8 {
   print_row("Exact search", "{exact_time.ms()} ms on 1 thread")
   print_row("MultiQueue", "{time.ms()} ms on {counted(workers, "thread")}, with the same efforts")
   print_counts(found.counts)
+  print_disorder(disorder.measure(recording.events))
 
   Console.print("")
   for line in picture.text(map, town) { Console.print(line) }
@@ -102,6 +113,17 @@ fn print_counts(counts: multiqueue.Counts) {
   print_row(
     "Redone",
     "{counted(counts.redone, "item")}, and buffers shrank {counted(counts.shrinks, "time")}",
+  )
+}
+
+fn print_disorder(measured: Disorder) {
+  passed = [50, 99, 100].map(percent => {
+    (measured.percentile(percent) else panic("the start is always removed")).with_commas()
+  })
+
+  print_row(
+    "Rank error",
+    "{passed[0]} at the median, {passed[1]} at the 99th percentile, {passed[2]} at worst",
   )
 }
 

@@ -18,6 +18,15 @@ test "it maps a city, and agrees with the exact search" with scenarios {
   })
 }
 
+test "an exact queue has no rank error, and a loose one has some" with scenarios {
+  with_demo(() => {
+    exact_order = "0 at the median, 0 at the 99th percentile, 0 at worst"
+    one_heap = run_command("--size 20 --workers 1 --heaps 1 --buffer 1")
+    expect row(one_heap.stdout, "Rank error") == exact_order
+    expect row(run_command("--size 20 --workers 1").stdout, "Rank error") != exact_order
+  })
+}
+
 test "it saves the map as a picture" with scenarios {
   with_demo(() => {
     expect run_command("--size 4 --out map.bmp").exit_code == 0

@@ -6,6 +6,7 @@
 
 import cores
 import multiqueue { Item, Worker }
+import ./disorder { Journal }
 import ./effort_map { EffortMap }
 import ./moves { Moves }
 import ./regions { Arrival, Expansion, Layout, Regions }
@@ -15,6 +16,7 @@ pub type WorkerCount = Int where 1 <= it <= 256
 
 pub data Search { map: EffortMap, counts: multiqueue.Counts }
 
+// Tells the Journal of each insertion and removal.
 pub fn search(
   moves: Moves,
   start: Size,
@@ -28,6 +30,7 @@ pub fn search(
   var table = regions.new(layout)
   counts = with Regions = edit table, multiqueue.Queue = multiqueue.new(workers, [first], options) {
     _ = Regions.offer(layout.region_of(start), first)
+    Journal.record(:inserted, [first])
     cores.each(
       workers,
       _ => multiqueue.join((edit worker: Worker<Int>) => explore(edit worker, moves, layout)),
@@ -42,6 +45,7 @@ fn explore(edit worker: Worker<Int>, moves: Moves, layout: Layout) {
   var batch = List<Arrival>(), found = Expansion {}
   var by_region = List.filled(layout.region_count(), List<Arrival>())
   while worker.pop_batch(edit batch) {
+    Journal.record(:removed, batch)
     for arrival in batch {
       moves.prefetch(arrival.value)
       by_region[layout.region_of(arrival.value)].push(arrival)
@@ -60,6 +64,7 @@ fn explore(edit worker: Worker<Int>, moves: Moves, layout: Layout) {
       if Regions.offer(layout.region_of(arrival.value), arrival) { found.improved.push(arrival) }
     }
 
+    Journal.record(:inserted, found.improved)
     for arrival in found.improved { worker.push(arrival.priority, arrival.value) }
     found.improved.clear()
   }

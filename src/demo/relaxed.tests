@@ -1,5 +1,7 @@
 import ./samples { SmallSide, sample }
 
+with Journal = disorder.Unrecorded {}
+
 type Few = Int where 1 <= it <= 4
 
 test "in any order of the threads, the efforts are the model's" (
@@ -31,4 +33,22 @@ test "work is redone only when the order is loose" {
   }
 
   expect redone_when_loose > 0
+}
+
+test "the journal has each item's insertion, and later its removal" (side: SmallSide, seed: u16) {
+  given = sample(side, seed)
+  moves = Moves.of(given.city, given.limits)
+  var recording = disorder.Recording {}, waiting = List<Int>()
+  found = with Journal = edit recording {
+    simulate(only: [], () => search(moves, given.start, 3, multiqueue.Options { max_buffer: 2 }))
+  }
+
+  for event in recording.events {
+    match event.change {
+      :inserted => waiting.push(event.priority)
+      :removed => _ = waiting.remove(waiting.find(event.priority) else panic("it isn't waiting"))
+    }
+  }
+
+  expect waiting.is_empty() and recording.events.size == 2 * found.counts.inserted
 }
