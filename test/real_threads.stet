@@ -1,0 +1,67 @@
+// Runs the queue on real threads, which the simulated tests can't, and checks that each job is done
+// exactly once and that no worker is told to stop early. The many short runs are for races as a
+// queue finishes.
+
+import cores
+import error
+import multiqueue { Item, Options, Worker }
+import random
+
+locked port Ledger = Tally { mark_done, done_count, is_each_done_once }
+
+type Tally { times_done: List<Int>, total: Int = 0 }
+
+fn Tally.mark_done(edit self, job: Int) {
+  @times_done[job] += 1
+  @total += 1
+}
+
+fn Tally.done_count(self) -> Int { @total }
+fn Tally.is_each_done_once(self) -> Bool { @times_done.all(times => times == 1) }
+
+// The jobs form a tree in which each has `fanout` children. They're texts, so that memory is handed
+// from one thread to another too.
+type Trial { jobs: Int, fanout: Int, workers: Int, do_some_leave: Bool, options: Options }
+
+fn work(edit worker: Worker<Text>, trial: Trial) {
+  var rng = random.stream(trial.options.seed, worker.index)
+  while worker.pop() is some(item) {
+    job = item.value.trim_prefix("the job that has the number ").to_int() else panic("it's garbled")
+    for child in job * trial.fanout + 1..min((job + 1) * trial.fanout + 1, trial.jobs) {
+      worker.push(item.priority + rng.below(100), "the job that has the number {child}")
+    }
+
+    if rng.chance(0.1) { worker.mark_redone() }
+    Ledger.mark_done(job)
+    if trial.do_some_leave and worker.index > 0 and rng.chance(0.1) { return }
+  }
+
+  if Ledger.done_count() != trial.jobs { fail error.other("the queue finished early") }
+}
+
+fn run(trial: Trial) {
+  first = Item { priority: 0, value: Text("the job that has the number 0") }
+  with multiqueue.Queue = multiqueue.new(trial.workers, [first], trial.options),
+      Ledger = Tally { times_done: List.filled(trial.jobs, 0) } {
+    cores.each(
+      trial.workers,
+      _ => multiqueue.join((edit worker: Worker<Text>) => work(edit worker, trial)),
+    )
+    if not Ledger.is_each_done_once() { fail error.other("a job was lost or repeated") }
+  }
+}
+
+fn main() {
+  var rng = random.new(1)
+  for seed in 0..2000 {
+    run(Trial {
+      jobs: rng.between(1, 200),
+      fanout: rng.between(1, 3),
+      workers: rng.between(1, 8),
+      do_some_leave: rng.chance(0.5),
+      options: Options { heaps: rng.between(1, 12), max_buffer: rng.between(1, 8), seed },
+    })
+  }
+
+  run(Trial { jobs: 1_000_000, fanout: 3, workers: 4, do_some_leave: false, options: Options {} })
+}
