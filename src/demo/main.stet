@@ -23,7 +23,7 @@ data Arguments {
   downhill: Percent = 8,  // the steepest descent, in percent
   curb: u8 = 30,          // the highest curb, in millimeters
   workers: WorkerCount?,  // threads (default: one for each core)
-  heaps: Positive?,       // heaps in the queue (default: four for each thread)
+  heaps: Positive?,       // heaps in the queue (default: two for each thread)
   buffer: Positive = 64,  // the most items in a thread's buffer
   redo: Percent = 10,     // the percentage of redone work that shrinks a buffer
   out: cli.File?,         // save the map as a BMP picture
@@ -41,7 +41,8 @@ fn main() -> u8 {
 
   workers = arguments.workers else cores.count()
   options = multiqueue.Options {
-    heaps: arguments.heaps,
+    // A city's frontier is small, so fewer heaps than usual keep each one's batch near the front.
+    heaps: arguments.heaps else (2 * workers),
     max_buffer: arguments.buffer,
     redo_tolerance: arguments.redo,
     seed: arguments.seed,
