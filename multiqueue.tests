@@ -290,3 +290,25 @@ test "queues of two types don't disturb each other" {
     expect drain<Text>().map(job => job.value) == ["job 1", "job 2"]
   }
 }
+
+test "a push after the finish, or one worker too many, panics and doesn't lose work quietly" {
+  sim.allow_panics(2)
+  with Queue = new<Int>(1) {
+    expect tasks.isolated(() => join((edit worker: Worker<Int>) => {
+      if worker.pop() is none { worker.push(1, 1) }
+    })) fails tasks.StopReport { .. }
+
+    expect tasks.isolated(() => join(pop_all)) fails tasks.StopReport { .. }
+  }
+}
+
+test "it never finishes if a worker panicked while holding work" {
+  sim.allow_panics(1)
+  with Queue = new(2, [item(1)]) {
+    expect tasks.isolated(() => join((edit worker: Worker<Int>) => {
+      if worker.pop() is not none { panic("a bug") }
+    })) fails tasks.StopReport { .. }
+
+    expect tasks.limit_waits(1h, () => join(pop_all)) fails Canceled {}
+  }
+}
