@@ -12,3 +12,20 @@
 3. Once the work has run out, every worker is told so, and none is left waiting.
 4. The effort shown for each place is the same as an exact search on one thread would find.
 5. No route takes me over a step, or up or down a slope, that's beyond my limits.
+
+## Other rules
+- Items of equal priority come out in any order, and there's no bound on how far out of order one
+  removal can be.
+- A worker holds work from one `pop` to its next, and one that hasn't joined yet counts as busy.
+- A removal takes at most half of a heap, rounded up. If both sampled heaps are empty, it tries all
+  the others.
+- A worker notices a cancel when it goes to the heaps, so it may first pop what's in its buffer.
+- Buffers start at `max_buffer`. They halve when too much was redone, and double when at most half
+  of the tolerated share was.
+- A slope or a curb that's exactly at the user's limit is allowed. A curb bars both directions.
+- The map is of the way out. A place that's reached by a steep descent may have no way back.
+- Effort is 12, 24 or 45 J a meter on paved, rough or cobbled streets, plus 1 J for each millimeter
+  climbed, 1 J for each 5 mm descended, and 2 J for each millimeter of a curb.
+- In the demo, redone work is a junction that's expanded again after an easier route turns up.
+- The rank error comes from a second, recorded search. A batch counts as removed, in order, when its
+  worker takes it.
