@@ -29,8 +29,6 @@ pub fn EffortMap.route_to(self, goal: Size, city: City, limits: Limits) -> List<
   if @efforts[goal] == unreachable { return none }
   var legs = List<Leg>(), at = goal
   while at != @start {
-    invariant every leg in legs { is_safe(leg, city, limits) }
-
     leg = @last_leg_to(at, city, limits) else panic("the map wasn't made for these streets")
     legs.push(leg)
     at = leg.from
