@@ -13,8 +13,11 @@ pub module
 
 part crew, heaps, worker
 
+import hint
 import random
 import tasks
+import ./core/batch { Batch }
+import ./core/blocks { Block, Spares, block_size }
 import ./core/buffer_size { BufferSize }
 import ./core/quickheap { QuickHeap }
 import ./core/roster { Roster }
@@ -22,7 +25,7 @@ import ./core/roster { Roster }
 const default_heaps_per_worker = 4
 
 // A value and its priority. A smaller priority is more urgent.
-pub type Item<T: Owned> = quickheap.Item<T>
+pub type Item<T: Owned> = blocks.Item<T>
 
 pub type Positive = Int where it >= 1
 pub type Percent = buffer_size.Percent
@@ -69,11 +72,30 @@ pub fn new<T: Copy + Owned>(
     counts: Counts { inserted: first.size },
   }
 
-  var rng = random.stream(options.seed, worker_count)
-  var shares = List.filled_by(heap_count, _ => List<Item<T>>()), heaps = List<LockedHeap<T>>()
-  for item in take first { shares[rng.below(heap_count)].push(item) }
-  for share in take shares { heaps.push(LockedHeap.of(share)) }
+  var rng = random.stream(options.seed, worker_count), heaps = List<LockedHeap<T>>()
+  for items in take deal(first, heap_count, edit rng) {
+    heaps.push(LockedHeap { items, may_lend: heap_count > worker_count })
+  }
+
   MultiQueue { heaps, crew }
+}
+
+// Puts each item in a random one of some new heaps.
+fn deal<T: Copy + Owned>(
+  take items: List<Item<T>>,
+  heap_count: Positive,
+  edit rng: random.Rng,
+) -> List<QuickHeap<T>> {
+  var heaps = List.filled_by(heap_count, _ => QuickHeap<T>.new())
+  var shares = List.filled_by(heap_count, _ => Block<T>()), spares = Spares<T>.new()
+  for item in take items {
+    heap = rng.below(heap_count)
+    shares[heap].push(item)
+    if shares[heap].size == block_size { heaps[heap].push_all(edit shares[heap], edit spares) }
+  }
+
+  for heap in 0..heap_count { heaps[heap].push_all(edit shares[heap], edit spares) }
+  heaps
 }
 
 // Calls `work` as one of the queue's workers. The queue can't finish until all of them have joined,
@@ -111,8 +133,12 @@ pub fn counts<T: Copy + Owned>() -> Counts uses Crew { Crew<T>.totals() }
 // Removes and returns what's in the heaps, with the most urgent item first. Once every `join` has
 // ended, that's all the work that the workers left undone.
 pub fn drain<T: Copy + Owned>() -> List<Item<T>> uses Crew, Heaps {
-  var items = List<Item<T>>()
-  for heap in 0..Crew<T>.heap_count() { Heaps<T>.remove_all(heap, edit items) }
+  var items = List<Item<T>>(), hand = Hand<T> {}
+  for heap in 0..Crew<T>.heap_count() {
+    Heaps<T>.remove_all(heap, edit hand)
+    hand.incoming.drain(edit items)
+  }
+
   Crew<T>.add_counts(Counts { removed: items.size })
   items.sort_by_int(item => item.priority)
   items

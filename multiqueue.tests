@@ -83,6 +83,30 @@ test "workers at once remove each item exactly once" (
   }
 }
 
+test "workers that borrow whole heaps lose nothing, and don't finish early" (seed: u8) {
+  (workers, first, last) = (2, 120, 240)
+  with Queue = new(workers, numbers(first).map(item), Options { heaps: 3, max_buffer: 16, seed }),
+      Unfinished = JobCount { jobs: last } {
+    results = race(workers, (edit worker) => {
+      var done = List<Int>(), batch = List<Item<Int>>()
+      while worker.pop_batch(edit batch) {
+        for job in batch {
+          done.push(job.value)
+          if job.value + first <= last { worker.push(job.value, job.value + first) }
+        }
+
+        Unfinished.add(-batch.size)
+      }
+
+      expect Unfinished.count() == 0
+      done
+    })
+
+    expect results.flatten().sorted() == numbers(last)
+    expect counts<Int>() == Counts { inserted: last, removed: last }
+  }
+}
+
 // Counts the jobs that have been created and not yet completed, independently of the queue.
 locked port Unfinished = JobCount { add, count }
 

@@ -17,15 +17,12 @@ pub unique type Worker<T: Copy + Owned> {
   plan: Plan,
   rng: random.Rng,
   buffer: BufferSize,
-
-  // Items that were pushed, and aren't in a heap yet.
-  outgoing: List<Item<T>> = [],
-
-  // Items that were taken from a heap and haven't been popped yet, with the most urgent last.
-  incoming: List<Item<T>> = [],
+  hand: Hand<T> = Hand {},
 
   // How far the crew had got when this worker last looked.
   progress: Progress = :in_round(0),
+
+  // Items are counted a batch at a time, as they go to or come from a heap.
   counts: Counts = Counts {},
 }
 
@@ -39,23 +36,16 @@ fn Worker.new(index: Size, plan: Plan) -> Worker<T> {
 pub fn Worker.push(edit self, priority: Int, take value: T) uses Crew, Heaps {
   require not @is_finished()
 
-  @outgoing.push(Item { priority, value })
-  @counts.inserted += 1
-  if @outgoing.size >= @buffer.items { @flush() }
+  @hand.outgoing.push(Item { priority, value })
+  if @hand.outgoing.size >= @buffer.items { @flush() }
 }
 
 // Removes an item that's among the most urgent. If there's none to take, it waits, since another
 // worker may push one. It returns none when all the work is done: the queue is empty, and every
 // worker is either in this call or has returned.
-pub fn Worker.pop(edit self) -> Item<T>? fails Canceled uses Crew, Heaps, tasks {
-  if @incoming.is_empty() {
-    @refill()
-    @incoming.reverse()
-  }
-
-  item = try @incoming.pop()
-  @counts.removed += 1
-  item
+pub inline fn Worker.pop(edit self) -> Item<T>? fails Canceled uses Crew, Heaps, tasks {
+  if @hand.incoming.is_empty() { @refill() }
+  @hand.incoming.pop()
 }
 
 // Like `pop`, but replaces the contents of `batch` with a whole buffer of items, the most urgent
@@ -64,17 +54,15 @@ pub fn Worker.pop(edit self) -> Item<T>? fails Canceled uses Crew, Heaps, tasks 
 pub fn Worker.pop_batch(edit self, edit batch: List<Item<T>>) -> Bool fails Canceled
     uses Crew, Heaps, tasks {
   batch.clear()
-  if @incoming.is_empty() { @refill() } else { @incoming.reverse() }
-  swap(edit batch, edit @incoming)
-  @counts.removed += batch.size
+  if @hand.incoming.is_empty() { @refill() }
+  @hand.incoming.drain(edit batch)
   not batch.is_empty()
 }
 
 // Lets other workers take the items that this one has pushed. Call it before a long job.
 pub fn Worker.flush(edit self) uses Crew, Heaps {
-  if @outgoing.is_empty() { return }
-  was_found_empty = Heaps<T>.insert(@rng.below(@plan.heap_count), edit @outgoing)
-  if was_found_empty { Crew<T>.start_round() }
+  hint.no_inline()
+  if not @hand.outgoing.is_empty() { _ = @flush_to(@rng.below(@plan.heap_count)) }
 }
 
 // Says that `count` of the popped items repeated work that had been done out of order. If that
@@ -90,34 +78,62 @@ pub fn Worker.buffer_size(self) -> Int { @buffer.items }
 // Whether this worker has been told that all the work is done.
 pub fn Worker.is_finished(self) -> Bool { @progress is :finished }
 
-// Fills `incoming`, with the most urgent item first, unless the queue is finished.
+// Inserts the outgoing items in this heap, and returns its top.
+fn Worker.flush_to(edit self, heap: Int) -> Int? {
+  if @hand.outgoing.is_empty() { return Heaps<T>.top(heap) }
+  @counts.inserted += @hand.outgoing.size
+  insertion = Heaps<T>.insert(heap, edit @hand)
+  if insertion.was_found_empty { Crew<T>.start_round() }
+  insertion.top
+}
+
+// Takes a batch from a heap, unless the queue is finished.
 fn Worker.refill(edit self) fails Canceled {
+  hint.no_inline()
   size_before = @buffer.items
   @buffer.adjust()
   @counts.shrinks += Int(@buffer.items < size_before)
 
   // The roster relies on this order: flush, find every heap empty, and only then rest.
-  @flush()
   while @progress is :in_round(round) {
-    if not tasks.may_wait() { fail Canceled {} }
-    better = @better_of_two_heaps()
-    for offset in 0..@plan.heap_count {
-      Heaps<T>.remove((better + offset) % @plan.heap_count, @buffer.items, edit @incoming)
-      if not @incoming.is_empty() { return @buffer.count_removed(@incoming.size) }
+    if not tasks.may_wait() {
+      @flush()
+      fail Canceled {}
+    }
+
+    if @flush_and_take() {
+      @counts.removed += @hand.incoming.size()
+      return @buffer.count_removed(@hand.incoming.size())
     }
 
     @rest(round)
   }
 }
 
-fn Worker.better_of_two_heaps(edit self) -> Int {
+// Takes from the better of two random heaps, or else from any. Returns false if all are empty.
+//
+// The first of the two is also the random heap that gets the outgoing items, and the second
+// compares the tops itself. So a round takes two locks that another core had last, and not four.
+fn Worker.flush_and_take(edit self) -> Bool {
   count = @plan.heap_count
-  if count == 1 { return 0 }
-  a = @rng.below(count)
-  b = (a + 1 + @rng.below(count - 1)) % count
-  top_a = Heaps<T>.top(a) else return b
-  top_b = Heaps<T>.top(b) else return a
-  if top_a <= top_b { a } else { b }
+  first = @rng.below(count)
+  first_top = @flush_to(first) else Int.max_value()
+  if count > 1 and @take_from((first + 1 + @rng.below(count - 1)) % count, first_top) {
+    return true
+  }
+
+  for offset in 0..count {
+    if @take_from((first + offset) % count, Int.max_value()) { return true }
+  }
+
+  false
+}
+
+// Returns false if the heap is empty, or its top is above `rival`.
+fn Worker.take_from(edit self, heap: Int, rival: Int) -> Bool {
+  was_found_empty = @hand.take_from(heap, @buffer.items, rival)
+  if was_found_empty { Crew<T>.start_round() }
+  not @hand.incoming.is_empty()
 }
 
 // Waits until the round is over, or the queue is finished.
@@ -131,7 +147,10 @@ fn Worker.rest(edit self, round: Size) {
 }
 
 fn Worker.leave(edit self) {
-  while @incoming.pop() is some(item) { @outgoing.push(item) }
+  // Items that go back unpopped count neither as removed nor as inserted again.
+  @counts.removed -= @hand.incoming.size()
+  @counts.inserted -= @hand.incoming.size()
+  @hand.incoming.drain(edit @hand.outgoing)
   @flush()
   Crew<T>.add_counts(@counts)
   Crew<T>.leave(@index)

@@ -33,6 +33,7 @@ fn main() {
   for size in [1, 10_000, 1_000_000] {
     Console.print("{size.with_commas()} in the queue, and {workers} threads:")
     time("one shared heap", size, workers, Options { heaps: 1, max_buffer: 1 })
+    time("one heap and buffers", size, workers, Options { heaps: 1 })
     time("many heaps", size, workers, Options { max_buffer: 1 })
     time("many heaps and buffers", size, workers, Options {})
   }

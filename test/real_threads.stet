@@ -63,5 +63,18 @@ fn main() {
     })
   }
 
+  // These have batches that are large enough for workers to borrow heaps.
+  for seed in 0..500 {
+    workers = rng.between(2, 8)
+    heaps = workers + rng.between(1, 4)
+    run(Trial {
+      jobs: rng.between(500, 3000),
+      fanout: rng.between(2, 200),
+      workers,
+      do_some_leave: rng.chance(0.5),
+      options: Options { heaps, max_buffer: rng.between(16, 200), seed },
+    })
+  }
+
   run(Trial { jobs: 1_000_000, fanout: 3, workers: 4, do_some_leave: false, options: Options {} })
 }
