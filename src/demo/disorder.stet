@@ -11,13 +11,13 @@ pub data Event { change: Change, priority: Size }
 
 // Record an insertion before it's made, and a removal after, so that no item is removed first.
 pub port Journal {
-  record(change: Change, items: [Item<Int>])
+  record(change: Change, items: [Item<u32>])
 }
 
 pub locked type Recording { pub events: List<Event> = [] }
 
 pub Recording is Journal {
-  fn record(edit self, change: Change, items: [Item<Int>]) {
+  fn record(edit self, change: Change, items: [Item<u32>]) {
     for item in items { @events.push(Event { change, priority: item.priority }) }
   }
 }
@@ -26,7 +26,7 @@ pub Recording is Journal {
 pub data Unrecorded {}
 
 pub Unrecorded is Journal {
-  fn record(self, _change: Change, _items: [Item<Int>]) {}
+  fn record(self, _change: Change, _items: [Item<u32>]) {}
 }
 
 // How many removals had each rank error, from 0 up to the worst.

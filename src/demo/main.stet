@@ -7,7 +7,7 @@ import io
 import multiqueue { Positive }
 import ./city { Side }
 import ./disorder { Disorder, Journal }
-import ./effort_map { EffortMap }
+import ./effort_map { EffortMap, Summary }
 import ./exact
 import ./invent
 import ./moves { Moves }
@@ -66,6 +66,7 @@ fn main() -> u8 {
   }
 
   check(found, expected)
+  counts = found.counts
 
   // Recording slows the workers down, so the order is measured in a search of its own.
   var recording = disorder.Recording {}
@@ -73,20 +74,23 @@ fn main() -> u8 {
     check(relaxed.search(open_streets, start, workers, options), expected)
   }
 
-  map = found.map
-  hardest = map.hardest()
+  map = expected
+  Summary { reachable_count, hardest, greatest_effort } = map.summary()
   route = map.route_to(hardest, town, limits) else panic("the hardest junction is reachable")
-  print_row("Reachable", counted(map.reachable_count(), "junction"))
-  print_row("Hardest", "{map.efforts[hardest].with_commas()} J, by {counted(route.size, "street")}")
+  print_row("Reachable", counted(reachable_count, "junction"))
+  print_row("Hardest", "{greatest_effort.with_commas()} J, by {counted(route.size, "street")}")
   print_row("Exact search", "{exact_time.ms()} ms on 1 thread")
   print_row("MultiQueue", "{time.ms()} ms on {counted(workers, "thread")}, with the same efforts")
-  print_counts(found.counts)
+  print_counts(counts)
   print_disorder(disorder.measure(recording.events))
 
   Console.print("")
-  for line in picture.text(map, town) { Console.print(line) }
+  for line in picture.text(map, town, greatest_effort) { Console.print(line) }
   Console.print("0 to 9: tenths of the hardest effort    . out of reach    ~ water")
-  if arguments.out is some(file) { io.save(file.path(), picture.bmp(map, town, route)) }
+  if arguments.out is some(file) {
+    io.save(file.path(), picture.bmp(map, town, greatest_effort, route))
+  }
+
   0
 }
 
@@ -97,7 +101,7 @@ fn timed<R: Owned, E>(work: fn() -> R fails E) -> (R, Duration) fails E {
 }
 
 fn check(found: relaxed.Search, expected: EffortMap) {
-  if found.map != expected {
+  if not found.map.agrees_with(expected) {
     fail error.other("the efforts differ from the exact search's")
   }
 

@@ -1,4 +1,5 @@
 import server/scenarios { read_file_bytes, run_command }
+import ./samples
 
 fn with_demo(scene: fn()) { scenarios.run(main, autostart: false, scene) }
 
@@ -53,8 +54,8 @@ test "a number that's out of range is refused" with scenarios {
 }
 
 test "wrong efforts and lost items are reported" {
-  expected = EffortMap { start: 0, efforts: [0, 5] }
-  wrong = EffortMap { start: 0, efforts: [0, 6] }
+  expected = samples.map_of(0, [0, 5, 7, 9])
+  wrong = samples.map_of(0, [0, 6, 7, 9])
   expect check(relaxed.Search { map: wrong, counts: multiqueue.Counts {} }, expected) fails _
   lost = multiqueue.Counts { inserted: 2, removed: 1 }
   expect check(relaxed.Search { map: expected, counts: lost }, expected) fails _

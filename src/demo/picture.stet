@@ -1,7 +1,9 @@
 // Draws an effort map, as text or as a BMP picture with one pixel for each junction.
 
+import parallel
 import ./city { City }
-import ./effort_map { EffortMap, Leg, unreachable }
+import ./effort_map { EffortMap, Leg }
+import ./efforts { unreachable }
 
 // Efforts are shown in this many equal bands, from the start to the hardest place to reach.
 const band_count = 10
@@ -10,16 +12,16 @@ fn band(effort: Int, hardest: Int) -> Int { effort * band_count / (hardest + 1) 
 
 // Samples the map on a grid of up to 64 by 32 characters. A digit is a band of effort, ~ is water,
 // and . is out of reach.
-pub fn text(map: EffortMap, city: City) -> List<Text> {
-  hardest = map.efforts[map.hardest()]
+pub fn text(map: EffortMap, city: City, hardest: Int) -> List<Text> {
   columns = min(city.side, 64)
   rows = min(city.side, 32)
   List.filled_by(rows, row => {
     var line = ""
     for column in 0..columns {
       at = row * city.side / rows * city.side + column * city.side / columns
-      if map.efforts[at] != unreachable {
-        line.add_int(band(map.efforts[at], hardest))
+      effort = map.effort_at(at)
+      if effort != unreachable {
+        line.add_int(band(effort, hardest))
       } else {
         line.add(if city.junctions[at].is_water { "~" } else { "." })
       }
@@ -42,12 +44,12 @@ const route_color: u32 = 0xe8202a
 const header_size = 54
 
 // Hills are lit from the northwest, and the route is drawn in red.
-pub fn bmp(map: EffortMap, city: City, route: [Leg]) -> List<u8> {
+pub fn bmp(map: EffortMap, city: City, hardest: Int, route: [Leg]) -> List<u8> {
   side = city.side
-  hardest = map.efforts[map.hardest()]
-  var colors = List.filled_by(map.efforts.size, at => {
-    if map.efforts[at] != unreachable {
-      shaded(band_colors[band(map.efforts[at], hardest)], city, at)
+  var colors = parallel.filled_by(city.junctions.size, at => {
+    effort = map.effort_at(at)
+    if effort != unreachable {
+      shaded(band_colors[band(effort, hardest)], city, at)
     } else if city.junctions[at].is_water {
       water_color
     } else {

@@ -5,116 +5,114 @@
 
 import multiqueue { Item }
 import parallel
-import ./effort_map { unreachable }
-import ./moves { Moves }
+import ./efforts { Efforts }
+import ./grid { Slot }
+import ./layout { Layout }
+import ./moves { Arrival, Moves }
 
-// A way of reaching a junction. Its priority is the effort, and its value is the junction.
-pub type Arrival = Item<Int>
+// An arrival is usually entered in the table as it's found, and only queued if it's the best so
+// far. One in another region is queued with this bit in its value, which is cheaper than taking
+// that region's lock too.
+const unentered: u32 = 1 << 30
 
-type Bits = Int where 0 <= it <= 30
-
-// Junctions are dealt out to the regions in blocks, so that most neighbors share a region, and yet
-// a search's frontier is spread over all of them.
-pub type Layout { junction_count: Size, region_bits: Bits, block_bits: Bits }
-
-// Gives each worker at least two regions, and each region four to eight blocks.
-pub fn Layout.new(junction_count: Size, worker_count: Int) -> Layout {
-  region_bits = u64(2 * worker_count - 1).bit_width()
-  block_bits = max(u64(junction_count - 1).bit_width() - region_bits - 3, 0)
-  Layout { junction_count, region_bits, block_bits }
+pub fn unentered_arrival(effort: Size, slot: Slot) -> Arrival {
+  Item { priority: effort, value: u32(slot) | unentered }
 }
 
-pub fn Layout.region_count(self) -> Int { 1 << @region_bits }
+pub fn slot_of(arrival: Arrival) -> Slot { arrival.value % unentered }
 
-pub fn Layout.region_of(self, junction: Int) -> Int {
-  (junction >> @block_bits) & (@region_count() - 1)
-}
+// The arrivals that are worth queueing are the first `count`. The rest are room for more.
+pub type Found { arrivals: List<Arrival>, count: Size }
 
-// Where a junction is in its region's list.
-fn Layout.slot_of(self, junction: Int) -> Int {
-  block = junction >> (@block_bits + @region_bits)
-  (block << @block_bits) | (junction & ((1 << @block_bits) - 1))
-}
-
-pub data Expansion {
-  // The arrivals that were the best so far at their junctions, and so have to be queued.
-  improved: List<Arrival> = [],
-
-  // The arrivals in other regions, which have yet to be offered there.
-  crossing: List<Arrival> = [],
-}
+pub fn Found.new() -> Found { Found { arrivals: [], count: 0 } }
+pub fn Found.all(self) -> [Arrival] { @arrivals[..@count] }
+pub fn Found.clear(edit self) { @count = 0 }
 
 // The List that `new` returns provides this, and the first argument picks a region.
 pub port Regions {
-  // Records an arrival and returns true, if it's the best so far at its junction.
-  offer(region: Int, arrival: Arrival) -> Bool
-
   // Follows each street out of these arrivals' junctions, skipping arrivals that have been beaten.
   // Returns how many of the junctions had been expanded before, with an effort that was too high.
-  expand(region: Int, arrivals: [Arrival], moves: Moves, edit out: Expansion) -> Size
+  expand(region: Int, arrivals: [Arrival], moves: Moves, edit found: Found) -> Size
 }
 
-// An entry is twice the effort, plus 1 once the junction has been expanded.
-const never_reached = Int.max_value() - 1
+pub locked type Region {
+  layout: Layout,
+  efforts: Efforts,
 
-pub locked type Region { layout: Layout, entries: List<Int> }
+  // This keeps neighboring regions out of each other's cache lines.
+  _padding: [u8; 128] = [0; 128],
+}
 
 pub fn new(layout: Layout) -> List<Region> {
-  size = layout.slot_of(layout.junction_count - 1) | ((1 << layout.block_bits) - 1)
-  List.filled_by(layout.region_count(), _ => {
-    Region { layout, entries: List.filled(size + 1, never_reached) }
-  })
+  var all = List<Region>()
+  tables = parallel.filled_by(layout.region_count(), at => Efforts.new(layout.region_size(at)))
+  for efforts in take tables { all.push(Region { layout, efforts }) }
+  all
+}
+
+pub fn into_efforts(take regions: List<Region>) -> List<Efforts> {
+  var all = List<Efforts>()
+  for edit region in regions { all.push(replace(edit region.efforts, Efforts.new(0))) }
+  all
 }
 
 pub Region is Regions {
-  fn offer(edit self, _region: Int, arrival: Arrival) -> Bool {
-    improve(edit @entries[@layout.slot_of(arrival.value)], arrival.priority)
-  }
-
-  fn expand(
-    edit self,
-    region: Int,
-    arrivals: [Arrival],
-    moves: Moves,
-    edit out: Expansion,
-  ) -> Size {
-    // Most of these entries were last written by another core, so fetch them side by side.
-    layout = @layout
-    for arrival in arrivals {
-      slot = layout.slot_of(arrival.value)
-      for row in -1..=1 { @entries.prefetch(slot + row * moves.side) }
-    }
-
-    var redone = 0
-    for arrival in arrivals {
-      edit entry = @entries[layout.slot_of(arrival.value)]
-      if entry >> 1 < arrival.priority { continue }
-      redone += entry & 1
-      entry |= 1
-      moves.each_from(arrival.value, (junction, effort) => {
-        next = Item { priority: arrival.priority + effort, value: junction }
-        if layout.region_of(junction) != region {
-          out.crossing.push(next)
-        } else if improve(edit @entries[layout.slot_of(junction)], next.priority) {
-          out.improved.push(next)
-        }
-      })
-    }
-
+  fn expand(edit self, region: Int, arrivals: [Arrival], moves: Moves, edit found: Found) -> Size {
+    found.arrivals.grow_to(found.count + 4 * arrivals.size, Item { priority: 0, value: 0 })
+    (redone, count) = expand_all(
+      edit @efforts,
+      @layout,
+      region,
+      arrivals,
+      moves,
+      edit found.arrivals[found.count..],
+    )
+    found.count += count
     redone
   }
 }
 
-fn improve(edit entry: Int, effort: Int) -> Bool {
-  if effort >= entry >> 1 { return false }
-  entry = 2 * effort + (entry & 1)
-  true
-}
+simd fn expand_all(
+  edit table: Efforts,
+  layout: Layout,
+  region: Int,
+  arrivals: [Arrival],
+  moves: Moves,
+  edit out: [Arrival],
+) -> (Size, Size) {
+  // Most of these entries were last written by another core, so fetch them side by side.
+  for arrival in arrivals {
+    slot = slot_of(arrival)
+    table.prefetch_around(layout.place_of(slot), moves.grid.steps_from(slot))
+  }
 
-// Returns each junction's effort, in the junctions' own order.
-pub fn efforts(regions: [Region], layout: Layout) -> List<Int> {
-  parallel.filled_by(layout.junction_count, junction => {
-    entry = regions[layout.region_of(junction)].entries[layout.slot_of(junction)]
-    if entry == never_reached { unreachable } else { entry >> 1 }
-  })
+  var redone = 0, count = 0
+  for arrival in arrivals {
+    slot = slot_of(arrival)
+    place = layout.place_of(slot)
+    effort: Size = arrival.priority
+    is_best = if arrival.value < unentered {
+      table.get(place) == effort
+    } else {
+      table.improve(place, effort)
+    }
+
+    if not is_best { continue }
+    redone += Int(table.mark_expanded(place))
+    count += moves.follow(slot, effort, edit out[count..count + 4])
+  }
+
+  var kept = 0
+  for at in 0..count {
+    arrival = out[at]
+    if layout.region_of(arrival.value) == region {
+      out[kept] = arrival
+      kept += Int(table.improve(layout.place_of(arrival.value), arrival.priority))
+    } else {
+      out[kept] = unentered_arrival(arrival.priority, arrival.value)
+      kept += 1
+    }
+  }
+
+  (redone, kept)
 }

@@ -1,12 +1,24 @@
-test "every junction has an entry of its own" {
-  layout = Layout.new(each(1, 2, 63, 64, 65, 1000, 4097), each(1, 3, 4, 256))
-  var table = new(layout)
-  with Regions = edit table {
-    for junction in 1..layout.junction_count {
-      expect Regions.offer(layout.region_of(junction), Item { priority: junction, value: junction })
-    }
-  }
+import ./city { City, Junction }
+import ./streets { Limits, Street }
 
-  expect efforts(table, layout)
-    == List.filled_by(layout.junction_count, i => if i == 0 { unreachable } else { i })
+test "only a new best arrival is followed, and a second one counts as redone" {
+  street = Street { meters: 10 }
+  junctions = List.filled(4, Junction { height_mm: 0, east: street, south: street })
+  open = Moves.of(City { side: 2, junctions }, Limits { uphill: 0, downhill: 0, curb_mm: 0 })
+  base = each(0, (1 << 31) - 100, 1 << 40)
+  with Regions = new(Layout.new(open.grid.slot_count(), 1)) {
+    var found = Found.new()
+    expect Regions.expand(0, [unentered_arrival(base + 9, 0)], open, edit found) == 0
+    expect found.all().map(arrival => arrival.priority - base) == [129, 129]
+    beaten = copy found.all()
+    found.clear()
+
+    expect Regions.expand(0, [unentered_arrival(base + 9, 0)], open, edit found) == 0
+    expect found.all().is_empty()
+    expect Regions.expand(0, [unentered_arrival(base, 0)], open, edit found) == 1
+    expect found.all().map(arrival => arrival.priority - base) == [120, 120]
+    found.clear()
+
+    expect Regions.expand(0, beaten, open, edit found) == 0 and found.all().is_empty()
+  }
 }

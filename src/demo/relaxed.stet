@@ -5,11 +5,12 @@
 // exact, provided that the queue loses nothing and doesn't finish early.
 
 import cores
-import multiqueue { Item, Worker }
+import multiqueue { Worker }
 import ./disorder { Journal }
 import ./effort_map { EffortMap }
-import ./moves { Moves }
-import ./regions { Arrival, Expansion, Layout, Regions }
+import ./layout { Layout }
+import ./moves { Arrival, Moves }
+import ./regions { Found, Regions, slot_of }
 
 // The upper limit is the most threads that `cores.each` starts.
 pub type WorkerCount = Int where 1 <= it <= 256
@@ -23,49 +24,44 @@ pub fn search(
   workers: WorkerCount,
   options: multiqueue.Options,
 ) -> Search {
-  require start < moves.junction_count()
+  require start < moves.grid.junction_count()
 
-  layout = Layout.new(moves.junction_count(), workers)
-  first: Arrival = Item { priority: 0, value: start }
-  var table = regions.new(layout)
+  shares = Layout.new(moves.grid.slot_count(), workers)
+  first = regions.unentered_arrival(0, moves.grid.slot_of(start))
+  var table = regions.new(shares)
   counts = with Regions = edit table, multiqueue.Queue = multiqueue.new(workers, [first], options) {
-    _ = Regions.offer(layout.region_of(start), first)
     Journal.record(:inserted, [first])
     cores.each(
       workers,
-      _ => multiqueue.join((edit worker: Worker<Int>) => explore(edit worker, moves, layout)),
+      _ => multiqueue.join((edit worker: Worker<u32>) => explore(edit worker, moves, shares)),
     )
-    multiqueue.counts<Int>()
+    multiqueue.counts<u32>()
   }
 
-  Search { map: EffortMap { start, efforts: regions.efforts(table, layout) }, counts }
+  Search { map: EffortMap.new(start, moves.grid, shares, regions.into_efforts(table)), counts }
 }
 
-fn explore(edit worker: Worker<Int>, moves: Moves, layout: Layout) {
-  var batch = List<Arrival>(), found = Expansion {}
-  var by_region = List.filled(layout.region_count(), List<Arrival>())
+simd fn explore(edit worker: Worker<u32>, moves: Moves, shares: Layout) {
+  var batch = List<Arrival>(), found = Found.new()
+  var by_region = List.filled(shares.region_count(), List<Arrival>())
   while worker.pop_batch(edit batch) {
     Journal.record(:removed, batch)
     for arrival in batch {
-      moves.prefetch(arrival.value)
-      by_region[layout.region_of(arrival.value)].push(arrival)
+      moves.prefetch(slot_of(arrival))
+      by_region[shares.region_of(slot_of(arrival))].push(arrival)
     }
 
     // Starting at different regions keeps the workers from queueing up behind each other.
-    first_region = layout.region_of(batch[0].value)
+    first_region = shares.region_of(slot_of(batch[0]))
     for step in 0..by_region.size {
-      region = (first_region + step) % by_region.size
+      region = (first_region + step) & (by_region.size - 1)
       if by_region[region].is_empty() { continue }
       worker.mark_redone(Regions.expand(region, by_region[region], moves, edit found))
       by_region[region].clear()
     }
 
-    while found.crossing.pop() is some(arrival) {
-      if Regions.offer(layout.region_of(arrival.value), arrival) { found.improved.push(arrival) }
-    }
-
-    Journal.record(:inserted, found.improved)
-    for arrival in found.improved { worker.push(arrival.priority, arrival.value) }
-    found.improved.clear()
+    Journal.record(:inserted, found.all())
+    for arrival in found.all() { worker.push(arrival.priority, arrival.value) }
+    found.clear()
   }
 }

@@ -1,4 +1,6 @@
-import ./samples { SmallSide, sample }
+import ./invent
+import ./samples { Sample, SmallSide, efforts_of, sample }
+import ./streets { Limits }
 
 with Journal = disorder.Unrecorded {}
 
@@ -15,8 +17,15 @@ test "in any order of the threads, the efforts are the model's" (
   moves = Moves.of(given.city, given.limits)
   options = multiqueue.Options { heaps, max_buffer, seed }
   found = simulate(only: [], () => search(moves, given.start, workers, options))
-  expect found.map.efforts == given.efforts()
+  expect efforts_of(found.map, given.city) == given.efforts()
   expect found.counts.removed == found.counts.inserted
+}
+
+test "it agrees with a plain search on an invented city of several panels" {
+  limits = Limits { uphill: 6, downhill: 8, curb_mm: 30 }
+  given = Sample { city: invent.city(70, 1), limits, start: invent.quay(70, 1) }
+  found = search(Moves.of(given.city, limits), given.start, each(1, 4), multiqueue.Options {})
+  expect efforts_of(found.map, given.city) == given.plain_search()
 }
 
 test "work is redone only when the order is loose" {
@@ -28,7 +37,7 @@ test "work is redone only when the order is loose" {
     expect in_order.counts.redone == 0
 
     loose = search(moves, given.start, 1, multiqueue.Options { heaps: 16 })
-    expect loose.map.efforts == given.efforts()
+    expect efforts_of(loose.map, given.city) == given.efforts()
     redone_when_loose += loose.counts.redone
   }
 

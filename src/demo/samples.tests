@@ -2,6 +2,10 @@
 
 import random
 import ./city { City, Direction, Junction }
+import ./effort_map { EffortMap }
+import ./efforts { Efforts }
+import ./grid { Grid }
+import ./layout { Layout }
 import ./streets { Limits, Obstacle, Street, Surface }
 
 pub type SmallSide = Int where 1 <= it <= 7
@@ -35,6 +39,24 @@ fn street(edit rng: random.Rng) -> Street? {
   }
 
   Street { meters: u8(10 * rng.between(1, 2)), surface: Surface.all[rng.below(3)], obstacle }
+}
+
+// A map with these efforts, which are in the order of the junctions.
+pub fn map_of(start: Size, all: [Int], min_regions: Int = 1) -> EffortMap {
+  slots = Grid.new(all.size.isqrt())
+  shares = Layout.new(slots.slot_count(), min_regions)
+  var regions = List.filled_by(shares.region_count(), at => Efforts.new(shares.region_size(at)))
+  for junction, effort in all {
+    slot = slots.slot_of(junction)
+    if effort == efforts.unreachable { continue }
+    _ = regions[shares.region_of(slot)].improve(shares.place_of(slot), effort)
+  }
+
+  EffortMap.new(start, slots, shares, regions)
+}
+
+pub fn efforts_of(map: EffortMap, town: City) -> List<Int> {
+  List.filled_by(town.junctions.size, junction => map.effort_at(junction))
 }
 
 pub data Link { from: Int, direction: Direction, to: Int, effort: Int }
@@ -84,6 +106,26 @@ pub fn Sample.efforts(self) -> List<Int> {
     for link in links {
       if best[link.from] < best[link.to] - link.effort {
         best[link.to] = best[link.from] + link.effort
+      }
+    }
+  }
+
+  best
+}
+
+// Dijkstra's search with a binary heap, for cities that are too large for the slow model.
+pub fn Sample.plain_search(self) -> List<Int> {
+  var best = List.filled(@city.junctions.size, Int.max_value()), arrivals = Heap<(Int, Int)>()
+  best[@start] = 0
+  arrivals.push((0, @start), (a, b) => a < b)
+  while arrivals.pop((a, b) => a < b) is some((effort, from)) {
+    if effort > best[from] { continue }
+    for way in Direction.all {
+      next = effort + (@city.effort(from, way, @limits) else continue)
+      to = from + city.offset(way, @city.side)
+      if next < best[to] {
+        best[to] = next
+        arrivals.push((next, to), (a, b) => a < b)
       }
     }
   }

@@ -1,0 +1,29 @@
+type Place = Int where 0 <= it < 3
+type Scale = small | at_the_limit | huge
+type Step = improve(Place, Scale, u8) | expand(Place)
+
+fn effort_of(scale: Scale, amount: u8) -> Size {
+  match scale {
+    :small => amount
+    :at_the_limit => too_large - 2 + amount % 5
+    :huge => (1 << 50) + amount
+  }
+}
+
+test "efforts of any size agree with a plain list" (steps: List<Step>) {
+  var table = Efforts.new(3), model = [unreachable; 3], expanded = [false; 3]
+  for step in steps {
+    match step {
+      :improve(place, scale, amount) => {
+        effort = effort_of(scale, amount)
+        expect table.improve(place, effort) == (effort < model[place])
+        model[place] = min(model[place], effort)
+      }
+      :expand(place) => expect table.mark_expanded(place) == replace(edit expanded[place], true)
+    }
+
+    for place in 0..3 { expect table.get(place) == model[place] }
+    reached = model.filter(effort => effort != unreachable)
+    expect table.survey(0, 3) == Survey { reached: reached.size, greatest: reached.max() else 0 }
+  }
+}

@@ -1,0 +1,64 @@
+// Where the searches keep each junction's data.
+//
+// A search's frontier is a long ring, so row by row it would touch a new cache line and a new page
+// with almost every step north or south. So the city is cut into narrow *panels* that run from
+// north to south, and those into *strips* of four rows, which are stored a column at a time. A
+// cache line then holds a small square of junctions, and a page holds a larger one.
+
+import ./city { Side }
+
+pub const panel_width = 32
+pub const strip_height = 4
+pub const strip_size = panel_width * strip_height
+
+// A position in that order. Those beyond the city's east and south edges aren't used.
+pub type Slot = Int where 0 <= it < 1 << 30
+
+// What to add to a slot to get its neighbors', in the order of Direction.all.
+pub type Steps = [i32; 4]
+
+pub type Grid {
+  pub readonly side: Side,
+  pub readonly panel_size: Size,
+
+  // They're the same for each strip.
+  steps: [Steps; strip_size],
+}
+
+pub fn Grid.new(side: Side) -> Grid {
+  panel_size = side.round_up(strip_height) * panel_width
+  to_next_panel = panel_size - (strip_size - strip_height)
+  to_next_strip = strip_size - (strip_height - 1)
+  var steps = [[i32(0); 4]; strip_size]
+  for at in 0..strip_size {
+    (column, row) = (at / strip_height, at % strip_height)
+    steps[at] = [
+      i32(if column == panel_width - 1 { to_next_panel } else { strip_height }),
+      i32(if row == strip_height - 1 { to_next_strip } else { 1 }),
+      i32(if column == 0 { -to_next_panel } else { -strip_height }),
+      i32(if row == 0 { -to_next_strip } else { -1 }),
+    ]
+  }
+
+  Grid { side, panel_size, steps }
+}
+
+pub fn Grid.junction_count(self) -> Size { @side * @side }
+pub fn Grid.slot_count(self) -> Size { @side.ceil_div(panel_width) * @panel_size }
+
+pub fn Grid.slot_of(self, junction: Size) -> Slot {
+  require junction < @junction_count()
+
+  (x, y) = (junction % @side, junction / @side)
+  strip = x / panel_width * @panel_size + y / strip_height * strip_size
+  strip + x % panel_width * strip_height + y % strip_height
+}
+
+// Returns none if the slot isn't used.
+pub fn Grid.junction_at(self, slot: Slot) -> Size? {
+  x = slot / @panel_size * panel_width + slot % strip_size / strip_height
+  y = slot % @panel_size / strip_size * strip_height + slot % strip_height
+  if x < @side and y < @side { y * @side + x } else { none }
+}
+
+pub inline fn Grid.steps_from(self, slot: Slot) -> Steps { @steps[slot % strip_size] }

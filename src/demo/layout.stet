@@ -1,0 +1,33 @@
+// Divides a city's slots among some regions, so that each region can have a lock of its own.
+
+import ./grid { Slot }
+
+type Bits = Int where 0 <= it <= 30
+
+// Slots are dealt out to the regions in blocks, so that most neighbors share a region, and yet a
+// search's frontier is spread over all of them.
+pub type Layout { pub readonly slot_count: Size, region_bits: Bits, block_bits: Bits }
+
+// Makes at least this many regions, and gives each about four to eight blocks.
+pub fn Layout.new(slot_count: Size, min_regions: Int) -> Layout {
+  region_bits = u64(min_regions - 1).bit_width()
+  block_bits = max(u64(slot_count - 1).bit_width() - region_bits - 3, 0)
+  Layout { slot_count, region_bits, block_bits }
+}
+
+pub fn Layout.region_count(self) -> Int { 1 << @region_bits }
+pub fn Layout.block_size(self) -> Size { 1 << @block_bits }
+
+pub fn Layout.region_size(self, region: Int) -> Size {
+  round_size = @block_size() * @region_count()
+  in_last_round = (@slot_count % round_size - region * @block_size()).clamp(0, @block_size())
+  @slot_count / round_size * @block_size() + in_last_round
+}
+
+pub fn Layout.region_of(self, slot: Slot) -> Int { (slot >> @block_bits) & (@region_count() - 1) }
+
+// Where a slot is in its region.
+pub fn Layout.place_of(self, slot: Slot) -> Slot {
+  round = slot >> (@block_bits + @region_bits)
+  (round << @block_bits) | (slot & (@block_size() - 1))
+}
