@@ -1,51 +1,23 @@
-// Measures how far out of order a queue's removals were, by recording them and replaying the
-// record.
+// Measures how far out of order a queue's removals were, by replaying a record of them.
 //
 // A removal's *rank error* is how many more urgent items it passed over, including those in the
 // workers' insertion buffers. It's always 0 for an exact queue on one thread.
 
-import multiqueue { Item }
-
-pub type Change = inserted | removed
-pub data Event { change: Change, priority: Size }
-
-// Record an insertion before it's made, and a removal after, so that no item is removed first.
-pub port Journal {
-  record(change: Change, items: [Item<u32>])
-}
-
-pub locked type Recording { pub events: List<Event> = [] }
-
-pub Recording is Journal {
-  fn record(edit self, change: Change, items: [Item<u32>]) {
-    for item in items { @events.push(Event { change, priority: item.priority }) }
-  }
-}
-
-// For a search that's being timed. It has no lock for the workers to compete for.
-pub data Unrecorded {}
-
-pub Unrecorded is Journal {
-  fn record(self, _change: Change, _items: [Item<u32>]) {}
-}
+import multiqueue
+import ./journal { Log }
 
 // How many removals had each rank error, from 0 up to the worst.
 pub data Disorder { removals: List<Int> }
 
-pub fn measure(events: [Event]) -> Disorder {
-  highest = events.max_by(event => event.priority)?.priority else return Disorder { removals: [] }
-  var waiting = Census.new(highest), removals = List<Int>()
-  for event in events {
-    match event.change {
-      :inserted => waiting.add(event.priority, 1)
-      :removed => {
-        waiting.add(event.priority, -1)
-        rank_error = waiting.count_below(event.priority)
-        removals.grow_to(rank_error + 1, 0)
-        removals[rank_error] += 1
-      }
-    }
-  }
+pub simd fn measure(logs: [Log]) -> Disorder {
+  var waiting = Census.new(journal.highest(logs)), removals = List<Int>()
+  journal.replay(logs, (change, base, offsets) => match change {
+    :inserted => for offset in offsets { waiting.insert(base + offset) }
+    :removed => waiting.remove_batch(base, offsets, rank_error => {
+      if rank_error >= removals.size { removals.grow_to(rank_error + 1, 0) }
+      removals[rank_error] += 1
+    })
+  })
 
   Disorder { removals }
 }
@@ -62,28 +34,85 @@ pub fn Disorder.percentile(self, percent: multiqueue.Percent) -> Int? {
   none
 }
 
-// Counts the waiting items by priority, in a Fenwick tree. Node n covers the lowest_bit(n)
-// priorities just below n.
-type Census { nodes: List<Int> }
+const group_size = 256
 
-fn Census.new(highest: Size) -> Census { Census { nodes: List.filled(highest + 1, 0) } }
+// Counts the waiting items by priority. One removal's priority is usually close to the last one's,
+// so its rank is found by counting only what lies between them.
+type Census {
+  counts: List<u32>,
 
-fn Census.add(edit self, priority: Size, change: Int) {
-  var node: Int = priority + 1
-  while node < @nodes.size {
-    @nodes[node] += change
-    node += lowest_bit(node)
+  // The totals of each `group_size` counts, for crossing a long way.
+  groups: List<Int>,
+  cursor: Size = 0,
+  below_cursor: Int = 0,
+
+  // Scratch space for `remove_batch`.
+  ranks: List<Int> = [],
+}
+
+fn Census.new(highest: Size) -> Census {
+  Census { counts: List.filled(highest + 1, 0), groups: List.filled(highest / group_size + 1, 0) }
+}
+
+inline fn Census.insert(edit self, priority: Size) {
+  @counts[priority] += 1
+  @groups[priority / group_size] += 1
+  @below_cursor += Int(priority < @cursor)
+}
+
+// Removes the items in order, and tells `note` how many more urgent ones were waiting for each.
+inline fn Census.remove_batch(edit self, base: Size, offsets: [u16], note: fn(Int)) {
+  span = Int(offsets[offsets.size - 1]) + 1
+  if span > 8 * offsets.size or not offsets.is_sorted() {
+    for offset in offsets {
+      @move_cursor(base + offset)
+      note(@below_cursor)
+      @forget(base + offset)
+    }
+
+    return
+  }
+
+  // One pass gives the rank of each priority as the batch began, with no branch to mispredict. By
+  // an item's turn, those before it have gone too, though any that tie with it were never counted.
+  @move_cursor(base)
+  @ranks.grow_to(span, 0)
+  var rank = @below_cursor, gone = 0, previous: u16 = 0
+  for offset, count in @counts[base..base + span] {
+    @ranks[offset] = rank
+    rank += count
+  }
+
+  for at, offset in offsets {
+    gone = max(gone, at * Int(offset != previous))
+    previous = offset
+    note(@ranks[offset] - gone)
+    @forget(base + offset)
   }
 }
 
-fn Census.count_below(self, priority: Size) -> Int {
-  var node: Int = priority, count = 0
-  while node > 0 {
-    count += @nodes[node]
-    node -= lowest_bit(node)
-  }
-
-  count
+// The item can't be below the cursor.
+inline fn Census.forget(edit self, priority: Size) {
+  @counts[priority] -= 1
+  @groups[priority / group_size] -= 1
 }
 
-fn lowest_bit(n: Int) -> Int { n & -n }
+inline fn Census.move_cursor(edit self, priority: Size) {
+  if priority >= @cursor {
+    @below_cursor += @count_between(@cursor, priority)
+  } else {
+    @below_cursor -= @count_between(priority, @cursor)
+  }
+
+  @cursor = priority
+}
+
+// Counts the items from `low` up to but not including `high`.
+inline fn Census.count_between(self, low: Size, high: Size) -> Int {
+  if high - low <= group_size { return total(@counts[low..high]) }
+  (first, last) = (low.ceil_div(group_size), high / group_size)
+  ends = total(@counts[low..first * group_size]) + total(@counts[last * group_size..high])
+  ends + @groups[first..last].sum()
+}
+
+inline fn total(counts: [u32]) -> Int { counts.sum(count => Int(count)) }

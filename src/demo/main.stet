@@ -5,11 +5,13 @@ import cores
 import error
 import io
 import multiqueue { Positive }
+import tasks
 import ./city { Side }
-import ./disorder { Disorder, Journal }
+import ./disorder { Disorder }
 import ./effort_map { EffortMap, Summary }
 import ./exact
 import ./invent
+import ./journal { Journal, Log, Recording }
 import ./moves { Moves }
 import ./picture
 import ./relaxed { WorkerCount }
@@ -60,29 +62,25 @@ fn main() -> u8 {
     "{limits.uphill}% up, {limits.downhill}% down, {limits.curb_mm} mm curbs, no stairs",
   )
 
-  (expected, exact_time) = timed(() => exact.search(open_streets, start))
-  (found, time) = with Journal = disorder.Unrecorded {} {
+  // Recording slows the workers down, so the order is measured in a search of its own.
+  var recording = Recording.new()
+  recorded = with Journal = edit recording { relaxed.search(open_streets, start, workers, options) }
+  (map, exact_time, measured) =
+    check_and_measure(recorded, journal.into_logs(recording), open_streets, start)
+  (found, time) = with Journal = journal.Unrecorded {} {
     timed(() => relaxed.search(open_streets, start, workers, options))
   }
 
-  check(found, expected)
-  counts = found.counts
+  check(found, map)
 
-  // Recording slows the workers down, so the order is measured in a search of its own.
-  var recording = disorder.Recording {}
-  with Journal = edit recording {
-    check(relaxed.search(open_streets, start, workers, options), expected)
-  }
-
-  map = expected
   Summary { reachable_count, hardest, greatest_effort } = map.summary()
   route = map.route_to(hardest, town, limits) else panic("the hardest junction is reachable")
   print_row("Reachable", counted(reachable_count, "junction"))
   print_row("Hardest", "{greatest_effort.with_commas()} J, by {counted(route.size, "street")}")
   print_row("Exact search", "{exact_time.ms()} ms on 1 thread")
   print_row("MultiQueue", "{time.ms()} ms on {counted(workers, "thread")}, with the same efforts")
-  print_counts(counts)
-  print_disorder(disorder.measure(recording.events))
+  print_counts(found.counts)
+  print_disorder(measured)
 
   Console.print("")
   for line in picture.text(map, town, greatest_effort) { Console.print(line) }
@@ -92,6 +90,23 @@ fn main() -> u8 {
   }
 
   0
+}
+
+// Returns the exact search's map and time, and the disorder of a recorded search that agrees with
+// it. The exact search only uses one core, so the record is replayed on another.
+fn check_and_measure(
+  take recorded: relaxed.Search,
+  take logs: List<Log>,
+  open_streets: Moves,
+  start: Size,
+) -> (EffortMap, Duration, Disorder) {
+  ((map, time), measured) = tasks.all(
+    () => timed(() => exact.search(open_streets, start)),
+    () => cores.compute(() => disorder.measure(logs)) else fail error.other("it was canceled"),
+  )
+
+  check(recorded, map)
+  (map, time, measured)
 }
 
 fn timed<R: Owned, E>(work: fn() -> R fails E) -> (R, Duration) fails E {

@@ -6,8 +6,8 @@
 
 import cores
 import multiqueue { Worker }
-import ./disorder { Journal }
 import ./effort_map { EffortMap }
+import ./journal { Journal, Log }
 import ./layout { Layout }
 import ./moves { Arrival, Moves }
 import ./regions { Found, Regions, slot_of }
@@ -30,7 +30,9 @@ pub fn search(
   first = regions.unentered_arrival(0, moves.grid.slot_of(start))
   var table = regions.new(shares)
   counts = with Regions = edit table, multiqueue.Queue = multiqueue.new(workers, [first], options) {
-    Journal.record(:inserted, [first])
+    var log = Log.new()
+    log.record(:inserted, [first])
+    Journal.hand_in(edit log)
     cores.each(
       workers,
       _ => multiqueue.join((edit worker: Worker<u32>) => explore(edit worker, moves, shares)),
@@ -42,10 +44,10 @@ pub fn search(
 }
 
 simd fn explore(edit worker: Worker<u32>, moves: Moves, shares: Layout) {
-  var batch = List<Arrival>(), found = Found.new()
+  var batch = List<Arrival>(), found = Found.new(), log = Log.new()
   var by_region = List.filled(shares.region_count(), List<Arrival>())
   while worker.pop_batch(edit batch) {
-    Journal.record(:removed, batch)
+    log.record(:removed, batch)
     for arrival in batch {
       moves.prefetch(slot_of(arrival))
       by_region[shares.region_of(slot_of(arrival))].push(arrival)
@@ -60,8 +62,10 @@ simd fn explore(edit worker: Worker<u32>, moves: Moves, shares: Layout) {
       by_region[region].clear()
     }
 
-    Journal.record(:inserted, found.all())
+    log.record(:inserted, found.all())
     for arrival in found.all() { worker.push(arrival.priority, arrival.value) }
     found.clear()
   }
+
+  Journal.hand_in(edit log)
 }

@@ -2,7 +2,7 @@ import ./invent
 import ./samples { Sample, SmallSide, efforts_of, sample }
 import ./streets { Limits }
 
-with Journal = disorder.Unrecorded {}
+with Journal = journal.Unrecorded {}
 
 type Few = Int where 1 <= it <= 4
 
@@ -47,17 +47,21 @@ test "work is redone only when the order is loose" {
 test "the journal has each item's insertion, and later its removal" (side: SmallSide, seed: u16) {
   given = sample(side, seed)
   moves = Moves.of(given.city, given.limits)
-  var recording = disorder.Recording {}, waiting = List<Int>()
+  var recording = journal.Recording.new(), waiting = List<Int>()
   found = with Journal = edit recording {
     simulate(only: [], () => search(moves, given.start, 3, multiqueue.Options { max_buffer: 2 }))
   }
 
-  for event in recording.events {
-    match event.change {
-      :inserted => waiting.push(event.priority)
-      :removed => _ = waiting.remove(waiting.find(event.priority) else panic("it isn't waiting"))
+  var events = 0
+  journal.replay(journal.into_logs(recording), (change, base, offsets) => {
+    events += offsets.size
+    for offset in offsets {
+      match change {
+        :inserted => waiting.push(base + offset)
+        :removed => _ = waiting.remove(waiting.find(base + offset) else panic("it isn't waiting"))
+      }
     }
-  }
+  })
 
-  expect waiting.is_empty() and recording.events.size == 2 * found.counts.inserted
+  expect waiting.is_empty() and events == 2 * found.counts.inserted
 }
