@@ -1,5 +1,7 @@
 // A square grid of junctions, and the streets between neighbors.
 
+import parallel
+import ./junctions { Junction, PackedJunction }
 import ./streets { Limits, Street }
 
 // The largest side whose picture fits in a BMP file.
@@ -16,16 +18,10 @@ pub fn Direction.opposite(self) -> Direction {
   }
 }
 
-// A junction holds its streets to the east and the south, and its neighbors hold the other two.
-pub data Junction {
-  height_mm: i32,
-  east: Street? = none,
-  south: Street? = none,
-  is_water: Bool = false,
-}
-
 // Junctions are numbered row by row, from the northwest corner.
-pub data City { side: Side, junctions: List<Junction> } where junctions.size == side * side
+pub data City { side: Side, junctions: List<PackedJunction> } where junctions.size == side * side
+
+pub fn City.junction(self, at: Size) -> Junction { @junctions[at].unpacked() }
 
 // A way out of a junction.
 pub data Exit { to: Size, street: Street, rise: streets.Rise }
@@ -36,13 +32,13 @@ pub fn City.exit(self, from: Size, direction: Direction) -> Exit? {
   to = from + offset(direction, @side)
   if not (0 <= to < @junctions.size) { return none }
   street = try match direction {
-    :east => if to % @side > 0 { @junctions[from].east } else { none }
-    :south => @junctions[from].south
-    :west => if from % @side > 0 { @junctions[to].east } else { none }
-    :north => @junctions[to].south
+    :east => if to % @side > 0 { @junction(from).east } else { none }
+    :south => @junction(from).south
+    :west => if from % @side > 0 { @junction(to).east } else { none }
+    :north => @junction(to).south
   }
 
-  Exit { to, street, rise: Int(@junctions[to].height_mm) - @junctions[from].height_mm }
+  Exit { to, street, rise: @junctions[to].height_mm() - @junctions[from].height_mm() }
 }
 
 // Returns the effort of leaving a junction, or none if there's no street that the user can take.
@@ -64,5 +60,14 @@ pub fn offset(direction: Direction, side: Side) -> Int {
 }
 
 pub fn City.street_count(self) -> Int {
-  @junctions.sum(junction => Int(junction.east is not none) + Int(junction.south is not none))
+  parallel.filled_by(@side, y => count_streets(@junctions.chunk(y, @side))).sum()
+}
+
+simd fn count_streets(row: [PackedJunction]) -> Int {
+  var count = 0
+  for here in row {
+    count += Int(here.east().meters() > 0) + Int(here.south().meters() > 0)
+  }
+
+  count
 }

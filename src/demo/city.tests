@@ -1,8 +1,9 @@
+import ./samples
+
 test "a street runs both ways, and none leaves the grid" {
   street = Street { meters: 10 }
-  junctions =
-    List.filled_by(4, i => Junction { height_mm: i32(100 * i), east: street, south: street })
-  city = City { side: 2, junctions }
+  all = List.filled_by(4, i => Junction { height_mm: 100 * i, east: street, south: street })
+  city = samples.city_of(all)
   exits = List.filled_by(4, from => {
     Direction.all.filter_map(way => city.exit(from, way)).map(exit => (exit.to, exit.rise))
   })

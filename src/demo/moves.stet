@@ -2,12 +2,16 @@
 
 import multiqueue { Item }
 import parallel
-import ./city { City, Direction }
-import ./grid { Grid, Slot }
+import ./city { City }
+import ./grid { Grid, Slot, panel_width, strip_height, strip_size }
+import ./junctions { StreetCode }
 import ./streets { Limits }
 
 // No street that can be taken is free, so 0 can stand for one that can't.
 const barred: u16 = 0
+
+// What `easiest` is until an open street is found.
+const none_open = u32(u16.max_value())
 
 // The efforts of leaving a junction, in the order of Direction.all. An invented street is at most
 // 20 m long, so even at a slope of 100% it takes less than a third of what these hold.
@@ -24,26 +28,100 @@ pub type Moves {
 
 pub fn Moves.of(city: City, limits: Limits) -> Moves {
   slots = Grid.new(city.side)
-  ways = parallel.filled_by(slots.slot_count(), slot => {
-    var efforts = [barred; 4]
-    from = slots.junction_at(slot) else return efforts
-    for way in Direction.all {
-      efforts[Int(way)] = u16(city.effort(from, way, limits) else barred)
-    }
-
-    efforts
+  var ways = List.filled(slots.slot_count(), [barred; 4])
+  var ranges = List.filled(city.side.ceil_div(panel_width), (u16(0), u16(0)))
+  parallel.each_index(ranges.size, panel => {
+    ranges[panel] =
+      fill_panel(edit ways.chunk(panel, slots.panel_size), city, panel * panel_width, limits)
   })
 
-  var easiest = u16.max_value(), hardest: u16 = 0
-  for efforts in ways {
-    for effort in efforts {
-      if effort != barred {
-        (easiest, hardest) = (min(easiest, effort), max(hardest, effort))
-      }
+  easiest = ranges.map(range => range.0).min() else panic("a city has a panel")
+  hardest = ranges.map(range => range.1).max() else panic("a city has a panel")
+  Moves { grid: slots, easiest, hardest, ways }
+}
+
+// One row of a panel, with a junction more at each end. Those outside the city have no streets.
+type Row {
+  heights: [i32; panel_width + 2],
+  east: [u32; panel_width + 2],
+  south: [u32; panel_width + 2],
+}
+
+const no_row = Row {
+  heights: [0; panel_width + 2],
+  east: [0; panel_width + 2],
+  south: [0; panel_width + 2],
+}
+
+inline fn read_row(city: City, left: Size, y: Size) -> Row {
+  side = city.side
+  if y >= side { return no_row }
+
+  // Each row is in another page, so the processor wouldn't fetch ahead by itself.
+  later = (y + 8) * side + left - 1
+  for k in 0..=panel_width + 8 by 8 { city.junctions.prefetch(later + k) }
+
+  var row = no_row
+  if left > 0 and left + panel_width < side and y + 1 < side {
+    cells = city.junctions[y * side + left - 1..][..panel_width + 2]
+    for k in 0..panel_width + 2 {
+      row.heights[k] = i32(cells[k].height_mm())
+      row.east[k] = cells[k].east().bits
+      row.south[k] = cells[k].south().bits
+    }
+  } else {
+    for x in max(left - 1, 0)..min(left + panel_width + 1, side) {
+      here = city.junctions[y * side + x]
+      k = x - left + 1
+      row.heights[k] = i32(here.height_mm())
+      if x + 1 < side { row.east[k] = here.east().bits }
+      if y + 1 < side { row.south[k] = here.south().bits }
     }
   }
 
-  Moves { grid: slots, easiest, hardest, ways }
+  row
+}
+
+inline fn effort(street: u32, rise: i32, limits: Limits) -> u32 {
+  StreetCode { bits: street }.effort(rise, limits)
+}
+
+// Returns the least and the greatest effort of the panel's open streets.
+simd fn fill_panel(edit panel: [Ways], city: City, left: Size, limits: Limits) -> (u16, u16) {
+  var above = no_row, row = read_row(city, left, 0)
+  var easiest = [none_open; panel_width], hardest = [u32(0); panel_width]
+  for y in 0..city.side {
+    below = read_row(city, left, y + 1)
+    var efforts = [[u32(0); panel_width]; 4]
+    for k in 0..panel_width {
+      height = row.heights[k + 1]
+      efforts[0][k] = effort(row.east[k + 1], row.heights[k + 2] - height, limits)
+      efforts[1][k] = effort(row.south[k + 1], below.heights[k + 1] - height, limits)
+      efforts[2][k] = effort(row.east[k], row.heights[k] - height, limits)
+      efforts[3][k] = effort(above.south[k + 1], above.heights[k + 1] - height, limits)
+    }
+
+    for way in 0..4 {
+      for k in 0..panel_width {
+        easiest[k] = min(easiest[k], if efforts[way][k] == 0 { none_open } else { efforts[way][k] })
+        hardest[k] = max(hardest[k], efforts[way][k])
+      }
+    }
+
+    edit strip = panel[y / strip_height * strip_size..][..strip_size]
+    for k in 0..panel_width {
+      strip[k * strip_height + y % strip_height] = [
+        u16(efforts[0][k]),
+        u16(efforts[1][k]),
+        u16(efforts[2][k]),
+        u16(efforts[3][k]),
+      ]
+    }
+
+    (above, row) = (row, below)
+  }
+
+  (u16(easiest.min() else 0), u16(hardest.max() else 0))
 }
 
 pub inline fn Moves.prefetch(self, slot: Int) { @ways.prefetch(slot) }

@@ -23,7 +23,7 @@ pub fn text(map: EffortMap, city: City, hardest: Int) -> List<Text> {
       if effort != unreachable {
         line.add_int(band(effort, hardest))
       } else {
-        line.add(if city.junctions[at].is_water { "~" } else { "." })
+        line.add(if city.junctions[at].is_water() { "~" } else { "." })
       }
     }
 
@@ -50,7 +50,7 @@ pub fn bmp(map: EffortMap, city: City, hardest: Int, route: [Leg]) -> List<u8> {
     effort = map.effort_at(at)
     if effort != unreachable {
       shaded(band_colors[band(effort, hardest)], city, at)
-    } else if city.junctions[at].is_water {
+    } else if city.junctions[at].is_water() {
       water_color
     } else {
       shaded(out_of_reach_color, city, at)
@@ -87,7 +87,7 @@ fn header(side: Int, row_size: Int) -> List<u8> {
 fn shaded(color: u32, city: City, at: Int) -> u32 {
   has_northwest = at >= city.side and at % city.side > 0
   northwest = if has_northwest { at - city.side - 1 } else { at }
-  rise_mm = Int(city.junctions[at].height_mm) - city.junctions[northwest].height_mm
+  rise_mm = city.junctions[at].height_mm() - city.junctions[northwest].height_mm()
   light_percent = (88 + rise_mm / 120).clamp(55, 100)
   var result: u32 = 0
   for shift in [0, 8, 16] {

@@ -1,10 +1,11 @@
-import ./city { City, Junction }
+import ./junctions { Junction }
+import ./samples
 import ./streets { Limits, Street }
 
 test "only a new best arrival is followed, and a second one counts as redone" {
   street = Street { meters: 10 }
-  junctions = List.filled(4, Junction { height_mm: 0, east: street, south: street })
-  open = Moves.of(City { side: 2, junctions }, Limits { uphill: 0, downhill: 0, curb_mm: 0 })
+  all = List.filled(4, Junction { height_mm: 0, east: street, south: street })
+  open = Moves.of(samples.city_of(all), Limits { uphill: 0, downhill: 0, curb_mm: 0 })
   base = each(0, (1 << 31) - 100, 1 << 40)
   with Regions = new(Layout.new(open.grid.slot_count(), 1)) {
     var found = Found.new()

@@ -1,10 +1,11 @@
 // Small, awkward cities, and a slow model of a search that shares no logic with the demo.
 
 import random
-import ./city { City, Direction, Junction }
+import ./city { City, Direction }
 import ./effort_map { EffortMap }
 import ./efforts { Efforts }
 import ./grid { Grid }
+import ./junctions { Junction }
 import ./layout { Layout }
 import ./streets { Limits, Obstacle, Street, Surface }
 
@@ -13,11 +14,11 @@ pub type SmallSide = Int where 1 <= it <= 7
 pub data Sample { city: City, limits: Limits, start: Size }
 
 // The numbers are few and round, so that routes often tie, and streets are often right at a limit.
-pub fn sample(side: SmallSide, seed: u16) -> Sample {
-  var rng = random.new(seed), junctions = List<Junction>()
+pub fn sample(side: city.Side, seed: u16) -> Sample {
+  var rng = random.new(seed), all = List<Junction>()
   for _ in 0..side * side {
-    height_mm = i32(100 * rng.below(8))
-    junctions.push(Junction { height_mm, east: street(edit rng), south: street(edit rng) })
+    height_mm = 100 * rng.below(8)
+    all.push(Junction { height_mm, east: street(edit rng), south: street(edit rng) })
   }
 
   limits = Limits {
@@ -26,7 +27,11 @@ pub fn sample(side: SmallSide, seed: u16) -> Sample {
     curb_mm: u8(20 * rng.below(3)),
   }
 
-  Sample { city: City { side, junctions }, limits, start: rng.below(side * side) }
+  Sample { city: city_of(all), limits, start: rng.below(side * side) }
+}
+
+pub fn city_of(all: [Junction]) -> City {
+  City { side: all.size.isqrt(), junctions: all.map(junction => junction.packed()) }
 }
 
 fn street(edit rng: random.Rng) -> Street? {
@@ -65,7 +70,8 @@ pub data Link { from: Int, direction: Direction, to: Int, effort: Int }
 pub fn Sample.links(self) -> List<Link> {
   side = @city.side
   var links = List<Link>()
-  for at, junction in @city.junctions {
+  for at in 0..side * side {
+    junction = @city.junction(at)
     if at % side < side - 1 and junction.east is some(east) {
       @add_link(edit links, east, at, :east, at + 1)
       @add_link(edit links, east, at + 1, :west, at)
@@ -88,7 +94,7 @@ fn Sample.add_link(
   direction: Direction,
   to: Int,
 ) {
-  rise = Int(@city.junctions[to].height_mm) - @city.junctions[from].height_mm
+  rise = @city.junction(to).height_mm - @city.junction(from).height_mm
   limit = if rise > 0 { @limits.uphill } else { @limits.downhill }
   curb = if way.obstacle is :curb(mm) { Int(mm) } else { 0 }
   if way.obstacle is :stairs or curb > @limits.curb_mm { return }
