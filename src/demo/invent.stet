@@ -5,6 +5,7 @@ import random
 import shading
 import ./city { City, Side }
 import ./junctions { PackedJunction, StreetCode, clear_code, no_street }
+import ./noise { Axis }
 import ./streets { Surface }
 
 // In junctions.
@@ -15,20 +16,24 @@ const bridge_spacing = 8 * avenue_spacing
 const river_half_width: F32 = 0.012
 
 // A thread invents this many rows at a time, and needs the ground of one more.
-const rows_per_job = 32
+const rows_per_job = 64
 
 // The same seed gives the same city, on any number of cores.
 pub fn city(side: Side, seed: Int) -> City {
   land = Land.new(side, seed)
   river = List.filled_by(side, x => land.river_at(x))
+  (across, down) = land.axes(9.0)
+  ages = noise.TurnedRows.new(across, down, side)
   var all = List.filled(side * side, PackedJunction { bits: 0 })
   all.parallel_chunks(rows_per_job * side, (first, edit rows) => {
-    var ground = Ground.new(side), below = Ground.new(side)
-    ground.survey(land, river, first / side)
+    var hills = Hills.new(land), ground = Ground.new(side), below = Ground.new(side)
+    var row_ages = List.filled(side, F32(0))
+    hills.survey(first / side, river, edit ground)
     for row in 0..rows.size / side {
       y = first / side + row
-      if y + 1 < side { below.survey(land, river, y + 1) }
-      lay_streets(edit rows.chunk(row, side), y, ground, below, seed)
+      if y + 1 < side { hills.survey(y + 1, river, edit below) }
+      ages.write(y, edit row_ages)
+      lay_streets(edit rows.chunk(row, side), y, ground, below, row_ages, seed)
       swap(edit ground, edit below)
     }
   })
@@ -53,46 +58,57 @@ fn Land.new(side: Side, seed: Int) -> Land {
   Land { side, shift_x: F32(rng.below(200)), shift_y: F32(rng.below(200)) }
 }
 
-// Smooth noise from 0 to 1, with this many bumps across the city.
-inline fn Land.noise(self, x: i32, y: i32, bumps: F32) -> F32 {
+// The axes of noise that has this many bumps across the city.
+fn Land.axes(self, bumps: F32) -> (Axis, Axis) {
   scale = bumps / F32(@side)
-  shading.noise(shading.vec2(F32(x) * scale + @shift_x, F32(y) * scale + @shift_y))
+  (Axis { scale, shift: @shift_x }, Axis { scale, shift: @shift_y })
 }
 
 // How far south the middle of the river is, as a share of the side.
-fn Land.river_at(self, x: Int) -> F32 { 0.55 + 0.25 * @noise(i32(x), 0, 4.0) }
+fn Land.river_at(self, x: Int) -> F32 {
+  (across, down) = @axes(4.0)
+  0.55 + 0.25 * noise.at(across, down, x, 0)
+}
 
-// One row of the land. A surface is its position in Surface.all.
-type Ground { heights: List<i32>, is_water: List<u8>, surfaces: List<u8> }
+type Hills { broad: noise.Rows, middling: noise.Rows, fine: noise.Rows }
+
+fn Hills.new(land: Land) -> Hills {
+  Hills { broad: land.rows(5.0), middling: land.rows(12.0), fine: land.rows(29.0) }
+}
+
+fn Land.rows(self, bumps: F32) -> noise.Rows {
+  (across, down) = @axes(bumps)
+  noise.Rows.new(across, down, @side)
+}
+
+// One row of the land. Its lists have an item for each junction, and 1 stands for water.
+type Ground { heights: List<i32>, water: List<u8> }
 
 fn Ground.new(side: Side) -> Ground {
-  Ground {
-    heights: List.filled(side, 0),
-    is_water: List.filled(side, 0),
-    surfaces: List.filled(side, 0),
-  }
+  Ground { heights: List.filled(side, 0), water: List.filled(side, 0) }
 }
 
 // Heights grow with the side, so that a city of any size has the same slopes.
-simd fn Ground.survey(edit self, land: Land, river: [F32], row: Size) {
-  require river.size == land.side, row < land.side
-  require @heights.size == land.side, @is_water.size == land.side, @surfaces.size == land.side
+simd fn Hills.survey(edit self, y: Size, river: [F32], edit ground: Ground) {
+  require ground.heights.size == river.size, ground.water.size == river.size
 
-  side = F32(land.side)
-  y = i32(row)
-  for at in 0..land.side {
-    x = i32(at)
-    from_river = shading.abs(F32(y) / side - river[at])
+  @broad.move_to(y)
+  @middling.move_to(y)
+  @fine.move_to(y)
+  side = F32(river.size)
+  southness = F32(y) / side
+  for x in 0..river.size {
+    from_river = shading.abs(southness - river[x])
     valley = shading.smoothstep(0.0, 0.3, from_river)
-    hills =
-      0.66 * land.noise(x, y, 5.0) + 0.26 * land.noise(x, y, 12.0) + 0.08 * land.noise(x, y, 29.0)
+    hills = 0.66 * @broad.get(x) + 0.26 * @middling.get(x) + 0.08 * @fine.get(x)
     height = 400.0 * side * hills * (0.1 + 0.9 * valley)
-    @heights[at] = i32(height.to_int() else panic("noise is finite"))
-    @is_water[at] = u8(from_river < river_half_width)
-    age = land.noise(y, x, 9.0)
-    @surfaces[at] = u8(age > 0.6) + u8(age > 0.75)
+    ground.heights[x] = i32(height.to_int(0, 1 << 24) else panic("noise is from 0 to 1"))
+    ground.water[x] = u8(from_river < river_half_width)
   }
 }
+
+// Older quarters have rougher streets. This is a position in Surface.all.
+fn surface_at(age: F32) -> u8 { u8(age > 0.6) + u8(age > 0.75) }
 
 // A bridge is an avenue that also crosses water.
 type Road = lane | avenue | bridge
@@ -101,27 +117,35 @@ fn southward_road(x: Size) -> Road {
   if x % bridge_spacing == 0 { :bridge } else if x % avenue_spacing == 0 { :avenue } else { :lane }
 }
 
-simd fn lay_streets(edit row: [PackedJunction], y: Size, ground: Ground, below: Ground, seed: Int) {
+simd fn lay_streets(
+  edit row: [PackedJunction],
+  y: Size,
+  ground: Ground,
+  below: Ground,
+  ages: [F32],
+  seed: Int,
+) {
+  require ages.size == row.size
+
   side = row.size
-  (heights, is_water, surfaces) =
-    (ground.heights[..side], ground.is_water[..side], ground.surfaces[..side])
-  (heights_below, is_water_below) = (below.heights[..side], below.is_water[..side])
+  (heights, water) = (ground.heights[..side], ground.water[..side])
+  (heights_below, water_below) = (below.heights[..side], below.water[..side])
   eastward_road: Road = if y % avenue_spacing == 0 { :avenue } else { :lane }
   var rng = random.stream(seed, 1 + y)
   for x in 0..side {
+    surface = surface_at(ages[x])
     var east = no_street, south = no_street
     if x + 1 < side {
-      is_wet = is_water[x] | is_water[x + 1] != 0
-      east = street(Int(heights[x + 1]) - heights[x], is_wet, eastward_road, surfaces[x], edit rng)
+      rise = Int(heights[x + 1]) - heights[x]
+      east = street(rise, water[x] | water[x + 1] != 0, eastward_road, surface, edit rng)
     }
 
     if y + 1 < side {
-      is_wet = is_water[x] | is_water_below[x] != 0
-      south =
-        street(Int(heights_below[x]) - heights[x], is_wet, southward_road(x), surfaces[x], edit rng)
+      rise = Int(heights_below[x]) - heights[x]
+      south = street(rise, water[x] | water_below[x] != 0, southward_road(x), surface, edit rng)
     }
 
-    row[x] = PackedJunction.new(heights[x], is_water[x] != 0, east, south)
+    row[x] = PackedJunction.new(heights[x], water[x] != 0, east, south)
   }
 }
 
