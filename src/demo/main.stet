@@ -5,7 +5,7 @@ import cores
 import error
 import io
 import multiqueue { Positive }
-import tasks
+import parallel
 import ./city { Side }
 import ./disorder { Disorder }
 import ./effort_map { EffortMap, Summary }
@@ -100,9 +100,9 @@ fn check_and_measure(
   open_streets: Moves,
   start: Size,
 ) -> (EffortMap, Duration, Disorder) {
-  ((map, time), measured) = tasks.all(
+  ((map, time), measured) = parallel.both_complete(
     () => timed(() => exact.search(open_streets, start)),
-    () => cores.compute(() => disorder.measure(logs)) else fail error.other("it was canceled"),
+    () => disorder.measure(logs),
   )
 
   check(recorded, map)

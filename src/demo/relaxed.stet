@@ -26,7 +26,7 @@ pub fn search(
 ) -> Search {
   require start < moves.grid.junction_count()
 
-  shares = Layout.new(moves.grid.slot_count(), workers)
+  shares = Layout.new(moves.grid.slot_count(), 2 * workers)
   first = regions.unentered_arrival(0, moves.grid.slot_of(start))
   var table = regions.new(shares)
   counts = with Regions = edit table, multiqueue.Queue = multiqueue.new(workers, [first], options) {
