@@ -258,9 +258,13 @@ inline fn span_to_split<T: Owned>(source: [Block<T>], bounds: Span) -> Span {
   span
 }
 
-fn band_count(size: Int) -> Int {
+// A band's width is rounded up to a power of two, so with fewer than three, one of them could be as
+// wide as the band that was split, and the splitting would never end.
+fn band_count(size: Size) -> Int {
+  claim 3 <= result <= max_leaves
+
   if size <= leaf_size * max_leaves {
-    size.ceil_div(leaf_size)
+    max(size.ceil_div(leaf_size), 3)
   } else {
     min(size.ceil_div(part_size), max_parts)
   }
