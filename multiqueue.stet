@@ -13,7 +13,6 @@ pub module
 
 part crew, heaps, worker
 
-import hint
 import random
 import tasks
 import ./core/batch { Batch }

@@ -61,7 +61,6 @@ pub fn Worker.pop_batch(edit self, edit batch: List<Item<T>>) -> Bool fails Canc
 
 // Lets other workers take the items that this one has pushed. Call it before a long job.
 pub fn Worker.flush(edit self) uses Crew, Heaps {
-  hint.no_inline()
   if not @hand.outgoing.is_empty() { _ = @flush_to(@rng.below(@plan.heap_count)) }
 }
 
@@ -89,7 +88,6 @@ fn Worker.flush_to(edit self, heap: Int) -> Int? {
 
 // Takes a batch from a heap, unless the queue is finished.
 fn Worker.refill(edit self) fails Canceled {
-  hint.no_inline()
   size_before = @buffer.items
   @buffer.adjust()
   @counts.shrinks += Int(@buffer.items < size_before)

@@ -8,7 +8,6 @@
 // That's why a push only hands over its block, which waits in an inbox until one of its items is
 // nearly due.
 
-import hint
 import ./batch { Batch }
 import ./blocks { Block, Item, Span, Spares, block_size, no_span, prefetch }
 
@@ -143,7 +142,6 @@ inline fn QuickHeap.add_to(edit self, band: Int, take item: Item<T>, edit spares
 }
 
 fn seal<T: Owned>(edit open: Block<T>, edit full: List<Block<T>>, edit spares: Spares<T>) {
-  hint.no_inline()
   full.push(replace(edit open, spares.get()))
 }
 

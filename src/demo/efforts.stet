@@ -1,6 +1,5 @@
 // The least effort that's known for each of some places, in four bytes each.
 
-import hint
 import ./grid { Slot, Steps }
 
 pub const unreachable = Int.max_value()
@@ -21,10 +20,7 @@ pub inline fn Efforts.get(self, place: Int) -> Int {
   if effort < too_large { effort } else { @large_effort(place) }
 }
 
-fn Efforts.large_effort(self, place: Int) -> Int {
-  hint.no_inline()
-  @large.get(place) else unreachable
-}
+fn Efforts.large_effort(self, place: Int) -> Int { @large.get(place) else unreachable }
 
 // Records the effort and returns true, if it's less than the place has.
 pub inline fn Efforts.improve(edit self, place: Int, effort: Size) -> Bool {
@@ -36,7 +32,6 @@ pub inline fn Efforts.improve(edit self, place: Int, effort: Size) -> Bool {
 }
 
 fn Efforts.improve_large(edit self, place: Int, effort: Size) -> Bool {
-  hint.no_inline()
   if effort >= @get(place) { return false }
   @large[place] = effort
   true

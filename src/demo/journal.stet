@@ -51,13 +51,17 @@ pub fn Log.record(edit self, change: Change, items: [Item<u32>]) {
   if Journal.next_turn() is some(turn) { @add(turn, change, items) }
 }
 
+// A batch that's too wide or too long for one entry is halved.
 simd fn Log.add(edit self, turn: Size, change: Change, items: [Item<u32>]) {
+  claim terminates
+
   var low = Int.max_value(), high = 0
   for item in items {
     (low, high) = (min(low, item.priority), max(high, item.priority))
   }
 
-  if max(high - low, items.size) > u16.max_value() {
+  if items.size > 1 and max(high - low, items.size) > u16.max_value() {
+    // allow(deep-input): each call has half as many items
     @add(turn, change, items[..items.size / 2])
     @add(turn, change, items[items.size / 2..])
     return

@@ -62,7 +62,7 @@ pub fn StreetCode.street(self) -> Street? {
 
 // Like `streets.effort`, but returns 0 for a street that can't be taken, and runs in vector lanes.
 pub inline fn StreetCode.effort(self, rise: i32, limits: Limits) -> u32 {
-  tested claim result
+  claim result
     == if @street() is some(plain) { streets.effort(plain, rise, limits) else 0 } else { 0 }
 
   // The code for stairs is above any curb that a user could allow.
