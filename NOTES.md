@@ -5,6 +5,9 @@
   and shouldn't be used to plan a real journey.
 - "Steps beyond the user's limits" is read cautiously. The limit is the height of one curb, and a
   flight of stairs is never used, whatever that limit is.
+- Does the demo have to queue single junctions? It does so, since that's what its counts and rank
+  errors describe. But then the exact search on one thread is faster than the parallel one on four.
+  Queueing whole districts would probably be several times faster, and would hardly use the queue.
 
 ## Rules that must always hold
 1. Every item that I insert is removed exactly once.
@@ -18,7 +21,7 @@
   removal can be.
 - A worker holds work from one `pop` to its next, and one that hasn't joined yet counts as busy.
 - A removal takes at most half of a heap, rounded up. If both sampled heaps are empty, it tries all
-  the others.
+  the others. A heap that another worker has borrowed only offers what was inserted since then.
 - A worker notices a cancel when it goes to the heaps, so it may first pop what's in its buffer.
 - Buffers start at `max_buffer`. They halve when too much was redone, and double when at most half
   of the tolerated share was.
@@ -27,5 +30,5 @@
 - Effort is 12, 24 or 45 J a meter on paved, rough or cobbled streets, plus 1 J for each millimeter
   climbed, 1 J for each 5 mm descended, and 2 J for each millimeter of a curb.
 - In the demo, redone work is a junction that's expanded again after an easier route turns up.
-- The rank error comes from a second, recorded search. A batch counts as removed, in order, when its
-  worker takes it.
+- The rank error comes from a separate, recorded search. A batch counts as removed, in order, when
+  its worker takes it. The record is replayed on another core while the exact search is timed.

@@ -101,7 +101,8 @@ fn deal<T: Copy + Owned>(
 // so they have to run at the same time, as they do under `cores.each` or `tasks.each_index`.
 //
 // If `work` returns or fails early, the items in its buffers go back for the other workers. If it
-// panics in a unit of work, those items are lost, so the others wait until they're canceled.
+// panics or is stopped in a unit of work, the items that it holds are lost, so the others wait
+// until they're canceled.
 pub fn join<T: Copy + Owned, R: Owned, E>(work: fn(edit Worker<T>) -> R fails E) -> R fails E
     uses Crew, Heaps {
   (index, plan) = Crew<T>.join() else panic("more workers joined than the queue was made for")

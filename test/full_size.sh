@@ -14,6 +14,14 @@ grep -q '^Reachable  *3,[0-9]*,[0-9]* junctions' report.txt
 grep -q 'on 4 threads, with the same efforts' report.txt
 test "$(wc -c < map.bmp)" -eq 12000054
 
+# This checksum, and the answers below, are those of the plain version that the demo was tuned from.
+test "$(cksum < map.bmp)" = "3793468143 12000054"
+
+"$PROGRAM" --size 6000 > report.txt
+grep -q '^City  *36,000,000 junctions, 64,990,638 streets' report.txt
+grep -q '^Reachable  *31,697,375 junctions' report.txt
+grep -q '^Hardest  *3,717,832 J, by 7,669 streets' report.txt
+
 # Buffers that are far too large for the city cause redone work, and so have to shrink.
 "$PROGRAM" --size 300 --workers 4 --heaps 64 --buffer 4096 --redo 1 > report.txt
 grep -q 'buffers shrank [1-9]' report.txt
