@@ -19,7 +19,7 @@ port Heaps<T: Copy + Owned> {
 
   // Unless the heap's top is above `rival`, either moves a batch of its most urgent items to the
   // hand, or lends it the heap.
-  remove(heap: Int, limit: Size, rival: Int, edit hand: Hand<T>)
+  remove(heap: Int, limit: Positive, rival: Int, edit hand: Hand<T>)
 
   // Takes back what the hand has borrowed. Returns true if a worker has found the stand-in empty.
   restore(heap: Int, edit hand: Hand<T>) -> Bool
@@ -42,7 +42,7 @@ type Hand<T: Copy + Owned> {
 
 // Takes up to `limit` of a heap's most urgent items, unless its top is above `rival`. Returns true
 // if a worker found the heap empty meanwhile, and so may be resting.
-fn Hand.take_from(edit self, heap: Int, limit: Size, rival: Int) -> Bool {
+fn Hand.take_from(edit self, heap: Int, limit: Positive, rival: Int) -> Bool {
   Heaps<T>.remove(heap, limit, rival, edit self)
   if @borrowed.size == 0 { return false }
   @borrowed.pop_into(batch_size(@borrowed.size, limit), edit @incoming, edit @spares)
@@ -50,7 +50,7 @@ fn Hand.take_from(edit self, heap: Int, limit: Size, rival: Int) -> Bool {
 }
 
 // No more than half of a heap, rounded up, so that one worker can't hoard the last of the work.
-fn batch_size(heap_size: Size, limit: Size) -> Size { min(limit, heap_size.ceil_div(2)) }
+fn batch_size(heap_size: Size, limit: Positive) -> Size { min(limit, heap_size.ceil_div(2)) }
 
 type Insertion {
   top: Int?,
@@ -78,7 +78,7 @@ LockedHeap<T> is Heaps<T> {
     Insertion { top: @items.top(), was_found_empty: replace(edit @was_found_empty, false) }
   }
 
-  fn remove(edit self, _heap: Int, limit: Size, rival: Int, edit hand: Hand<T>) {
+  fn remove(edit self, _heap: Int, limit: Positive, rival: Int, edit hand: Hand<T>) {
     top = @items.top() else {
       @was_found_empty = true
       return

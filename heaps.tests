@@ -7,7 +7,7 @@ fn insert(heap: Int, priorities: [Int]) -> Bool {
   Heaps<Int>.insert(heap, edit hand).was_found_empty
 }
 
-fn remove(heap: Int, limit: Size, rival: Int = Int.max_value()) -> List<Int> {
+fn remove(heap: Int, limit: Positive, rival: Int = Int.max_value()) -> List<Int> {
   var hand = Hand<Int> {}, items = List<Item<Int>>()
   _ = hand.take_from(heap, limit, rival)
   hand.incoming.drain(edit items)

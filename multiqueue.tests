@@ -53,6 +53,13 @@ test "one heap and one worker give exact order" (priorities: List<Int>, max_buff
   }
 }
 
+test "a buffer may be larger than any list" {
+  max_buffer = each(92_337_203_685_477_580, Int.max_value())
+  with Queue = new(1, numbers(100).map(item), Options { heaps: 2, max_buffer }) {
+    expect join(pop_all).sorted() == numbers(100)
+  }
+}
+
 test "a removal takes the better top of two heaps" (priorities: List<Int>, seed: Int) {
   with Queue = new(1, priorities.map(item), Options { heaps: 2, max_buffer: 1, seed }) {
     expect join(pop_all) == priorities.sorted()
