@@ -343,3 +343,154 @@ test "it never finishes if a worker panicked while holding work" {
     expect tasks.limit_waits(1h, () => join(pop_all)) fails Canceled {}
   }
 }
+
+// Just before a loan ends, has worker 1 search the heaps and rest, as it might on another thread.
+type RestDuringLoan {}
+
+RestDuringLoan is Heaps<Int> {
+  forward top, insert, remove, remove_all
+
+  fn restore(self, heap: Int, edit hand: Hand<Int>) -> Bool {
+    (index, plan) = Crew<Int>.join() else panic("there's one loan")
+    var other = Worker<Int>.new(index, plan)
+    expect not other.flush_and_take()
+    Crew<Int>.rest(index, 0)
+    Heaps<Int>.restore(heap, edit hand)
+  }
+}
+
+test "the end of a loan starts a round, if a worker rested during it" {
+  with Queue = new<Int>(2, options: Options { heaps: 3 }), Heaps = RestDuringLoan {} {
+    join((edit worker: Worker<Int>) => {
+      for job in numbers(40) { worker.push(job, job) }
+      expect worker.pop() == item(1)
+      expect Crew<Int>.progress() == :in_round(1)
+    })
+  }
+}
+
+test "in any order, a worker gets its share of a heap that another has borrowed" {
+  sim.set_max_delay(0ms)
+  start = Clock.monotonic()
+  with Queue = new<Int>(2, options: Options { heaps: 3, seed: each(0..3) }) {
+    results = race(2, (edit worker) => {
+      if worker.index == 0 {
+        for job in numbers(40) { worker.push(job, job) }
+      }
+
+      popped = worker.pop() else return []
+      expect Clock.monotonic() - start < 1m
+      _ = tasks.sleep(1h)
+      [popped.value]
+    })
+
+    expect results.flatten().sorted() == [1, 21]
+  }
+}
+
+test "a canceled pop first shares what its worker has pushed" {
+  with Queue = new<Int>(1, options: Options { heaps: 1 }) {
+    join((edit worker: Worker<Int>) => {
+      expect tasks.limit_waits(1s, () => {
+        worker.push(7, 7)
+        _ = tasks.sleep(1m)
+        worker.pop()
+      }) fails Canceled {}
+
+      expect Heaps<Int>.top(0) == 7
+    })
+  }
+}
+
+// Notes which heaps are chosen.
+port Choices = ChoiceList { add_insertion, add_removal, insertions, removals }
+
+type ChoiceList { inserted: List<Int> = [], removed: List<Int> = [] }
+
+fn ChoiceList.add_insertion(edit self, heap: Int) { @inserted.push(heap) }
+fn ChoiceList.add_removal(edit self, heap: Int) { @removed.push(heap) }
+fn ChoiceList.insertions(self) -> List<Int> { @inserted }
+fn ChoiceList.removals(self) -> List<Int> { @removed }
+
+type WatchedHeaps {}
+
+WatchedHeaps is Heaps<Int> {
+  forward top, restore, remove_all
+
+  fn insert(self, heap: Int, edit hand: Hand<Int>) -> Insertion {
+    Choices.add_insertion(heap)
+    Heaps<Int>.insert(heap, edit hand)
+  }
+
+  fn remove(self, heap: Int, limit: Positive, rival: Int, edit hand: Hand<Int>) {
+    if rival < Int.max_value() { Choices.add_removal(heap) }
+    Heaps<Int>.remove(heap, limit, rival, edit hand)
+  }
+}
+
+// Whether each of four heaps follows each other one about equally often, as it wouldn't if one were
+// favored or they took turns.
+fn look_random(heaps: [Int]) -> Bool {
+  var pairs = [0; 16]
+  for at in 1..heaps.size { pairs[4 * heaps[at - 1] + heaps[at]] += 1 }
+  pairs.all(count => heaps.size / 32 < count < heaps.size / 8)
+}
+
+type Occasion = full_buffer | flush | pop
+
+test "an insertion goes to a random heap, whatever prompts it" {
+  occasion = each(Occasion.all)
+  with Queue = new<Int>(1, options: Options { heaps: 4, max_buffer: 2, seed: each(0..3) }),
+      Choices = ChoiceList {},
+      Heaps = WatchedHeaps {} {
+    join((edit worker: Worker<Int>) => {
+      for job in 0..1000 {
+        worker.push(job, job)
+        match occasion {
+          :full_buffer => worker.push(job, job)
+          :flush => worker.flush()
+          :pop => _ = worker.pop()
+        }
+
+        expect Choices.insertions().size == job + 1
+      }
+    })
+
+    expect look_random(Choices.insertions())
+  }
+}
+
+test "the first items go to random heaps, and a removal compares two random ones" {
+  with Queue =
+        new(1, numbers(1000).map(item), Options { heaps: 4, max_buffer: 1, seed: each(0..3) }),
+      Choices = ChoiceList {},
+      Heaps = WatchedHeaps {} {
+    var homes = List.filled(1000, 0), hand = Hand<Int> {}
+    for heap in 0..4 {
+      Heaps<Int>.remove_all(heap, edit hand)
+      hand.incoming.drain(edit hand.outgoing)
+      for job in hand.outgoing { homes[job.value - 1] = heap }
+      _ = Heaps<Int>.insert(heap, edit hand)
+    }
+
+    expect look_random(homes)
+    _ = join(pop_all)
+    expect look_random(Choices.removals())
+  }
+}
+
+test "each worker and each seed has its own choices of heaps" {
+  var sequences = Set<List<Int>>()
+  for seed in 0..2 {
+    with Queue = new<Int>(2, options: Options { max_buffer: 1, seed }) {
+      for _ in 0..2 {
+        with Choices = ChoiceList {}, Heaps = WatchedHeaps {} {
+          join((edit worker: Worker<Int>) => for job in 0..20 { worker.push(job, job) })
+          sequences.add(Choices.insertions())
+        }
+      }
+    }
+  }
+
+  expect sequences.size == 4
+}
