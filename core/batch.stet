@@ -1,21 +1,63 @@
 // The items that a worker has taken from a heap, in the order that it will pop them.
 
-import ./blocks { Block, Item, Span, block_size, no_span }
+part ranking
 
-// A sort key has this many bits of an item's priority, and then its position in its block.
-const key_bits = 24
-const position_bits = 6
+import ./blocks { Block, Item, Span, all_precede, block_size, is_in_order, is_in_reverse, no_span }
 
 // The slots from `next` to `end` hold the items, and all the others are none. So a sort can move
 // each item straight to its place, whatever its type.
 pub type Batch<T: Owned> { slots: List<Item<T>?>, next: Size, end: Size }
+  claim @next <= @end <= @slots.size
+  claim every at, slot in @slots { (slot is not none) == (@next <= at < @end) }
 
-pub fn Batch.new() -> Batch<T> { Batch { slots: [], next: 0, end: 0 } }
+pub spec fn Batch.items(self) -> [Item<T>] {
+  opaque
 
-pub fn Batch.size(self) -> Int { @end - @next }
-pub fn Batch.is_empty(self) -> Bool { @next == @end }
+  claim result.size == @end - @next
+
+  items_in(@slots[@next..@end])
+}
+
+spec fn are_filled<T: Owned>(slots: [Item<T>?]) -> Bool {
+  every slot in slots { slot is not none }
+}
+
+spec fn items_in<T: Owned>(slots: [Item<T>?]) -> [Item<T>] {
+  claim every item: Item<T> { result.count_of(item) == slots.count_of(item) }
+  claim if are_filled(slots) {
+    result.size == slots.size and every at, slot in slots { identical(slot, some(result[at])) }
+  }
+
+  if slots.size == 0 { return [] }
+  before = items_in(slots[..slots.size - 1])
+  if slots[slots.size - 1] is some(item) { before + [item] } else { before }
+}
+
+pub fn Batch.new() -> Batch<T> {
+  claim result.items().size == 0
+
+  Batch { slots: [], next: 0, end: 0 }
+}
+
+pub fn Batch.size(self) -> Int {
+  claim result == @items().size
+
+  @end - @next
+}
+
+pub fn Batch.is_empty(self) -> Bool {
+  claim result == (@items().size == 0)
+
+  @next == @end
+}
 
 pub inline fn Batch.pop(edit self) -> Item<T>? {
+  claim (result is none) == ((old self).items().size == 0)
+  claim identical(
+    (old self).items(),
+    if result is some(item) { [item] + @items() } else { @items() },
+  )
+
   if @next == @end { return none }
   @next += 1
   @slots[@next - 1].take()
@@ -23,13 +65,23 @@ pub inline fn Batch.pop(edit self) -> Item<T>? {
 
 // Moves all the items to the end of `out`, in order.
 pub fn Batch.drain(edit self, edit out: List<Item<T>>) {
-  for edit slot in @slots[@next..@end] { out.push(filled(slot.take())) }
+  claim identical(out, old out + (old self).items()) and @items().size == 0
+
+  spec items = @items()
+  for at, edit slot in @slots[@next..@end] {
+    invariant identical(out, old out + items[..at])
+
+    out.push(filled(slot.take()))
+  }
+
   @next = @end
 }
 
 // Adds the last `count` items of a block that's sorted with its most urgent item last.
 pub fn Batch.take_last(edit self, edit block: Block<T>, count: Size) {
   require count <= block.size
+  claim identical(block, (old block)[..old block.size - count])
+  claim identical(@items(), (old self).items() + (old block)[block.size..].reversed())
 
   @make_room(count)
   for edit slot in @slots[@end..@end + count] { slot = block.pop() }
@@ -39,59 +91,34 @@ pub fn Batch.take_last(edit self, edit block: Block<T>, count: Size) {
 // Adds a block's `count` most urgent items in order, and leaves the rest sorted with the most
 // urgent last. All of its priorities have to be within `bounds`.
 pub simd fn Batch.take_most_urgent(edit self, edit block: Block<T>, count: Size, bounds: Span) {
+  spec had = (old self).items()
+
   require count <= block.size <= block_size
+  claim @items().size == had.size + count and identical(@items()[..had.size], had)
+  claim is_permutation(@items()[had.size..] + block, old block)
+  claim if bounds.covers(old block) { is_in_order(@items()[had.size..]) and is_in_reverse(block) }
+  claim if bounds.covers(old block) { all_precede(@items()[had.size..], block) }
 
   size = block.size
   @make_room(size)
   edit sorted = @slots[@end..@end + size]
-  span = if bounds.width() < 1 << key_bits { bounds } else { no_span.covering(block) }
-  lost_bits = max(span.width().bit_width() - key_bits, 0)
-  var keys = [i32(0); block_size]
-  for at, item in block {
-    keys[at] = i32(((span.offset_of(item.priority) >> lost_bits) << position_bits) | u64(at))
+  sort_into(edit block, bounds, edit sorted)
+  spec all = items_in(sorted)
+  for at in reverse count..size {
+    invariant identical(block, all[at..].reversed())
+
+    block.push(filled(sorted[at].take()))
   }
 
-  // An item's place is the number of smaller keys. Counting them takes a few vector instructions
-  // for each item, with no branch to mispredict.
-  var places = [i32(0); block_size]
-  match size {
-    0..=32 => count_smaller<32>(keys, size, edit places)
-    33..=48 => count_smaller<48>(keys, size, edit places)
-    else => count_smaller<block_size>(keys, size, edit places)
-  }
-
-  while block.pop() is some(item) { sorted[places[block.size]] = item }
-  if lost_bits > 0 { insertion_sort(edit sorted) }
-  for at in reverse count..size { block.push(filled(sorted[at].take())) }
   @end += count
-}
-
-inline fn count_smaller<n>(keys: [i32; block_size], size: Size, edit places: [i32; block_size]) {
-  require size <= n
-
-  var row = [i32(0); n], counts = [i32(0); n]
-  for k in 0..n { row[k] = keys[k] }
-  for key in keys[..size] {
-    for k in 0..n { counts[k] += i32(key < row[k]) }
-  }
-
-  for k in 0..n { places[k] = counts[k] }
+  prove identical(@items(), had + all[..count])
 }
 
 inline fn Batch.make_room(edit self, count: Size) {
+  claim @end + count <= @slots.size and identical(@items(), (old self).items())
+
   if @next == @end { (@next, @end) = (0, 0) }
   while @slots.size < @end + count { @slots.push(none) }
-}
-
-// Orders the few items whose priorities differ only in the bits that their keys lost.
-fn insertion_sort<T: Owned>(edit slots: [Item<T>?]) {
-  for next in 1..slots.size {
-    var at = next
-    while at > 0 and slots[at - 1] is some(a) and slots[at] is some(b) and a.priority > b.priority {
-      slots.swap(at - 1, at)
-      at -= 1
-    }
-  }
 }
 
 fn filled<T: Owned>(take slot: Item<T>?) -> Item<T> { slot else panic("this slot has an item") }
