@@ -9,22 +9,39 @@ part of multiqueue
 // A smaller batch is taken under the lock, since a loan costs a second call.
 const min_batch_for_loan = 16
 
-// A List of LockedHeaps provides this, and the first argument picks one of them.
+// A List of LockedHeaps provides this, and the first argument picks one of them. These claims say
+// what each call does to the hand, and LockedHeap's say that the heap gains what the hand loses.
 port Heaps<T: Copy + Owned> {
   // Returns the heap's smallest priority, or none if it's empty.
   top(heap: Int) -> Int?
 
   // Moves all of the hand's outgoing items into the heap.
   insert(heap: Int, edit hand: Hand<T>) -> Insertion
+    claim hand.has_same_balance(old hand) and hand.outgoing.size == 0
+    claim identical(hand.incoming, old hand.incoming)
+      and identical(hand.borrowed, old hand.borrowed)
 
   // Unless the heap's top is above `rival`, either moves a batch of its most urgent items to the
   // hand, or lends it the heap.
   remove(heap: Int, limit: Positive, rival: Int, edit hand: Hand<T>)
+    claim hand.has_same_balance(old hand) and identical(hand.outgoing, old hand.outgoing)
+    claim hand.borrowed.size == 0
+      or identical(hand.incoming, old hand.incoming)
+      or old hand.borrowed.size > 0
+    claim if (old hand).incoming.is_empty() {
+      hand.incoming.size() <= limit and is_in_order(hand.incoming.items())
+    }
 
   // Takes back what the hand has borrowed. Returns true if a worker has found the stand-in empty.
   restore(heap: Int, edit hand: Hand<T>) -> Bool
+    claim hand.has_same_balance(old hand) and hand.borrowed.size == 0
+    claim identical(hand.outgoing, old hand.outgoing)
+      and identical(hand.incoming, old hand.incoming)
 
   remove_all(heap: Int, edit hand: Hand<T>)
+    claim hand.has_same_balance(old hand)
+    claim identical(hand.outgoing, old hand.outgoing)
+      and identical(hand.borrowed, old hand.borrowed)
 }
 
 // All the items that one worker holds.
@@ -38,11 +55,38 @@ type Hand<T: Copy + Owned> {
   // This is empty except during `take_from`.
   borrowed: QuickHeap<T> = QuickHeap.new(),
   spares: Spares<T> = Spares.new(),
+
+  // What the hand held before each of its calls to a heap, and after. A worker's proofs can't see
+  // into the heaps, so these tell them what has gone there.
+  held_before: ProofOnly<List<Item<T>>> = proof_only([]),
+  held_after: ProofOnly<List<Item<T>>> = proof_only([]),
+}
+
+spec fn Hand.items(self) -> [Item<T>] { @outgoing + @incoming.items() + @borrowed.items() }
+
+// The copies of an item that the hand holds or has put in heaps, less those that it has taken from
+// them. If nothing is lost or repeated, only a push or a pop changes this.
+spec fn Hand.balance(self, item: Item<T>) -> Int {
+  @items().count_of(item) + @held_before.count_of(item) - @held_after.count_of(item)
+}
+
+spec fn Hand.has_same_balance(self, other: Hand<T>) -> Bool {
+  every item: Item<T> { @balance(item) == other.balance(item) }
+}
+
+inline fn Hand.note_exchange(edit self, before: ProofOnly<List<Item<T>>>) {
+  @held_before = proof_only(@held_before + before)
+  @held_after = proof_only(@held_after + @items())
 }
 
 // Takes up to `limit` of a heap's most urgent items, unless its top is above `rival`. Returns true
 // if a worker found the heap empty meanwhile, and so may be resting.
 fn Hand.take_from(edit self, heap: Int, limit: Positive, rival: Int) -> Bool {
+  proved require @borrowed.size == 0 and @incoming.is_empty()
+  claim @has_same_balance(old self) and identical(@outgoing, old @outgoing)
+  claim @borrowed.size == 0 and @incoming.size() <= limit and is_in_order(@incoming.items())
+  claim result == (Heaps<T>.restore returned true)
+
   Heaps<T>.remove(heap, limit, rival, edit self)
   if @borrowed.size == 0 { return false }
   @borrowed.pop_into(batch_size(@borrowed.size, limit), edit @incoming, edit @spares)
@@ -70,15 +114,35 @@ pub locked type LockedHeap<T: Copy + Owned> {
   _padding: [u8; 128] = [0; 128],
 }
 
+// Everything that a heap and a hand hold between them.
+spec fn LockedHeap.along_with(self, hand: Hand<T>) -> [Item<T>] { @items.items() + hand.items() }
+
 LockedHeap<T> is Heaps<T> {
-  fn top(self, _heap: Int) -> Int? { @items.top() }
+  fn top(self, _heap: Int) -> Int? {
+    claim result == @items.top()
+
+    @items.top()
+  }
 
   fn insert(edit self, _heap: Int, edit hand: Hand<T>) -> Insertion {
+    claim is_permutation(@along_with(hand), (old self).along_with(old hand))
+    claim result.top == @items.top()
+    claim result.was_found_empty == old @was_found_empty
+
     @items.push_all(edit hand.outgoing, edit hand.spares)
+    hand.note_exchange(proof_only((old hand).items()))
     Insertion { top: @items.top(), was_found_empty: replace(edit @was_found_empty, false) }
   }
 
   fn remove(edit self, _heap: Int, limit: Positive, rival: Int, edit hand: Hand<T>) {
+    claim is_permutation(@along_with(hand), (old self).along_with(old hand))
+    claim @was_found_empty == (old @was_found_empty or old @items.size == 0)
+    claim if old hand.borrowed.size == 0 {
+      (@items.size < old @items.size) == ((old @items).top() is some(least) and least <= rival)
+    }
+
+    claim if (old hand).items().size == 0 { all_precede(hand.incoming.items(), @items.items()) }
+
     top = @items.top() else {
       @was_found_empty = true
       return
@@ -91,19 +155,29 @@ LockedHeap<T> is Heaps<T> {
     } else {
       @items.pop_into(count, edit hand.incoming, edit hand.spares)
     }
+
+    hand.note_exchange(proof_only((old hand).items()))
   }
 
   fn restore(edit self, _heap: Int, edit hand: Hand<T>) -> Bool {
+    claim is_permutation(@along_with(hand), (old self).along_with(old hand))
+    claim result == old @was_found_empty
+
     // The larger of the two keeps its bands.
     if hand.borrowed.size > @items.size { swap(edit @items, edit hand.borrowed) }
     if hand.borrowed.size > 0 {
       @items.absorb(replace(edit hand.borrowed, QuickHeap<T>.new()))
     }
 
+    hand.note_exchange(proof_only((old hand).items()))
     replace(edit @was_found_empty, false)
   }
 
   fn remove_all(edit self, _heap: Int, edit hand: Hand<T>) {
+    claim is_permutation(@along_with(hand), (old self).along_with(old hand))
+    claim @items.size == 0
+
     @items.pop_into(@items.size, edit hand.incoming, edit hand.spares)
+    hand.note_exchange(proof_only((old hand).items()))
   }
 }

@@ -16,7 +16,7 @@ part crew, heaps, worker
 import random
 import tasks
 import ./core/batch { Batch }
-import ./core/blocks { Block, Spares, block_size }
+import ./core/blocks { Block, Spares, all_precede, block_size, is_in_order }
 import ./core/buffer_size { BufferSize }
 import ./core/quickheap { QuickHeap }
 import ./core/roster { Roster }
@@ -52,6 +52,11 @@ pub port Queue<T: Copy + Owned> {}
 // The fields are public only so that `with` can lend them. Leave them alone.
 pub type MultiQueue<T: Copy + Owned> { pub heaps: List<LockedHeap<T>>, pub crew: LockedCrew<T> }
 
+// How many times an item is in the heaps.
+spec fn MultiQueue.copies(self, item: Item<T>) -> Int {
+  @heaps.sum(heap => heap.items.items().count_of(item))
+}
+
 pub MultiQueue<T> is Queue<T> {
   with Heaps = edit @heaps
   with Crew = edit @crew
@@ -63,6 +68,8 @@ pub fn new<T: Copy + Owned>(
   take first: List<Item<T>> = [],
   options: Options = Options {},
 ) -> MultiQueue<T> uses tasks {
+  claim every item: Item<T> { result.copies(item) == first.count_of(item) }
+
   heap_count = options.heaps else (default_heaps_per_worker * worker_count)
   plan = Plan { options, heap_count, changed: tasks.Notify.new() }
   crew = LockedCrew<T> {
@@ -85,15 +92,35 @@ fn deal<T: Copy + Owned>(
   heap_count: Positive,
   edit rng: random.Rng,
 ) -> List<QuickHeap<T>> {
+  claim result.size == heap_count
+  claim every item: Item<T> {
+    result.sum(heap => heap.items().count_of(item)) == items.count_of(item)
+  }
+
   var heaps = List.filled_by(heap_count, _ => QuickHeap<T>.new())
   var shares = List.filled_by(heap_count, _ => Block<T>()), spares = Spares<T>.new()
-  for item in take items {
+  for at, item in take items {
+    invariant every each: Item<T> {
+      heaps.sum(heap => heap.items().count_of(each)) + shares.sum(share => share.count_of(each))
+        == (old items)[..at].count_of(each)
+    }
+
     heap = rng.below(heap_count)
     shares[heap].push(item)
     if shares[heap].size == block_size { heaps[heap].push_all(edit shares[heap], edit spares) }
   }
 
-  for heap in 0..heap_count { heaps[heap].push_all(edit shares[heap], edit spares) }
+  for heap in 0..heap_count {
+    invariant every each: Item<T> {
+      heaps.sum(one => one.items().count_of(each)) + shares.sum(share => share.count_of(each))
+        == (old items).count_of(each)
+    }
+
+    invariant every done in 0..heap { shares[done].size == 0 }
+
+    heaps[heap].push_all(edit shares[heap], edit spares)
+  }
+
   heaps
 }
 
@@ -105,6 +132,9 @@ fn deal<T: Copy + Owned>(
 // until they're canceled.
 pub fn join<T: Copy + Owned, R: Owned, E>(work: fn(edit Worker<T>) -> R fails E) -> R fails E
     uses Crew, Heaps {
+  // However the work ends, what's in the buffers goes back.
+  claim Worker.leave called
+
   (index, plan) = Crew<T>.join() else panic("more workers joined than the queue was made for")
   var worker = Worker<T>.new(index, plan)
   result = work(edit worker) catch e {
@@ -133,8 +163,14 @@ pub fn counts<T: Copy + Owned>() -> Counts uses Crew { Crew<T>.totals() }
 // Removes and returns what's in the heaps, with the most urgent item first. Once every `join` has
 // ended, that's all the work that the workers left undone.
 pub fn drain<T: Copy + Owned>() -> List<Item<T>> uses Crew, Heaps {
+  claim is_in_order(result)
+
   var items = List<Item<T>>(), hand = Hand<T> {}
   for heap in 0..Crew<T>.heap_count() {
+    // The list has exactly what the hand has taken from the heaps.
+    invariant hand.items().size == 0
+    invariant every item: Item<T> { items.count_of(item) + hand.balance(item) == 0 }
+
     Heaps<T>.remove_all(heap, edit hand)
     hand.incoming.drain(edit items)
   }

@@ -25,8 +25,19 @@ pub unique type Worker<T: Copy + Owned> {
   // Items are counted a batch at a time, as they go to or come from a heap.
   counts: Counts = Counts {},
 }
+  claim @hand.borrowed.size == 0
+
+// Since `before`, the worker has taken in exactly the `pushed` items and given out the `popped`
+// ones. Every other item has only moved between its buffers and the heaps.
+spec fn Worker.accounts_for(self, before: Worker<T>, pushed: [Item<T>], popped: [Item<T>]) -> Bool {
+  every item: Item<T> {
+    @hand.balance(item) == before.hand.balance(item) + pushed.count_of(item) - popped.count_of(item)
+  }
+}
 
 fn Worker.new(index: Size, plan: Plan) -> Worker<T> {
+  claim result.hand.items().size == 0
+
   buffer = BufferSize.new(plan.options.max_buffer, plan.options.redo_tolerance)
   Worker { index, plan, rng: random.stream(plan.options.seed, index), buffer }
 }
@@ -35,6 +46,8 @@ fn Worker.new(index: Size, plan: Plan) -> Worker<T> {
 // or it goes to the heaps for more work. Nothing may be pushed once `pop` has returned none.
 pub fn Worker.push(edit self, priority: Int, take value: T) uses Crew, Heaps {
   require not @is_finished()
+  claim @accounts_for(old self, [Item { priority, value }], [])
+  claim @hand.outgoing.size < @buffer.items
 
   @hand.outgoing.push(Item { priority, value })
   if @hand.outgoing.size >= @buffer.items { @flush() }
@@ -44,6 +57,9 @@ pub fn Worker.push(edit self, priority: Int, take value: T) uses Crew, Heaps {
 // worker may push one. It returns none when all the work is done: the queue is empty, and every
 // worker is either in this call or has returned.
 pub inline fn Worker.pop(edit self) -> Item<T>? fails Canceled uses Crew, Heaps, tasks {
+  claim @accounts_for(old self, [], if succeeds and result is some(item) { [item] } else { [] })
+  claim if fails { @hand.items().size == 0 }
+
   if @hand.incoming.is_empty() { @refill() }
   @hand.incoming.pop()
 }
@@ -53,6 +69,13 @@ pub inline fn Worker.pop(edit self) -> Item<T>? fails Canceled uses Crew, Heaps,
 // with an empty batch, when all the work is done.
 pub fn Worker.pop_batch(edit self, edit batch: List<Item<T>>) -> Bool fails Canceled
     uses Crew, Heaps, tasks {
+  claim @accounts_for(old self, [], batch)
+  claim if succeeds {
+    result == (batch.size > 0)
+  } else {
+    batch.size == 0 and @hand.items().size == 0
+  }
+
   batch.clear()
   if @hand.incoming.is_empty() { @refill() }
   @hand.incoming.drain(edit batch)
@@ -61,12 +84,17 @@ pub fn Worker.pop_batch(edit self, edit batch: List<Item<T>>) -> Bool fails Canc
 
 // Lets other workers take the items that this one has pushed. Call it before a long job.
 pub fn Worker.flush(edit self) uses Crew, Heaps {
+  claim @hand.has_same_balance(old @hand) and @hand.outgoing.size == 0
+  claim identical(@hand.incoming, old @hand.incoming)
+
   if not @hand.outgoing.is_empty() { _ = @flush_to(@rng.below(@plan.heap_count)) }
 }
 
 // Says that `count` of the popped items repeated work that had been done out of order. If that
 // happens too often, this worker's buffers shrink, which tightens the order.
 pub fn Worker.mark_redone(edit self, count: Size = 1) {
+  claim identical(@hand, old @hand)
+
   @counts.redone += count
   @buffer.count_redone(count)
 }
@@ -79,6 +107,9 @@ pub fn Worker.is_finished(self) -> Bool { @progress is :finished }
 
 // Inserts the outgoing items in this heap, and returns its top.
 fn Worker.flush_to(edit self, heap: Int) -> Int? {
+  claim @hand.has_same_balance(old @hand) and @hand.outgoing.size == 0
+  claim identical(@hand.incoming, old @hand.incoming)
+
   if @hand.outgoing.is_empty() { return Heaps<T>.top(heap) }
   @counts.inserted += @hand.outgoing.size
   insertion = Heaps<T>.insert(heap, edit @hand)
@@ -88,6 +119,10 @@ fn Worker.flush_to(edit self, heap: Int) -> Int? {
 
 // Takes a batch from a heap, unless the queue is finished.
 fn Worker.refill(edit self) fails Canceled {
+  proved require @hand.incoming.is_empty()
+  claim @hand.has_same_balance(old @hand) and @hand.incoming.size() <= @buffer.items
+  claim if fails { @hand.items().size == 0 }
+
   size_before = @buffer.items
   @buffer.adjust()
   @counts.shrinks += Int(@buffer.items < size_before)
@@ -113,6 +148,10 @@ fn Worker.refill(edit self) fails Canceled {
 // The first of the two is also the random heap that gets the outgoing items, and the second
 // compares the tops itself. So a round takes two locks that another core had last, and not four.
 fn Worker.flush_and_take(edit self) -> Bool {
+  proved require @hand.incoming.is_empty()
+  claim @hand.has_same_balance(old @hand) and @hand.outgoing.size == 0
+  claim result == not @hand.incoming.is_empty() and @hand.incoming.size() <= @buffer.items
+
   count = @plan.heap_count
   first = @rng.below(count)
   first_top = @flush_to(first) else Int.max_value()
@@ -129,6 +168,10 @@ fn Worker.flush_and_take(edit self) -> Bool {
 
 // Returns false if the heap is empty, or its top is above `rival`.
 fn Worker.take_from(edit self, heap: Int, rival: Int) -> Bool {
+  proved require @hand.incoming.is_empty()
+  claim @hand.has_same_balance(old @hand) and identical(@hand.outgoing, old @hand.outgoing)
+  claim result == not @hand.incoming.is_empty() and @hand.incoming.size() <= @buffer.items
+
   was_found_empty = @hand.take_from(heap, @buffer.items, rival)
   if was_found_empty { Crew<T>.start_round() }
   not @hand.incoming.is_empty()
@@ -145,6 +188,8 @@ fn Worker.rest(edit self, round: Size) {
 }
 
 fn Worker.leave(edit self) {
+  claim @hand.has_same_balance(old @hand) and @hand.items().size == 0
+
   // Items that go back unpopped count neither as removed nor as inserted again.
   @counts.removed -= @hand.incoming.size()
   @counts.inserted -= @hand.incoming.size()

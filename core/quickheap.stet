@@ -32,7 +32,11 @@ pub type QuickHeap<T: Owned> {
   }
 
 // What the heap holds, in no particular order.
-pub spec fn QuickHeap.items(self) -> [Item<T>] { @bands.items() }
+pub spec fn QuickHeap.items(self) -> [Item<T>] {
+  claim result.size == @size
+
+  @bands.items()
+}
 
 pub fn QuickHeap.new() -> QuickHeap<T> {
   claim result.items().size == 0
@@ -56,7 +60,7 @@ pub fn QuickHeap.top(self) -> Int? {
 
 // Moves all of `items` into the heap.
 pub fn QuickHeap.push_all(edit self, edit items: List<Item<T>>, edit spares: Spares<T>) {
-  claim items.size == 0
+  claim items.size == 0 and @size == old @size + old items.size
   claim is_permutation(@items(), (old self).items() + old items)
 
   if items.is_empty() { return }
@@ -85,6 +89,7 @@ pub fn QuickHeap.pop_into(edit self, count: Size, edit out: Batch<T>, edit spare
   spec had = (old out).items()
 
   require count <= @size
+  claim @size == old @size - count
   claim out.items().size == had.size + count and identical(out.items()[..had.size], had)
   claim is_permutation(out.items()[had.size..] + @items(), (old self).items())
   claim is_in_order(out.items()[had.size..]) and all_precede(out.items()[had.size..], @items())
