@@ -31,6 +31,9 @@ port Heaps<T: Copy + Owned> {
     claim if (old hand).incoming.is_empty() {
       hand.incoming.size() <= limit and is_in_order(hand.incoming.items())
     }
+    claim if old hand.borrowed.size == 0 and hand.borrowed.size == 0 and hand.incoming.is_empty() {
+      hand.has_searched(old hand, heap, rival)
+    }
 
   // Takes back what the hand has borrowed. Returns true if a worker has found the stand-in empty.
   restore(heap: Int, edit hand: Hand<T>) -> Bool
@@ -60,6 +63,9 @@ type Hand<T: Copy + Owned> {
   // into the heaps, so these tell them what has gone there.
   held_before: ProofOnly<List<Item<T>>> = proof_only([]),
   held_after: ProofOnly<List<Item<T>>> = proof_only([]),
+
+  // The heaps that it has found empty, since it last put items in one or its worker last rested.
+  found_empty: ProofOnly<List<Int>> = proof_only([]),
 }
 
 spec fn Hand.items(self) -> [Item<T>] { @outgoing + @incoming.items() + @borrowed.items() }
@@ -74,6 +80,17 @@ spec fn Hand.has_same_balance(self, other: Hand<T>) -> Bool {
   every item: Item<T> { @balance(item) == other.balance(item) }
 }
 
+// It holds nothing, and has searched every heap in vain.
+spec fn Hand.is_out_of_work(self, heap_count: Int) -> Bool {
+  @items().size == 0 and every heap in 0..heap_count { @found_empty.has(heap) }
+}
+
+// Since `before`, it has found this heap empty too, unless the heap may have lost to its rival.
+spec fn Hand.has_searched(self, before: Hand<T>, heap: Int, rival: Int) -> Bool {
+  (every other in before.found_empty { @found_empty.has(other) })
+    and (rival < Int.max_value() or @found_empty.has(heap))
+}
+
 inline fn Hand.note_exchange(edit self, before: ProofOnly<List<Item<T>>>) {
   @held_before = proof_only(@held_before + before)
   @held_after = proof_only(@held_after + @items())
@@ -86,6 +103,7 @@ fn Hand.take_from(edit self, heap: Int, limit: Positive, rival: Int) -> Bool {
   claim @has_same_balance(old self) and identical(@outgoing, old @outgoing)
   claim @borrowed.size == 0 and @incoming.size() <= limit and is_in_order(@incoming.items())
   claim result == (Heaps<T>.restore returned true)
+  claim if @incoming.is_empty() { @has_searched(old self, heap, rival) }
 
   Heaps<T>.remove(heap, limit, rival, edit self)
   if @borrowed.size == 0 { return false }
@@ -128,9 +146,11 @@ LockedHeap<T> is Heaps<T> {
     claim is_permutation(@along_with(hand), (old self).along_with(old hand))
     claim result.top == @items.top()
     claim result.was_found_empty == old @was_found_empty
+    claim hand.found_empty.size == 0
 
     @items.push_all(edit hand.outgoing, edit hand.spares)
     hand.note_exchange(proof_only((old hand).items()))
+    hand.found_empty = proof_only([])
     Insertion { top: @items.top(), was_found_empty: replace(edit @was_found_empty, false) }
   }
 
@@ -142,9 +162,12 @@ LockedHeap<T> is Heaps<T> {
     }
 
     claim if (old hand).items().size == 0 { all_precede(hand.incoming.items(), @items.items()) }
+    claim if old hand.borrowed.size == 0 { @items.size <= old @items.size }
+    claim hand.found_empty == old hand.found_empty + if old @items.size == 0 { [_heap] } else { [] }
 
     top = @items.top() else {
       @was_found_empty = true
+      hand.found_empty = proof_only(hand.found_empty + [_heap])
       return
     }
 
@@ -162,6 +185,7 @@ LockedHeap<T> is Heaps<T> {
   fn restore(edit self, _heap: Int, edit hand: Hand<T>) -> Bool {
     claim is_permutation(@along_with(hand), (old self).along_with(old hand))
     claim result == old @was_found_empty
+    claim hand.found_empty.size == 0
 
     // The larger of the two keeps its bands.
     if hand.borrowed.size > @items.size { swap(edit @items, edit hand.borrowed) }
@@ -170,6 +194,7 @@ LockedHeap<T> is Heaps<T> {
     }
 
     hand.note_exchange(proof_only((old hand).items()))
+    hand.found_empty = proof_only([])
     replace(edit @was_found_empty, false)
   }
 

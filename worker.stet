@@ -26,6 +26,13 @@ pub unique type Worker<T: Copy + Owned> {
   counts: Counts = Counts {},
 }
   claim @hand.borrowed.size == 0
+  claim if @progress is :finished { @hand.items().size == 0 }
+
+// Only these functions make these calls, so their claims cover all of them.
+claim never uses Heaps.insert except [Worker.flush_to]
+claim never uses Heaps.restore except [Worker.take_from]
+claim never uses Crew.rest except [Worker.rest]
+claim never uses Crew.leave except [Worker.leave]
 
 // Since `before`, the worker has taken in exactly the `pushed` items and given out the `popped`
 // ones. Every other item has only moved between its buffers and the heaps.
@@ -58,7 +65,7 @@ pub fn Worker.push(edit self, priority: Int, take value: T) uses Crew, Heaps {
 // worker is either in this call or has returned.
 pub inline fn Worker.pop(edit self) -> Item<T>? fails Canceled uses Crew, Heaps, tasks {
   claim @accounts_for(old self, [], if succeeds and result is some(item) { [item] } else { [] })
-  claim if fails { @hand.items().size == 0 }
+  claim if fails { @hand.items().size == 0 } else { (result is none) == @is_finished() }
 
   if @hand.incoming.is_empty() { @refill() }
   @hand.incoming.pop()
@@ -71,7 +78,7 @@ pub fn Worker.pop_batch(edit self, edit batch: List<Item<T>>) -> Bool fails Canc
     uses Crew, Heaps, tasks {
   claim @accounts_for(old self, [], batch)
   claim if succeeds {
-    result == (batch.size > 0)
+    result == (batch.size > 0) and result != @is_finished()
   } else {
     batch.size == 0 and @hand.items().size == 0
   }
@@ -110,6 +117,11 @@ fn Worker.flush_to(edit self, heap: Int) -> Int? {
   claim @hand.has_same_balance(old @hand) and @hand.outgoing.size == 0
   claim identical(@hand.incoming, old @hand.incoming)
 
+  // Whoever found the heap empty may be resting, and has to be called back.
+  claim after Heaps<T>.insert returned done {
+    if done.was_found_empty { Crew<T>.start_round called }
+  }
+
   if @hand.outgoing.is_empty() { return Heaps<T>.top(heap) }
   @counts.inserted += @hand.outgoing.size
   insertion = Heaps<T>.insert(heap, edit @hand)
@@ -121,7 +133,7 @@ fn Worker.flush_to(edit self, heap: Int) -> Int? {
 fn Worker.refill(edit self) fails Canceled {
   proved require @hand.incoming.is_empty()
   claim @hand.has_same_balance(old @hand) and @hand.incoming.size() <= @buffer.items
-  claim if fails { @hand.items().size == 0 }
+  claim if fails { @hand.items().size == 0 } else { @hand.incoming.is_empty() == @is_finished() }
 
   size_before = @buffer.items
   @buffer.adjust()
@@ -148,7 +160,8 @@ fn Worker.refill(edit self) fails Canceled {
 // The first of the two is also the random heap that gets the outgoing items, and the second
 // compares the tops itself. So a round takes two locks that another core had last, and not four.
 fn Worker.flush_and_take(edit self) -> Bool {
-  proved require @hand.incoming.is_empty()
+  proved require @hand.incoming.is_empty() and not @is_finished()
+  claim result or @hand.is_out_of_work(@plan.heap_count)
   claim @hand.has_same_balance(old @hand) and @hand.outgoing.size == 0
   claim result == not @hand.incoming.is_empty() and @hand.incoming.size() <= @buffer.items
 
@@ -160,6 +173,13 @@ fn Worker.flush_and_take(edit self) -> Bool {
   }
 
   for offset in 0..count {
+    invariant @hand.incoming.is_empty() and @hand.outgoing.size == 0
+    invariant every heap in 0..count {
+      if first <= heap < first + offset or heap < first + offset - count {
+        @hand.found_empty.has(heap)
+      }
+    }
+
     if @take_from((first + offset) % count, Int.max_value()) { return true }
   }
 
@@ -168,9 +188,13 @@ fn Worker.flush_and_take(edit self) -> Bool {
 
 // Returns false if the heap is empty, or its top is above `rival`.
 fn Worker.take_from(edit self, heap: Int, rival: Int) -> Bool {
-  proved require @hand.incoming.is_empty()
+  proved require @hand.incoming.is_empty() and not @is_finished()
+  claim result or @hand.has_searched(old @hand, heap, rival)
   claim @hand.has_same_balance(old @hand) and identical(@hand.outgoing, old @hand.outgoing)
   claim result == not @hand.incoming.is_empty() and @hand.incoming.size() <= @buffer.items
+
+  // A heap looks empty while it's on loan, so whoever rested meanwhile has to be called back.
+  claim after Heaps<T>.restore returned true { Crew<T>.start_round called }
 
   was_found_empty = @hand.take_from(heap, @buffer.items, rival)
   if was_found_empty { Crew<T>.start_round() }
@@ -179,16 +203,32 @@ fn Worker.take_from(edit self, heap: Int, rival: Int) -> Bool {
 
 // Waits until the round is over, or the queue is finished.
 fn Worker.rest(edit self, round: Size) {
+  proved require @hand.is_out_of_work(@plan.heap_count) and @progress == :in_round(round)
+  claim @hand.has_same_balance(old @hand) and @hand.items().size == 0
+  claim before Crew<T>.rest(worker, in_round) { worker == old @index and in_round == round }
+
+  // The search in the next round starts afresh.
+  claim @hand.found_empty.size == 0
+    and last Crew<T>.progress returned latest
+    and latest == @progress
+
+  // It only goes on once it no longer counts as resting in this round.
+  claim Crew<T>.start_round called
+    or any Crew<T>.progress() returned seen { seen != :in_round(round) }
+
   Crew<T>.rest(@index, round)
   was_woken = @plan.changed.wait_until(() => Crew<T>.progress() != :in_round(round))
 
   // A canceled worker goes back to its caller, who may push more, so it mustn't count as resting.
   if not was_woken { Crew<T>.start_round() }
   @progress = Crew<T>.progress()
+  @hand.found_empty = proof_only([])
 }
 
 fn Worker.leave(edit self) {
   claim @hand.has_same_balance(old @hand) and @hand.items().size == 0
+  claim Crew<T>.leave(@index) called
+  claim after Crew<T>.leave returned _ { Heaps<T>.insert never called }
 
   // Items that go back unpopped count neither as removed nor as inserted again.
   @counts.removed -= @hand.incoming.size()
