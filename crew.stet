@@ -38,6 +38,10 @@ pub locked type LockedCrew<T: Copy + Owned> {
 
 LockedCrew<T> is Crew<T> {
   fn join(edit self) -> (Size, Plan)? {
+    // No two workers get the same index.
+    claim (result is none) == (old @joined >= @roster.workers.size)
+    claim if result is some((index, _)) { index == old @joined and @joined == index + 1 }
+
     index = @joined
     if index >= @roster.workers.size { return none }
     @joined += 1

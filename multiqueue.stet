@@ -11,7 +11,7 @@
 
 pub module
 
-part crew, heaps, worker
+part crew, heaps, worker, proofs/any_order
 
 import random
 import tasks
@@ -19,7 +19,7 @@ import ./core/batch { Batch }
 import ./core/blocks { Block, Spares, all_precede, block_size, is_in_order }
 import ./core/buffer_size { BufferSize }
 import ./core/quickheap { QuickHeap }
-import ./core/roster { Roster }
+import ./core/roster { Roster, Status }
 
 const default_heaps_per_worker = 4
 
@@ -52,9 +52,8 @@ pub port Queue<T: Copy + Owned> {}
 // The fields are public only so that `with` can lend them. Leave them alone.
 pub type MultiQueue<T: Copy + Owned> { pub heaps: List<LockedHeap<T>>, pub crew: LockedCrew<T> }
 
-// How many times an item is in the heaps.
-spec fn MultiQueue.copies(self, item: Item<T>) -> Int {
-  @heaps.sum(heap => heap.items.items().count_of(item))
+spec fn copies_in_heaps<T: Copy + Owned>(heaps: [LockedHeap<T>], item: Item<T>) -> Int {
+  heaps.sum(heap => heap.items.items().count_of(item))
 }
 
 pub MultiQueue<T> is Queue<T> {
@@ -68,7 +67,8 @@ pub fn new<T: Copy + Owned>(
   take first: List<Item<T>> = [],
   options: Options = Options {},
 ) -> MultiQueue<T> uses tasks {
-  claim every item: Item<T> { result.copies(item) == first.count_of(item) }
+  claim every item: Item<T> { copies_in_heaps(result.heaps, item) == first.count_of(item) }
+  claim result.crew.plan.heap_count == result.heaps.size
 
   heap_count = options.heaps else (default_heaps_per_worker * worker_count)
   plan = Plan { options, heap_count, changed: tasks.Notify.new() }

@@ -6,6 +6,9 @@
 //
 // A worker that leaves early doesn't make that search. It starts a new *round* instead, in which
 // the others have to search again. A new round is also how resting workers are called back to work.
+//
+// A heap looks empty while it's on loan, but its borrower is busy, and giving it back counts as an
+// insertion. proofs/any_order.stet proves this whole argument.
 
 must only panic explicitly
 
