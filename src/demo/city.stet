@@ -27,7 +27,24 @@ pub fn City.junction(self, at: Size) -> Junction { @junctions[at].unpacked() }
 pub data Exit { to: Size, street: Street, rise: streets.Rise }
 
 pub fn City.exit(self, from: Size, direction: Direction) -> Exit? {
+  spec x = from % @side
+  spec y = from / @side
+
   require from < @junctions.size
+
+  // A street is the same one from both of its ends, and none leaves the grid.
+  claim result?.street == match direction {
+    :east => if x + 1 < @side { @junction(from).east } else { none }
+    :south => if y + 1 < @side { @junction(from).south } else { none }
+    :west => if x > 0 { @junction(from - 1).east } else { none }
+    :north => if y > 0 { @junction(from - @side).south } else { none }
+  }
+
+  claim if result is some(exit) {
+    exit.to == from + offset(direction, @side)
+      and exit.to < @junctions.size
+      and exit.rise == @junction(exit.to).height_mm - @junction(from).height_mm
+  }
 
   to = from + offset(direction, @side)
   if not (0 <= to < @junctions.size) { return none }

@@ -5,6 +5,7 @@ import ./city { City, Direction }
 import ./efforts { Efforts, unreachable }
 import ./grid { Grid }
 import ./layout { Layout }
+import ./routes { Leg, is_route, total_effort }
 import ./streets { Limits }
 
 // A whole map is read in runs of at most this many slots, on all cores.
@@ -12,7 +13,7 @@ const max_run = 1 << 16
 
 // The least effort that takes a user from `start` to each junction, in joules.
 // It keeps a search's own table, however that was divided, since a copy would be as large again.
-pub type EffortMap { start: Size, grid: Grid, layout: Layout, regions: List<Efforts> }
+pub type EffortMap { pub readonly start: Size, grid: Grid, layout: Layout, regions: List<Efforts> }
 
 pub fn EffortMap.new(
   start: Size,
@@ -32,27 +33,22 @@ fn EffortMap.effort_in(self, slot: Int) -> Int {
   @regions[@layout.region_of(slot)].get(@layout.place_of(slot))
 }
 
-// One street of a route.
-pub data Leg { from: Size, direction: Direction }
-
-pub spec fn is_safe(leg: Leg, city: City, limits: Limits) -> Bool {
-  leg.from < city.junctions.size
-    and city.exit(leg.from, leg.direction) is some(exit)
-    and streets.is_within(limits, exit.street, exit.rise)
-}
-
 // Returns an easiest route to `goal`, or none if it can't be reached. The city and the limits have
 // to be those that the map was made for.
 pub fn EffortMap.route_to(self, goal: Size, city: City, limits: Limits) -> List<Leg>? {
   require goal < city.junctions.size
   claim (result is none) == (@effort_at(goal) == unreachable)
   claim if result is some(legs) {
-    every leg in legs { is_safe(leg, city, limits) }
+    is_route(legs, @start, goal, city, limits)
+      and total_effort(legs, city, limits) == @effort_at(goal) - @effort_at(@start)
   }
 
   if @effort_at(goal) == unreachable { return none }
   var legs = List<Leg>(), at = goal
   while at != @start {
+    invariant is_route(legs.reversed(), at, goal, city, limits)
+    invariant total_effort(legs, city, limits) == @effort_at(goal) - @effort_at(at)
+
     leg = @last_leg_to(at, city, limits) else panic("the map wasn't made for these streets")
     legs.push(leg)
     at = leg.from
@@ -63,7 +59,11 @@ pub fn EffortMap.route_to(self, goal: Size, city: City, limits: Limits) -> List<
 
 // Finds the street whose effort accounts for the map's effort at `junction`.
 fn EffortMap.last_leg_to(self, junction: Size, city: City, limits: Limits) -> Leg? {
-  claim if result is some(leg) { is_safe(leg, city, limits) }
+  claim if result is some(leg) {
+    leg.is_safe(city, limits)
+      and leg.to(city) == junction
+      and @effort_at(leg.from) + leg.effort(city, limits) == @effort_at(junction)
+  }
 
   for way in Direction.all {
     back = city.exit(junction, way) else continue

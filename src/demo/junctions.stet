@@ -33,6 +33,8 @@ pub inline fn StreetCode.surface(self) -> u32 { (@bits >> 8) & 3 }
 pub inline fn StreetCode.obstacle(self) -> u32 { (@bits >> 10) & 511 }
 
 pub fn StreetCode.of(maybe: Street?) -> StreetCode {
+  claim result.street() == maybe and result.bits < 1 << street_bits
+
   street = maybe else return no_street
   obstacle = match street.obstacle {
     :clear => clear_code
@@ -94,6 +96,13 @@ pub inline fn PackedJunction.new(
   east: StreetCode,
   south: StreetCode,
 ) -> PackedJunction {
+  claim if east.bits < 1 << street_bits and south.bits < 1 << street_bits {
+    result.height_mm() == height_mm
+      and result.is_water() == is_water
+      and result.east() == east
+      and result.south() == south
+  }
+
   ground = height_mm * (1 << height_shift) + (Int(is_water) << water_bit)
   PackedJunction { bits: ground | (Int(south.bits) << street_bits) | Int(east.bits) }
 }
@@ -108,6 +117,8 @@ inline fn street_at(bits: Int) -> StreetCode {
 }
 
 pub fn Junction.packed(self) -> PackedJunction {
+  claim result.unpacked() == self
+
   PackedJunction.new(@height_mm, @is_water, StreetCode.of(@east), StreetCode.of(@south))
 }
 

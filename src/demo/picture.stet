@@ -2,7 +2,8 @@
 
 import parallel
 import ./city { City }
-import ./effort_map { EffortMap, Leg }
+import ./effort_map { EffortMap }
+import ./routes { Leg }
 import ./efforts { unreachable }
 
 // Efforts are shown in this many equal bands, from the start to the hardest place to reach.
