@@ -6,10 +6,15 @@ type Bits = Int where 0 <= it <= 30
 
 // Slots are dealt out to the regions in blocks, so that most neighbors share a region, and yet a
 // search's frontier is spread over all of them.
-pub type Layout { pub readonly slot_count: Size, region_bits: Bits, block_bits: Bits }
+pub type Layout { pub readonly slot_count: Size, region_bits: Bits, pub readonly block_bits: Bits }
 
 // Makes at least this many regions, and gives each about four to eight blocks.
 pub fn Layout.new(slot_count: Size, min_regions: Int) -> Layout {
+  claim result.slot_count == slot_count
+  claim if min_regions == 1 {
+    every slot: Slot { result.region(slot) == 0 and result.place(slot) == slot }
+  }
+
   region_bits = u64(min_regions - 1).bit_width()
   block_bits = max(u64(slot_count - 1).bit_width() - region_bits - 3, 0)
   Layout { slot_count, region_bits, block_bits }
@@ -24,10 +29,35 @@ pub fn Layout.region_size(self, region: Int) -> Size {
   @slot_count / round_size * @block_size() + in_last_round
 }
 
-pub fn Layout.region_of(self, slot: Slot) -> Int { (slot >> @block_bits) & (@region_count() - 1) }
+pub spec fn Layout.region(self, slot: Int) -> Int {
+  slot / (1 << @block_bits) % (1 << @region_bits)
+}
+
+pub spec fn Layout.place(self, slot: Int) -> Int {
+  block_size = 1 << @block_bits
+  slot / block_size / (1 << @region_bits) * block_size + slot % block_size
+}
+
+pub fn Layout.region_of(self, slot: Slot) -> Int {
+  claim result == @region(slot)
+
+  (slot >> @block_bits) & (@region_count() - 1)
+}
 
 // Where a slot is in its region.
 pub fn Layout.place_of(self, slot: Slot) -> Slot {
+  claim result == @place(slot)
+
   round = slot >> (@block_bits + @region_bits)
   (round << @block_bits) | (slot & (@block_size() - 1))
+}
+
+// A run of slots that's no longer than a block, and is aligned to its size, stays together.
+pub proof fn runs_stay_together(layout: Layout, run_bits: Size, slot: Size) {
+  spec first = slot / (1 << run_bits) * (1 << run_bits)
+
+  require run_bits <= layout.block_bits
+
+  claim layout.region(slot) == layout.region(first)
+  claim layout.place(slot) == layout.place(first) + slot - first
 }
