@@ -13,7 +13,12 @@ const max_run_bits = 16
 
 // The least effort that takes a user from `start` to each junction, in joules.
 // It keeps a search's own table, however that was divided, since a copy would be as large again.
-pub type EffortMap { pub readonly start: Size, grid: Grid, layout: Layout, regions: List<Efforts> }
+pub type EffortMap {
+  pub readonly start: Size,
+  pub readonly grid: Grid,
+  layout: Layout,
+  regions: List<Efforts>,
+}
   claim @layout.slot_count == @grid.slot_count()
 
 // The effort at each junction.

@@ -257,6 +257,56 @@ inline fn store(efforts: [Lanes; 4], y: Size, edit panel: [Ways]) {
   }
 }
 
+// The effort of one of a slot's four moves, or 0 if it's barred.
+pub spec fn Moves.cost(self, from: Int, way: Int) -> Int {
+  opaque
+
+  claim result == 0 or (0 <= way < 4 and 0 <= from < 1 << 30 and @easiest <= result <= @hardest)
+  claim result >= 0
+
+  if 0 <= from < @ways.size and from < 1 << 30 and 0 <= way < 4 { Int(@ways[from][way]) } else { 0 }
+}
+
+// The slot that a move leads to.
+pub spec fn Moves.to(self, from: Int, way: Int) -> u32 {
+  opaque
+
+  if 0 <= from < 1 << 30 and 0 <= way < 4 {
+    u32.wrap(from + @grid.steps_from(from)[way])
+  } else {
+    0
+  }
+}
+
+// Whether this is where a move leads, from a slot that was reached with this effort.
+pub spec fn Moves.gives(self, arrival: Arrival, from: Int, way: Int, effort: Int) -> Bool {
+  @cost(from, way) > 0
+    and arrival.value == @to(from, way)
+    and arrival.priority == effort + @cost(from, way)
+}
+
+// Each street that the user can take is a move.
+pub proof fn street_is_a_move(moves: Moves, leg: Leg) {
+  spec from = moves.grid.slot(leg.from)
+
+  require leg.is_safe(moves.city, moves.limits)
+
+  claim 0 <= leg.to(moves.city) < moves.grid.junction_count()
+  claim moves.cost(from, Int(leg.direction)) == leg.effort(moves.city, moves.limits)
+  claim moves.to(from, Int(leg.direction)) == moves.grid.slot(leg.to(moves.city))
+
+  grid.slot_is_its_own(moves.grid, leg.from)
+  grid.slot_is_its_own(moves.grid, leg.to(moves.city))
+  grid.steps_lead_to_neighbors(moves.grid, leg.from % moves.grid.side, leg.from / moves.grid.side)
+}
+
+// Each move is a street that the user can take.
+pub proof fn move_is_a_street(moves: Moves, from: Int, way: Int) {
+  require moves.cost(from, way) > 0
+  claim moves.grid.junction_at(from) is some(junction)
+    and leg_of(junction, way).is_safe(moves.city, moves.limits)
+}
+
 pub inline fn Moves.prefetch(self, slot: Int) { @ways.prefetch(slot) }
 
 // A way of reaching a junction. Its priority is the effort, and its value is the slot.
@@ -266,6 +316,14 @@ pub type Arrival = Item<u32>
 // are. This has no branch on the street, since it would often be mispredicted.
 pub inline fn Moves.follow(self, from: Slot, effort: Size, edit out: [Arrival]) -> Int {
   require out.size == 4
+  claim 0 <= result <= 4
+  claim every arrival in out[..result] {
+    any way in 0..4 { @gives(arrival, from, way, effort) }
+  }
+
+  claim every way in 0..4 {
+    @cost(from, way) == 0 or any arrival in out[..result] { @gives(arrival, from, way, effort) }
+  }
 
   ways = @ways[from]
   steps = @grid.steps_from(from)
