@@ -6,7 +6,7 @@ import error
 import io
 import multiqueue { Positive }
 import parallel
-import ./city { Side }
+import ./city { City, Side }
 import ./disorder { Disorder }
 import ./effort_map { EffortMap, Summary }
 import ./exact
@@ -15,6 +15,7 @@ import ./journal { Journal, Log, Recording }
 import ./moves { Moves }
 import ./picture
 import ./relaxed { WorkerCount }
+import ./routes { Leg, are_exact, is_least, is_route, total_effort }
 import ./streets { Limits, Percent }
 
 // Maps the effort of reaching each place in an invented city by wheelchair.
@@ -34,6 +35,19 @@ data Arguments {
 Arguments is cli.Cli
 
 fn main() -> u8 {
+  // The map that's shown is the one that was proved exact, and the parallel search has matched it.
+  claim before picture.text(shown, _, _) {
+    last summarize(summarized, _, _) returned _ and identical(shown, summarized)
+  }
+
+  claim before picture.bmp(shown, _, _, _) {
+    last summarize(summarized, _, _) returned _ and identical(shown, summarized)
+  }
+
+  claim before summarize(shown, _, _) {
+    last relaxed.search returned latest and latest.map.efforts() == shown.efforts()
+  }
+
   arguments = cli.read<Arguments>("demo") catch e { return cli.report(e) }
   limits = Limits {
     uphill: arguments.uphill,
@@ -73,8 +87,7 @@ fn main() -> u8 {
 
   check(found, map)
 
-  Summary { reachable_count, hardest, greatest_effort } = map.summary()
-  route = map.route_to(hardest, town, limits) else panic("the hardest junction is reachable")
+  (Summary { reachable_count, greatest_effort, .. }, route) = summarize(map, town, limits)
   print_row("Reachable", counted(reachable_count, "junction"))
   print_row("Hardest", "{greatest_effort.with_commas()} J, by {counted(route.size, "street")}")
   print_row("Exact search", "{exact_time.ms()} ms on 1 thread")
@@ -92,6 +105,19 @@ fn main() -> u8 {
   0
 }
 
+// Returns a map's summary, and an easiest route to its hardest junction.
+fn summarize(map: EffortMap, town: City, limits: Limits) -> (Summary, List<Leg>) {
+  proved require are_exact(map.efforts(), map.start, town, limits)
+  claim is_route(result.1, map.start, result.0.hardest, town, limits)
+  claim total_effort(result.1, town, limits) == result.0.greatest_effort
+  claim is_least(result.0.greatest_effort, map.start, result.0.hardest, town, limits)
+
+  summary = map.summary()
+  route =
+    map.route_to(summary.hardest, town, limits) else panic("the hardest junction is reachable")
+  (summary, route)
+}
+
 // Returns the exact search's map and time, and the disorder of a recorded search that agrees with
 // it. The exact search only uses one core, so the record is replayed on another.
 fn check_and_measure(
@@ -100,6 +126,11 @@ fn check_and_measure(
   open_streets: Moves,
   start: Size,
 ) -> (EffortMap, Duration, Disorder) {
+  claim if succeeds {
+    result.0.start == start
+      and are_exact(result.0.efforts(), start, open_streets.city, open_streets.limits)
+  }
+
   ((map, time), measured) = parallel.both_complete(
     () => timed(() => exact.search(open_streets, start)),
     () => disorder.measure(logs),
@@ -116,6 +147,10 @@ fn timed<R: Owned, E>(work: fn() -> R fails E) -> (R, Duration) fails E {
 }
 
 fn check(found: relaxed.Search, expected: EffortMap) {
+  claim if succeeds {
+    found.map.start == expected.start and found.map.efforts() == expected.efforts()
+  }
+
   if not found.map.agrees_with(expected) {
     fail error.other("the efforts differ from the exact search's")
   }
