@@ -201,6 +201,23 @@ test "a resting worker is woken to share new work" {
   }
 }
 
+// A worker that leaves also wakes the others, so here they all stay.
+test "every worker is told of the finish, even while the others stay in their joins" {
+  sim.set_max_delay(0ms)
+  start = Clock.monotonic()
+  with Queue = new(3, [item(1)]) {
+    results = race(3, (edit worker) => {
+      _ = tasks.sleep(1s * worker.index)
+      popped = pop_all(edit worker)
+      expect Clock.monotonic() - start < 1m
+      _ = tasks.sleep(1h)
+      popped
+    })
+
+    expect results == [[1], [], []]
+  }
+}
+
 test "what every worker leaves behind can be drained" {
   with Queue = new(2, numbers(10).map(item), Options { heaps: each(1, 3) }) {
     popped = race(2, (edit worker) => {
@@ -278,6 +295,25 @@ test "buffers shrink while work is redone, and then grow back" {
     sizes.dedup()
     expect sizes == [16, 8, 4, 2, 1, 2, 4, 8, 16]
     expect counts<Int>() == Counts { inserted: 4000, removed: 4000, redone: 2000, shrinks: 4 }
+  }
+}
+
+test "each worker's buffers shrink just when more than the tolerated share is redone" {
+  (redo_tolerance, redone, shrinks) =
+    each((0, 0, 0), (0, 1, 1), (25, 64, 0), (25, 65, 1), (100, 256, 0))
+  with Queue =
+      new(2, numbers(1000).map(item), Options { heaps: 1, max_buffer: 16, redo_tolerance }) {
+    for _ in 0..2 {
+      join((edit worker: Worker<Int>) => {
+        for _ in 0..256 { _ = worker.pop() }
+        worker.mark_redone(redone)
+        _ = worker.pop()
+        expect worker.buffer_size() == 16 >> shrinks
+      })
+    }
+
+    expect counts<Int>()
+      == Counts { inserted: 1000, removed: 2 * 257, redone: 2 * redone, shrinks: 2 * shrinks }
   }
 }
 
@@ -403,19 +439,26 @@ test "a canceled pop first shares what its worker has pushed" {
 }
 
 // Notes which heaps are chosen.
-port Choices = ChoiceList { add_insertion, add_removal, insertions, removals }
+port Choices = ChoiceList { add_insertion, add_look, add_removal, insertions, removals }
 
-type ChoiceList { inserted: List<Int> = [], removed: List<Int> = [] }
+// A removal looks at one heap's top, and then has a second heap compare its own.
+type ChoiceList { inserted: List<Int> = [], looked_at: Int = 0, compared: List<(Int, Int)> = [] }
 
 fn ChoiceList.add_insertion(edit self, heap: Int) { @inserted.push(heap) }
-fn ChoiceList.add_removal(edit self, heap: Int) { @removed.push(heap) }
+fn ChoiceList.add_look(edit self, heap: Int) { @looked_at = heap }
+fn ChoiceList.add_removal(edit self, heap: Int) { @compared.push((@looked_at, heap)) }
 fn ChoiceList.insertions(self) -> List<Int> { @inserted }
-fn ChoiceList.removals(self) -> List<Int> { @removed }
+fn ChoiceList.removals(self) -> List<(Int, Int)> { @compared }
 
 type WatchedHeaps {}
 
 WatchedHeaps is Heaps<Int> {
-  forward top, restore, remove_all
+  forward restore, remove_all
+
+  fn top(self, heap: Int) -> Int? {
+    Choices.add_look(heap)
+    Heaps<Int>.top(heap)
+  }
 
   fn insert(self, heap: Int, edit hand: Hand<Int>) -> Insertion {
     Choices.add_insertion(heap)
@@ -475,7 +518,9 @@ test "the first items go to random heaps, and a removal compares two random ones
 
     expect look_random(homes)
     _ = join(pop_all)
-    expect look_random(Choices.removals())
+    pairs = Choices.removals()
+    expect look_random(pairs.map(pair => pair.0)) and look_random(pairs.map(pair => pair.1))
+    expect pairs.all(pair => pair.0 != pair.1) and Set.of(pairs).size == 4 * 3
   }
 }
 
@@ -493,4 +538,9 @@ test "each worker and each seed has its own choices of heaps" {
   }
 
   expect sequences.size == 4
+}
+
+test "there are four heaps for each worker, unless the options say otherwise" {
+  expect new<Int>(3).heaps.size == 12
+  expect new<Int>(3, options: Options { heaps: 5 }).heaps.size == 5
 }

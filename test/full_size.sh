@@ -26,6 +26,10 @@ grep -q '^Hardest  *3,717,832 J, by 7,669 streets' report.txt
 "$PROGRAM" --size 300 --workers 4 --heaps 64 --buffer 4096 --redo 1 > report.txt
 grep -q 'buffers shrank [1-9]' report.txt
 
+# With any share of redone work tolerated, they never do.
+"$PROGRAM" --size 300 --workers 4 --heaps 64 --buffer 4096 --redo 100 > report.txt
+grep -q 'buffers shrank 0 times' report.txt
+
 for seed in 1 2 3 4 5; do
   for workers in 1 2 3 8 256; do
     for size in 1 2 30 150; do

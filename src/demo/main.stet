@@ -126,6 +126,7 @@ fn check_and_measure(
   open_streets: Moves,
   start: Size,
 ) -> (EffortMap, Duration, Disorder) {
+  claim if succeeds { recorded.map.efforts() == result.0.efforts() }
   claim if succeeds {
     result.0.start == start
       and are_exact(result.0.efforts(), start, open_streets.city, open_streets.limits)
