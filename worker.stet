@@ -173,7 +173,6 @@ fn Worker.flush_and_take(edit self) -> Bool {
   }
 
   for offset in 0..count {
-    invariant @hand.incoming.is_empty() and @hand.outgoing.size == 0
     invariant every heap in 0..count {
       if first <= heap < first + offset or heap < first + offset - count {
         @hand.found_empty.has(heap)

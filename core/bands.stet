@@ -184,9 +184,6 @@ proof fn gifts_add_up<T: Owned>(
   earlier = so_far[had.size..]
   later = has[so_far.size..]
   prove identical(has[had.size..], earlier + later)
-  prove every item in later { midway.copies(item) > 0 }
-  prove all_precede(earlier, later)
-  prove is_in_order(earlier + later)
 }
 
 // Returns how many it took.
@@ -216,9 +213,6 @@ inline fn Bands.take_from_front(edit self, wanted: Size, edit out: Batch<T>) -> 
   prove every item in given { (old @open)[front].count_of(item) > 0 }
   prove every item in given { front == 0 or item.priority <= @floors[front - 1] }
   prove @is_valid()
-  prove every item: Item<T> {
-    @copies(item) + given.count_of(item) == (old self).copies(item)
-  }
 
   prove every item: Item<T> {
     if @copies(item) > 0 {

@@ -18,14 +18,7 @@ inline fn Bands.post(edit self, edit items: List<Item<T>>, least: Int, edit spar
   // A block of their own would be mostly wasted on a few items.
   are_few = items.size < block_size / 2
   if are_few and edit @inbox.last() is some(block) and block.size + items.size <= block_size {
-    spec both = block + items
-    while items.pop() is some(item) {
-      invariant every each: Item<T> {
-        block.count_of(each) + items.count_of(each) == both.count_of(each)
-      }
-
-      block.push(item)
-    }
+    while items.pop() is some(item) { block.push(item) }
   } else {
     @inbox.push(replace(edit items, spares.get()))
   }
@@ -46,22 +39,8 @@ inline fn Bands.post_all(edit self, take other: Bands<T>, least: Int) {
   }
 
   @inbox_floor = min(@inbox_floor, least)
-  while other.inbox.pop() is some(block) {
-    invariant every item: Item<T> {
-      @copies(item) + other.copies(item) == (old self).copies(item) + given.copies(item)
-    }
-
-    @inbox.push(block)
-  }
-
-  while other.open.pop() is some(block) {
-    invariant every item: Item<T> {
-      @copies(item) + other.copies(item) == (old self).copies(item) + given.copies(item)
-    }
-
-    @inbox.push(block)
-  }
-
+  while other.inbox.pop() is some(block) { @inbox.push(block) }
+  while other.open.pop() is some(block) { @inbox.push(block) }
   while other.full.pop() is some(full) {
     invariant every item: Item<T> {
       @copies(item) + other.copies(item) == (old self).copies(item) + given.copies(item)
@@ -103,7 +82,6 @@ simd fn Bands.file_inbox(edit self, edit spares: Spares<T>) {
     spec filing = items
     spec was = self
     while not items.is_empty() {
-      invariant are_filed(@floors, @open, @full)
       invariant items.size <= filing.size and identical(items, filing[..items.size])
       invariant every item: Item<T> {
         filed_copies(@open, @full, item) + items.count_of(item)
@@ -156,13 +134,6 @@ inline fn file_last_items<T: Owned>(
     invariant are_filed(floors, open, full)
     invariant items.size == old items.size - count + at
       and identical(items, (old items)[..items.size])
-    invariant every item: Item<T> {
-      filed_copies(open, full, item) + items.count_of(item)
-        == filed_copies(old open, old full, item) + (old items).count_of(item)
-    }
-
-    invariant has_only_grown((old open)[front], open[front], full[front])
-      and full[front].size >= (old full)[front].size
 
     band = bands[at]
     add_to(
@@ -231,8 +202,6 @@ inline fn find_bands<T: Owned>(floors: [Int], items: [Item<T>], edit bands: [Int
 
   if floors.size > max_scanned_bands or items.size < 8 {
     for at, item in items {
-      invariant every k in 0..at { are_above(floors, bands[k], items[k].priority) }
-
       bands[at] = floors.partition_point(floor => item.priority < floor)
     }
 
@@ -259,15 +228,8 @@ inline fn count_above(floors: [Int], row: [Int; 32]) -> [Int; 32] {
   claim every k in 0..32 { are_above(floors, result[k], row[k]) }
 
   var counts = [0; 32]
-  for done, floor in floors {
-    invariant every k in 0..32 { are_above(floors[..done], counts[k], row[k]) }
-
-    spec before = counts
-    for k in 0..32 {
-      invariant every i in 0..32 { counts[i] == before[i] + Int(i < k and row[i] < floor) }
-
-      counts[k] += Int(row[k] < floor)
-    }
+  for floor in floors {
+    for k in 0..32 { counts[k] += Int(row[k] < floor) }
   }
 
   counts

@@ -81,12 +81,7 @@ inline fn count_smaller<n>(keys: PerItem, size: Size, edit places: PerItem) {
       }
     }
 
-    spec before = counts
-    for k in 0..n {
-      invariant every i in 0..n { counts[i] == before[i] + Int(i < k and key < row[i]) }
-
-      counts[k] += i32(key < row[k])
-    }
+    for k in 0..n { counts[k] += i32(key < row[k]) }
   }
 
   for k in 0..n { places[k] = counts[k] }
@@ -110,15 +105,10 @@ inline fn scatter<T: Owned>(edit block: Block<T>, places: PerItem, edit slots: [
   }
 
   while block.pop() is some(item) {
-    invariant block.size <= given.size and identical(block, given[..block.size])
     invariant every at in 0..block.size { slots[places[at]] is none }
     invariant slots.count(slot => slot is none) == block.size
     invariant every each: Item<T> {
       slots.count_of(each) + block.count_of(each) == given.count_of(each)
-    }
-
-    invariant every place, slot in slots {
-      slot is none or any at, each in given { places[at] == place and identical(slot, some(each)) }
     }
 
     slots[places[block.size]] = item
@@ -135,9 +125,6 @@ fn insertion_sort<T: Owned>(edit slots: [Item<T>?]) {
 
   for next in 1..slots.size {
     invariant are_filled(slots) and is_permutation(slots, old slots)
-    invariant every j in 0..min(next, slots.size) {
-      every i in 0..j { priority_in(slots[i]) <= priority_in(slots[j]) }
-    }
 
     var at = next
     while at > 0 and slots[at - 1] is some(a) and slots[at] is some(b) and a.priority > b.priority {

@@ -95,7 +95,6 @@ inline fn file(arrivals: [Arrival], ring: Ring, edit buckets: [List<u32>]) {
 
   for at, arrival in arrivals {
     invariant are_filed(arrivals[..at], ring, old buckets, buckets)
-    invariant buckets.sum(bucket => bucket.size) == (old buckets).sum(bucket => bucket.size) + at
 
     buckets[ring.bucket_for(arrival.priority)].push(arrival.value)
   }
@@ -165,14 +164,10 @@ inline fn follow_all(
     was_expanded = table.mark_expanded(slot)
     count += moves.follow(slot, table.get(slot), edit out[count..count + 4]) * Int(not was_expanded)
     spec added = out[earlier.size..count]
-    prove out[..count] == earlier + added
     prove was_expanded or every way in 0..4 {
       moves.cost(slot, way) == 0
         or any arrival in added { moves.gives(arrival, slot, way, (old table).effort(slot)) }
     }
-
-    prove every arrival in earlier { out[..count].has(arrival) }
-    prove every arrival in added { out[..count].has(arrival) }
   }
 
   count
@@ -186,6 +181,8 @@ inline fn keep_best(edit table: Efforts, edit arrivals: [Arrival]) -> Int {
   var kept = 0
   for at in 0..arrivals.size {
     invariant 0 <= kept <= at and arrivals[at..] == (old arrivals)[at..]
+
+    // Those before `at` are in the table, and the first `kept` are the ones that improved it.
     invariant has_entered(old table, table, (old arrivals)[..at], arrivals[..kept])
 
     arrival = arrivals[at]

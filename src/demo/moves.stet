@@ -159,7 +159,6 @@ simd fn fill_panel(edit panel: [Ways], city: City, left: Size, limits: Limits) -
   for y in 0..city.side {
     invariant above.is_read_from(city, left, y - 1) and row.is_read_from(city, left, y)
     invariant is_filled_to(y, panel, city, limits, left)
-    invariant every least in easiest { least > 0 }
     invariant every at, ways in panel {
       every way in 0..4 {
         ways[way] == barred or easiest[column_of(at)] <= ways[way] <= hardest[column_of(at)]
@@ -193,8 +192,6 @@ inline fn efforts_of(above: Row, row: Row, below: Row, limits: Limits) -> [Lanes
 
   var efforts = [[u32(0); panel_width]; 4]
   for k in 0..panel_width {
-    invariant every done in 0..k { has_lane(efforts, done, above, row, below, limits) }
-
     height = row.heights[k + 1]
     efforts[0][k] = effort(row.east[k + 1], row.heights[k + 2] - height, limits)
     efforts[1][k] = effort(row.south[k + 1], below.heights[k + 1] - height, limits)
@@ -235,19 +232,7 @@ inline fn store(efforts: [Lanes; 4], y: Size, edit panel: [Ways]) {
   }
 
   edit strip = panel[y / strip_height * strip_size..][..strip_size]
-  spec before = strip
   for k in 0..panel_width {
-    invariant every at, ways in strip {
-      every way in 0..4 {
-        ways[way]
-          == if at % strip_height == y % strip_height and at / strip_height < k {
-            efforts[way][at / strip_height]
-          } else {
-            before[at][way]
-          }
-      }
-    }
-
     strip[k * strip_height + y % strip_height] = [
       u16(efforts[0][k]),
       u16(efforts[1][k]),

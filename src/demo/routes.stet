@@ -130,7 +130,6 @@ proof fn no_route_is_easier(
 
   if legs.last() is some(last) {
     no_route_is_easier(legs[..legs.size - 1], last.from, efforts, start, city, limits)
-    prove is_no_shortcut(last, efforts, city, limits)
   }
 }
 

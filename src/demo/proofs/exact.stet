@@ -38,8 +38,6 @@ proof fn levels_are_in_order(ring: Ring, less: Int, more: Int) {
 proof fn a_move_stays_in_the_ring(ring: Ring, moves: Moves, effort: Int, cost: Int) {
   require ring.suits(moves) and effort >= 0 and moves.easiest <= cost <= moves.hardest
   claim ring.level(effort) < ring.level(effort + cost) < ring.level(effort) + ring.size
-
-  cases ring.width_bits
 }
 
 // The level that a bucket is for, while the search is at `level`.
@@ -212,9 +210,6 @@ proof fn expansion_is_sound(
 
   prove every arrival in arrivals { level < ring.level(arrival.priority) < level + ring.size }
   prove every slot: u32 { table.effort(slot) <= was.effort(slot) }
-  prove every slot: u32 {
-    table.effort(slot) == was.effort(slot) or ring.level(table.effort(slot)) > level
-  }
 
   prove every slot: u32 {
     if is_due(was, ring, slot, level) { table.effort(slot) == was.effort(slot) }
@@ -226,10 +221,6 @@ proof fn expansion_is_sound(
 
   prove every slot: u32 {
     if table.effort(slot) < was.effort(slot) { is_earned(table, moves, slot) }
-  }
-
-  prove every slot: u32 {
-    if is_earned(was, moves, slot) { is_earned(table, moves, slot) }
   }
 }
 
@@ -280,10 +271,6 @@ proof fn level_is_done(table: Efforts, ring: Ring, buckets: [List<u32>], level: 
 
   claim is_queued(table, ring, buckets.with_item_at(now, []), level + 1)
   claim (now + 1) % ring.size == (level + 1) % ring.size
-
-  prove every at in 0..ring.size {
-    at == now or ring.level_in(at, level + 1) == ring.level_in(at, level)
-  }
 }
 
 proof fn finished_search_is_exact(table: Efforts, moves: Moves, start: Size, efforts: [Int]) {
@@ -307,7 +294,6 @@ proof fn finished_search_is_exact(table: Efforts, moves: Moves, start: Size, eff
     routes.is_no_shortcut(leg, efforts, moves.city, moves.limits)
   } by {
     street_is_a_move(moves, leg)
-    prove is_spent(table, moves, u32(slots.slot(leg.from)))
   }
 
   prove every from: u32 {
@@ -328,10 +314,6 @@ proof fn finished_search_is_exact(table: Efforts, moves: Moves, start: Size, eff
       street_is_a_move(moves, leg_of(junction, way))
       prove routes.accounts_for(leg_of(junction, way), goal, efforts, moves.city, moves.limits)
     }
-  }
-
-  prove every goal, effort in efforts {
-    goal == start or effort == unreachable or is_earned(table, moves, u32(slots.slot(goal)))
   }
 
   routes.settled_efforts_are_exact(efforts, start, moves.city, moves.limits)
