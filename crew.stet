@@ -38,9 +38,11 @@ pub locked type LockedCrew<T: Copy + Owned> {
 
 LockedCrew<T> is Crew<T> {
   fn join(edit self) -> (Size, Plan)? {
-    // No two workers get the same index.
+    // No two workers get the same index, and each is told of all the heaps.
     claim (result is none) == (old @joined >= @roster.workers.size)
-    claim if result is some((index, _)) { index == old @joined and @joined == index + 1 }
+    claim if result is some((index, plan)) {
+      index == old @joined and @joined == index + 1 and plan.heap_count == @plan.heap_count
+    }
 
     index = @joined
     if index >= @roster.workers.size { return none }

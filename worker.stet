@@ -27,6 +27,7 @@ pub unique type Worker<T: Copy + Owned> {
 }
   claim @hand.borrowed.size == 0
   claim if @progress is :finished { @hand.items().size == 0 }
+  claim every method except [pop, pop_batch, refill, rest] { @progress == old @progress }
 
 // Only these functions make these calls, so their claims cover all of them.
 claim never uses Heaps.insert except [Worker.flush_to]
@@ -42,8 +43,14 @@ spec fn Worker.accounts_for(self, before: Worker<T>, pushed: [Item<T>], popped: 
   }
 }
 
+// Since `before`, its progress has only changed to what the crew last said.
+spec fn Worker.follows_crew(self, before: Worker<T>) -> Bool {
+  @progress == before.progress or (last Crew<T>.progress returned latest and latest == @progress)
+}
+
 fn Worker.new(index: Size, plan: Plan) -> Worker<T> {
-  claim result.hand.items().size == 0
+  claim result.hand.items().size == 0 and result.hand.found_empty.size == 0
+  claim result.index == index and identical(result.plan, plan) and result.progress == :in_round(0)
 
   buffer = BufferSize.new(plan.options.max_buffer, plan.options.redo_tolerance)
   Worker { index, plan, rng: random.stream(plan.options.seed, index), buffer }
@@ -66,6 +73,7 @@ pub fn Worker.push(edit self, priority: Int, take value: T) uses Crew, Heaps {
 pub inline fn Worker.pop(edit self) -> Item<T>? fails Canceled uses Crew, Heaps, tasks {
   claim @accounts_for(old self, [], if succeeds and result is some(item) { [item] } else { [] })
   claim if fails { @hand.items().size == 0 } else { (result is none) == @is_finished() }
+  claim @follows_crew(old self)
 
   if @hand.incoming.is_empty() { @refill() }
   @hand.incoming.pop()
@@ -76,7 +84,7 @@ pub inline fn Worker.pop(edit self) -> Item<T>? fails Canceled uses Crew, Heaps,
 // with an empty batch, when all the work is done.
 pub fn Worker.pop_batch(edit self, edit batch: List<Item<T>>) -> Bool fails Canceled
     uses Crew, Heaps, tasks {
-  claim @accounts_for(old self, [], batch)
+  claim @accounts_for(old self, [], batch) and @follows_crew(old self)
   claim if succeeds {
     result == (batch.size > 0) and result != @is_finished()
   } else {
@@ -134,6 +142,7 @@ fn Worker.refill(edit self) fails Canceled {
   proved require @hand.incoming.is_empty()
   claim @hand.has_same_balance(old @hand) and @hand.incoming.size() <= @buffer.items
   claim if fails { @hand.items().size == 0 } else { @hand.incoming.is_empty() == @is_finished() }
+  claim @follows_crew(old self)
 
   size_before = @buffer.items
   @buffer.adjust()
@@ -163,7 +172,7 @@ fn Worker.flush_and_take(edit self) -> Bool {
   proved require @hand.incoming.is_empty() and not @is_finished()
   claim result or @hand.is_out_of_work(@plan.heap_count)
   claim @hand.has_same_balance(old @hand) and @hand.outgoing.size == 0
-  claim result == not @hand.incoming.is_empty() and @hand.incoming.size() <= @buffer.items
+  claim result != @hand.incoming.is_empty() and @hand.incoming.size() <= @buffer.items
 
   count = @plan.heap_count
   first = @rng.below(count)
@@ -190,7 +199,7 @@ fn Worker.take_from(edit self, heap: Int, rival: Int) -> Bool {
   proved require @hand.incoming.is_empty() and not @is_finished()
   claim result or @hand.has_searched(old @hand, heap, rival)
   claim @hand.has_same_balance(old @hand) and identical(@hand.outgoing, old @hand.outgoing)
-  claim result == not @hand.incoming.is_empty() and @hand.incoming.size() <= @buffer.items
+  claim result != @hand.incoming.is_empty() and @hand.incoming.size() <= @buffer.items
 
   // A heap looks empty while it's on loan, so whoever rested meanwhile has to be called back.
   claim after Heaps<T>.restore returned true { Crew<T>.start_round called }
