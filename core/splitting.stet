@@ -90,28 +90,51 @@ inline fn Bands.add_equal_bands(
     @add_band(span.priority_at((last_part - u64(done)) << width_bits), spares.get())
   }
 
-  front = @floors.size - 1
-  prove every priority in span.low..=span.high {
-    belongs_in(@floors, front - ((priority - span.low) >> width_bits), priority)
+  spread(source, span, width_bits, @floors, edit @open, edit @full, edit spares)
+}
+
+// Moves each item to one of the last few bands, which divide the span into equal widths.
+inline fn spread<T: Owned>(
+  take source: List<Block<T>>,
+  span: Span,
+  width_bits: Int,
+  floors: [Int],
+  edit open: [Block<T>],
+  edit full: [List<Block<T>>],
+  edit spares: Spares<T>,
+) {
+  spec given = old source
+
+  proved require are_filed(floors, open, full) and are_within(source, span) and width_bits >= 0
+  proved require every priority in span.low..=span.high {
+    belongs_in(floors, floors.size - 1 - ((priority - span.low) >> width_bits), priority)
   }
 
+  claim are_filed(floors, open, full)
+  claim every item: Item<T> {
+    filed_copies(open, full, item)
+      == filed_copies(old open, old full, item) + copies_in(given, item)
+  }
+
+  front = open.size - 1
   while source.pop() is some(popped) {
-    invariant are_filed(@floors, @open, @full) and are_within(source, span)
+    invariant are_filed(floors, open, full) and are_within(source, span)
     invariant every item: Item<T> {
-      @copies(item) + copies_in(source, item) == (old self).copies(item) + copies_in(given, item)
+      filed_copies(open, full, item) + copies_in(source, item)
+        == filed_copies(old open, old full, item) + copies_in(given, item)
     }
 
     var block = popped
     if source.last() is some(next) { prefetch(next) }
     while block.pop() is some(item) {
-      invariant are_filed(@floors, @open, @full) and span.covers(block)
+      invariant are_filed(floors, open, full) and span.covers(block)
       invariant every each: Item<T> {
-        @copies(each) + copies_in(source, each) + block.count_of(each)
-          == (old self).copies(each) + copies_in(given, each)
+        filed_copies(open, full, each) + copies_in(source, each) + block.count_of(each)
+          == filed_copies(old open, old full, each) + copies_in(given, each)
       }
 
       band = front - Int(span.offset_of(item.priority) >> width_bits)
-      add_to(band, item, edit @open, edit @full, edit spares)
+      add_to(band, item, edit open, edit full, edit spares)
     }
 
     spares.put(block)
