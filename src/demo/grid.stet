@@ -31,16 +31,18 @@ pub type Grid {
 
 spec fn step_from(at: Int, way: Int, panel_size: Int) -> Int {
   (column, row) = (at / strip_height, at % strip_height)
+  to_next_panel = panel_size - (panel_width - 1) * strip_height
+  to_next_strip = strip_size - (strip_height - 1)
   match way {
-    0 => if column == panel_width - 1 { panel_size - 124 } else { strip_height }
-    1 => if row == strip_height - 1 { 125 } else { 1 }
-    2 => if column == 0 { 124 - panel_size } else { -strip_height }
-    else => if row == 0 { -125 } else { -1 }
+    0 => if column == panel_width - 1 { to_next_panel } else { strip_height }
+    1 => if row == strip_height - 1 { to_next_strip } else { 1 }
+    2 => if column == 0 { -to_next_panel } else { -strip_height }
+    else => if row == 0 { -to_next_strip } else { -1 }
   }
 }
 
 // Where a junction is in its panel.
-pub spec fn place_in_panel(column: Int, y: Int) -> Int {
+spec fn place_in_panel(column: Int, y: Int) -> Int {
   y / strip_height * strip_size + column * strip_height + y % strip_height
 }
 
