@@ -15,6 +15,7 @@
 3. Once the work has run out, every worker is told so, and none is left waiting.
 4. The effort shown for each place is the same as an exact search on one thread would find.
 5. No route takes me over a step, or up or down a slope, that's beyond my limits.
+6. A route runs from my start to its goal with no gap, and its streets add up to the effort shown.
 
 ## Other rules
 - Items of equal priority come out in any order, and there's no bound on how far out of order one
@@ -23,6 +24,7 @@
 - A removal takes at most half of a heap, rounded up. If both sampled heaps are empty, it tries all
   the others. A heap that another worker has borrowed only offers what was inserted since then.
 - A worker notices a cancel when it goes to the heaps, so it may first pop what's in its buffer.
+  Before that `pop` fails, it shares what the worker has pushed.
 - Buffers start at `max_buffer`. They halve when too much was redone, and double when at most half
   of the tolerated share was.
 - A slope or a curb that's exactly at the user's limit is allowed. A curb bars both directions.
