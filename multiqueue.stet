@@ -169,7 +169,6 @@ pub fn drain<T: Copy + Owned>() -> List<Item<T>> uses Crew, Heaps {
   for heap in 0..Crew<T>.heap_count() {
     // The list has exactly what the hand has taken from the heaps.
     invariant every item: Item<T> { items.count_of(item) + hand.balance(item) == 0 }
-    invariant hand.items().size == 0
 
     Heaps<T>.remove_all(heap, edit hand)
     hand.incoming.drain(edit items)

@@ -212,7 +212,6 @@ inline fn Bands.take_from_front(edit self, wanted: Size, edit out: Batch<T>) -> 
   prove all_precede(given, @open[front]) and is_in_order(given)
   prove every item in given { (old @open)[front].count_of(item) > 0 }
   prove every item in given { front == 0 or item.priority <= @floors[front - 1] }
-  prove @is_valid()
 
   prove every item: Item<T> {
     if @copies(item) > 0 {

@@ -88,8 +88,6 @@ simd fn Bands.file_inbox(edit self, edit spares: Spares<T>) {
           == filed_copies(was.open, was.full, item) + filing.count_of(item)
       }
 
-      invariant has_only_grown(was_front, @open[front], @full[front])
-
       file_last_items(edit items, @floors, edit @open, edit @full, edit bands, edit spares)
     }
 

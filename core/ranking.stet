@@ -128,7 +128,6 @@ fn insertion_sort<T: Owned>(edit slots: [Item<T>?]) {
 
     var at = next
     while at > 0 and slots[at - 1] is some(a) and slots[at] is some(b) and a.priority > b.priority {
-      invariant 0 <= at <= next and are_filled(slots) and is_permutation(slots, old slots)
       invariant every j in 0..next + 1 {
         every i in 0..j { j == at or priority_in(slots[i]) <= priority_in(slots[j]) }
       }

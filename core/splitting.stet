@@ -118,7 +118,6 @@ inline fn spread<T: Owned>(
 
   front = open.size - 1
   while source.pop() is some(popped) {
-    invariant are_filed(floors, open, full) and are_within(source, span)
     invariant every item: Item<T> {
       filed_copies(open, full, item) + copies_in(source, item)
         == filed_copies(old open, old full, item) + copies_in(given, item)

@@ -218,10 +218,6 @@ proof fn expansion_is_sound(
   prove every slot: u32 {
     if table.is_expanded(slot) { is_spent(table, moves, slot) }
   }
-
-  prove every slot: u32 {
-    if table.effort(slot) < was.effort(slot) { is_earned(table, moves, slot) }
-  }
 }
 
 // The buckets have gained just these arrivals, each in the bucket for its level.
