@@ -358,6 +358,16 @@ test "queues of two types don't disturb each other" {
   }
 }
 
+test "pushes under a second queue of the same type panic, and don't end up in that queue" {
+  sim.allow_panics(1)
+  expect tasks.isolated(() => with Queue = new<Int>(1) {
+    join((edit outer: Worker<Int>) => with Queue = new<Int>(1) {
+      for job in numbers(64) { outer.push(job, job) }
+      join(pop_all)
+    })
+  }) fails tasks.StopReport { reason: :panic, .. }
+}
+
 test "a push after the finish, or one worker too many, panics and doesn't lose work quietly" {
   sim.allow_panics(2)
   with Queue = new<Int>(1) {
