@@ -368,6 +368,65 @@ test "pushes under a second queue of the same type panic, and don't end up in th
   }) fails tasks.StopReport { reason: :panic, .. }
 }
 
+type Call = push | pop | pop_batch | flush
+
+// Makes the calls, pushing `value` each time, and returns the values that were popped.
+fn make_calls(edit worker: Worker<Int>, calls: [Call], value: Int) -> List<Int> {
+  var popped = List<Int>(), batch = List<Item<Int>>()
+  for call in calls {
+    match call {
+      :push => worker.push(0, value)
+      :pop => if worker.pop() is some(job) { popped.push(job.value) }
+      :pop_batch => if worker.pop_batch(edit batch) { popped.append(batch.map(job => job.value)) }
+      :flush => worker.flush()
+    }
+  }
+
+  popped
+}
+
+// What's done with the outer queue's worker while the inner queue is provided.
+type Misuse = nothing | call(Call) | swap_workers
+
+// Each queue's items all have its own number as their value, and there are too many to run out.
+test "nested queues keep their own items, or panic if a worker is used under the other one" (
+  calls: List<Call>,
+  misuse: Misuse,
+  max_buffer: Few,
+) {
+  sim.allow_panics(1)
+  options = Options { max_buffer }
+  first_count = 2 * max_buffer * (calls.size + 1)
+  pushes = calls.count(call => call is :push)
+  values = tasks.isolated(() => with Queue = new(1, List.filled(first_count, item(1)), options) {
+    (outer_values, inner_values) = join((edit outer: Worker<Int>) => {
+      earlier = make_calls(edit outer, calls, 1)
+      nested = with Queue = new(1, List.filled(first_count, item(2)), options) {
+        popped = join((edit inner: Worker<Int>) => {
+          match misuse {
+            :nothing => {}
+            :call(call) => _ = make_calls(edit outer, [call], 1)
+            :swap_workers => swap(edit outer, edit inner)
+          }
+
+          make_calls(edit inner, calls, 2)
+        })
+
+        popped + drain<Int>().map(job => job.value)
+      }
+
+      (earlier + make_calls(edit outer, calls, 1), nested)
+    })
+
+    some((outer_values + drain<Int>().map(job => job.value), inner_values))
+  }) catch tasks.StopReport { reason: :panic, .. } {
+    none
+  }
+
+  expected = (List.filled(first_count + 2 * pushes, 1), List.filled(first_count + pushes, 2))
+  expect values == if misuse is :nothing { some(expected) } else { none }
+}
+
 test "a push after the finish, or one worker too many, panics and doesn't lose work quietly" {
   sim.allow_panics(2)
   with Queue = new<Int>(1) {
