@@ -44,13 +44,17 @@ pub data Options {
   seed: Int = 0,
 }
 
-// Provide this around the call that starts the workers, with the value that `new` returns. A worker
-// uses the nearest Queue of its item type, so don't provide a second one of that type inside
-// `join`.
+// Provide this around the call that starts the workers, with the value that `new` returns. A second
+// Queue of the same item type hides the first, and a worker panics if it's used while its own is
+// hidden.
 pub port Queue<T: Copy + Owned> {}
 
 // The fields are public only so that `with` can lend them. Leave them alone.
-pub type MultiQueue<T: Copy + Owned> { pub heaps: List<LockedHeap<T>>, pub crew: LockedCrew<T> }
+pub type MultiQueue<T: Copy + Owned> {
+  pub heaps: List<LockedHeap<T>>,
+  pub crew: LockedCrew<T>,
+  pub key: QueueKey<T>,
+}
 
 spec fn copies_in_heaps<T: Copy + Owned>(heaps: [LockedHeap<T>], item: Item<T>) -> Int {
   heaps.sum(heap => heap.items.items().count_of(item))
@@ -59,6 +63,19 @@ spec fn copies_in_heaps<T: Copy + Owned>(heaps: [LockedHeap<T>], item: Item<T>) 
 pub MultiQueue<T> is Queue<T> {
   with Heaps = edit @heaps
   with Crew = edit @crew
+  with Identity = @key
+}
+
+// Says which queue is provided. It has no lock, so a worker can afford to ask on every call.
+port Identity<T: Copy + Owned> {
+  is_queue_of(plan: Plan) -> Bool
+}
+
+// Each queue has a Notify of its own, which serves as its name too.
+pub type QueueKey<T: Copy + Owned> { notify: tasks.Notify }
+
+QueueKey<T> is Identity<T> {
+  fn is_queue_of(self, plan: Plan) -> Bool { plan.changed == @notify }
 }
 
 // Returns a queue that holds the `first` items, for exactly `worker_count` calls of `join`.
@@ -83,7 +100,7 @@ pub fn new<T: Copy + Owned>(
     heaps.push(LockedHeap { items, may_lend: heap_count > worker_count })
   }
 
-  MultiQueue { heaps, crew }
+  MultiQueue { heaps, crew, key: QueueKey { notify: plan.changed } }
 }
 
 // Puts each item in a random one of some new heaps.
@@ -131,7 +148,7 @@ fn deal<T: Copy + Owned>(
 // panics or is stopped in a unit of work, the items that it holds are lost, so the others wait
 // until they're canceled.
 pub fn join<T: Copy + Owned, R: Owned, E>(work: fn(edit Worker<T>) -> R fails E) -> R fails E
-    uses Crew, Heaps {
+    uses Crew, Heaps, Identity {
   // However the work ends, what's in the buffers goes back.
   claim Worker.leave called
 

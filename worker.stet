@@ -58,11 +58,12 @@ fn Worker.new(index: Size, plan: Plan) -> Worker<T> {
 
 // Inserts an item. Other workers can't take it until this one's buffer fills, or it calls `flush`,
 // or it goes to the heaps for more work. Nothing may be pushed once `pop` has returned none.
-pub fn Worker.push(edit self, priority: Int, take value: T) uses Crew, Heaps {
+pub fn Worker.push(edit self, priority: Int, take value: T) uses Crew, Heaps, Identity {
   require not @is_finished()
   claim @accounts_for(old self, [Item { priority, value }], [])
   claim @hand.outgoing.size < @buffer.items
 
+  @check_queue()
   @hand.outgoing.push(Item { priority, value })
   if @hand.outgoing.size >= @buffer.items { @flush() }
 }
@@ -70,11 +71,12 @@ pub fn Worker.push(edit self, priority: Int, take value: T) uses Crew, Heaps {
 // Removes an item that's among the most urgent. If there's none to take, it waits, since another
 // worker may push one. It returns none when all the work is done: the queue is empty, and every
 // worker is either in this call or has returned.
-pub inline fn Worker.pop(edit self) -> Item<T>? fails Canceled uses Crew, Heaps, tasks {
+pub inline fn Worker.pop(edit self) -> Item<T>? fails Canceled uses Crew, Heaps, Identity, tasks {
   claim @accounts_for(old self, [], if succeeds and result is some(item) { [item] } else { [] })
   claim if fails { @hand.items().size == 0 } else { (result is none) == @is_finished() }
   claim @follows_crew(old self)
 
+  @check_queue()
   if @hand.incoming.is_empty() { @refill() }
   @hand.incoming.pop()
 }
@@ -83,7 +85,7 @@ pub inline fn Worker.pop(edit self) -> Item<T>? fails Canceled uses Crew, Heaps,
 // first. That lets the caller's own locks and cache misses serve many items too. Returns false,
 // with an empty batch, when all the work is done.
 pub fn Worker.pop_batch(edit self, edit batch: List<Item<T>>) -> Bool fails Canceled
-    uses Crew, Heaps, tasks {
+    uses Crew, Heaps, Identity, tasks {
   claim @accounts_for(old self, [], batch) and @follows_crew(old self)
   claim if succeeds {
     result == (batch.size > 0) and result != @is_finished()
@@ -91,6 +93,7 @@ pub fn Worker.pop_batch(edit self, edit batch: List<Item<T>>) -> Bool fails Canc
     batch.size == 0 and @hand.items().size == 0
   }
 
+  @check_queue()
   batch.clear()
   if @hand.incoming.is_empty() { @refill() }
   @hand.incoming.drain(edit batch)
@@ -98,10 +101,11 @@ pub fn Worker.pop_batch(edit self, edit batch: List<Item<T>>) -> Bool fails Canc
 }
 
 // Lets other workers take the items that this one has pushed. Call it before a long job.
-pub fn Worker.flush(edit self) uses Crew, Heaps {
+pub fn Worker.flush(edit self) uses Crew, Heaps, Identity {
   claim @hand.has_same_balance(old @hand) and @hand.outgoing.size == 0
   claim identical(@hand.incoming, old @hand.incoming)
 
+  @check_queue()
   if not @hand.outgoing.is_empty() { _ = @flush_to(@rng.below(@plan.heap_count)) }
 }
 
@@ -119,6 +123,13 @@ pub fn Worker.buffer_size(self) -> Int { @buffer.items }
 
 // Whether this worker has been told that all the work is done.
 pub fn Worker.is_finished(self) -> Bool { @progress is :finished }
+
+// A call of a port goes to the nearest provider, which may be another queue.
+inline fn Worker.check_queue(self) {
+  if not Identity<T>.is_queue_of(@plan) {
+    panic("a worker was used while another queue of its item type was provided")
+  }
+}
 
 // Inserts the outgoing items in this heap, and returns its top.
 fn Worker.flush_to(edit self, heap: Int) -> Int? {

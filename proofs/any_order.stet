@@ -72,7 +72,7 @@ spec fn Run.is_in(self, worker: Size, phase: Phase) -> Bool {
 
 fn Run.start(workers: Positive, take first: List<Item<T>>, options: Options) -> Run<T> {
   spec given = old first
-  MultiQueue { heaps, crew } = new(workers, first, options)
+  MultiQueue { heaps, crew, .. } = new(workers, first, options)
   Run {
     heaps,
     crew,
