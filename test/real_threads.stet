@@ -6,6 +6,7 @@ import cores
 import error
 import multiqueue { Item, Options, Worker }
 import random
+import tasks
 
 locked port Ledger = Tally { mark_done, done_count, is_each_done_once }
 
@@ -51,6 +52,20 @@ fn run(trial: Trial) {
   }
 }
 
+// Each worker needs well under a second, unless its pops get slower as the queue gets larger.
+fn run_isolated(jobs: Int) {
+  first =
+    List.filled_by(jobs, job => Item { priority: job, value: "the job with the number {job}" })
+  limits = tasks.Limits { cpu: :total(10s) }
+  with multiqueue.Queue = multiqueue.new(4, first) {
+    cores.each(4, _ => tasks.isolated(limits, () => multiqueue.join((edit worker: Worker<Text>) => {
+      while worker.pop() is not none {}
+    })))
+
+    if multiqueue.counts<Text>().removed != jobs { fail error.other("a job was lost or repeated") }
+  }
+}
+
 fn main() {
   var rng = random.new(1)
   for seed in 0..2000 {
@@ -77,4 +92,5 @@ fn main() {
   }
 
   run(Trial { jobs: 1_000_000, fanout: 3, workers: 4, do_some_leave: false, options: Options {} })
+  run_isolated(3_000_000)
 }
