@@ -493,6 +493,62 @@ test "in any order, a worker gets its share of a heap that another has borrowed"
   }
 }
 
+// Checks how many items go into and come out of each call of a heap.
+type LightHands { most_items: Int }
+
+fn LightHands.check(self, hand: Hand<Int>) {
+  expect hand.outgoing.size + hand.incoming.size() + hand.borrowed.size <= @most_items
+}
+
+LightHands is Heaps<Int> {
+  forward top, remove_all
+
+  fn insert(self, heap: Int, edit hand: Hand<Int>) -> Insertion {
+    @check(hand)
+    Heaps<Int>.insert(heap, edit hand)
+  }
+
+  fn remove(self, heap: Int, limit: Positive, rival: Int, edit hand: Hand<Int>) {
+    Heaps<Int>.remove(heap, limit, rival, edit hand)
+    @check(hand)
+  }
+
+  fn restore(self, heap: Int, edit hand: Hand<Int>) -> Bool {
+    @check(hand)
+    Heaps<Int>.restore(heap, edit hand)
+  }
+}
+
+type Starter = cores | tasks
+type Several = Int where 1 <= it <= 40
+
+// All that an isolated worker holds is copied at each call, so it mustn't grow with the queue.
+test "isolated workers never hold more than their two buffers" (
+  starter: Starter,
+  workers: Few,
+  heaps: Several,
+  max_buffer: Several,
+) {
+  last = 1000
+  with Queue = new(workers, numbers(last / 2).map(item), Options { heaps, max_buffer }),
+      Heaps = LightHands { most_items: 2 * max_buffer } {
+    match starter {
+      :cores => cores.each(workers, _ => double_jobs_in_isolation(last))
+      :tasks => tasks.each_index(workers, _ => double_jobs_in_isolation(last))
+    }
+
+    expect counts<Int>() == Counts { inserted: last, removed: last }
+  }
+}
+
+fn double_jobs_in_isolation(last: Int) {
+  tasks.isolated(() => join((edit worker: Worker<Int>) => {
+    while worker.pop() is some(job) {
+      if job.value <= last / 2 { worker.push(job.value, job.value + last / 2) }
+    }
+  }))
+}
+
 test "a canceled pop first shares what its worker has pushed" {
   with Queue = new<Int>(1, options: Options { heaps: 1 }) {
     join((edit worker: Worker<Int>) => {
