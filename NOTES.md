@@ -8,6 +8,10 @@
 - Does the demo have to queue single junctions? It does so, since that's what its counts and rank
   errors describe. But then the exact search on one thread is faster than the parallel one on four.
   Queueing whole districts would probably be several times faster, and would hardly use the queue.
+- Will anyone run some of a queue's workers in `tasks.isolated` and others not? The isolated ones then
+  copy a whole heap for each batch, so the time grows with the square of the queue's size, unless
+  `heaps` is at most the number of workers. Never lending heaps would end that, but would make
+  examples/steady.stet about a third slower.
 
 ## Rules that must always hold
 1. Every item that I insert is removed exactly once.
@@ -23,6 +27,8 @@
 - A worker holds work from one `pop` to its next, and one that hasn't joined yet counts as busy.
 - A removal takes at most half of a heap, rounded up. If both sampled heaps are empty, it tries all
   the others. A heap that another worker has borrowed only offers what was inserted since then.
+- Heaps are only lent once a worker in the unit of work that made the queue has used them, as the
+  first of `cores.each` is. If that one does something else, a busy queue is about a third slower.
 - A worker notices a cancel when it goes to the heaps, so it may first pop what's in its buffer.
   Before that `pop` fails, it shares what the worker has pushed.
 - Buffers start at `max_buffer`. They halve when too much was redone, and double when at most half

@@ -23,6 +23,9 @@ type Plan {
   options: Options,
   heap_count: Positive,
 
+  // The unit of work that made the queue.
+  home: tasks.UnitId,
+
   // This is woken whenever the Progress changes.
   changed: tasks.Notify,
 }

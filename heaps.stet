@@ -3,6 +3,11 @@
 // A worker that wants a large batch borrows the whole heap, and sorts out its items with no lock
 // held. Meanwhile an empty heap stands in, so the others don't wait: their insertions go to the
 // stand-in, and their removals to another heap.
+//
+// A worker in `tasks.isolated` or a pool gets a copy of all that it borrows, which would make each
+// batch cost as much as the whole heap. A package can't tell such a worker from one on another
+// core. But `cores.each` also runs one *at home*, in the unit of work that made the queue, so a
+// heap only lends once that one has come to it.
 
 part of multiqueue
 
@@ -49,6 +54,8 @@ port Heaps<T: Copy + Owned> {
 
 // All the items that one worker holds.
 type Hand<T: Copy + Owned> {
+  is_at_home: Bool = false,
+
   // Items that were pushed, and aren't in a heap yet.
   outgoing: List<Item<T>> = [],
 
@@ -123,6 +130,7 @@ type Insertion {
 
 pub locked type LockedHeap<T: Copy + Owned> {
   was_found_empty: Bool = false,
+  is_used_at_home: Bool = false,
 
   // If there are no more heaps than workers, it's better to wait for one than to look for another.
   may_lend: Bool,
@@ -142,6 +150,7 @@ LockedHeap<T> is Heaps<T> {
     @items.top()
   }
 
+  // allow(repeated-copy): if the workers are isolated, a hand only has its buffers
   fn insert(edit self, _heap: Int, edit hand: Hand<T>) -> Insertion {
     claim is_permutation(@along_with(hand), (old self).along_with(old hand))
     claim result.top == @items.top()
@@ -154,6 +163,7 @@ LockedHeap<T> is Heaps<T> {
     Insertion { top: @items.top(), was_found_empty: replace(edit @was_found_empty, false) }
   }
 
+  // allow(repeated-copy): if the workers are isolated, a hand only has its buffers
   fn remove(edit self, _heap: Int, limit: Positive, rival: Int, edit hand: Hand<T>) {
     claim is_permutation(@along_with(hand), (old self).along_with(old hand))
     claim @was_found_empty == (old @was_found_empty or old @items.size == 0)
@@ -165,6 +175,7 @@ LockedHeap<T> is Heaps<T> {
     claim if old hand.borrowed.size == 0 { @items.size <= old @items.size }
     claim hand.found_empty == old hand.found_empty + if old @items.size == 0 { [_heap] } else { [] }
 
+    if hand.is_at_home { @is_used_at_home = true }
     top = @items.top() else {
       @was_found_empty = true
       hand.found_empty = proof_only(hand.found_empty + [_heap])
@@ -173,7 +184,7 @@ LockedHeap<T> is Heaps<T> {
 
     if top > rival { return }
     count = batch_size(@items.size, limit)
-    if @may_lend and count >= min_batch_for_loan {
+    if @may_lend and @is_used_at_home and count >= min_batch_for_loan {
       swap(edit @items, edit hand.borrowed)
     } else {
       @items.pop_into(count, edit hand.incoming, edit hand.spares)
@@ -182,6 +193,7 @@ LockedHeap<T> is Heaps<T> {
     hand.note_exchange(proof_only((old hand).items()))
   }
 
+  // allow(repeated-copy): if the workers are isolated, a hand only has its buffers
   fn restore(edit self, _heap: Int, edit hand: Hand<T>) -> Bool {
     claim is_permutation(@along_with(hand), (old self).along_with(old hand))
     claim result == old @was_found_empty

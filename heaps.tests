@@ -1,5 +1,9 @@
 fn empty_heaps(count: Size) -> List<LockedHeap<Int>> {
-  List.filled_by(count, _ => LockedHeap<Int> { items: QuickHeap.new(), may_lend: true })
+  List.filled_by(count, _ => LockedHeap<Int> {
+    items: QuickHeap.new(),
+    may_lend: true,
+    is_used_at_home: true,
+  })
 }
 
 fn insert(heap: Int, priorities: [Int]) -> Bool {

@@ -88,7 +88,7 @@ pub fn new<T: Copy + Owned>(
   claim result.crew.plan.heap_count == result.heaps.size
 
   heap_count = options.heaps else (default_heaps_per_worker * worker_count)
-  plan = Plan { options, heap_count, changed: tasks.Notify.new() }
+  plan = Plan { options, heap_count, home: tasks.current_unit(), changed: tasks.Notify.new() }
   crew = LockedCrew<T> {
     plan,
     roster: Roster.new(worker_count),
@@ -147,8 +147,11 @@ fn deal<T: Copy + Owned>(
 // If `work` returns or fails early, the items in its buffers go back for the other workers. If it
 // panics or is stopped in a unit of work, the items that it holds are lost, so the others wait
 // until they're canceled.
+//
+// Run either all of the workers in `tasks.isolated` or none. If only some are, a large queue is
+// very slow unless it has no more heaps than workers.
 pub fn join<T: Copy + Owned, R: Owned, E>(work: fn(edit Worker<T>) -> R fails E) -> R fails E
-    uses Crew, Heaps, Identity {
+    uses Crew, Heaps, Identity, tasks {
   // However the work ends, what's in the buffers goes back.
   claim Worker.leave called
 

@@ -17,7 +17,7 @@ pub unique type Worker<T: Copy + Owned> {
   plan: Plan,
   rng: random.Rng,
   buffer: BufferSize,
-  hand: Hand<T> = Hand {},
+  hand: Hand<T>,
 
   // How far the crew had got when this worker last looked.
   progress: Progress = :in_round(0),
@@ -53,7 +53,8 @@ fn Worker.new(index: Size, plan: Plan) -> Worker<T> {
   claim result.index == index and identical(result.plan, plan) and result.progress == :in_round(0)
 
   buffer = BufferSize.new(plan.options.max_buffer, plan.options.redo_tolerance)
-  Worker { index, plan, rng: random.stream(plan.options.seed, index), buffer }
+  hand = Hand<T> { is_at_home: tasks.current_unit() == plan.home }
+  Worker { index, plan, rng: random.stream(plan.options.seed, index), buffer, hand }
 }
 
 // Inserts an item. Other workers can't take it until this one's buffer fills, or it calls `flush`,
