@@ -41,10 +41,10 @@ pub locked type LockedCrew<T: Copy + Owned> {
 
 LockedCrew<T> is Crew<T> {
   fn join(edit self) -> (Size, Plan)? {
-    // No two workers get the same index, and each is told of all the heaps.
+    // No two workers get the same index, and each is told of all the heaps and the options.
     claim (result is none) == (old @joined >= @roster.workers.size)
     claim if result is some((index, plan)) {
-      index == old @joined and @joined == index + 1 and plan.heap_count == @plan.heap_count
+      index == old @joined and @joined == index + 1 and identical(plan, @plan)
     }
 
     index = @joined

@@ -110,6 +110,8 @@ fn Hand.take_from(edit self, heap: Int, limit: Positive, rival: Int) -> Bool {
   claim @has_same_balance(old self) and identical(@outgoing, old @outgoing)
   claim @borrowed.size == 0 and @incoming.size() <= limit and is_in_order(@incoming.items())
   claim result == (Heaps<T>.restore returned true)
+  claim before Heaps<T>.remove(from, _, _, _) { from == heap }
+  claim before Heaps<T>.restore(to, _) { to == heap }
   claim if @incoming.is_empty() { @has_searched(old self, heap, rival) }
 
   Heaps<T>.remove(heap, limit, rival, edit self)

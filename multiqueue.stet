@@ -85,7 +85,7 @@ pub fn new<T: Copy + Owned>(
   options: Options = Options {},
 ) -> MultiQueue<T> uses tasks {
   claim every item: Item<T> { copies_in_heaps(result.heaps, item) == first.count_of(item) }
-  claim result.crew.plan.heap_count == result.heaps.size
+  claim result.crew.plan.heap_count == result.heaps.size and result.crew.plan.options == options
 
   heap_count = options.heaps else (default_heaps_per_worker * worker_count)
   plan = Plan { options, heap_count, home: tasks.current_unit(), changed: tasks.Notify.new() }
@@ -154,6 +154,13 @@ pub fn join<T: Copy + Owned, R: Owned, E>(work: fn(edit Worker<T>) -> R fails E)
     uses Crew, Heaps, Identity, tasks {
   // However the work ends, what's in the buffers goes back.
   claim Worker.leave called
+
+  // It acts as the worker that the crew says it is, with the queue's own options.
+  claim before Worker<T>.new(as_index, by_plan) {
+    last Crew<T>.join returned some((given_index, given_plan))
+      and as_index == given_index
+      and identical(by_plan, given_plan)
+  }
 
   (index, plan) = Crew<T>.join() else panic("more workers joined than the queue was made for")
   var worker = Worker<T>.new(index, plan)

@@ -26,6 +26,9 @@ pub unique type Worker<T: Copy + Owned> {
   counts: Counts = Counts {},
 }
   claim @hand.borrowed.size == 0
+  claim @buffer.max_items == @plan.options.max_buffer
+  claim @buffer.redo_tolerance == @plan.options.redo_tolerance
+  claim every method { @index == old @index and identical(@plan, old @plan) }
   claim if @progress is :finished { @hand.items().size == 0 }
   claim every method except [pop, pop_batch, refill, rest] { @progress == old @progress }
 
@@ -34,6 +37,12 @@ claim never uses Heaps.insert except [Worker.flush_to]
 claim never uses Heaps.restore except [Worker.take_from]
 claim never uses Crew.rest except [Worker.rest]
 claim never uses Crew.leave except [Worker.leave]
+
+// A search only counts for the round that it began in, so no other function may learn of a new one.
+claim never uses Crew.progress except [Worker.rest]
+
+// The crew doesn't wait for a worker that has left, so it can't leave partway through its work.
+claim never uses Worker.leave except [join]
 
 // Since `before`, the worker has taken in exactly the `pushed` items and given out the `popped`
 // ones. Every other item has only moved between its buffers and the heaps.

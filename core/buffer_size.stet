@@ -20,6 +20,7 @@ pub type BufferSize {
 pub fn BufferSize.new(max_items: Int, redo_tolerance: Percent) -> BufferSize {
   require max_items >= 1
   claim result.items == max_items and result.max_items == max_items
+  claim result.redo_tolerance == redo_tolerance
 
   BufferSize { items: max_items, max_items, redo_tolerance, removed: 0, redone: 0 }
 }
