@@ -73,7 +73,11 @@ LockedCrew<T> is Crew<T> {
     if @roster.is_finished { :finished } else { :in_round(@roster.round) }
   }
 
-  fn heap_count(self) -> Int { @plan.heap_count }
+  fn heap_count(self) -> Int {
+    claim result == @plan.heap_count
+
+    @plan.heap_count
+  }
 
   fn add_counts(edit self, counts: Counts) {
     @counts.inserted += counts.inserted

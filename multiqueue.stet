@@ -190,18 +190,37 @@ pub fn counts<T: Copy + Owned>() -> Counts uses Crew { Crew<T>.totals() }
 // Removes and returns what's in the heaps, with the most urgent item first. Once every `join` has
 // ended, that's all the work that the workers left undone.
 pub fn drain<T: Copy + Owned>() -> List<Item<T>> uses Crew, Heaps {
+  claim Hand<T>.empty_heaps.calls.size == 1
+  claim last Hand<T>.empty_heaps returned taken and is_permutation(result, taken)
   claim is_in_order(result)
 
-  var items = List<Item<T>>(), hand = Hand<T> {}
-  for heap in 0..Crew<T>.heap_count() {
-    // The list has exactly what the hand has taken from the heaps.
-    invariant every item: Item<T> { items.count_of(item) + hand.balance(item) == 0 }
-
-    Heaps<T>.remove_all(heap, edit hand)
-    hand.incoming.drain(edit items)
-  }
-
+  var hand = Hand<T> {}
+  var items = hand.empty_heaps()
   Crew<T>.add_counts(Counts { removed: items.size })
   items.sort_by_int(item => item.priority)
+  items
+}
+
+// Returns the items of every heap.
+fn Hand.empty_heaps(edit self) -> List<Item<T>> {
+  proved require @items().size == 0
+  claim last Crew<T>.heap_count returned count
+    and every heap in 0..count { Heaps<T>.remove_all(heap) called }
+
+  // The list has exactly what the hand has taken from the heaps.
+  claim @items().size == 0 and every item: Item<T> {
+    result.count_of(item) + @balance(item) == (old self).balance(item)
+  }
+
+  var items = List<Item<T>>()
+  for heap in 0..Crew<T>.heap_count() {
+    invariant @items().size == 0 and every item: Item<T> {
+      items.count_of(item) + @balance(item) == (old self).balance(item)
+    }
+
+    Heaps<T>.remove_all(heap, edit self)
+    @incoming.drain(edit items)
+  }
+
   items
 }

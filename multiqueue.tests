@@ -233,6 +233,14 @@ test "what every worker leaves behind can be drained" {
   }
 }
 
+test "a drain returns all that's left, in order" (priorities: List<Int>, copies: Few, heaps: Few) {
+  first = List.filled(40 * copies, priorities).flatten()
+  with Queue = new(1, first.map(item), Options { heaps }) {
+    expect drain<Int>() == first.sorted().map(item)
+    expect drain<Int>().is_empty()
+  }
+}
+
 data Broken { job: Int }
 
 test "a failure stops the other workers, and loses no item" {

@@ -122,6 +122,13 @@ fn Run.restore(edit self, worker: Size, heap: Size) {
   _ = @heaps[heap].restore(heap, edit @members[worker].hand)
 }
 
+// `drain` may empty a heap at any time. It isn't a worker, and has a hand of its own.
+fn Run.drain(edit self, heap: Size) {
+  var hand = Hand<T> {}
+  @heaps[heap].remove_all(heap, edit hand)
+  @removed = proof_only(@removed + hand.items())
+}
+
 fn Run.start_round(edit self) { @crew.start_round() }
 
 fn Run.rest(edit self, worker: Size) {
