@@ -48,6 +48,16 @@ fn main() -> u8 {
     last relaxed.search returned latest and latest.map.efforts() == shown.efforts()
   }
 
+  // The map and its route are for the limits that the user asked for.
+  claim before summarize(_, _, used) {
+    last cli.read<Arguments> returned asked
+      and used == Limits { uphill: asked.uphill, downhill: asked.downhill, curb_mm: asked.curb }
+  }
+
+  claim before picture.bmp(_, _, _, drawn) {
+    last summarize returned (_, safe_route) and drawn == safe_route
+  }
+
   arguments = cli.read<Arguments>("demo") catch e { return cli.report(e) }
   limits = Limits {
     uphill: arguments.uphill,

@@ -44,6 +44,21 @@ test "a user who can take no slope stays at the start" with scenarios {
   })
 }
 
+test "each limit on the command line decides which places can be reached" with scenarios {
+  (uphill, downhill, curb_mm) = each((2, 8, 30), (6, 2, 30), (6, 8, 0), (6, 8, 150), (12, 20, 30))
+  limits = Limits { uphill, downhill, curb_mm: u8(curb_mm) }
+  given = samples.Sample { city: invent.city(30, 1), limits, start: invent.quay(30, 1) }
+  reached = given.plain_search().filter(effort => effort != Int.max_value())
+  hardest = reached.max() else panic("the start is always reached")
+  with_demo(() => {
+    result = run_command("--size 30 --uphill {uphill} --downhill {downhill} --curb {curb_mm}")
+    expect row(result.stdout, "Limits")
+      == "{uphill}% up, {downhill}% down, {curb_mm} mm curbs, no stairs"
+    expect row(result.stdout, "Reachable") == "{reached.size} junctions"
+    expect row(result.stdout, "Hardest").starts_with("{hardest.with_commas()} J")
+  })
+}
+
 test "a number that's out of range is refused" with scenarios {
   with_demo(() => {
     for arguments in ["--size 0", "--workers 257", "--heaps 0", "--buffer 0", "--uphill 101"] {
