@@ -5,6 +5,12 @@
   and shouldn't be used to plan a real journey.
 - "Steps beyond the user's limits" is read cautiously. The limit is the height of one curb, and a
   flight of stairs is never used, whatever that limit is.
+- Should the map count a place that the user can reach, but can't get back from? It does, since the
+  spec only speaks of reaching. With the default limits and city, that's 23,190 of the 879,995 places
+  shown, each beyond a descent that's too steep to climb. A second search could mark them.
+- What should the other workers do if one panics or is stopped in `tasks.isolated`, and the program
+  catches that? Its items are lost, so the queue never finishes, and they wait until they're canceled
+  or the runtime finds the deadlock. Their `pop` could fail instead, with a new kind of failure.
 - Does the demo have to queue single junctions? It does so, since that's what its counts and rank
   errors describe. But then the exact search on one thread is faster than the parallel one on four.
   Queueing whole districts would probably be several times faster, and would hardly use the queue.

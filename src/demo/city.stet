@@ -4,7 +4,7 @@ import parallel
 import ./junctions { Junction, PackedJunction }
 import ./streets { Limits, Street }
 
-// The largest side whose picture fits in a BMP file.
+// The largest side whose junctions can be numbered in 30 bits. Its picture fits in a BMP file too.
 pub type Side = Int where 1 <= it <= 32_768
 
 pub type Direction = east | south | west | north
