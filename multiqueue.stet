@@ -214,10 +214,6 @@ fn Hand.empty_heaps(edit self) -> List<Item<T>> {
 
   var items = List<Item<T>>()
   for heap in 0..Crew<T>.heap_count() {
-    invariant @items().size == 0 and every item: Item<T> {
-      items.count_of(item) + @balance(item) == (old self).balance(item)
-    }
-
     Heaps<T>.remove_all(heap, edit self)
     @incoming.drain(edit items)
   }

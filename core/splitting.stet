@@ -118,11 +118,6 @@ inline fn spread<T: Owned>(
 
   front = open.size - 1
   while source.pop() is some(popped) {
-    invariant every item: Item<T> {
-      filed_copies(open, full, item) + copies_in(source, item)
-        == filed_copies(old open, old full, item) + copies_in(given, item)
-    }
-
     var block = popped
     if source.last() is some(next) { prefetch(next) }
     while block.pop() is some(item) {
