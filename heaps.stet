@@ -54,6 +54,7 @@ port Heaps<T: Copy + Owned> {
 
 // All the items that one worker holds.
 type Hand<T: Copy + Owned> {
+  // Whether its worker is in the unit of work that made the queue.
   is_at_home: Bool = false,
 
   // Items that were pushed, and aren't in a heap yet.
