@@ -1,0 +1,25 @@
+#!/bin/sh
+# Uses the package from a project of its own, where `stet check` mustn't warn of the package's code.
+set -e
+
+package=$PWD
+scratch=$(mktemp -d)
+trap 'rm -r "$scratch"' EXIT
+cd "$scratch"
+
+stet new . tool empty
+stet add "$package" scope/multiqueue
+echo '  may use tasks' >> package.stet
+
+check_quietly() {
+  stet check > report.txt 2>&1 || { cat report.txt; exit 1; }
+  stet check -v >> report.txt 2>&1
+  if grep -e 'unproved guards* in `scope/multiqueue`' -e '^deps/.*: warning: ' report.txt; then
+    exit 1
+  fi
+}
+
+# README.md's first example.
+awk '/^```$/ && on { exit } on { print } /^```stet$/ { on = 1 }' "$package/README.md" > src/main.stet
+check_quietly
+test "$(stet run)" = "1000 jobs done"
