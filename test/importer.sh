@@ -23,3 +23,6 @@ check_quietly() {
 awk '/^```$/ && on { exit } on { print } /^```stet$/ { on = 1 }' "$package/README.md" > src/main.stet
 check_quietly
 test "$(stet run)" = "1000 jobs done"
+
+sed 's|^import multiqueue|import scope/multiqueue|' "$package/test/every_call.stet" > src/main.stet
+check_quietly
