@@ -7,7 +7,7 @@ import ./blocks { Block, Item, Span, all_precede, block_size, is_in_order, is_in
 // The slots from `next` to `end` hold the items, and all the others are none. So a sort can move
 // each item straight to its place, whatever its type.
 pub type Batch<T: Owned> { slots: List<Item<T>?>, next: Size, end: Size }
-  claim @next <= @end <= @slots.size
+  where next <= end <= slots.size
   claim every at, slot in @slots { (slot is not none) == (@next <= at < @end) }
 
 pub spec fn Batch.items(self) -> [Item<T>] {
