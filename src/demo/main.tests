@@ -28,6 +28,24 @@ test "an exact queue has no rank error, and a loose one has some" with scenarios
   })
 }
 
+// The rank errors are 99 down to 0, so each percentile has a figure of its own.
+test "the rank errors that are printed are the median, the 99th percentile and the worst" {
+  items = List.filled_by(100, priority => multiqueue.Item { priority, value: u32(0) })
+  var recording = Recording.new()
+  with Journal = edit recording {
+    var log = Log.new()
+    log.record(:inserted, items)
+    for item in reverse items { log.record(:removed, [item]) }
+    Journal.hand_in(edit log)
+  }
+
+  print_disorder(disorder.measure(journal.into_logs(recording)))
+  expect Console.print.calls.size == 1
+  expect Console.print(
+    "Rank error    49 at the median, 98 at the 99th percentile, 99 at worst"
+  ) called
+}
+
 test "it saves the map as a picture" with scenarios {
   with_demo(() => {
     expect run_command("--size 4 --out map.bmp").exit_code == 0
