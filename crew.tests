@@ -158,3 +158,136 @@ test "a worker that fails isn't lost" {
     expect Done.sorted() == through(1, 10)
   }
 }
+
+// What a worker does once it has had so many jobs, or made so many calls that may change a heap.
+type Fate = stays | returns | fails_early | panics | panics_in_heap_call
+type Countdown = Int where 0 <= it <= 4
+data Role { fate: Fate, countdown: Countdown, is_late: Bool, is_slow: Bool }
+type Roles = List<Role> where 1 <= it.size <= 4
+
+// Every job that was inserted, and every one that was popped or was in a lost worker's hand.
+locked port Ledger = Accounts { add_inserted, add_gone, inserted, gone }
+
+type Accounts { insertions: List<Int>, removals: List<Int> = [] }
+
+fn Accounts.add_inserted(edit self, job: Int) { @insertions.push(job) }
+fn Accounts.add_gone(edit self, job: Int) { @removals.push(job) }
+fn Accounts.inserted(self) -> List<Int> { @insertions }
+fn Accounts.gone(self) -> List<Int> { @removals }
+
+fn panic_holding(hand: Hand<Int>) {
+  var held = copy hand.outgoing, incoming = copy hand.incoming
+  incoming.drain(edit held)
+  for job in held { Ledger.add_gone(job.value) }
+  panic("a bug")
+}
+
+// Stops a worker between a call of a heap and whatever it should do next, as a limit might.
+type Tripwire { calls_left: Int? }
+
+fn Tripwire.count_call(edit self, hand: Hand<Int>) {
+  if @calls_left == 0 { panic_holding(hand) }
+  @calls_left = @calls_left.map(left => left - 1)
+}
+
+Tripwire is Heaps<Int> {
+  forward top, restore, remove_all
+
+  fn insert(edit self, heap: Int, edit hand: Hand<Int>) -> Insertion {
+    insertion = Heaps<Int>.insert(heap, edit hand)
+    @count_call(hand)
+    insertion
+  }
+
+  fn remove(edit self, heap: Int, limit: Positive, rival: Int, edit hand: Hand<Int>) {
+    Heaps<Int>.remove(heap, limit, rival, edit hand)
+    @count_call(hand)
+  }
+}
+
+// Returns the worker's ending, or "finished" if `pop` returned none.
+fn play(role: Role, last: Jobs) -> Text {
+  if role.is_late { _ = tasks.sleep(1m) }
+  calls_left = if role.fate is :panics_in_heap_call { some(Int(role.countdown)) } else { none }
+  tasks.isolated(() => with Heaps = Tripwire { calls_left } {
+    join((edit worker: Worker<Int>) => act(edit worker, role, last)) catch e { "{e}" }
+  }) catch tasks.StopReport(_) {
+    "stopped"
+  }
+}
+
+fn act(edit worker: Worker<Int>, role: Role, last: Jobs) -> Text {
+  var jobs_done = 0
+  loop {
+    if jobs_done == role.countdown {
+      match role.fate {
+        :returns => return "returned"
+        :fails_early => fail BadJob {}
+        :panics => panic_holding(worker.hand)
+        :stays | :panics_in_heap_call => {}
+      }
+    }
+
+    job = worker.pop() else return "finished"
+    Ledger.add_gone(job.value)
+    for child in 2 * job.value..=min(2 * job.value + 1, last) {
+      Ledger.add_inserted(child)
+      worker.push(child, child)
+    }
+
+    jobs_done += 1
+    if role.is_slow { _ = tasks.sleep(1s) }
+  }
+}
+
+test "whoever is lost and whenever, nobody is left waiting or misled, and no other job is missed" (
+  roles: Roles,
+  heaps: Few,
+  max_buffer: Few,
+  last: Jobs,
+  seed: u8,
+) {
+  sim.allow_panics(roles.size)
+  with Queue = new(roles.size, [item(1)], Options { heaps, max_buffer, seed }),
+      Ledger = Accounts { insertions: [1] } {
+    endings = beside_a_sleeper(roles.size, turn => play(roles[turn], last))
+    told = endings.filter(ending => not ["returned", "bad job", "stopped"].has(ending))
+    expect told.all(
+      ending => ending == if endings.has("stopped") { told_of_loss } else { "finished" }
+    )
+
+    left = drain<Int>().map(job => job.value)
+    expect told.is_empty() or left.is_empty()
+    expect (Ledger.gone() + left).sorted() == Ledger.inserted().sorted()
+  }
+}
+
+test "if a worker is stopped while it waits, the others all get the same ending" {
+  sim.allow_panics(1)
+  with Queue = new(3, jobs(1, 4)), Done = Numbers {} {
+    // The others join before the stop, at the same moment, or after it.
+    delay = each(0s, 2s, 3s)
+    endings = beside_a_sleeper(3, turn => if turn == 0 {
+      tasks.isolated(() => {
+        _ = tasks.all(
+          () => join(do_all) catch _ {},
+          () => {
+            _ = tasks.sleep(2s)
+            panic("a bug in another task")
+          },
+        )
+
+        Text("returned")
+      }) catch tasks.StopReport(_) {
+        "stopped"
+      }
+    } else {
+      _ = tasks.sleep(delay)
+      ending_of(do_all)
+    })
+
+    expect endings == ["stopped", "returned", "returned"]
+      or endings == ["stopped", told_of_loss, told_of_loss]
+    expect Done.sorted() == numbers(4)
+  }
+}
