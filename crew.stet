@@ -1,4 +1,8 @@
 // Shares a Roster between threads, and wakes the resting ones when it changes.
+//
+// A worker that panics or is stopped runs no more of its code, and a `cleanup` can't call a generic
+// port. So the crew notes each worker's unit of work, and has the end of that unit wake a resting
+// worker, who then looks for losses. A worker that's busy at the time looks when it next rests.
 
 part of multiqueue
 
@@ -11,6 +15,9 @@ port Crew<T: Copy + Owned> {
   rest(worker: Size, round: Size)
   start_round()
   leave(worker: Size)
+
+  // Tells the Roster of each worker whose unit of work has ended inside its `join`.
+  look_for_losses()
 
   progress() -> Progress
   heap_count() -> Int
@@ -26,16 +33,24 @@ type Plan {
   // The unit of work that made the queue.
   home: tasks.UnitId,
 
-  // This is woken whenever the Progress changes.
+  // Tells this queue from others. Nothing waits on it.
+  name: tasks.Notify,
+
+  // This is woken whenever the Progress changes, or a worker is lost.
   changed: tasks.Notify,
 }
 
-type Progress = in_round(Size) | finished
+// When the work runs out, the queue is `finished`, or `incomplete` if a worker was lost.
+type Progress = in_round(Size) | finished | incomplete
+
+// A worker's time inside its `join`.
+type Shift { unit: tasks.UnitId, end_wake: tasks.EndWake }
 
 pub locked type LockedCrew<T: Copy + Owned> {
   plan: Plan,
   roster: Roster,
   joined: Size = 0,
+  shifts: Map<Size, Shift> = Map(),
   counts: Counts,
 }
 
@@ -50,12 +65,16 @@ LockedCrew<T> is Crew<T> {
     index = @joined
     if index >= @roster.workers.size { return none }
     @joined += 1
+
+    // The end of a unit may only wake one worker, so that mustn't be one in a copy of this queue.
+    if @shifts.is_empty() { @plan.changed = tasks.Notify.new() }
+    @shifts[index] = Shift { unit: tasks.current_unit(), end_wake: @plan.changed.wake_one_at_end() }
     (index, @plan)
   }
 
   fn rest(edit self, worker: Size, round: Size) {
     @roster.rest(worker, round)
-    if @roster.is_finished { @plan.changed.wake_all() }
+    if @roster.is_over { @plan.changed.wake_all() }
   }
 
   fn start_round(edit self) {
@@ -65,12 +84,24 @@ LockedCrew<T> is Crew<T> {
   }
 
   fn leave(edit self, worker: Size) {
+    if @shifts.swap_remove(worker) is some(shift) { shift.end_wake.cancel() }
     @roster.leave(worker)
     @plan.changed.wake_all()
   }
 
+  fn look_for_losses(edit self) {
+    for worker in @shifts.filter_map((at, shift) => if shift.unit.has_ended() {
+      at
+    } else {
+      none
+    }) {
+      @lose(worker)
+    }
+  }
+
   fn progress(self) -> Progress {
-    if @roster.is_finished { :finished } else { :in_round(@roster.round) }
+    if not @roster.is_over { return :in_round(@roster.round) }
+    if @roster.has_loss { :incomplete } else { :finished }
   }
 
   fn heap_count(self) -> Int {
@@ -87,4 +118,10 @@ LockedCrew<T> is Crew<T> {
   }
 
   fn totals(self) -> Counts { @counts }
+}
+
+fn LockedCrew.lose(edit self, worker: Size) {
+  @shifts.swap_remove(worker)
+  @roster.lose(worker)
+  @plan.changed.wake_all()
 }

@@ -159,6 +159,63 @@ test "a worker that fails isn't lost" {
   }
 }
 
+fn lose_a_worker() -> Text { ending_of((edit _worker) => panic("a bug")) }
+
+test "once a worker is told of a loss, its pops keep failing and its pushes are left to drain" {
+  sim.allow_panics(1)
+  with Queue = new<Int>(2, options: Options { max_buffer: each(1, 64) }) {
+    expect lose_a_worker() == "stopped"
+    join((edit worker: Worker<Int>) => {
+      var batch = jobs(7, 8)
+      expect worker.pop() fails WorkerLost {}
+      worker.push(1, 1)
+      expect worker.pop() fails WorkerLost {}
+      worker.push(2, 2)
+      expect worker.pop_batch(edit batch) fails WorkerLost {}
+      expect batch.is_empty() and not worker.is_finished()
+      expect tasks.limit_waits(1s, () => {
+        _ = tasks.sleep(1m)
+        worker.pop()
+      }) fails WorkerLost {}
+    })
+
+    expect drain<Int>() == jobs(1, 2)
+  }
+}
+
+test "a loss is told to its own queue, and not to a nearer one of another type" {
+  sim.allow_panics(1)
+  with Queue = new<Int>(2), Queue = new<Text>(1) {
+    expect lose_a_worker() == "stopped"
+    expect join((edit worker: Worker<Text>) => worker.pop()) is none
+    expect join(pop_all) fails WorkerLost {}
+  }
+}
+
+test "a loss is told to its own queue, while a worker waits in a copy of it" {
+  sim.allow_panics(1)
+  original = new<Int>(2)
+  unlucky = each(0, 1)
+  start = Clock.monotonic()
+  endings = beside_a_sleeper(2, turn => with Queue = copy original {
+    (waiter, _) = tasks.all(
+      () => {
+        ending = ending_of((edit worker) => _ = worker.pop())
+        expect turn != unlucky or Clock.monotonic() - start < 1m
+        ending
+      },
+      () => ending_of((edit _worker) => {
+        _ = tasks.sleep(if turn == unlucky { 1s } else { 10m })
+        if turn == unlucky { panic("a bug") }
+      }),
+    )
+
+    waiter
+  })
+
+  expect endings[unlucky] == told_of_loss and endings[1 - unlucky] == "returned"
+}
+
 // What a worker does once it has had so many jobs, or made so many calls that may change a heap.
 type Fate = stays | returns | fails_early | panics | panics_in_heap_call
 type Countdown = Int where 0 <= it <= 4

@@ -71,11 +71,11 @@ port Identity<T: Copy + Owned> {
   is_queue_of(plan: Plan) -> Bool
 }
 
-// Each queue has a Notify of its own, which serves as its name too.
-pub type QueueKey<T: Copy + Owned> { notify: tasks.Notify }
+// A Notify serves as a queue's name, since `Notify.new` never returns the same one twice.
+pub type QueueKey<T: Copy + Owned> { name: tasks.Notify }
 
 QueueKey<T> is Identity<T> {
-  fn is_queue_of(self, plan: Plan) -> Bool { plan.changed == @notify }
+  fn is_queue_of(self, plan: Plan) -> Bool { plan.name == @name }
 }
 
 // Returns a queue that holds the `first` items, for exactly `worker_count` calls of `join`.
@@ -88,7 +88,8 @@ pub fn new<T: Copy + Owned>(
   claim result.crew.plan.heap_count == result.heaps.size and result.crew.plan.options == options
 
   heap_count = options.heaps else (default_heaps_per_worker * worker_count)
-  plan = Plan { options, heap_count, home: tasks.current_unit(), changed: tasks.Notify.new() }
+  name = tasks.Notify.new()
+  plan = Plan { options, heap_count, home: tasks.current_unit(), name, changed: tasks.Notify.new() }
   crew = LockedCrew<T> {
     plan,
     roster: Roster.new(worker_count),
@@ -100,7 +101,7 @@ pub fn new<T: Copy + Owned>(
     heaps.push(LockedHeap { items, may_lend: heap_count > worker_count })
   }
 
-  MultiQueue { heaps, crew, key: QueueKey { notify: plan.changed } }
+  MultiQueue { heaps, crew, key: QueueKey { name } }
 }
 
 // Puts each item in a random one of some new heaps.
@@ -145,8 +146,9 @@ fn deal<T: Copy + Owned>(
 // so they have to run at the same time, as they do under `cores.each` or `tasks.each_index`.
 //
 // If `work` returns or fails early, the items in its buffers go back for the other workers. If it
-// panics or is stopped in a unit of work, the items that it holds are lost, so the others wait
-// until they're canceled.
+// panics or is stopped in a unit of work before the queue has finished, the items that it holds
+// are lost. The others then do the rest of the work, and their `pop` fails with WorkerLost. The
+// queue can't know of a thread that dies before it calls `join`, so the others wait for that one.
 //
 // Run either all of the workers in `tasks.isolated` or none. If only some are, a large queue is
 // very slow unless it has no more heaps than workers.
@@ -184,11 +186,11 @@ pub data Counts {
   shrinks: Int = 0,
 }
 
-// Returns the queue's totals. A worker's own counts are added when its `join` ends.
+// Returns the queue's totals. A worker's own counts are added when its `join` returns or fails.
 pub fn counts<T: Copy + Owned>() -> Counts uses Crew { Crew<T>.totals() }
 
 // Removes and returns what's in the heaps, with the most urgent item first. Once every `join` has
-// ended, that's all the work that the workers left undone.
+// ended, that's all the work that the workers left undone, apart from what any lost ones held.
 pub fn drain<T: Copy + Owned>() -> List<Item<T>> uses Crew, Heaps {
   claim Hand<T>.empty_heaps.calls.size == 1
   claim last Hand<T>.empty_heaps returned taken and is_permutation(result, taken)

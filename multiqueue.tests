@@ -453,7 +453,7 @@ test "it never finishes if a worker panicked while holding work" {
       if worker.pop() is not none { panic("a bug") }
     })) fails tasks.StopReport { .. }
 
-    expect tasks.limit_waits(1h, () => join(pop_all)) fails Canceled {}
+    expect tasks.limit_waits(1h, () => join(pop_all)) fails WorkerLost {}
   }
 }
 

@@ -10,6 +10,13 @@ Canceled is Shown {
   fn text(self) -> Text { "a worker of the queue was canceled" }
 }
 
+// The work has run out, but it may not all be done, since a worker panicked or was stopped.
+pub data WorkerLost {}
+
+WorkerLost is Shown {
+  fn text(self) -> Text { "a worker was lost with the work it held" }
+}
+
 // It's unique because a copy would have the same items in its buffers.
 pub unique type Worker<T: Copy + Owned> {
   // The workers are numbered from 0, in the order that they joined.
@@ -30,6 +37,7 @@ pub unique type Worker<T: Copy + Owned> {
   claim @buffer.redo_tolerance == @plan.options.redo_tolerance
   claim every method { @index == old @index and identical(@plan, old @plan) }
   claim if @progress is :finished { @hand.items().size == 0 }
+  claim if @progress is :incomplete { @hand.incoming.is_empty() }
   claim every method except [pop, pop_batch, refill, rest] { @progress == old @progress }
 
 // Only these functions make these calls, so their claims cover all of them.
@@ -57,6 +65,11 @@ spec fn Worker.follows_crew(self, before: Worker<T>) -> Bool {
   @progress == before.progress or (last Crew<T>.progress returned latest and latest == @progress)
 }
 
+// Once it has been told that the work is over, it's never told anything else.
+spec fn Worker.keeps_ending(self, before: Worker<T>) -> Bool {
+  before.progress is :in_round(_) or @progress == before.progress
+}
+
 fn Worker.new(index: Size, plan: Plan) -> Worker<T> {
   claim result.hand.items().size == 0 and result.hand.found_empty.size == 0
   claim result.index == index and identical(result.plan, plan) and result.progress == :in_round(0)
@@ -68,6 +81,7 @@ fn Worker.new(index: Size, plan: Plan) -> Worker<T> {
 
 // Inserts an item. Other workers can't take it until this one's buffer fills, or it calls `flush`,
 // or it goes to the heaps for more work. Nothing may be pushed once `pop` has returned none.
+// What's pushed once it has failed with WorkerLost is left for `drain`.
 pub fn Worker.push(edit self, priority: Int, take value: T) uses Crew, Heaps, Identity {
   require not @is_finished()
   claim @accounts_for(old self, [Item { priority, value }], [])
@@ -80,11 +94,14 @@ pub fn Worker.push(edit self, priority: Int, take value: T) uses Crew, Heaps, Id
 
 // Removes an item that's among the most urgent. If there's none to take, it waits, since another
 // worker may push one. It returns none when all the work is done: the queue is empty, and every
-// worker is either in this call or has returned.
-pub inline fn Worker.pop(edit self) -> Item<T>? fails Canceled uses Crew, Heaps, Identity, tasks {
+// worker is either in this call or has returned. If a worker was lost, it fails with WorkerLost
+// then instead, and so does every later call.
+pub inline fn Worker.pop(edit self) -> Item<T>? fails Canceled | WorkerLost
+    uses Crew, Heaps, Identity, tasks {
   claim @accounts_for(old self, [], if succeeds and result is some(item) { [item] } else { [] })
   claim if fails { @hand.items().size == 0 } else { (result is none) == @is_finished() }
-  claim @follows_crew(old self)
+  claim (fails WorkerLost(_)) == (@progress is :incomplete)
+  claim @follows_crew(old self) and @keeps_ending(old self)
 
   @check_queue()
   if @hand.incoming.is_empty() { @refill() }
@@ -94,9 +111,10 @@ pub inline fn Worker.pop(edit self) -> Item<T>? fails Canceled uses Crew, Heaps,
 // Like `pop`, but replaces the contents of `batch` with a whole buffer of items, the most urgent
 // first. That lets the caller's own locks and cache misses serve many items too. Returns false,
 // with an empty batch, when all the work is done.
-pub fn Worker.pop_batch(edit self, edit batch: List<Item<T>>) -> Bool fails Canceled
+pub fn Worker.pop_batch(edit self, edit batch: List<Item<T>>) -> Bool fails Canceled | WorkerLost
     uses Crew, Heaps, Identity, tasks {
   claim @accounts_for(old self, [], batch) and @follows_crew(old self)
+  claim (fails WorkerLost(_)) == (@progress is :incomplete) and @keeps_ending(old self)
   claim if succeeds {
     result == (batch.size > 0) and result != @is_finished()
   } else {
@@ -158,12 +176,13 @@ fn Worker.flush_to(edit self, heap: Int) -> Int? {
   insertion.top
 }
 
-// Takes a batch from a heap, unless the queue is finished.
-fn Worker.refill(edit self) fails Canceled {
+// Takes a batch from a heap, unless the work is over.
+fn Worker.refill(edit self) fails Canceled | WorkerLost {
   proved require @hand.incoming.is_empty()
   claim @hand.has_same_balance(old @hand) and @hand.incoming.size() <= @buffer.items
   claim if fails { @hand.items().size == 0 } else { @hand.incoming.is_empty() == @is_finished() }
-  claim @follows_crew(old self)
+  claim (fails WorkerLost(_)) == (@progress is :incomplete)
+  claim @follows_crew(old self) and @keeps_ending(old self)
 
   size_before = @buffer.items
   @buffer.adjust()
@@ -183,6 +202,11 @@ fn Worker.refill(edit self) fails Canceled {
 
     @rest(round)
   }
+
+  if @progress is :incomplete {
+    @flush()
+    fail WorkerLost {}
+  }
 }
 
 // Takes from the better of two random heaps, or else from any. Returns false if all are empty.
@@ -190,7 +214,7 @@ fn Worker.refill(edit self) fails Canceled {
 // The first of the two is also the random heap that gets the outgoing items, and the second
 // compares the tops itself. So a round takes two locks that another core had last, and not four.
 fn Worker.flush_and_take(edit self) -> Bool {
-  proved require @hand.incoming.is_empty() and not @is_finished()
+  proved require @hand.incoming.is_empty() and @progress is :in_round(_)
   claim result or @hand.is_out_of_work(@plan.heap_count)
   claim @hand.has_same_balance(old @hand) and @hand.outgoing.size == 0
   claim result != @hand.incoming.is_empty() and @hand.incoming.size() <= @buffer.items
@@ -217,7 +241,7 @@ fn Worker.flush_and_take(edit self) -> Bool {
 
 // Returns false if the heap is empty, or its top is above `rival`.
 fn Worker.take_from(edit self, heap: Int, rival: Int) -> Bool {
-  proved require @hand.incoming.is_empty() and not @is_finished()
+  proved require @hand.incoming.is_empty() and @progress is :in_round(_)
   claim result or @hand.has_searched(old @hand, heap, rival)
   claim @hand.has_same_balance(old @hand) and identical(@hand.outgoing, old @hand.outgoing)
   claim result != @hand.incoming.is_empty() and @hand.incoming.size() <= @buffer.items
@@ -230,7 +254,7 @@ fn Worker.take_from(edit self, heap: Int, rival: Int) -> Bool {
   not @hand.incoming.is_empty()
 }
 
-// Waits until the round is over, or the queue is finished.
+// Waits until the round is over, or all the work is.
 fn Worker.rest(edit self, round: Size) {
   proved require @hand.is_out_of_work(@plan.heap_count) and @progress == :in_round(round)
   claim @hand.has_same_balance(old @hand) and @hand.items().size == 0
@@ -246,7 +270,10 @@ fn Worker.rest(edit self, round: Size) {
     or any Crew<T>.progress() returned seen { seen != :in_round(round) }
 
   Crew<T>.rest(@index, round)
-  was_woken = @plan.changed.wait_until(() => Crew<T>.progress() != :in_round(round))
+  was_woken = @plan.changed.wait_until(() => {
+    Crew<T>.look_for_losses()
+    Crew<T>.progress() != :in_round(round)
+  })
 
   // A canceled worker goes back to its caller, who may push more, so it mustn't count as resting.
   if not was_woken { Crew<T>.start_round() }

@@ -27,7 +27,7 @@ type Run<T: Copy + Owned> {
   }
 
   // When the queue is finished, nobody is working, and no heap or hand has an item.
-  claim if @crew.roster.is_finished {
+  claim if @crew.roster.is_over {
     (every heap in @heaps { heap.items.size == 0 })
       and every member in @members { member.phase != :working and member.hand.items().size == 0 }
   }
@@ -41,7 +41,7 @@ type Run<T: Copy + Owned> {
   // A heap that has items is still to be searched by some worker, unless they have all left.
   claim every at, heap in @heaps {
     heap.items.size == 0
-      or (not @crew.roster.is_finished and every status in @crew.roster.workers { status == :left })
+      or (not @crew.roster.is_over and every status in @crew.roster.workers { status == :left })
       or any index, member in @members {
         @crew.roster.workers[index] == :busy
           and (member.round < @crew.roster.round or not member.hand.found_empty.has(at))
@@ -62,7 +62,7 @@ spec fn is_listed_truly<T: Copy + Owned>(
     :waiting => member.hand.items().size == 0
       and status != :left
       and (status == :busy or member.round == roster.round)
-    :stopped => member.hand.items().size == 0 and (status == :left or roster.is_finished)
+    :stopped => member.hand.items().size == 0 and (status == :left or roster.is_over)
   }
 }
 
@@ -146,7 +146,7 @@ fn Run.read_progress(edit self, worker: Size) {
   edit member = @members[worker]
   match @crew.progress() {
     :in_round(round) => (member.phase, member.round) = (:working, round)
-    :finished => member.phase = :stopped
+    :finished | :incomplete => member.phase = :stopped
   }
 
   member.hand.found_empty = proof_only([])
@@ -173,5 +173,5 @@ fn a_run_can_finish() -> Bool {
   run.rest(0)
   run.read_progress(0)
   run.leave(0)
-  run.crew.roster.is_finished
+  run.crew.roster.is_over
 }

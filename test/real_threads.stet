@@ -1,10 +1,10 @@
 // Runs the queue on real threads, which the simulated tests can't, and checks that each job is done
 // exactly once and that no worker is told to stop early. The many short runs are for races as a
-// queue finishes.
+// queue finishes, or as a worker is lost.
 
 import cores
 import error
-import multiqueue { Item, Options, Worker }
+import multiqueue { Item, Options, Worker, WorkerLost }
 import random
 import tasks
 
@@ -66,6 +66,65 @@ fn run_isolated(jobs: Int) {
   }
 }
 
+type Ending = finished | told_of_loss | stopped
+
+locked port Endings = EndingList { add, count }
+
+type EndingList { all: List<Ending> = [] }
+
+fn EndingList.add(edit self, ending: Ending) { @all.push(ending) }
+fn EndingList.count(self, ending: Ending) -> Int { @all.count(each => each == ending) }
+
+// What a bad job does to its worker.
+type Harm = panics | spins | hoards
+
+// Each job is marked as done before it can do any harm.
+fn work_until_harmed(edit worker: Worker<Int>, bad_jobs: [Int], harm: Harm) {
+  while worker.pop() is some(job) {
+    Ledger.mark_done(job.value)
+    if not bad_jobs.has(job.value) { continue }
+    var rng = random.new(0), hoard = List<List<Int>>()
+    while rng.below(10) < 10 {
+      match harm {
+        :panics => panic("this job is meant to be bad")
+        :spins => {}
+        :hoards => hoard.push(List.filled(100_000, 1))
+      }
+    }
+  }
+}
+
+// With no buffers, a lost worker only holds its bad job. If nobody were told, this would deadlock.
+fn run_with_losses(workers: Int, jobs: Int, bad_jobs: [Int], harm: Harm) {
+  first = List.filled_by(jobs, job => Item { priority: job, value: job })
+  limits = tasks.Limits { cpu: :total(if harm is :spins { 200ms } else { 60s }), memory: 16 << 20 }
+  with multiqueue.Queue = multiqueue.new(workers, first, Options { max_buffer: 1 }),
+      Ledger = Tally { times_done: List.filled(jobs, 0) },
+      Endings = EndingList {} {
+    cores.each(workers, _ => {
+      ending = tasks.isolated(limits, () => {
+        multiqueue.join(
+          (edit worker: Worker<Int>) => work_until_harmed(edit worker, bad_jobs, harm)
+        )
+        Ending.finished
+      }) catch e {
+        match e {
+          WorkerLost(_) => Ending.told_of_loss
+          tasks.StopReport(_) => Ending.stopped
+          multiqueue.Canceled(canceled) => fail canceled
+        }
+      }
+
+      Endings.add(ending)
+    })
+
+    if not Ledger.is_each_done_once() { fail error.other("a job was lost or repeated") }
+    if Endings.count(:told_of_loss) != workers - bad_jobs.size {
+      fail error.other("a worker wasn't told of a loss")
+    }
+  }
+}
+
 fn main() {
   var rng = random.new(1)
   for seed in 0..2000 {
@@ -91,6 +150,13 @@ fn main() {
     })
   }
 
+  for _ in 0..500 {
+    (workers, jobs) = (rng.between(2, 8), rng.between(1, 50))
+    bad_jobs = Set.of(List.filled_by(rng.between(1, workers - 1), _ => rng.below(jobs))).keys()
+    run_with_losses(workers, jobs, bad_jobs, :panics)
+  }
+
+  for harm in Harm.all { run_with_losses(4, 1000, [500, 999], harm) }
   run(Trial { jobs: 1_000_000, fanout: 3, workers: 4, do_some_leave: false, options: Options {} })
   run_isolated(3_000_000)
 }
