@@ -84,7 +84,7 @@ pub fn Roster.leave(edit self, worker: Size) {
 // Records that a worker is gone, along with whatever it held.
 pub fn Roster.lose(edit self, worker: Size) {
   require worker < @workers.size
-  claim @is_over == old @is_over and @has_loss == (old @has_loss or not @is_over)
+  claim if old @is_over { identical(self, old self) } else { @has_loss and not @is_over }
 
   if @is_over { return }
   @leave(worker)

@@ -1,4 +1,5 @@
-// Proves that no order of the threads loses an item, repeats one or finishes early.
+// Proves that no order of the threads loses an item, repeats one or finishes early, and that if a
+// worker dies, only what it held goes missing.
 //
 // A claim can't follow several threads, but each call of a heap or of the crew holds a lock, so a
 // run is a sequence of such calls. Each method here is one of them, made on the real heaps, hands
@@ -8,10 +9,16 @@
 part of multiqueue
 
 // A worker is `waiting` from when it tells the crew that it's resting until it reads the progress.
-type Phase = working | waiting | stopped
+// One that has been `warned` of a loss may still push.
+type Phase = working | waiting | warned | stopped
 
-// A worker, with the round that it last read.
-type Member<T: Copy + Owned> { hand: Hand<T> = Hand {}, round: Size = 0, phase: Phase = :working }
+// A worker, with the round that it last read. If it dies, it keeps its hand and its phase for good.
+type Member<T: Copy + Owned> {
+  hand: Hand<T> = Hand {},
+  round: Size = 0,
+  phase: Phase = :working,
+  is_dead: Bool = false,
+}
 
 type Run<T: Copy + Owned> {
   heaps: List<LockedHeap<T>>,
@@ -19,6 +26,9 @@ type Run<T: Copy + Owned> {
   members: List<Member<T>>,
   inserted: ProofOnly<List<Item<T>>>,
   removed: ProofOnly<List<Item<T>>> = proof_only([]),
+
+  // Whether a worker has pushed an item since it was warned.
+  has_late_item: Bool = false,
 }
   // Every item that was inserted has been removed once, or else is in just one heap or hand.
   claim every item: Item<T> {
@@ -26,14 +36,25 @@ type Run<T: Copy + Owned> {
       == @removed.count_of(item) + copies_in_heaps(@heaps, item) + copies_in_hands(@members, item)
   }
 
-  // When the queue is finished, nobody is working, and no heap or hand has an item.
-  claim if @crew.roster.is_over {
+  // When the queue is finished, nobody is working or died at work, and no heap or hand has an item.
+  claim if @crew.progress() is :finished {
     (every heap in @heaps { heap.items.size == 0 })
       and every member in @members { member.phase != :working and member.hand.items().size == 0 }
   }
 
+  // It's only incomplete if a worker died, and the others have done all that was left to them.
+  claim if @crew.roster.has_loss {
+    any member in @members { member.is_dead }
+  }
+
+  claim if @crew.roster.is_over and not @has_late_item {
+    (every heap in @heaps { heap.items.size == 0 })
+      and every member in @members { member.is_dead or member.hand.items().size == 0 }
+  }
+
   // The rest are the reasons. The roster lists a worker as busy unless it's really waiting or gone.
   claim @members.size == @crew.roster.workers.size and @heaps.size == @crew.plan.heap_count
+  claim if @has_late_item { @crew.progress() is :incomplete }
   claim every at, member in @members {
     is_listed_truly(member, @crew.roster.workers[at], @crew.roster)
   }
@@ -41,6 +62,7 @@ type Run<T: Copy + Owned> {
   // A heap that has items is still to be searched by some worker, unless they have all left.
   claim every at, heap in @heaps {
     heap.items.size == 0
+      or @has_late_item
       or (not @crew.roster.is_over and every status in @crew.roster.workers { status == :left })
       or any index, member in @members {
         @crew.roster.workers[index] == :busy
@@ -57,17 +79,23 @@ spec fn is_listed_truly<T: Copy + Owned>(
   status: Status,
   roster: Roster,
 ) -> Bool {
-  member.round <= roster.round and match member.phase {
+  if member.round > roster.round { return false }
+  (member.is_dead and roster.has_loss) or match member.phase {
     :working => status == :busy
     :waiting => member.hand.items().size == 0
       and status != :left
       and (status == :busy or member.round == roster.round)
+    :warned => roster.is_over and roster.has_loss
     :stopped => member.hand.items().size == 0 and (status == :left or roster.is_over)
   }
 }
 
 spec fn Run.is_in(self, worker: Size, phase: Phase) -> Bool {
-  worker < @members.size and @members[worker].phase == phase
+  worker < @members.size and @members[worker].phase == phase and not @members[worker].is_dead
+}
+
+spec fn Run.may_push(self, worker: Size) -> Bool {
+  @is_in(worker, :working) or @is_in(worker, :warned)
 }
 
 fn Run.start(workers: Positive, take first: List<Item<T>>, options: Options) -> Run<T> {
@@ -82,8 +110,9 @@ fn Run.start(workers: Positive, take first: List<Item<T>>, options: Options) -> 
 }
 
 fn Run.push(edit self, worker: Size, take item: Item<T>) {
-  proved require @is_in(worker, :working)
+  proved require @may_push(worker)
 
+  if @members[worker].phase is :warned { @has_late_item = true }
   @inserted = proof_only(@inserted + [item])
   @members[worker].hand.outgoing.push(item)
 }
@@ -97,7 +126,7 @@ fn Run.pop(edit self, worker: Size) {
 // A worker may move items within its hand, as it does when it sorts out a loan, or before it
 // leaves.
 fn Run.rearrange(edit self, worker: Size, take hand: Hand<T>) {
-  proved require @is_in(worker, :working)
+  proved require @may_push(worker)
   proved require is_permutation(hand.items(), @members[worker].hand.items())
   proved require hand.found_empty == @members[worker].hand.found_empty
 
@@ -105,7 +134,7 @@ fn Run.rearrange(edit self, worker: Size, take hand: Hand<T>) {
 }
 
 fn Run.insert(edit self, worker: Size, heap: Size) {
-  proved require @is_in(worker, :working)
+  proved require @may_push(worker)
 
   _ = @heaps[heap].insert(heap, edit @members[worker].hand)
 }
@@ -146,18 +175,36 @@ fn Run.read_progress(edit self, worker: Size) {
   edit member = @members[worker]
   match @crew.progress() {
     :in_round(round) => (member.phase, member.round) = (:working, round)
-    :finished | :incomplete => member.phase = :stopped
+    :finished => member.phase = :stopped
+    :incomplete => member.phase = :warned
   }
 
   member.hand.found_empty = proof_only([])
 }
 
 fn Run.leave(edit self, worker: Size) {
-  proved require @is_in(worker, :working) or @is_in(worker, :stopped)
+  proved require @may_push(worker) or @is_in(worker, :stopped)
   proved require @members[worker].hand.items().size == 0
 
   @crew.leave(worker)
+  prove @members.size == @crew.roster.workers.size
   @members[worker].phase = :stopped
+}
+
+// A worker may die between any two steps, even with a heap on loan. One that has left isn't lost.
+fn Run.die(edit self, worker: Size) {
+  proved require worker < @members.size
+  proved require @members[worker].phase != :stopped or @crew.progress() is :finished
+
+  @members[worker].is_dead = true
+}
+
+// The crew only finds that out later, when another worker looks for losses.
+fn Run.lose(edit self, worker: Size) {
+  proved require worker < @members.size and @members[worker].is_dead
+
+  @crew.lose(worker)
+  prove if @crew.roster.is_over { identical(@crew.roster, old @crew.roster) }
 }
 
 // The claims above aren't empty: here's a run that meets every requirement, and finishes.
@@ -173,5 +220,48 @@ fn a_run_can_finish() -> Bool {
   run.rest(0)
   run.read_progress(0)
   run.leave(0)
-  run.crew.roster.is_over
+  run.crew.progress() is :finished
+}
+
+// And here's one in which a worker dies with an item, and the other is warned.
+fn a_run_can_be_incomplete() -> Bool {
+  claim result
+
+  var run = Run<Int>.start(2, [], Options { heaps: 1 })
+  prove run.heaps.size == 1 and run.heaps[0].items.size == 0
+  prove run.members.size == 2 and run.is_in(1, :working) and run.members[1].hand.items().size == 0
+  run.push(0, Item { priority: 0, value: 0 })
+  run.die(0)
+  prove not run.crew.roster.is_over and run.is_in(1, :working)
+  prove run.members[1].hand.items().size == 0
+  run.lose(0)
+  prove run.crew.roster.has_loss
+  prove run.crew.roster.workers[0] == :left
+  run.search_alone()  // This is out of date, since the loss began a new round.
+  run.search_alone()
+  run.members[1].phase is :warned
+}
+
+// Worker 0 is lost, and worker 1 has nothing to do.
+spec fn Run.is_down_to_one(self) -> Bool {
+  @members.size == 2
+    and @crew.roster.has_loss
+    and @crew.roster.workers[0] == :left
+    and @is_in(1, :working)
+    and @members[1].hand.items().size == 0
+    and @heaps.size == 1
+    and @heaps[0].items.size == 0
+}
+
+fn Run.search_alone(edit self) {
+  proved require @is_down_to_one()
+  claim if old @members[1].round == old @crew.roster.round {
+    @is_in(1, :warned)
+  } else {
+    @is_down_to_one() and @members[1].round == @crew.roster.round
+  }
+
+  @remove(1, 0, 1, Int.max_value())
+  @rest(1)
+  @read_progress(1)
 }
