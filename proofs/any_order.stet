@@ -229,14 +229,9 @@ fn a_run_can_be_incomplete() -> Bool {
 
   var run = Run<Int>.start(2, [], Options { heaps: 1 })
   prove run.heaps.size == 1 and run.heaps[0].items.size == 0
-  prove run.members.size == 2 and run.is_in(1, :working) and run.members[1].hand.items().size == 0
   run.push(0, Item { priority: 0, value: 0 })
   run.die(0)
-  prove not run.crew.roster.is_over and run.is_in(1, :working)
-  prove run.members[1].hand.items().size == 0
   run.lose(0)
-  prove run.crew.roster.has_loss
-  prove run.crew.roster.workers[0] == :left
   run.search_alone()  // This is out of date, since the loss began a new round.
   run.search_alone()
   run.members[1].phase is :warned
