@@ -90,13 +90,12 @@ LockedCrew<T> is Crew<T> {
   }
 
   fn look_for_losses(edit self) {
-    for worker in @shifts.filter_map((at, shift) => if shift.unit.has_ended() {
-      at
-    } else {
-      none
-    }) {
-      @lose(worker)
+    var lost = List<Size>()
+    for worker, shift in @shifts {
+      if shift.unit.has_ended() { lost.push(worker) }
     }
+
+    for worker in lost { @lose(worker) }
   }
 
   fn progress(self) -> Progress {
