@@ -14,6 +14,15 @@ None.
 5. No route takes me over a step, or up or down a slope, that's beyond my limits.
 6. A route runs from my start to its goal with no gap, and its streets add up to the effort shown.
 
+In a search of my own network:
+
+7. Each cost is the least of any route that I allow, and a place is out of reach only if it has none
+   within my budget.
+8. A route is unbroken, uses no link that I barred, and adds up to its cost.
+9. The same question always gets the same costs and routes, whatever the workers, options and
+   timing.
+10. A search that a cancel or a lost worker leaves unfinished gives no costs.
+
 ## Other rules
 - Items of equal priority come out in any order, and there's no bound on how far out of order one
   removal can be.
@@ -40,3 +49,11 @@ None.
   that's expanded again after an easier route turns up.
 - The rank error comes from a separate, recorded search. A batch counts as removed, in order, when
   its worker takes it. The record is replayed on another core while the exact search is timed.
+- A network's number of places is checked before its links, and a search's starts before its budget.
+  A link or a start that both names no place and has a negative cost is refused for its place.
+- A network may have no places. A bad start is refused even if it's above the budget.
+- If only some of a search's workers are canceled, the others finish it, and its answer stands. If
+  one is lost before the finish, there's no answer, even if that one held no work.
+- A search that's unfinished fails as that, even if it has already met a cost that's too large.
+- My test is only asked about links that lead on from a place that has been reached. It may be asked
+  about one that would go over my budget.
