@@ -1,0 +1,58 @@
+// Places, and the one-way links between them.
+
+part of routing
+
+// `value` is for a search's test to judge, such as the link's slope and curb.
+pub data Link<V: Copy + Owned> { from: Int, to: Int, cost: Int, value: V }
+
+// Outward finds routes from a start to each place, and inward from each place to a start.
+pub type Direction = outward | inward
+
+// A search spreads from a link's near end to its far one. Inward, that's against the way of travel.
+fn Link.near_end(self, direction: Direction) -> Int {
+  match direction {
+    :outward => @from
+    :inward => @to
+  }
+}
+
+fn Link.far_end(self, direction: Direction) -> Int {
+  match direction {
+    :outward => @to
+    :inward => @from
+  }
+}
+
+// A network never changes, so its copies, searches and answers all share its memory.
+pub type Network<V: Copy + Owned> { graph: Frozen<Graph<V>> }
+
+type Graph<V: Copy + Owned> {
+  place_count: Size,
+  links: List<Link<V>>,
+  outgoing: LinkIndex,
+  incoming: LinkIndex,
+}
+
+// The places are numbered from 0, and so are the links, in the order given.
+pub fn Network.new(place_count: Int, take links: List<Link<V>>) -> Network<V> fails Refusal {
+  if place_count < 0 { fail :negative_place_count }
+  for number, link in links {
+    if not (0 <= link.from < place_count and 0 <= link.to < place_count) {
+      fail :link_names_no_place(number)
+    }
+
+    if link.cost < 0 { fail :negative_link_cost(number) }
+  }
+
+  outgoing = LinkIndex.new(place_count, links.map(link => link.from))
+  incoming = LinkIndex.new(place_count, links.map(link => link.to))
+  Network { graph: Frozen.of(Graph { place_count, links, outgoing, incoming }) }
+}
+
+// The links, by their near ends.
+fn Graph.index(self, direction: Direction) -> read LinkIndex {
+  match direction {
+    :outward => @outgoing
+    :inward => @incoming
+  }
+}
