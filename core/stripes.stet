@@ -1,0 +1,26 @@
+// Divides a network's places among some regions, so that each region can have a lock of its own.
+
+// With this many blocks in each region, a search's frontier is spread over all the regions, and yet
+// places with close numbers mostly share one.
+const bits_of_blocks_per_region = 7
+
+// The places are dealt out to the regions in blocks.
+pub type Stripes { pub readonly region_size: Size, region_bits: Size, block_bits: Size }
+
+// Makes at least `min_regions` regions.
+pub fn Stripes.new(place_count: Size, min_regions: Int) -> Stripes {
+  region_bits = u64(min_regions - 1).bit_width()
+  block_bits = max(u64(place_count).bit_width() - region_bits - bits_of_blocks_per_region, 0)
+  region_size = ((place_count >> (block_bits + region_bits)) + 1) << block_bits
+  Stripes { region_size, region_bits, block_bits }
+}
+
+pub fn Stripes.region_count(self) -> Int { 1 << @region_bits }
+
+pub fn Stripes.region_of(self, place: Int) -> Int { (place >> @block_bits) & (@region_count() - 1) }
+
+// Where a place is in its region.
+pub fn Stripes.slot_of(self, place: Int) -> Int {
+  round = place >> (@block_bits + @region_bits)
+  (round << @block_bits) | (place & ((1 << @block_bits) - 1))
+}
