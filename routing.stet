@@ -1,13 +1,49 @@
 // A least-cost search of your own network, on several threads that share a MultiQueue.
+//
+//     network = Network.new(place_count, links)
+//     var search = Search.new(network, Question { starts: [Start { place: 0 }] }, 4)
+//     with routing.Searching = edit search {
+//       cores.each(4, _ => routing.join((street: Street) => not street.has_stairs))
+//     }
+//
+//     answer = search.finish()
+//
+// The queue's order is loose, so a place may be expanded before its best route is known. When a
+// better one turns up, the place is queued and expanded again. So the answer is exact, provided
+// that the queue loses nothing and doesn't finish early.
 
 pub module
 
-part routing/network
+part routing/answer, routing/exploring, routing/network, routing/regions
 
+import parallel
+import tasks
+import ./core/label { Label, Way, no_cost }
 import ./core/link_index { LinkIndex }
+import ./core/stripes { Stripes }
+import ./multiqueue { Canceled, Item, MultiQueue, Options, Positive, Worker, WorkerLost }
+
+const regions_per_worker = 2
+
+// A route from here costs `opening_cost` more than its links do.
+pub data Start { place: Int, opening_cost: Int = 0 }
+
+pub data Question {
+  starts: List<Start>,
+  direction: Direction = :outward,
+
+  // A place whose least cost is above this is out of reach.
+  budget: Int? = none,
+}
 
 // Why a network or a question was refused. A number is that of the first bad link or start.
-pub type Refusal = negative_place_count | link_names_no_place(Int) | negative_link_cost(Int)
+pub type Refusal =
+  | negative_place_count
+  | link_names_no_place(Int)
+  | negative_link_cost(Int)
+  | start_names_no_place(Int)
+  | negative_opening_cost(Int)
+  | negative_budget
 
 Refusal is Shown {
   fn text(self) -> Text {
@@ -15,6 +51,117 @@ Refusal is Shown {
       :negative_place_count => "the number of places is negative"
       :link_names_no_place(number) => "link {number} names no place"
       :negative_link_cost(number) => "link {number} has a negative cost"
+      :start_names_no_place(number) => "start {number} names no place"
+      :negative_opening_cost(number) => "start {number} has a negative opening cost"
+      :negative_budget => "the budget is negative"
     }
   }
+}
+
+// There's no budget, and some place's least cost is too large for an Int.
+pub data TooLarge {}
+
+TooLarge is Shown {
+  fn text(self) -> Text { "the least cost of a place is too large for an integer" }
+}
+
+// The workers were canceled, or one was lost, before they had done all the work.
+pub data Unfinished {}
+
+Unfinished is Shown {
+  fn text(self) -> Text { "the search was left unfinished" }
+}
+
+// Provide this around the call that starts the workers, with `edit` and a Search.
+pub port Searching {}
+
+// The fields are public only so that `with` can lend them. Leave them alone.
+pub unique type Search<V: Copy + Owned> {
+  pub plan: Plan<V>,
+  pub status: LockedStatus,
+  pub regions: List<Region>,
+  pub queue: MultiQueue<Visit>,
+}
+
+pub Search<V> is Searching {
+  with Briefing = @plan
+  with Status = edit @status
+  with Regions = edit @regions
+  with multiqueue.Queue = edit @queue
+}
+
+// What a worker needs to know about its search.
+pub type Plan<V: Copy + Owned> {
+  network: Network<V>,
+  direction: Direction,
+  cost_limit: u64,
+  stripes: Stripes,
+}
+
+port Briefing<V: Copy + Owned> {
+  plan() -> Plan<V>
+}
+
+Plan<V> is Briefing<V> {
+  fn plan(self) -> Plan<V> { self }
+}
+
+port Status {
+  mark_finished()
+}
+
+pub locked type LockedStatus { is_finished: Bool = false }
+
+LockedStatus is Status {
+  fn mark_finished(edit self) { @is_finished = true }
+}
+
+// Returns a search that's ready for exactly `worker_count` calls of `join`.
+pub fn Search.new(
+  network: Network<V>,
+  question: Question,
+  worker_count: Positive,
+  options: Options = Options {},
+) -> Search<V> fails Refusal uses tasks {
+  place_count = network.graph.place_count
+  question.check(place_count)
+
+  stripes = Stripes.new(place_count, regions_per_worker * worker_count)
+  cost_limit = if question.budget is some(budget) { u64(budget) } else { no_cost }
+  var regions = new_regions(stripes), first = List<Item<Visit>>()
+  for start in question.starts {
+    offer = Offer { place: start.place, way: Way.at_start(start.opening_cost) }
+    if offer.way.cost <= cost_limit {
+      regions[stripes.region_of(start.place)].enter_one(offer, edit first)
+    }
+  }
+
+  plan = Plan { network, direction: question.direction, cost_limit, stripes }
+  queue = multiqueue.new(worker_count, first, options)
+  Search { plan, status: LockedStatus {}, regions, queue }
+}
+
+fn Question.check(self, place_count: Size) fails Refusal {
+  for number, start in @starts {
+    if not (0 <= start.place < place_count) { fail :start_names_no_place(number) }
+    if start.opening_cost < 0 { fail :negative_opening_cost(number) }
+  }
+
+  if @budget is some(budget) and budget < 0 { fail :negative_budget }
+}
+
+// Runs one of a search's workers. As with the queue's `join`, they have to run at the same time.
+// Give them all the same test, `allows`, which says whether a link with that value may be used.
+pub fn join<V: Copy + Owned>(allows: fn(V) -> Bool = allow_all) fails Canceled | WorkerLost
+    uses Briefing, Regions, Status, multiqueue.Crew, multiqueue.Heaps, multiqueue.Identity, tasks {
+  multiqueue.join((edit worker: Worker<Visit>) => explore(edit worker, Briefing<V>.plan(), allows))
+}
+
+pub fn allow_all<V: Copy + Owned>(_value: V) -> Bool { true }
+
+// Returns the answer, once every `join` has ended.
+pub fn Search.finish(take self) -> Answer<V> fails Unfinished | TooLarge {
+  if not @status.is_finished { fail Unfinished {} }
+  Search { plan, regions, .. } = take self
+  Answer.new(plan, into_labels(regions))
 }

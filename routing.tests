@@ -1,5 +1,9 @@
 // The cases are those of the ticket "Search a network of my own".
 
+import cores
+
+const largest = Int.max_value()
+
 // Each link's value is its number.
 fn network_of(place_count: Int, links: [(Int, Int, Int)]) -> Network<Int> {
   Network.new(place_count, List.filled_by(links.size, number => {
@@ -29,4 +33,107 @@ test "loops and parallel links are listed at both of their ends" {
   graph = network_of(2, [(0, 1, 0), (1, 1, Int.max_value()), (0, 1, 0)]).graph
   expect graph.index(:outward).links_at(0) == [0, 2] and graph.index(:outward).links_at(1) == [1]
   expect graph.index(:inward).links_at(0) == [] and graph.index(:inward).links_at(1) == [0, 1, 2]
+}
+
+// Link 4 has stairs.
+fn six_places() -> Network<Int> {
+  network_of(6, [
+    (0, 1, 4),
+    (0, 2, 1),
+    (2, 1, 2),
+    (1, 3, 5),
+    (0, 3, 2),
+    (3, 4, 3),
+    (3, 0, 7),
+    (2, 0, 1),
+  ])
+}
+
+fn from(place: Int, budget: Int? = none) -> Question {
+  Question { starts: [Start { place }], budget }
+}
+
+fn to(place: Int) -> Question { Question { starts: [Start { place }], direction: :inward } }
+
+fn ask(
+  network: Network<Int>,
+  question: Question,
+  workers: Positive,
+  barred: [Int] = [],
+  options: Options = Options {},
+) -> Answer<Int> {
+  var search = Search.new(network, question, workers, options)
+  with Searching = edit search {
+    cores.each(workers, _ => join((number: Int) => not barred.has(number)))
+  }
+
+  search.finish()
+}
+
+fn any_workers() -> Int { each(1, 2, 3, 4, 9) }
+
+fn Answer.costs(self) -> List<Int?> {
+  List.filled_by(@plan.network.graph.place_count, place => @cost(place))
+}
+
+test "case 1: outward, with stairs barred and with a budget" {
+  (network, workers) = (six_places(), any_workers())
+  open = ask(network, from(0), workers)
+  expect open.costs() == [0, 3, 1, 2, 5, none] and open.reached == 5
+
+  step_free = ask(network, from(0), workers, barred: [4])
+  expect step_free.costs() == [0, 3, 1, 8, 11, none]
+  expect ask(network, from(0, budget: 8), workers, barred: [4]).costs() == [0, 3, 1, 8, none, none]
+
+  near = ask(network, from(0, budget: 7), workers, barred: [4])
+  expect near.costs() == [0, 3, 1, none, none, none] and near.reached == 3
+}
+
+test "case 2: inward" {
+  answer = ask(six_places(), to(0), any_workers())
+  expect answer.costs() == [0, 12, 1, 7, none, none]
+}
+
+fn opening(starts: [(Int, Int)], budget: Int? = none) -> Question {
+  Question { starts: starts.map(((place, opening_cost)) => Start { place, opening_cost }), budget }
+}
+
+test "case 3: several starts, or none" {
+  workers = any_workers()
+  answer = ask(six_places(), opening([(0, 0), (1, 9), (3, 20), (3, 8)]), workers, barred: [4])
+  expect answer.costs() == [0, 3, 1, 8, 11, none]
+
+  nowhere = ask(six_places(), opening([]), workers)
+  expect nowhere.reached == 0 and nowhere.costs().all(cost => cost is none)
+  expect ask(network_of(0, []), opening([]), workers).reached == 0
+}
+
+test "a start that's above the budget is out of reach, unless a cheaper route leads there" {
+  answer = ask(six_places(), opening([(4, 6), (5, 5), (2, 4), (0, 6)], budget: 5), any_workers())
+  expect answer.costs() == [5, none, 4, none, none, 5]
+}
+
+test "case 4: a bad question is refused" {
+  network = six_places()
+  expect ask(network, opening([(0, 0), (6, 0), (-1, 0)]), 1) fails :start_names_no_place(1)
+  expect ask(network, opening([(-1, -1)], budget: -1), 1) fails :start_names_no_place(0)
+  expect ask(network, opening([(0, 0), (0, -1), (6, 0)]), 1) fails :negative_opening_cost(1)
+  expect ask(network, from(0, budget: -1), 1) fails :negative_budget
+
+  answer = ask(network, from(0), any_workers())
+  expect answer.cost(6) fails NoSuchPlace { place: 6 }
+  expect answer.cost(-1) fails NoSuchPlace { place: -1 }
+}
+
+test "case 6: costs that are too large" {
+  (network, workers) = (network_of(3, [(0, 1, largest), (1, 2, 1), (0, 2, 5)]), any_workers())
+  expect ask(network, from(0), workers).costs() == [0, largest, 5]
+  expect ask(network, from(0), workers, barred: [2]) fails TooLarge {}
+  expect ask(network, from(0, budget: largest), workers, barred: [2]).costs() == [0, largest, none]
+}
+
+test "with no test, every link may be used" {
+  var search = Search.new(six_places(), from(0), 2)
+  with Searching = edit search { cores.each(2, _ => join<Int>()) }
+  expect search.finish().costs() == [0, 3, 1, 2, 5, none]
 }

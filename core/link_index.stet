@@ -22,3 +22,7 @@ pub fn LinkIndex.new(place_count: Size, ends: [Int]) -> LinkIndex {
 pub fn LinkIndex.links_at(self, place: Int) -> [Int] {
   @numbers[@firsts[place]..@firsts[place + 1]]
 }
+
+// These start to fetch what `links_at` reads. The second reads what the first has fetched.
+pub fn LinkIndex.prefetch_place(self, place: Int) { @firsts.prefetch(place) }
+pub fn LinkIndex.prefetch_links_at(self, place: Int) { @numbers.prefetch(@firsts[place]) }

@@ -1,0 +1,68 @@
+// What each of a search's workers does.
+
+part of routing
+
+// A worker can only fail in `pop_batch`, when it has finished its last batch. So one that's
+// canceled leaves nothing half done, and the others can still finish.
+fn explore<V: Copy + Owned>(edit worker: Worker<Visit>, plan: Plan<V>, allows: fn(V) -> Bool) {
+  graph = plan.network.graph.value
+  index = graph.index(plan.direction)
+  stripes = plan.stripes
+  var batch = List<Item<Visit>>(), due = List<Offer>(), found = List<Item<Visit>>()
+  var items = ByRegion<Item<Visit>>.new(stripes), offers = ByRegion<Offer>.new(stripes)
+  while worker.pop_batch(edit batch) {
+    // Each step starts to fetch what the next one reads, so that the cache misses overlap.
+    for item in batch { index.prefetch_place(item.value.place) }
+    for item in batch { items.add(item.value.place, item) }
+    for item in batch { index.prefetch_links_at(item.value.place) }
+    items.hand_over((region, share) => worker.mark_redone(Regions.expand(region, share, edit due)))
+
+    for here in due {
+      for number in index.links_at(here.place) { graph.links.prefetch(number) }
+    }
+
+    for here in due {
+      for number in index.links_at(here.place) {
+        link = graph.links[number]
+        onward = Offer {
+          place: link.far_end(plan.direction),
+          way: here.way.followed_by(number, link.cost),
+        }
+
+        if onward.way.cost <= plan.cost_limit and allows(link.value) {
+          offers.add(onward.place, onward)
+        }
+      }
+    }
+
+    offers.hand_over((region, share) => Regions.enter(region, share, edit found))
+    for item in found { worker.push(item.priority, item.value) }
+    due.clear()
+    found.clear()
+  }
+
+  Status.mark_finished()
+}
+
+// Collects things for each region, so that its lock is taken once for them all.
+type ByRegion<T: Copy + Owned> { stripes: Stripes, shares: List<List<T>>, used: List<Int> = [] }
+
+fn ByRegion.new(stripes: Stripes) -> ByRegion<T> {
+  ByRegion { stripes, shares: List.filled(stripes.region_count(), List<T>()) }
+}
+
+inline fn ByRegion.add(edit self, place: Int, take thing: T) {
+  region = @stripes.region_of(place)
+  if @shares[region].is_empty() { @used.push(region) }
+  @shares[region].push(thing)
+}
+
+// The regions come in the order they were first used, so workers seldom line up behind each other.
+inline fn ByRegion.hand_over(edit self, receive: fn(Int, [T])) {
+  for region in @used {
+    receive(region, @shares[region])
+    @shares[region].clear()
+  }
+
+  @used.clear()
+}

@@ -1,0 +1,74 @@
+// A search's labels, which its workers share.
+//
+// They're divided into a few regions with a lock each, and a worker takes a lock once for all of
+// its batch that lies in that region. The caller's test never runs under a lock, where a panic
+// would end the whole program.
+
+part of routing
+
+// What the queue holds. It's a type of its own, so that it can't hide a caller's queue.
+pub type Visit { place: Int }
+
+// A route to a place.
+type Offer { place: Int, way: Way }
+
+// A List of Regions provides this, and the first argument picks one of them.
+port Regions {
+  // Adds the best route to each of these places to `due`, unless its item is out of date. Returns
+  // how many of those had been expanded before.
+  expand(region: Int, items: [Item<Visit>], edit due: List<Offer>) -> Size
+
+  // Offers each route to its place's label, and adds the items that have to be queued to `found`.
+  enter(region: Int, offers: [Offer], edit found: List<Item<Visit>>)
+}
+
+pub locked type Region {
+  stripes: Stripes,
+  labels: List<Label>,
+
+  // This keeps neighboring regions out of each other's cache lines.
+  _padding: [u8; 128] = [0; 128],
+}
+
+fn new_regions(stripes: Stripes) -> List<Region> {
+  var regions = List<Region>()
+  tables =
+    parallel.filled_by(stripes.region_count(), _ => List.filled(stripes.region_size, Label.new()))
+  for labels in take tables { regions.push(Region { stripes, labels }) }
+  regions
+}
+
+fn into_labels(take regions: List<Region>) -> List<List<Label>> {
+  var labels = List<List<Label>>()
+  for edit region in regions { labels.push(replace(edit region.labels, [])) }
+  labels
+}
+
+// Most labels were last written by another core, so each method first fetches them side by side.
+Region is Regions {
+  fn expand(edit self, _region: Int, items: [Item<Visit>], edit due: List<Offer>) -> Size {
+    for item in items { @labels.prefetch(@stripes.slot_of(item.value.place)) }
+    var redone = 0
+    for item in items {
+      edit label = @labels[@stripes.slot_of(item.value.place)]
+      is_repeat = label.was_expanded
+      if label.expand(item.priority) {
+        due.push(Offer { place: item.value.place, way: label.way })
+        redone += Int(is_repeat)
+      }
+    }
+
+    redone
+  }
+
+  fn enter(edit self, _region: Int, offers: [Offer], edit found: List<Item<Visit>>) {
+    for offer in offers { @labels.prefetch(@stripes.slot_of(offer.place)) }
+    for offer in offers { @enter_one(offer, edit found) }
+  }
+}
+
+inline fn Region.enter_one(edit self, offer: Offer, edit found: List<Item<Visit>>) {
+  if @labels[@stripes.slot_of(offer.place)].offer(offer.way) is some(priority) {
+    found.push(Item { priority, value: Visit { place: offer.place } })
+  }
+}
