@@ -90,11 +90,12 @@ pub Search<V> is Searching {
   with multiqueue.Queue = edit @queue
 }
 
-// What a worker needs to know about its search.
+// What a search's workers and its answer need to know about it.
 pub type Plan<V: Copy + Owned> {
   network: Network<V>,
   direction: Direction,
   cost_limit: u64,
+  only_start: Int?,
   stripes: Stripes,
 }
 
@@ -136,7 +137,8 @@ pub fn Search.new(
     }
   }
 
-  plan = Plan { network, direction: question.direction, cost_limit, stripes }
+  only_start = if question.starts is [start] { some(start.place) } else { none }
+  plan = Plan { network, direction: question.direction, cost_limit, only_start, stripes }
   queue = multiqueue.new(worker_count, first, options)
   Search { plan, status: LockedStatus {}, regions, queue }
 }

@@ -80,9 +80,11 @@ test "case 1: outward, with stairs barred and with a budget" {
   (network, workers) = (six_places(), any_workers())
   open = ask(network, from(0), workers)
   expect open.costs() == [0, 3, 1, 2, 5, none] and open.reached == 5
+  expect open.route(4) == [4, 5] and open.start(4) == 0
+  expect open.route(5) is none and open.start(5) is none
 
   step_free = ask(network, from(0), workers, barred: [4])
-  expect step_free.costs() == [0, 3, 1, 8, 11, none]
+  expect step_free.costs() == [0, 3, 1, 8, 11, none] and step_free.route(4) == [1, 2, 3, 5]
   expect ask(network, from(0, budget: 8), workers, barred: [4]).costs() == [0, 3, 1, 8, none, none]
 
   near = ask(network, from(0, budget: 7), workers, barred: [4])
@@ -92,6 +94,7 @@ test "case 1: outward, with stairs barred and with a budget" {
 test "case 2: inward" {
   answer = ask(six_places(), to(0), any_workers())
   expect answer.costs() == [0, 12, 1, 7, none, none]
+  expect answer.route(1) == [3, 6] and answer.start(1) == 0
 }
 
 fn opening(starts: [(Int, Int)], budget: Int? = none) -> Question {
@@ -102,6 +105,9 @@ test "case 3: several starts, or none" {
   workers = any_workers()
   answer = ask(six_places(), opening([(0, 0), (1, 9), (3, 20), (3, 8)]), workers, barred: [4])
   expect answer.costs() == [0, 3, 1, 8, 11, none]
+  expect answer.route(1) == [1, 2] and answer.start(1) == 0
+  expect answer.route(3) == [] and answer.start(3) == 3
+  expect answer.route(4) == [5] and answer.start(4) == 3
 
   nowhere = ask(six_places(), opening([]), workers)
   expect nowhere.reached == 0 and nowhere.costs().all(cost => cost is none)
@@ -123,6 +129,25 @@ test "case 4: a bad question is refused" {
   answer = ask(network, from(0), any_workers())
   expect answer.cost(6) fails NoSuchPlace { place: 6 }
   expect answer.cost(-1) fails NoSuchPlace { place: -1 }
+  expect answer.start(6) fails NoSuchPlace { place: 6 }
+  expect answer.route(6) fails NoSuchPlace { place: 6 }
+}
+
+test "case 5: ties" {
+  links: List<(Int, Int, Int)> = [
+    (0, 1, 1),
+    (0, 2, 1),
+    (2, 3, 1),
+    (1, 3, 1),
+    (1, 2, 0),
+    (2, 1, 0),
+    (3, 3, 0),
+  ]
+  (network, workers) = (network_of(4, links), any_workers())
+  outward = ask(network, from(0), workers)
+  expect outward.route(3) == [1, 2] and outward.cost(3) == 2
+  inward = ask(network, to(3), workers)
+  expect inward.route(0) == [0, 3] and inward.cost(0) == 2
 }
 
 test "case 6: costs that are too large" {

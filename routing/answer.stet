@@ -13,11 +13,16 @@ pub type Answer<V: Copy + Owned> {
   pub readonly reached: Size,
   plan: Plan<V>,
   labels: List<List<Label>>,
+
+  // The start of each place's route. This is left empty if the question had just one.
+  starts: List<Int> = [],
 }
 
 fn Answer.new(take plan: Plan<V>, take labels: List<List<Label>>) -> Answer<V> fails TooLarge {
   counts = parallel.map(labels, region => count_reached(region))
-  Answer { reached: counts.sum(), plan, labels }
+  var answer = Answer { reached: counts.sum(), plan, labels }
+  if answer.plan.only_start is none { answer.starts = answer.find_starts() }
+  answer
 }
 
 fn count_reached(labels: [Label]) -> Size fails TooLarge {
@@ -34,6 +39,52 @@ fn count_reached(labels: [Label]) -> Size fails TooLarge {
 pub fn Answer.cost(self, place: Int) -> Int? fails NoSuchPlace {
   way = try @best_way(place)
   Int(way.cost)
+}
+
+// Returns the start that a place's route comes from, or leads to if the search was inward. Returns
+// none if the place is out of reach.
+pub fn Answer.start(self, place: Int) -> Int? fails NoSuchPlace {
+  _ = try @best_way(place)
+  @plan.only_start else @starts[place]
+}
+
+// Returns the numbers of a place's route's links in the order traveled, or none if it's out of
+// reach.
+pub fn Answer.route(self, place: Int) -> List<Int>? fails NoSuchPlace {
+  var way = try @best_way(place), links = List<Int>()
+  while way.length > 0 {
+    links.push(way.link)
+    way = @way_to(@place_before(way))
+  }
+
+  if @plan.direction is :outward { links.reverse() }
+  links
+}
+
+// Traces each route only as far as the first place whose start is known, so that long routes
+// don't make it slow.
+fn Answer.find_starts(self) -> List<Int> {
+  unknown = -1
+  var starts = List.filled(@plan.network.graph.place_count, unknown), trail = List<Int>()
+  for place in 0..starts.size {
+    if @way_to(place).cost == no_cost { continue }
+    var at = place
+    while starts[at] == unknown and @way_to(at).length > 0 {
+      trail.push(at)
+      at = @place_before(@way_to(at))
+    }
+
+    if starts[at] == unknown { starts[at] = at }
+    for passed in trail { starts[passed] = starts[at] }
+    trail.clear()
+  }
+
+  starts
+}
+
+// The next place toward the start.
+fn Answer.place_before(self, way: Way) -> Int {
+  @plan.network.graph.links[way.link].near_end(@plan.direction)
 }
 
 fn Answer.best_way(self, place: Int) -> Way? fails NoSuchPlace {
