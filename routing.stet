@@ -72,7 +72,8 @@ Unfinished is Shown {
   fn text(self) -> Text { "the search was left unfinished" }
 }
 
-// Provide this around the call that starts the workers, with `edit` and a Search.
+// Provide this around the call that starts the workers, with `edit` and a Search. A second one
+// hides the first.
 pub port Searching {}
 
 // The fields are public only so that `with` can lend them. Leave them alone.
@@ -97,6 +98,9 @@ pub type Plan<V: Copy + Owned> {
   cost_limit: u64,
   only_start: Int?,
   stripes: Stripes,
+
+  // Tells this search from others. Nothing waits on it.
+  name: tasks.Notify,
 }
 
 port Briefing<V: Copy + Owned> {
@@ -108,12 +112,14 @@ Plan<V> is Briefing<V> {
 }
 
 port Status {
+  name() -> tasks.Notify
   mark_finished()
 }
 
-pub locked type LockedStatus { is_finished: Bool = false }
+pub locked type LockedStatus { name: tasks.Notify, is_finished: Bool = false }
 
 LockedStatus is Status {
+  fn name(self) -> tasks.Notify { @name }
   fn mark_finished(edit self) { @is_finished = true }
 }
 
@@ -138,9 +144,10 @@ pub fn Search.new(
   }
 
   only_start = if question.starts is [start] { some(start.place) } else { none }
-  plan = Plan { network, direction: question.direction, cost_limit, only_start, stripes }
+  name = tasks.Notify.new()
+  plan = Plan { network, direction: question.direction, cost_limit, only_start, stripes, name }
   queue = multiqueue.new(worker_count, first, options)
-  Search { plan, status: LockedStatus {}, regions, queue }
+  Search { plan, status: LockedStatus { name }, regions, queue }
 }
 
 fn Question.check(self, place_count: Size) fails Refusal {
@@ -156,7 +163,12 @@ fn Question.check(self, place_count: Size) fails Refusal {
 // Give them all the same test, `allows`, which says whether a link with that value may be used.
 pub fn join<V: Copy + Owned>(allows: fn(V) -> Bool = allow_all) fails Canceled | WorkerLost
     uses Briefing, Regions, Status, multiqueue.Crew, multiqueue.Heaps, multiqueue.Identity, tasks {
-  multiqueue.join((edit worker: Worker<Visit>) => explore(edit worker, Briefing<V>.plan(), allows))
+  multiqueue.join((edit worker: Worker<Visit>) => {
+    // A search with another type of value hides all of the ports but this one.
+    plan = Briefing<V>.plan()
+    if plan.name != Status.name() { panic("a worker joined a search that's hidden by another") }
+    explore(edit worker, plan, allows)
+  })
 }
 
 pub fn allow_all<V: Copy + Owned>(_value: V) -> Bool { true }

@@ -1,0 +1,116 @@
+// What happens to a search when its workers are canceled or lost.
+
+import cores
+import sim
+
+// Link n leads from place n to the next one.
+fn chain(link_count: Int) -> Network<Int> {
+  links = List.filled_by(link_count, n => Link { from: n, to: n + 1, cost: 0, value: n })
+  Network.new(link_count + 1, links)
+}
+
+fn expect_whole_chain(answer: Answer<Int>, link_count: Int) {
+  expect answer.reached == link_count + 1 and answer.costs().all(cost => cost == 0)
+  expect answer.route(link_count) == List.filled_by(link_count, n => n)
+}
+
+fn panic_at(number: Int, bad: Int) -> Bool { number != bad or panic("a bad link") }
+
+type Ending = returned | stopped | told_of_loss | canceled
+
+locked port Endings = EndingList { add, count }
+
+type EndingList { all: List<Ending> = [] }
+
+fn EndingList.add(edit self, ending: Ending) { @all.push(ending) }
+fn EndingList.count(self, ending: Ending) -> Int { @all.count(each => each == ending) }
+
+fn join_isolated(bad: Int) -> Ending {
+  tasks.isolated(() => {
+    join((number: Int) => panic_at(number, bad))
+    Ending.returned
+  }) catch e {
+    match e {
+      tasks.StopReport(_) => Ending.stopped
+      WorkerLost(_) => Ending.told_of_loss
+      Canceled(_) => Ending.canceled
+    }
+  }
+}
+
+// test/routing_threads.stet has cases 7 and 8 at their full size.
+test "case 8: if the test panics, the other workers are told, and there's no answer" {
+  sim.allow_panics(1)
+  (network, workers) = (chain(20), each(1, 2, 4))
+  var search = Search.new(network, from(0), workers)
+  with Searching = edit search, Endings = EndingList {} {
+    simulate(only: [], () => cores.each(workers, _ => Endings.add(join_isolated(10))))
+    expect Endings.count(:stopped) == 1 and Endings.count(:told_of_loss) == workers - 1
+  }
+
+  expect search.finish() fails Unfinished {}
+  expect_whole_chain(ask(network, from(0), workers), 20)
+}
+
+test "if one stop ends all of the workers, there's no answer" {
+  sim.allow_panics(1)
+  var search = Search.new(chain(20), from(0), 3)
+  with Searching = edit search {
+    expect tasks.isolated(
+      () => tasks.each_index(3, _ => join((n: Int) => panic_at(n, 10)))
+    ) fails tasks.StopReport(_)
+  }
+
+  expect search.finish() fails Unfinished {}
+}
+
+// Each link takes a second.
+fn join_slowly(time_limit: Duration) -> Ending {
+  tasks.limit_waits(time_limit, () => join((_: Int) => {
+    _ = tasks.sleep(1s)
+    true
+  })) catch Canceled(_) {
+    return :canceled
+  }
+
+  :returned
+}
+
+test "if every worker is canceled partway, there's no answer" {
+  (workers, time_limit) = (each(1, 3), each(0s, 10s))
+  var search = Search.new(chain(20), from(0), workers)
+  with Searching = edit search, Endings = EndingList {} {
+    simulate(only: [], () => cores.each(workers, _ => Endings.add(join_slowly(time_limit))))
+    expect Endings.count(:canceled) == workers
+  }
+
+  expect search.finish() fails Unfinished {}
+}
+
+test "if only some workers are canceled, the others finish the search" {
+  var search = Search.new(chain(20), from(0), 3)
+  with Searching = edit search, Endings = EndingList {} {
+    simulate(only: [], () => cores.each(3, at => Endings.add(join_slowly([5s, 10s, 24h][at]))))
+    expect Endings.count(:canceled) == 2 and Endings.count(:returned) == 1
+  }
+
+  expect_whole_chain(search.finish(), 20)
+}
+
+test "an unfinished search fails as that, even if a cost is too large" {
+  expect Search.new(chain(1), opening([]), 1).finish() fails Unfinished {}
+
+  sim.allow_panics(1)
+  var search =
+    Search.new(network_of(4, [(0, 1, 1), (0, 2, 0), (2, 3, 0)]), opening([(0, largest)]), 1)
+  with Searching = edit search { expect join_isolated(2) == :stopped }
+  expect search.finish() fails Unfinished {}
+}
+
+test "a worker panics if its search is hidden by one with another type of value" {
+  sim.allow_panics(1)
+  var outer = Search.new(chain(1), from(0), 1)
+  var inner = Search.new(Network<Bool>.new(2, []), from(0), 1)
+  with Searching = edit outer, Searching = edit inner { expect join_isolated(-1) == :stopped }
+  expect inner.finish() fails Unfinished {}
+}
