@@ -17,8 +17,9 @@ pub fn Way.followed_by(self, link: Int, cost: Int) -> Way {
 
 pub fn Way.is_too_large(self) -> Bool { largest_cost < @cost < no_cost }
 
-// A place is due from when its cost or length changes until its links are next followed.
-type Due = no | by_cost
+// A place is due from when its cost or length changes until its links are next followed. It's
+// `late` if only its length has changed since they were last followed.
+type Due = no | yes | late
 
 pub type Label {
   pub readonly way: Way = Way { cost: no_cost, length: 0, link: 0 },
@@ -28,12 +29,23 @@ pub type Label {
 
 pub fn Label.new() -> Label { Label {} }
 
-// Where the place belongs in the queue, if it's due.
+// A priority has room for both a length and a cost that's below `small_costs`.
+const room_for_length = 1 << 24
+const small_costs = 1 << 38
+
+// Where the place belongs in the queue, if it's due. This only affects the speed.
+//
+// Links that cost nothing give many places one cost. If the queue took those in any order, each
+// shorter way would spread across them all, again and again. So the length breaks ties. Where it
+// doesn't fit, the late places wait until all the costs are done, and then go in order of length.
 fn Label.priority(self) -> Int? {
-  match @due {
-    :no => none
-    :by_cost => Int(@way.cost)
+  if @due is :no { return none }
+  cost = Int(@way.cost)
+  if cost < small_costs {
+    return Int.min_value() + cost * room_for_length + @way.length
   }
+
+  if @due is :late { (1 << 62) + @way.length } else { cost - (1 << 62) }
 }
 
 // Keeps the better of the two ways, in the same way whichever came first. Returns a priority if the
@@ -46,10 +58,10 @@ pub fn Label.offer(edit self, way: Way) -> Int? {
     return none
   }
 
-  queued_at = @priority()
+  is_late = way.cost == @way.cost and @due is not :yes
+  @due = if way.cost > largest_cost { :no } else if is_late { :late } else { :yes }
   @way = way
-  @due = if way.cost > largest_cost { :no } else { :by_cost }
-  if @priority() == queued_at { none } else { @priority() }
+  @priority()
 }
 
 // Returns true if the place's links are to be followed, now that it has been popped at this

@@ -15,19 +15,19 @@ test "a label keeps the cheapest way, then the shortest, then the lowest link" (
     }
 }
 
-test "a place is expanded for its latest cost, and only once" {
+test "a place is expanded for its latest way, and only once" {
   var label = Label.new()
   dear = label.offer(way(9, 1, 0)) else panic("it's due")
   cheap = label.offer(way(5, 3, 1)) else panic("it's due")
   expect cheap < dear and not label.expand(dear)
 
-  // It's in the queue at this priority already.
-  expect label.offer(way(5, 2, 7)) is none
-  expect label.expand(cheap) and not label.expand(cheap)
+  short = label.offer(way(5, 2, 7)) else panic("it's due")
+  expect short < cheap and not label.expand(cheap)
+  expect label.expand(short) and not label.expand(short)
 
   // A lower link changes nothing for the places beyond, but a shorter way does.
   expect label.offer(way(5, 2, 6)) is none and label.way.link == 6
-  expect label.offer(way(5, 1, 8)) == cheap
+  expect label.offer(way(5, 1, 8)) is not none
 }
 
 test "a cost that's too large is kept, but never followed" {
@@ -38,4 +38,22 @@ test "a cost that's too large is kept, but never followed" {
   expect label.way.is_too_large()
   expect label.offer(largest.followed_by(1, 0)) is not none
   expect not label.way.is_too_large()
+}
+
+fn priority_of(way: Way) -> Int {
+  var label = Label.new()
+  label.offer(way) else panic("it's due")
+}
+
+test "a cheaper way is more urgent, however long it is" {
+  cost = each(0, small_costs - 2, small_costs - 1, small_costs, Int.max_value() - 1)
+  expect priority_of(way(cost, 16_000_000, 0)) < priority_of(way(cost + 1, 0, 0))
+}
+
+test "at a large cost, a way that's only shorter waits for every cost" {
+  var label = Label.new()
+  expect label.expand(label.offer(way(small_costs, 9, 0)) else panic("it's due"))
+  shorter = label.offer(way(small_costs, 8, 0)) else panic("it's due")
+  shortest = label.offer(way(small_costs, 1, 0)) else panic("it's due")
+  expect priority_of(way(Int.max_value(), 9, 0)) < shortest < shorter
 }

@@ -13,6 +13,7 @@ data Arguments {
   cheapest: Size = 1,     // the least cost of a link
   dearest: Size = 100,    // the greatest cost of a link
   starts: Positive = 1,   // the first is a corner, and the others are random
+  opening: Size = 0,      // the opening cost of each start
   workers: Positive = 4,
   runs: Positive = 7,
 }
@@ -65,8 +66,8 @@ fn is_cheaper(a: Waiting, b: Waiting) -> Bool { a.cost < b.cost }
 fn Exits.plain_search(self, starts: [Start]) -> List<Int> {
   var costs = List.filled(@firsts.size - 1, out_of_reach), heap = Heap<Waiting>()
   for start in starts {
-    costs[start.place] = 0
-    heap.push(Waiting { cost: 0, place: start.place }, is_cheaper)
+    costs[start.place] = start.opening_cost
+    heap.push(Waiting { cost: start.opening_cost, place: start.place }, is_cheaper)
   }
 
   while heap.pop(is_cheaper) is some(here) {
@@ -93,6 +94,7 @@ fn main() -> u8 {
   exits = Exits.new(place_count, links)
   starts = List.filled_by(arguments.starts, n => Start {
     place: if n == 0 { 0 } else { rng.below(place_count) },
+    opening_cost: arguments.opening,
   })
 
   question = Question { starts }
