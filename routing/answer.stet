@@ -61,25 +61,21 @@ pub fn Answer.route(self, place: Int) -> List<Int>? fails NoSuchPlace {
   links
 }
 
-// Traces each route only as far as the first place whose start is known, so that long routes
-// don't make it slow.
+// Each entry begins as the next place toward the start, and a start's is itself. Tracing a route
+// points all of its places straight at the start, so long routes don't make this slow.
 fn Answer.find_starts(self) -> List<Int> {
-  unknown = -1
-  var starts = List.filled(@plan.network.graph.place_count, unknown), trail = List<Int>()
-  for place in 0..starts.size {
-    if @way_to(place).cost == no_cost { continue }
-    var at = place
-    while starts[at] == unknown and @way_to(at).length > 0 {
-      trail.push(at)
-      at = @place_before(@way_to(at))
-    }
+  var toward = parallel.filled_by(@plan.network.graph.place_count, place => {
+    way = @way_to(place)
+    if way.length == 0 { place } else { @place_before(way) }
+  })
 
-    if starts[at] == unknown { starts[at] = at }
-    for passed in trail { starts[passed] = starts[at] }
-    trail.clear()
+  for place in 0..toward.size {
+    var start = place, at = place
+    while toward[start] != start { start = toward[start] }
+    while at != start { at = replace(edit toward[at], start) }
   }
 
-  starts
+  toward
 }
 
 // The next place toward the start.
