@@ -8,18 +8,21 @@ fn explore<V: Copy + Owned>(edit worker: Worker<Visit>, plan: Plan<V>, allows: f
   graph = plan.network.graph.value
   index = graph.index(plan.direction)
   stripes = plan.stripes
-  var batch = List<Item<Visit>>(), due = List<Offer>(), found = List<Item<Visit>>()
+  var batch = List<Item<Visit>>(), due = List<Offer>()
   var items = ByRegion<Item<Visit>>.new(stripes), offers = ByRegion<Offer>.new(stripes)
   while worker.pop_batch(edit batch) {
     // Each step starts to fetch what the next one reads, so that the cache misses overlap.
     for item in batch { index.prefetch_place(item.value.place) }
     for item in batch { items.add(item.value.place, item) }
     for item in batch { index.prefetch_links_at(item.value.place) }
-    items.hand_over((region, share) => worker.mark_redone(Regions.expand(region, share, edit due)))
-
-    for here in due {
-      for number in index.links_at(here.place) { graph.links.prefetch(number) }
-    }
+    items.hand_over((region, share) => {
+      expansion = Regions.expand(region, share)
+      worker.mark_redone(expansion.redone)
+      for here in expansion.due {
+        for number in index.links_at(here.place) { graph.links.prefetch(number) }
+        due.push(here)
+      }
+    })
 
     for here in due {
       for number in index.links_at(here.place) {
@@ -35,10 +38,11 @@ fn explore<V: Copy + Owned>(edit worker: Worker<Visit>, plan: Plan<V>, allows: f
       }
     }
 
-    offers.hand_over((region, share) => Regions.enter(region, share, edit found))
-    for item in found { worker.push(item.priority, item.value) }
+    offers.hand_over((region, share) => {
+      for item in Regions.enter(region, share) { worker.push(item.priority, item.value) }
+    })
+
     due.clear()
-    found.clear()
   }
 
   Status.mark_finished()

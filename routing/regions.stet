@@ -14,13 +14,15 @@ type Offer { place: Int, way: Way }
 
 // A List of Regions provides this, and the first argument picks one of them.
 port Regions {
-  // Adds the best route to each of these places to `due`, unless its item is out of date. Returns
-  // how many of those had been expanded before.
-  expand(region: Int, items: [Item<Visit>], edit due: List<Offer>) -> Size
+  // Returns the best route to each of these places, unless its item is out of date.
+  expand(region: Int, items: [Item<Visit>]) -> Expansion
 
-  // Offers each route to its place's label, and adds the items that have to be queued to `found`.
-  enter(region: Int, offers: [Offer], edit found: List<Item<Visit>>)
+  // Offers each route to its place's label, and returns the items that have to be queued.
+  enter(region: Int, offers: [Offer]) -> List<Item<Visit>>
 }
+
+// `redone` is how many of the places had been expanded before.
+type Expansion { due: List<Offer>, redone: Size }
 
 pub locked type Region {
   stripes: Stripes,
@@ -46,9 +48,10 @@ fn into_labels(take regions: List<Region>) -> List<List<Label>> {
 
 // Most labels were last written by another core, so each method first fetches them side by side.
 Region is Regions {
-  fn expand(edit self, _region: Int, items: [Item<Visit>], edit due: List<Offer>) -> Size {
+  fn expand(edit self, _region: Int, items: [Item<Visit>]) -> Expansion {
     for item in items { @labels.prefetch(@stripes.slot_of(item.value.place)) }
-    var redone = 0
+    var due = List<Offer>(), redone = 0
+    due.reserve(items.size)
     for item in items {
       edit label = @labels[@stripes.slot_of(item.value.place)]
       is_repeat = label.was_expanded
@@ -58,12 +61,15 @@ Region is Regions {
       }
     }
 
-    redone
+    Expansion { due, redone }
   }
 
-  fn enter(edit self, _region: Int, offers: [Offer], edit found: List<Item<Visit>>) {
+  fn enter(edit self, _region: Int, offers: [Offer]) -> List<Item<Visit>> {
     for offer in offers { @labels.prefetch(@stripes.slot_of(offer.place)) }
+    var found = List<Item<Visit>>()
+    found.reserve(offers.size)
     for offer in offers { @enter_one(offer, edit found) }
+    found
   }
 }
 
