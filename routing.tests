@@ -162,3 +162,34 @@ test "with no test, every link may be used" {
   with Searching = edit search { cores.each(2, _ => join<Int>()) }
   expect search.finish().costs() == [0, 3, 1, 2, 5, none]
 }
+
+locked port Calls = CallCount { add, total }
+
+type CallCount { count: Int = 0 }
+
+fn CallCount.add(edit self) { @count += 1 }
+fn CallCount.total(self) -> Int { @count }
+
+test "where links cost nothing, each is still only followed once or twice" {
+  (opening_cost, most_times) = each((0, 1), (1 << 60, 2))
+  var ends = List<(Int, Int, Int)>()
+  for place in 0..2500 {
+    if place % 50 > 0 { ends.extend([(place, place - 1, 0), (place - 1, place, 0)]) }
+    if place >= 50 {
+      ends.extend([(place, place - 50, 0), (place - 50, place, 0)])
+    }
+  }
+
+  in_order = Options { heaps: 1, max_buffer: 1 }
+  var search = Search.new(network_of(2500, ends), opening([(0, opening_cost)]), 1, in_order)
+  with Searching = edit search, Calls = CallCount {} {
+    join((_: Int) => {
+      Calls.add()
+      true
+    })
+
+    expect Calls.total() <= most_times * ends.size
+  }
+
+  expect search.finish().route(2499)?.size == 98
+}
