@@ -1,0 +1,186 @@
+// Searches large networks on real threads, which the simulated tests can't.
+
+import cores
+import error
+import multiqueue { Canceled, Options, WorkerLost }
+import random
+import tasks
+import multiqueue/routing { Answer, Link, Network, Question, Search, Start, Unfinished }
+
+const million = 1_000_000
+const from_first = Question { starts: [Start { place: 0 }] }
+
+fn check(is_true: Bool, problem: LogLine) {
+  if not is_true { fail error.other(problem) }
+}
+
+// Each link's value is its number, and those that end in 99 are barred if `has_bars`.
+fn is_open(number: Int, has_bars: Bool) -> Bool { not has_bars or number % 100 != 99 }
+
+fn ask(
+  network: Network<Int>,
+  question: Question,
+  workers: Int,
+  options: Options = Options {},
+  has_bars: Bool = false,
+) -> Answer<Int> {
+  began = Clock.monotonic()
+  var search = Search.new(network, question, workers, options)
+  with routing.Searching = edit search {
+    cores.each(workers, _ => routing.join((number: Int) => is_open(number, has_bars)))
+  }
+
+  answer = search.finish()
+  check(Clock.monotonic() - began < 10s, "a search took too long")
+  answer
+}
+
+// Case 7 of the ticket.
+fn search_chain(chain: Network<Int>) {
+  answer = ask(chain, from_first, 4)
+  check(answer.reached == million + 1, "the chain wasn't all reached")
+  for place in 0..=million {
+    check(answer.cost(place) == 0 and answer.start(place) == 0, "a place on the chain is wrong")
+  }
+
+  check(answer.route(million) == List.filled_by(million, n => n), "the chain's route is wrong")
+}
+
+fn expect_no_answer(take search: Search<Int>) {
+  _ = search.finish() catch Unfinished(_) { return }
+  fail error.other("an unfinished search gave an answer")
+}
+
+// Case 8. If a worker were left waiting, this would deadlock.
+fn panic_on_chain(chain: Network<Int>, workers: Int) {
+  var search = Search.new(chain, from_first, workers)
+  with routing.Searching = edit search {
+    cores.each(workers, _ => {
+      tasks.isolated(() => {
+        routing.join((number: Int) => number != 500 or panic("this link is meant to be bad"))
+      }) catch e {
+        match e {
+          tasks.StopReport(_) | WorkerLost(_) => return
+          Canceled(canceled) => fail canceled
+        }
+      }
+
+      fail error.other("a worker wasn't told of a loss")
+    })
+  }
+
+  expect_no_answer(search)
+}
+
+fn cancel_on_chain(chain: Network<Int>) {
+  var search = Search.new(chain, from_first, 4)
+  with routing.Searching = edit search {
+    tasks.limit_waits(5ms, () => cores.each(4, _ => routing.join<Int>())) catch Canceled(_) {}
+  }
+
+  expect_no_answer(search)
+}
+
+fn grid(side: Int, dearest: Int, edit rng: random.Rng) -> List<Link<Int>> {
+  var ends = List<(Int, Int)>()
+  for place in 0..side * side {
+    if place % side > 0 { ends.extend([(place, place - 1), (place - 1, place)]) }
+    if place >= side { ends.extend([(place, place - side), (place - side, place)]) }
+  }
+
+  rng.shuffle(edit ends)
+  List.filled_by(ends.size, n => {
+    Link { from: ends[n].0, to: ends[n].1, cost: rng.between(0, dearest), value: n }
+  })
+}
+
+data Arrival { cost: Int, length: Int, link: Int, place: Int, start: Int }
+
+fn comes_first(a: Arrival, b: Arrival) -> Bool {
+  (a.cost, a.length, a.link) < (b.cost, b.length, b.link)
+}
+
+// Dijkstra's search, in which the first arrival at a place is its best.
+fn plain_search(place_count: Int, links: [Link<Int>], question: Question) -> List<Arrival?> {
+  var exits = List.filled(place_count, List<(Int, Int)>())
+  for number, link in links {
+    if not is_open(number, true) { continue }
+    match question.direction {
+      :outward => exits[link.from].push((number, link.to))
+      :inward => exits[link.to].push((number, link.from))
+    }
+  }
+
+  var best = List<Arrival?>.filled(place_count, none), heap = Heap<Arrival>()
+  for Start { place, opening_cost } in question.starts {
+    heap.push(Arrival { cost: opening_cost, length: 0, link: 0, place, start: place }, comes_first)
+  }
+
+  while heap.pop(comes_first) is some(here) {
+    if best[here.place] is not none { continue }
+    best[here.place] = here
+    for (link, place) in exits[here.place] {
+      cost = here.cost + links[link].cost
+      heap.push(Arrival { ..here, cost, length: here.length + 1, link, place }, comes_first)
+    }
+  }
+
+  best
+}
+
+// The costs are small, so that there are many ties for the threads to meet in different orders.
+fn compare_on_grid(side: Int, workers: Int, options: Options, edit rng: random.Rng) {
+  links = grid(side, rng.below(6), edit rng)
+  opening = if rng.chance(0.5) { 0 } else { 1 << 60 }
+  question = Question {
+    starts: List.filled_by(rng.between(1, 4), _ => {
+      Start { place: rng.below(side * side), opening_cost: opening + rng.below(3) }
+    }),
+    direction: if rng.chance(0.5) { :outward } else { :inward },
+  }
+
+  expected = plain_search(side * side, links, question)
+  answer = ask(Network.new(side * side, links), question, workers, options, has_bars: true)
+  check(answer.reached == expected.count(best => best is not none), "the count differs")
+  for place, best in expected {
+    check(answer.cost(place) == best?.cost, "a cost differs")
+    check(answer.start(place) == best?.start, "a start differs")
+    if best is some(arrival) and answer.route(place) is some(route) {
+      nearest = if question.direction is :outward { route.last() } else { route.first() }
+      check(route.size == arrival.length and (nearest else 0) == arrival.link, "a route differs")
+    }
+  }
+}
+
+// A hub that's offered a million ever cheaper routes mustn't be expanded for each of them.
+fn search_hub() {
+  var links = List<Link<Int>>()
+  for n in 0..million {
+    links.push(Link { from: 0, to: 1, cost: million - n, value: n })
+  }
+
+  for n in 0..million {
+    links.push(Link { from: 1, to: 2 + n, cost: 1, value: million + n })
+  }
+
+  answer = ask(Network.new(2 + million, links), from_first, 4)
+  check(answer.route(2) == [million - 1, million], "the hub's route is wrong")
+}
+
+fn main() {
+  links = List.filled_by(million, n => Link { from: n, to: n + 1, cost: 0, value: n })
+  chain = Network.new(million + 1, links)
+  for workers in [1, 2, 4, 16] { panic_on_chain(chain, workers) }
+  cancel_on_chain(chain)
+  search_chain(chain)
+  search_hub()
+
+  var rng = random.new(1)
+  for seed in 0..300 {
+    options = Options { heaps: rng.between(1, 40), max_buffer: 1 << rng.below(10), seed }
+    compare_on_grid(rng.between(1, 80), rng.between(1, 8), options, edit rng)
+  }
+
+  compare_on_grid(100, 256, Options {}, edit rng)
+  compare_on_grid(400, 4, Options {}, edit rng)
+}
