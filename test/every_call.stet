@@ -4,6 +4,7 @@
 import cores
 import error
 import multiqueue { Item, Options, Worker }
+import multiqueue/routing { Link, Network, Question, Search, Start }
 
 data Parcel { label: Text, stops: List<Int> }
 
@@ -29,9 +30,30 @@ fn use_queue<T: Copy + Owned>(value: T) {
   }
 }
 
+fn use_routing<V: Copy + Owned>(value: V) {
+  network = Network.new(2, [Link { from: 0, to: 1, cost: 3, value }])
+  question = Question {
+    starts: [Start { place: 1, opening_cost: 4 }],
+    direction: :inward,
+    budget: 7,
+  }
+
+  var search = Search.new(network, question, 2, Options { heaps: 3 })
+  with routing.Searching = edit search {
+    cores.each(2, at => if at == 0 { routing.join<V>() } else { routing.join((_: V) => true) })
+  }
+
+  answer = search.finish()
+  if answer.reached != 2 or answer.cost(0) != 7 or answer.start(0) != 1 or answer.route(0) != [0] {
+    fail error.other("an answer is wrong")
+  }
+}
+
 fn main() {
   use_queue(1)
   use_queue(u8(1))
   use_queue(Text("one"))
   use_queue(Parcel { label: "one", stops: [1] })
+  use_routing(1)
+  use_routing(Parcel { label: "one", stops: [1] })
 }

@@ -19,10 +19,16 @@ check_quietly() {
   fi
 }
 
-# README.md's first example.
-awk '/^```$/ && on { exit } on { print } /^```stet$/ { on = 1 }' "$package/README.md" > src/main.stet
-check_quietly
-test "$(stet run)" = "1000 jobs done"
+# Checks README.md's example of this number, and what it prints.
+try_example() {
+  awk -v wanted="$1" '/^```$/ && seen == wanted { exit } seen == wanted { print } /^```stet$/ { seen++ }' \
+    "$package/README.md" > src/main.stet
+  check_quietly
+  test "$(stet run)" = "$2"
+}
+
+try_example 1 "1000 jobs done"
+try_example 2 "3 reached; 7 by [1, 2]"
 
 sed 's|^import multiqueue|import scope/multiqueue|' "$package/test/every_call.stet" > src/main.stet
 check_quietly
