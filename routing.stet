@@ -111,6 +111,7 @@ Plan<V> is Briefing<V> {
   fn plan(self) -> Plan<V> { self }
 }
 
+// A search is only marked as finished by a worker that the queue has told so.
 port Status {
   name() -> tasks.Notify
   mark_finished()
@@ -130,6 +131,8 @@ pub fn Search.new(
   worker_count: Positive,
   options: Options = Options {},
 ) -> Search<V> fails Refusal uses tasks {
+  claim succeeds == question.is_valid(network.graph.place_count)
+
   place_count = network.graph.place_count
   question.check(place_count)
 
@@ -150,7 +153,29 @@ pub fn Search.new(
   Search { plan, status: LockedStatus { name }, regions, queue }
 }
 
+spec fn Start.is_valid(self, place_count: Int) -> Bool {
+  0 <= @place < place_count and @opening_cost >= 0
+}
+
+spec fn Question.is_valid(self, place_count: Int) -> Bool {
+  (every start in @starts { start.is_valid(place_count) }) and (@budget else 0) >= 0
+}
+
 fn Question.check(self, place_count: Size) fails Refusal {
+  claim succeeds == @is_valid(place_count)
+  claim every number, start in @starts {
+    if every earlier in 0..number { @starts[earlier].is_valid(place_count) } {
+      is_placed = 0 <= start.place < place_count
+      (fails :start_names_no_place(named) and named == number) == not is_placed
+        and (fails :negative_opening_cost(named) and named == number)
+          == (is_placed and start.opening_cost < 0)
+    }
+  }
+
+  claim if fails and every start in @starts { start.is_valid(place_count) } {
+    fails :negative_budget
+  }
+
   for number, start in @starts {
     if not (0 <= start.place < place_count) { fail :start_names_no_place(number) }
     if start.opening_cost < 0 { fail :negative_opening_cost(number) }
@@ -175,6 +200,8 @@ pub fn allow_all<V: Copy + Owned>(_value: V) -> Bool { true }
 
 // Returns the answer, once every `join` has ended.
 pub fn Search.finish(take self) -> Answer<V> fails Unfinished | TooLarge {
+  claim (fails Unfinished(_)) == not @status.is_finished
+
   if not @status.is_finished { fail Unfinished {} }
   Search { plan, regions, .. } = take self
   Answer.new(plan, into_labels(regions))

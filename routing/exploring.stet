@@ -2,9 +2,13 @@
 
 part of routing
 
+claim never uses Status.mark_finished except [explore]
+
 // A worker can only fail in `pop_batch`, when it has finished its last batch. So one that's
 // canceled leaves nothing half done, and the others can still finish.
 fn explore<V: Copy + Owned>(edit worker: Worker<Visit>, plan: Plan<V>, allows: fn(V) -> Bool) {
+  claim before Status.mark_finished() { last Worker<Visit>.pop_batch returned false }
+
   graph = plan.network.graph.value
   index = graph.index(plan.direction)
   stripes = plan.stripes

@@ -23,6 +23,12 @@ fn Link.far_end(self, direction: Direction) -> Int {
   }
 }
 
+spec fn Link.is_between(self, place_count: Int) -> Bool {
+  0 <= @from < place_count and 0 <= @to < place_count
+}
+
+spec fn Link.is_valid(self, place_count: Int) -> Bool { @is_between(place_count) and @cost >= 0 }
+
 // A network never changes, so its copies, searches and answers all share its memory.
 pub type Network<V: Copy + Owned> { graph: Frozen<Graph<V>> }
 
@@ -32,9 +38,24 @@ type Graph<V: Copy + Owned> {
   outgoing: LinkIndex,
   incoming: LinkIndex,
 }
+  claim every link in @links { link.is_valid(@place_count) }
 
 // The places are numbered from 0, and so are the links, in the order given.
 pub fn Network.new(place_count: Int, take links: List<Link<V>>) -> Network<V> fails Refusal {
+  claim succeeds == (place_count >= 0 and every link in links { link.is_valid(place_count) })
+  claim if succeeds {
+    result.graph.place_count == place_count and identical(result.graph.links, links)
+  }
+
+  claim (fails :negative_place_count) == (place_count < 0)
+  claim every number, link in links {
+    if place_count >= 0 and every earlier in 0..number { links[earlier].is_valid(place_count) } {
+      (fails :link_names_no_place(named) and named == number) == not link.is_between(place_count)
+        and (fails :negative_link_cost(named) and named == number)
+          == (link.is_between(place_count) and link.cost < 0)
+    }
+  }
+
   if place_count < 0 { fail :negative_place_count }
   for number, link in links {
     if not (0 <= link.from < place_count and 0 <= link.to < place_count) {
