@@ -4,8 +4,10 @@
 // places with close numbers mostly share one.
 const bits_of_blocks_per_region = 7
 
+type Bits = Int where 0 <= it <= 62
+
 // The places are dealt out to the regions in blocks.
-pub type Stripes { pub readonly region_size: Size, region_bits: Size, block_bits: Size }
+pub type Stripes { pub readonly region_size: Size, region_bits: Bits, block_bits: Bits }
 
 // Makes at least `min_regions` regions.
 pub fn Stripes.new(place_count: Size, min_regions: Int) -> Stripes {
@@ -17,10 +19,30 @@ pub fn Stripes.new(place_count: Size, min_regions: Int) -> Stripes {
 
 pub fn Stripes.region_count(self) -> Int { 1 << @region_bits }
 
-pub fn Stripes.region_of(self, place: Int) -> Int { (place >> @block_bits) & (@region_count() - 1) }
+pub spec fn Stripes.region(self, place: Int) -> Int {
+  place / (1 << @block_bits) % (1 << @region_bits)
+}
+
+pub spec fn Stripes.slot(self, place: Int) -> Int {
+  block_size = 1 << @block_bits
+  place / block_size / (1 << @region_bits) * block_size + place % block_size
+}
+
+pub fn Stripes.region_of(self, place: Int) -> Int {
+  claim if place >= 0 { result == @region(place) }
+
+  (place >> @block_bits) & (@region_count() - 1)
+}
 
 // Where a place is in its region.
 pub fn Stripes.slot_of(self, place: Int) -> Int {
+  claim if place >= 0 { result == @slot(place) }
+
   round = place >> (@block_bits + @region_bits)
   (round << @block_bits) | (place & ((1 << @block_bits) - 1))
+}
+
+pub proof fn no_slot_is_shared(stripes: Stripes, place: Size, other: Size) {
+  require place != other
+  claim stripes.region(place) != stripes.region(other) or stripes.slot(place) != stripes.slot(other)
 }

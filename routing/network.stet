@@ -39,6 +39,13 @@ type Graph<V: Copy + Owned> {
   incoming: LinkIndex,
 }
   claim every link in @links { link.is_valid(@place_count) }
+  claim every place: Int {
+    every number: Int {
+      @outgoing.lists(place, number) == (@links.get(number) is some(link) and link.from == place)
+        and @incoming.lists(place, number)
+          == (@links.get(number) is some(link) and link.to == place)
+    }
+  }
 
 // The places are numbered from 0, and so are the links, in the order given.
 pub fn Network.new(place_count: Int, take links: List<Link<V>>) -> Network<V> fails Refusal {
