@@ -14,11 +14,11 @@
 
 pub module
 
-part routing/answer, routing/exploring, routing/network, routing/regions
+part routing/answer, routing/exploring, routing/network, routing/regions, proofs/best_routes
 
 import parallel
 import tasks
-import ./core/label { Label, Way, no_cost }
+import ./core/label { Label, Way, no_cost, no_way }
 import ./core/link_index { LinkIndex }
 import ./core/stripes { Stripes }
 import ./multiqueue { Canceled, Item, MultiQueue, Options, Positive, Worker, WorkerLost }

@@ -8,11 +8,18 @@ const largest_cost = u64(Int.max_value())
 // rest of it is the best route to that link's other end.
 pub data Way { cost: u64, length: Int, link: Int }
 
+pub const no_way = Way { cost: no_cost, length: 0, link: 0 }
+
 // A start's own route has no links, so its `link` means nothing.
 pub fn Way.at_start(cost: Int) -> Way { Way { cost: u64(cost), length: 0, link: 0 } }
 
 pub fn Way.followed_by(self, link: Int, cost: Int) -> Way {
   Way { cost: @cost + u64(cost), length: @length + 1, link }
+}
+
+// The cheaper way is better, then the shorter, and then the one with the lower link.
+pub spec fn Way.is_no_worse(self, cost: Int, length: Int, link: Int) -> Bool {
+  @cost < cost or (@cost == cost and (@length < length or (@length == length and @link <= link)))
 }
 
 pub fn Way.is_too_large(self) -> Bool { largest_cost < @cost < no_cost }
@@ -22,7 +29,7 @@ pub fn Way.is_too_large(self) -> Bool { largest_cost < @cost < no_cost }
 type Due = no | yes | late
 
 pub type Label {
-  pub readonly way: Way = Way { cost: no_cost, length: 0, link: 0 },
+  pub readonly way: Way = no_way,
   due: Due = :no,
   pub readonly was_expanded: Bool = false,
 }

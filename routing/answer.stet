@@ -18,7 +18,30 @@ pub type Answer<V: Copy + Owned> {
   starts: List<Int> = [],
 }
 
+// The way in each place's label.
+spec fn Answer.ways(self) -> [Way] {
+  opaque
+
+  claim result.size == @plan.network.graph.place_count
+  claim every place, way in result { way == @way_in_label(place) }
+
+  range_list(0, @plan.network.graph.place_count).map(place => @way_in_label(place))
+}
+
+spec fn Answer.way_in_label(self, place: Int) -> Way {
+  region = @labels.get(@plan.stripes.region(place)) else return no_way
+  region.get(@plan.stripes.slot(place))?.way else no_way
+}
+
 fn Answer.new(take plan: Plan<V>, take labels: List<List<Label>>) -> Answer<V> fails TooLarge {
+  claim fails == any region in labels {
+    any label in region { label.way.is_too_large() }
+  }
+
+  claim if succeeds {
+    identical(result.plan, plan) and identical(result.labels, labels)
+  }
+
   counts = parallel.map(labels, region => count_reached(region))
   var answer = Answer { reached: counts.sum(), plan, labels }
   if answer.plan.only_start is none { answer.starts = answer.find_starts() }
@@ -26,6 +49,8 @@ fn Answer.new(take plan: Plan<V>, take labels: List<List<Label>>) -> Answer<V> f
 }
 
 fn count_reached(labels: [Label]) -> Size fails TooLarge {
+  claim fails == any label in labels { label.way.is_too_large() }
+
   var reached = 0
   for label in labels {
     if label.way.is_too_large() { fail TooLarge {} }
@@ -37,6 +62,11 @@ fn count_reached(labels: [Label]) -> Size fails TooLarge {
 
 // Returns a place's least cost, or none if it's out of reach.
 pub fn Answer.cost(self, place: Int) -> Int? fails NoSuchPlace {
+  claim succeeds == (0 <= place < @ways().size)
+  claim if succeeds {
+    if result is some(cost) { cost == @ways()[place].cost } else { @ways()[place].cost == no_cost }
+  }
+
   way = try @best_way(place)
   Int(way.cost)
 }
@@ -51,14 +81,67 @@ pub fn Answer.start(self, place: Int) -> Int? fails NoSuchPlace {
 // Returns the numbers of a place's route's links in the order traveled, or none if it's out of
 // reach.
 pub fn Answer.route(self, place: Int) -> List<Int>? fails NoSuchPlace {
+  spec all = @plan.network.graph.links
+  spec direction = @plan.direction
+
+  claim succeeds == (0 <= place < @ways().size)
+  claim if succeeds { (result is none) == (@ways()[place].cost == no_cost) }
+  claim if succeeds and result is some(traveled) {
+    toward_start = if direction is :outward { traveled.reversed() } else { traveled }
+    is_traced(@ways(), all, direction, place, toward_start)
+  }
+
   var way = try @best_way(place), links = List<Int>()
   while way.length > 0 {
+    invariant follows_labels(@ways(), all, direction, place, links)
+      and @ways().get(stop(all, direction, place, links, links.size)) == way
+
     links.push(way.link)
     way = @way_to(@place_before(way))
   }
 
   if @plan.direction is :outward { links.reverse() }
   links
+}
+
+// Whether the labels lead from the place to a start by these links.
+spec fn is_traced<V: Copy + Owned>(
+  ways: [Way],
+  all: [Link<V>],
+  direction: Direction,
+  place: Int,
+  links: [Int],
+) -> Bool {
+  follows_labels(ways, all, direction, place, links)
+    and ways.get(stop(all, direction, place, links, links.size)) is some(way)
+    and way.length <= 0
+}
+
+spec fn follows_labels<V: Copy + Owned>(
+  ways: [Way],
+  all: [Link<V>],
+  direction: Direction,
+  place: Int,
+  links: [Int],
+) -> Bool {
+  every at, number in links {
+    ways.get(stop(all, direction, place, links, at)) is some(way)
+      and way.length > 0
+      and way.link == number
+  }
+}
+
+// Where the first `count` of the links lead, from the place toward a start.
+spec fn stop<V: Copy + Owned>(
+  all: [Link<V>],
+  direction: Direction,
+  place: Int,
+  links: [Int],
+  count: Int,
+) -> Int {
+  number = links.get(count - 1) else return place
+  link = all.get(number) else return -1
+  link.near_end(direction)
 }
 
 // Each entry begins as the next place toward the start, and a start's is itself. Tracing a route
@@ -90,5 +173,7 @@ fn Answer.best_way(self, place: Int) -> Way? fails NoSuchPlace {
 }
 
 fn Answer.way_to(self, place: Int) -> Way {
+  claim if place >= 0 { result == @way_in_label(place) }
+
   @labels[@plan.stripes.region_of(place)][@plan.stripes.slot_of(place)].way
 }
