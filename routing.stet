@@ -14,7 +14,12 @@
 
 pub module
 
-part routing/answer, routing/exploring, routing/network, routing/regions, proofs/best_routes
+part routing/answer
+part routing/exploring
+part routing/network
+part routing/regions
+part proofs/best_routes
+part proofs/search_order
 
 import parallel
 import tasks
@@ -103,6 +108,11 @@ pub type Plan<V: Copy + Owned> {
   name: tasks.Notify,
 }
 
+spec fn Plan.is_for(self, question: Question) -> Bool {
+  @direction == question.direction
+    and if question.budget is some(budget) { @cost_limit == budget } else { @cost_limit == no_cost }
+}
+
 port Briefing<V: Copy + Owned> {
   plan() -> Plan<V>
 }
@@ -132,6 +142,9 @@ pub fn Search.new(
   options: Options = Options {},
 ) -> Search<V> fails Refusal uses tasks {
   claim succeeds == question.is_valid(network.graph.place_count)
+  claim if succeeds {
+    identical(result.plan.network, network) and result.plan.is_for(question)
+  }
 
   place_count = network.graph.place_count
   question.check(place_count)

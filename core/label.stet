@@ -33,6 +33,7 @@ pub type Label {
   due: Due = :no,
   pub readonly was_expanded: Bool = false,
 }
+  claim @due is :no or @way.cost <= largest_cost
 
 pub fn Label.new() -> Label { Label {} }
 
@@ -45,7 +46,7 @@ const small_costs = 1 << 38
 // Links that cost nothing give many places one cost. If the queue took those in any order, each
 // shorter way would spread across them all, again and again. So the length breaks ties. Where it
 // doesn't fit, the late places wait until all the costs are done, and then go in order of length.
-fn Label.priority(self) -> Int? {
+pub fn Label.priority(self) -> Int? {
   if @due is :no { return none }
   cost = Int(@way.cost)
   if cost < small_costs {

@@ -30,14 +30,8 @@ fn explore<V: Copy + Owned>(edit worker: Worker<Visit>, plan: Plan<V>, allows: f
 
     for here in due {
       for number in index.links_at(here.place) {
-        link = graph.links[number]
-        onward = Offer {
-          place: link.far_end(plan.direction),
-          way: here.way.followed_by(number, link.cost),
-        }
-
-        if onward.way.cost <= plan.cost_limit and allows(link.value) {
-          offers.add(onward.place, onward)
+        if plan.offer_along(number, here.way, allows) is some(offer) {
+          offers.add(offer.place, offer)
         }
       }
     }
@@ -50,6 +44,14 @@ fn explore<V: Copy + Owned>(edit worker: Worker<Visit>, plan: Plan<V>, allows: f
   }
 
   Status.mark_finished()
+}
+
+// Continues a way by a link, unless that's barred or goes over the budget.
+inline fn Plan.offer_along(self, number: Int, way: Way, allows: fn(V) -> Bool) -> Offer? {
+  link = @network.graph.links[number]
+  onward = way.followed_by(number, link.cost)
+  if onward.cost > @cost_limit or not allows(link.value) { return none }
+  Offer { place: link.far_end(@direction), way: onward }
 }
 
 // Collects things for each region, so that its lock is taken once for them all.
