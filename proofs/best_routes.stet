@@ -198,7 +198,6 @@ proof fn traced_links_add_up(problem: Problem, ways: [Way], place: Int, links: [
 
   if links.first() is some(number) {
     near = problem.links[number].near_end(problem.question.direction)
-    rest_is_traced(problem, ways, place, links)
     traced_links_add_up(problem, ways, near, links[1..])
   }
 }
@@ -220,21 +219,6 @@ proof fn traced_links_win(
   traced_links_add_up(problem, ways, place, links)
   if links.first() is some(number) and rival.first() == number {
     near = problem.links[number].near_end(problem.question.direction)
-    rest_is_traced(problem, ways, place, links)
     traced_links_win(problem, ways, near, links[1..], rival[1..], start)
-  }
-}
-
-proof fn rest_is_traced(problem: Problem, ways: [Way], place: Int, links: [Int]) {
-  spec direction = problem.question.direction
-  spec next = stop(problem.links, direction, place, links, 1)
-
-  require links.size > 0 and is_traced(ways, problem.links, direction, place, links)
-
-  claim is_traced(ways, problem.links, direction, next, links[1..])
-
-  prove every count in 0..links.size {
-    stop(problem.links, direction, next, links[1..], count)
-      == stop(problem.links, direction, place, links, count + 1)
   }
 }
