@@ -105,6 +105,46 @@ spec fn Problem.accounts_for(self, ways: [Way], place: Int, way: Way) -> Bool {
     }
 }
 
+// Whether the labels lead from the place to a start by these links.
+spec fn is_traced<V: Copy + Owned>(
+  ways: [Way],
+  all: [Link<V>],
+  direction: Direction,
+  place: Int,
+  links: [Int],
+) -> Bool {
+  follows_labels(ways, all, direction, place, links)
+    and ways.get(stop(all, direction, place, links, links.size)) is some(way)
+    and way.length <= 0
+}
+
+spec fn follows_labels<V: Copy + Owned>(
+  ways: [Way],
+  all: [Link<V>],
+  direction: Direction,
+  place: Int,
+  links: [Int],
+) -> Bool {
+  every at, number in links {
+    ways.get(stop(all, direction, place, links, at)) is some(way)
+      and way.length > 0
+      and way.link == number
+  }
+}
+
+// Where the first `count` of the links lead, from the place toward a start.
+spec fn stop<V: Copy + Owned>(
+  all: [Link<V>],
+  direction: Direction,
+  place: Int,
+  links: [Int],
+  count: Int,
+) -> Int {
+  number = links.get(count - 1) else return place
+  link = all.get(number) else return -1
+  link.near_end(direction)
+}
+
 // If no cost is too large, each place's label gives its best route, or it has none in the budget.
 internal proof fn settled_labels_are_right(
   problem: Problem,

@@ -104,46 +104,6 @@ pub fn Answer.route(self, place: Int) -> List<Int>? fails NoSuchPlace {
   links
 }
 
-// Whether the labels lead from the place to a start by these links.
-spec fn is_traced<V: Copy + Owned>(
-  ways: [Way],
-  all: [Link<V>],
-  direction: Direction,
-  place: Int,
-  links: [Int],
-) -> Bool {
-  follows_labels(ways, all, direction, place, links)
-    and ways.get(stop(all, direction, place, links, links.size)) is some(way)
-    and way.length <= 0
-}
-
-spec fn follows_labels<V: Copy + Owned>(
-  ways: [Way],
-  all: [Link<V>],
-  direction: Direction,
-  place: Int,
-  links: [Int],
-) -> Bool {
-  every at, number in links {
-    ways.get(stop(all, direction, place, links, at)) is some(way)
-      and way.length > 0
-      and way.link == number
-  }
-}
-
-// Where the first `count` of the links lead, from the place toward a start.
-spec fn stop<V: Copy + Owned>(
-  all: [Link<V>],
-  direction: Direction,
-  place: Int,
-  links: [Int],
-  count: Int,
-) -> Int {
-  number = links.get(count - 1) else return place
-  link = all.get(number) else return -1
-  link.near_end(direction)
-}
-
 // Each entry begins as the next place toward the start, and a start's is itself. Tracing a route
 // points all of its places straight at the start, so long routes don't make this slow.
 fn Answer.find_starts(self) -> List<Int> {
