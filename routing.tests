@@ -170,16 +170,26 @@ type CallCount { count: Int = 0 }
 fn CallCount.add(edit self) { @count += 1 }
 fn CallCount.total(self) -> Int { @count }
 
-test "where links cost nothing, each is still only followed once or twice" {
-  (opening_cost, most_times) = each((0, 1), (1 << 60, 2))
+// The links of a grid that's 50 places square.
+fn grid_links(cost_at: fn(Int) -> Int) -> List<(Int, Int, Int)> {
   var ends = List<(Int, Int, Int)>()
   for place in 0..2500 {
-    if place % 50 > 0 { ends.extend([(place, place - 1, 0), (place - 1, place, 0)]) }
+    cost = cost_at(place)
+    if place % 50 > 0 {
+      ends.extend([(place, place - 1, cost), (place - 1, place, cost)])
+    }
+
     if place >= 50 {
-      ends.extend([(place, place - 50, 0), (place - 50, place, 0)])
+      ends.extend([(place, place - 50, cost), (place - 50, place, cost)])
     }
   }
 
+  ends
+}
+
+test "where links cost nothing, each is still only followed once or twice" {
+  (opening_cost, most_times) = each((0, 1), (1 << 60, 2))
+  ends = grid_links(_ => 0)
   in_order = Options { heaps: 1, max_buffer: 1 }
   var search = Search.new(network_of(2500, ends), opening([(0, opening_cost)]), 1, in_order)
   with Searching = edit search, Calls = CallCount {} {
@@ -192,4 +202,19 @@ test "where links cost nothing, each is still only followed once or twice" {
   }
 
   expect search.finish().route(2499)?.size == 98
+}
+
+fn counts_on_grid(options: Options) -> multiqueue.Counts {
+  network = network_of(2500, grid_links(place => 1 + place * place % 97))
+  var search = Search.new(network, from(0), 1, options)
+  with Searching = edit search {
+    join<Int>()
+    multiqueue.counts<Visit>()
+  }
+}
+
+test "the queue has the search's options, and is told of redone work" {
+  expect counts_on_grid(Options { heaps: 1, max_buffer: 1 }).redone == 0
+  expect counts_on_grid(Options { heaps: 64, redo_tolerance: 1 }).shrinks > 0
+  expect counts_on_grid(Options { heaps: 64, redo_tolerance: 100 }).shrinks == 0
 }
