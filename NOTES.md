@@ -55,5 +55,5 @@ In a search of my own network:
 - If only some of a search's workers are canceled, the others finish it, and its answer stands. If
   one is lost before the finish, there's no answer, even if that one held no work.
 - A search that's unfinished fails as that, even if it has already met a cost that's too large.
-- My test is only asked about links that lead on from a place that has been reached. It may be asked
-  about one that would go over my budget.
+- My test is only asked about links that lead on from a place that has been reached, and that keep
+  within my budget.

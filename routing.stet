@@ -121,7 +121,8 @@ Plan<V> is Briefing<V> {
   fn plan(self) -> Plan<V> { self }
 }
 
-// A search is only marked as finished by a worker that the queue has told so.
+// Which search is provided, and whether it's finished. It's only marked as that by a worker that
+// the queue has told so.
 port Status {
   name() -> tasks.Notify
   mark_finished()
