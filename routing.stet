@@ -143,6 +143,7 @@ pub fn Search.new(
   options: Options = Options {},
 ) -> Search<V> fails Refusal uses tasks {
   claim succeeds == question.is_valid(network.graph.place_count)
+  claim if succeeds { not result.status.is_finished }
   claim if succeeds {
     identical(result.plan.network, network) and result.plan.is_for(question)
   }
