@@ -39,6 +39,9 @@ pub data Question {
 
   // A place whose least cost is above this is out of reach.
   budget: Int? = none,
+
+  // If this place is reached, those that are farther aren't searched.
+  destination: Int? = none,
 }
 
 // Why a network or a question was refused. A number is that of the first bad link or start.
@@ -49,6 +52,7 @@ pub type Refusal =
   | start_names_no_place(Int)
   | negative_opening_cost(Int)
   | negative_budget
+  | destination_names_no_place
 
 Refusal is Shown {
   fn text(self) -> Text {
@@ -59,11 +63,12 @@ Refusal is Shown {
       :start_names_no_place(number) => "start {number} names no place"
       :negative_opening_cost(number) => "start {number} has a negative opening cost"
       :negative_budget => "the budget is negative"
+      :destination_names_no_place => "the destination names no place"
     }
   }
 }
 
-// There's no budget, and some place's least cost is too large for an Int.
+// There's no budget, and the least cost of a place that was searched is too large for an Int.
 pub data TooLarge {}
 
 TooLarge is Shown {
@@ -102,6 +107,7 @@ pub type Plan<V: Copy + Owned> {
   direction: Direction,
   cost_limit: u64,
   only_start: Int?,
+  destination: Int?,
   stripes: Stripes,
 
   // Tells this search from others. Nothing waits on it.
@@ -110,6 +116,7 @@ pub type Plan<V: Copy + Owned> {
 
 spec fn Plan.is_for(self, question: Question) -> Bool {
   @direction == question.direction
+    and @destination == question.destination
     and if question.budget is some(budget) { @cost_limit == budget } else { @cost_limit == no_cost }
 }
 
@@ -163,7 +170,8 @@ pub fn Search.new(
 
   only_start = if question.starts is [start] { some(start.place) } else { none }
   name = tasks.Notify.new()
-  plan = Plan { network, direction: question.direction, cost_limit, only_start, stripes, name }
+  Question { direction, destination, .. } = question
+  plan = Plan { network, direction, cost_limit, only_start, destination, stripes, name }
   queue = multiqueue.new(worker_count, first, options)
   Search { plan, status: LockedStatus { name }, regions, queue }
 }
@@ -173,7 +181,9 @@ spec fn Start.is_valid(self, place_count: Int) -> Bool {
 }
 
 spec fn Question.is_valid(self, place_count: Int) -> Bool {
-  (every start in @starts { start.is_valid(place_count) }) and (@budget else 0) >= 0
+  (every start in @starts { start.is_valid(place_count) })
+    and (@budget else 0) >= 0
+    and if @destination is some(place) { 0 <= place < place_count }
 }
 
 fn Question.check(self, place_count: Size) fails Refusal {
@@ -188,7 +198,7 @@ fn Question.check(self, place_count: Size) fails Refusal {
   }
 
   claim if fails and every start in @starts { start.is_valid(place_count) } {
-    fails :negative_budget
+    if (@budget else 0) < 0 { fails :negative_budget } else { fails :destination_names_no_place }
   }
 
   for number, start in @starts {
@@ -197,6 +207,9 @@ fn Question.check(self, place_count: Size) fails Refusal {
   }
 
   if @budget is some(budget) and budget < 0 { fail :negative_budget }
+  if @destination is some(place) and not (0 <= place < place_count) {
+    fail :destination_names_no_place
+  }
 }
 
 // Runs one of a search's workers. As with the queue's `join`, they have to run at the same time.

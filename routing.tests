@@ -1,4 +1,5 @@
-// The cases are those of the ticket "Search a network of my own".
+// The cases are those of the ticket "Search a network of my own", and the trip cases are those of
+// "Stop at my destination".
 
 import cores
 
@@ -217,4 +218,75 @@ test "the queue has the search's options, and is told of redone work" {
   expect counts_on_grid(Options { heaps: 1, max_buffer: 1 }).redone == 0
   expect counts_on_grid(Options { heaps: 64, redo_tolerance: 1 }).shrinks > 0
   expect counts_on_grid(Options { heaps: 64, redo_tolerance: 100 }).shrinks == 0
+}
+
+// Link 2 has stairs, and place 5 has no links.
+fn four_streets() -> Network<Int> { network_of(6, [(0, 1, 2), (1, 2, 3), (2, 3, 4), (3, 4, 5)]) }
+
+fn Question.until(self, destination: Int) -> Question { Question { ..self, destination } }
+
+test "trip case 1: places beyond the destination aren't searched" {
+  answer = ask(four_streets(), from(0).until(2), any_workers())
+  expect answer.reached == 3 and answer.cost(1) == 2
+  expect answer.cost(2) == 5 and answer.route(2) == [0, 1] and answer.start(2) == 0
+  for place in 3..=5 {
+    expect answer.cost(place) fails NotSearched { place }
+    expect answer.start(place) fails NotSearched { place }
+    expect answer.route(place) fails NotSearched { place }
+  }
+
+  expect answer.cost(6) fails NoSuchPlace { place: 6 }
+}
+
+test "trip case 2: inward" {
+  answer = ask(four_streets(), to(4).until(2), any_workers())
+  expect answer.reached == 3
+  expect answer.cost(2) == 9 and answer.route(2) == [2, 3] and answer.start(2) == 4
+  expect answer.cost(1) fails NotSearched { place: 1 }
+}
+
+test "trip case 3: the destination is a start" {
+  answer = ask(four_streets(), opening([(0, 7)]).until(0), any_workers())
+  expect answer.reached == 1 and answer.cost(0) == 7 and answer.route(0) == []
+}
+
+test "trip case 4: a destination that's out of reach changes nothing" {
+  (network, workers) = (four_streets(), any_workers())
+  expect ask(network, from(0).until(5), workers).costs() == [0, 2, 5, 9, 14, none]
+  expect ask(network, from(0).until(3), workers, barred: [2]).costs() == [0, 2, 5, none, none, none]
+  expect ask(network, from(0, budget: 8).until(3), workers).costs() == [0, 2, 5, none, none, none]
+  expect ask(network, opening([]).until(3), workers).costs().all(cost => cost is none)
+
+  afforded = ask(network, from(0, budget: 9).until(3), workers)
+  expect afforded.cost(3) == 9
+  expect afforded.cost(4) fails NotSearched { place: 4 }
+}
+
+test "trip case 5: a bad destination is refused, after the starts and the budget" {
+  network = four_streets()
+  expect ask(network, from(0).until(each(-1, 6)), 1) fails :destination_names_no_place
+  expect ask(network, from(0, budget: -1).until(6), 1) fails :negative_budget
+  expect ask(network, from(6).until(6), 1) fails :start_names_no_place(0)
+  expect ask(network_of(0, []), opening([]).until(0), 1) fails :destination_names_no_place
+}
+
+test "trip case 6: only a place that was searched can be too large" {
+  (network, workers) = (network_of(3, [(0, 1, largest), (1, 2, 1)]), any_workers())
+  answer = ask(network, from(0).until(1), workers)
+  expect answer.cost(1) == largest
+  expect answer.cost(2) fails NotSearched { place: 2 }
+  expect ask(network, from(0).until(2), workers) fails TooLarge {}
+}
+
+test "the first route to the destination isn't taken for the best" {
+  network = network_of(4, [(0, 3, 9), (0, 1, 1), (1, 2, 1), (2, 3, 1)])
+  answer = ask(network, opening([(3, 20), (0, 0)]).until(3), any_workers())
+  expect answer.cost(3) == 3 and answer.route(3) == [1, 2, 3] and answer.start(3) == 0
+}
+
+test "a place that costs as much as the destination is searched, unless it takes more links" {
+  network = network_of(4, [(0, 1, 5), (0, 2, 5), (2, 3, 0)])
+  answer = ask(network, from(0).until(1), any_workers())
+  expect answer.reached == 3 and answer.cost(2) == 5
+  expect answer.cost(3) fails NotSearched { place: 3 }
 }

@@ -22,6 +22,12 @@ pub spec fn Way.is_no_worse(self, cost: Int, length: Int, link: Int) -> Bool {
   @cost < cost or (@cost == cost and (@length < length or (@length == length and @link <= link)))
 }
 
+// Whether this way is cheaper than the other, or as cheap and shorter. Each link that's added to a
+// way makes it farther, even one that costs nothing.
+pub fn Way.is_nearer(self, other: Way) -> Bool {
+  @cost < other.cost or (@cost == other.cost and @length < other.length)
+}
+
 pub fn Way.is_too_large(self) -> Bool { largest_cost < @cost < no_cost }
 
 // A place is due from when its cost or length changes until its links are next followed. It's

@@ -8,11 +8,21 @@ NoSuchPlace is Shown {
   fn text(self) -> Text { "the network has no place {@place}" }
 }
 
+// The search stopped at its destination, and this place is farther, if it can be reached at all.
+pub data NotSearched { place: Int }
+
+NotSearched is Shown {
+  fn text(self) -> Text { "place {@place} wasn't searched" }
+}
+
 pub type Answer<V: Copy + Owned> {
-  // How many places aren't out of reach.
+  // How many places were searched, and aren't out of reach.
   pub readonly reached: Size,
   plan: Plan<V>,
   labels: List<List<Label>>,
+
+  // The destination's way. If there's none, it's `no_way`, and no place is farther than that.
+  goal: Way,
 
   // The start of each place's route. This is left empty if the question had just one.
   starts: List<Int> = [],
@@ -42,17 +52,19 @@ fn Answer.new(take plan: Plan<V>, take labels: List<List<Label>>) -> Answer<V> f
     identical(result.plan, plan) and identical(result.labels, labels)
   }
 
-  counts = parallel.map(labels, region => count_reached(region))
-  var answer = Answer { reached: counts.sum(), plan, labels }
+  var answer = Answer { reached: 0, plan, labels, goal: no_way }
+  if answer.plan.destination is some(place) { answer.goal = answer.way_to(place) }
+  answer.reached = parallel.map(answer.labels, region => count_reached(region, answer.goal)).sum()
   if answer.plan.only_start is none { answer.starts = answer.find_starts() }
   answer
 }
 
-fn count_reached(labels: [Label]) -> Size fails TooLarge {
+fn count_reached(labels: [Label], goal: Way) -> Size fails TooLarge {
   claim fails == any label in labels { label.way.is_too_large() }
 
   var reached = 0
   for label in labels {
+    if goal.is_nearer(label.way) { continue }
     if label.way.is_too_large() { fail TooLarge {} }
     reached += Int(label.way.cost != no_cost)
   }
@@ -61,7 +73,7 @@ fn count_reached(labels: [Label]) -> Size fails TooLarge {
 }
 
 // Returns a place's least cost, or none if it's out of reach.
-pub fn Answer.cost(self, place: Int) -> Int? fails NoSuchPlace {
+pub fn Answer.cost(self, place: Int) -> Int? fails NoSuchPlace | NotSearched {
   claim succeeds == (0 <= place < @ways().size)
   claim if succeeds {
     if result is some(cost) { cost == @ways()[place].cost } else { @ways()[place].cost == no_cost }
@@ -73,14 +85,14 @@ pub fn Answer.cost(self, place: Int) -> Int? fails NoSuchPlace {
 
 // Returns the start that a place's route comes from, or leads to if the search was inward. Returns
 // none if the place is out of reach.
-pub fn Answer.start(self, place: Int) -> Int? fails NoSuchPlace {
+pub fn Answer.start(self, place: Int) -> Int? fails NoSuchPlace | NotSearched {
   _ = try @best_way(place)
   @plan.only_start else @starts[place]
 }
 
 // Returns the numbers of a place's route's links in the order traveled, or none if it's out of
 // reach.
-pub fn Answer.route(self, place: Int) -> List<Int>? fails NoSuchPlace {
+pub fn Answer.route(self, place: Int) -> List<Int>? fails NoSuchPlace | NotSearched {
   spec all = @plan.network.graph.links
   spec direction = @plan.direction
 
@@ -126,9 +138,10 @@ fn Answer.place_before(self, way: Way) -> Int {
   @plan.network.graph.links[way.link].near_end(@plan.direction)
 }
 
-fn Answer.best_way(self, place: Int) -> Way? fails NoSuchPlace {
+fn Answer.best_way(self, place: Int) -> Way? fails NoSuchPlace | NotSearched {
   if not (0 <= place < @plan.network.graph.place_count) { fail NoSuchPlace { place } }
   way = @way_to(place)
+  if @goal.is_nearer(way) { fail NotSearched { place } }
   if way.cost == no_cost { none } else { way }
 }
 

@@ -61,37 +61,57 @@ fn Trial.routes(self, at: Int, so_far: List<Int>, passed: List<Int>) -> List<Can
 }
 
 data Found { cost: Int, start: Int, route: List<Int> }
+type Outcome = reached(Found) | out_of_reach | not_searched
+
+fn Trial.best_route(self, place: Int) -> Candidate? {
+  routes = @routes(place, [], [place])
+  best = try routes.min_by(route => (route.cost, route.links.size, route.links))
+  if @question.budget is some(budget) and best.cost > budget { none } else { best }
+}
+
+// A destination that's out of reach or too large is as good as none.
+fn Trial.is_searched(self, place: Int) -> Bool {
+  trip = @best_route(@question.destination else return true) else return true
+  if trip.cost > Int.max_value() { return true }
+  route = @best_route(place) else return false
+  (route.cost, route.links.size) <= (trip.cost, trip.links.size)
+}
 
 // Returns none if some cost is too large.
-fn Trial.expected(self) -> List<Found?>? {
-  var all = List<Found?>()
+fn Trial.expected(self) -> List<Outcome>? {
+  var all = List<Outcome>()
   for place in 0..@place_count {
-    routes = @routes(place, [], [place])
-    best = routes.min_by(route => (route.cost, route.links.size, route.links))
-    if best is some(route) and not (@question.budget is some(budget) and route.cost > budget) {
+    if not @is_searched(place) {
+      all.push(:not_searched)
+    } else if @best_route(place) is some(route) {
       traveled = if @question.direction is :outward { route.links.reversed() } else { route.links }
-      all.push(Found { cost: try Int.of(route.cost), start: route.start, route: traveled })
+      all.push(:reached(Found {
+        cost: try Int.of(route.cost),
+        start: route.start,
+        route: traveled,
+      }))
     } else {
-      all.push(none)
+      all.push(:out_of_reach)
     }
   }
 
   all
 }
 
-fn Trial.searched(self, workers: Positive, options: Options) -> List<Found?>? {
+fn Answer.outcome(self, place: Int) -> Outcome {
+  cost = @cost(place) catch NotSearched(_) { return :not_searched }
+  (some(least), some(start), some(route)) =
+    (cost, @start(place), @route(place)) else return :out_of_reach
+
+  :reached(Found { cost: least, start, route })
+}
+
+fn Trial.searched(self, workers: Positive, options: Options) -> List<Outcome>? {
   var search = Search.new(Network.new(@place_count, @links), @question, workers, options)
   with Searching = edit search { cores.each(workers, _ => join((is_open: Bool) => is_open)) }
   answer = search.finish() catch TooLarge(_) { return none }
-  all = List.filled_by(@place_count, place => {
-    some(Found {
-      cost: try answer.cost(place),
-      start: try answer.start(place),
-      route: try answer.route(place),
-    })
-  })
-
-  expect answer.reached == all.count(found => found is not none)
+  all = List.filled_by(@place_count, place => answer.outcome(place))
+  expect answer.reached == all.count(outcome => outcome is :reached(_))
   all
 }
 
@@ -117,6 +137,35 @@ test "in any order of the threads, the answers are the model's" (
   max_buffer: Few,
 ) {
   trial = random_trial(seed)
+  found = simulate(only: [], () => trial.searched(workers, Options { heaps, max_buffer, seed }))
+  expect found == trial.expected()
+}
+
+fn random_trip(seed: Int) -> Trial {
+  trial = random_trial(seed)
+  Trial { ..trial, question: trial.question.until(seed % trial.place_count) }
+}
+
+test "with a destination, the answers are the model's, for many small networks" {
+  var too_large = 0, stopped = 0
+  for seed in 0..2000 {
+    trial = random_trip(seed)
+    expected = trial.expected()
+    options = Options { heaps: 1 + seed % 7, max_buffer: 1 + seed / 7 % 5, seed }
+    expect trial.searched(1 + seed / 6 % 3, options) == expected
+    if expected is some(all) { stopped += Int(all.has(:not_searched)) } else { too_large += 1 }
+  }
+
+  expect too_large > 20 and stopped > 500
+}
+
+test "with a destination, in any order of the threads, the answers are the model's" (
+  seed: u32,
+  workers: Few,
+  heaps: Few,
+  max_buffer: Few,
+) {
+  trial = random_trip(seed)
   found = simulate(only: [], () => trial.searched(workers, Options { heaps, max_buffer, seed }))
   expect found == trial.expected()
 }
