@@ -11,6 +11,9 @@
 // The queue's order is loose, so a place may be expanded before its best route is known. When a
 // better one turns up, the place is queued and expanded again. So the answer is exact, provided
 // that the queue loses nothing and doesn't finish early.
+//
+// Likewise the first route to a destination needn't be its best. But only a place that's nearer can
+// lead to a better one, so the workers follow no others' links, and the queue soon runs out.
 
 pub module
 

@@ -28,6 +28,11 @@ fn explore<V: Copy + Owned>(edit worker: Worker<Visit>, plan: Plan<V>, allows: f
       }
     })
 
+    if plan.destination is some(place) {
+      goal = Regions.way_to(stripes.region_of(place), place)
+      due.retain(here => here.way.is_nearer(goal))
+    }
+
     for here in due {
       for number in index.links_at(here.place) {
         if plan.offer_along(number, here.way, allows) is some(offer) {

@@ -1,4 +1,4 @@
-// What happens to a search when its workers are canceled or lost.
+// What happens to a search when its workers are canceled or lost, or get to its destination.
 
 import cores
 import sim
@@ -78,7 +78,7 @@ fn join_slowly(time_limit: Duration) -> Ending {
 
 test "if every worker is canceled partway, there's no answer" {
   (workers, time_limit) = (each(1, 3), each(0s, 10s))
-  var search = Search.new(chain(20), from(0), workers)
+  var search = Search.new(chain(20), each(from(0), from(0).until(20)), workers)
   with Searching = edit search, Endings = EndingList {} {
     simulate(only: [], () => cores.each(workers, _ => Endings.add(join_slowly(time_limit))))
     expect Endings.count(:canceled) == workers
@@ -88,7 +88,7 @@ test "if every worker is canceled partway, there's no answer" {
 }
 
 test "if only some workers are canceled, the others finish the search" {
-  var search = Search.new(chain(20), from(0), 3)
+  var search = Search.new(chain(20), each(from(0), from(0).until(20)), 3)
   with Searching = edit search, Endings = EndingList {} {
     simulate(only: [], () => cores.each(3, at => Endings.add(join_slowly([5s, 10s, 24h][at]))))
     expect Endings.count(:canceled) == 2 and Endings.count(:returned) == 1
@@ -113,4 +113,32 @@ test "a worker panics if its search is hidden by one with another type of value"
   var inner = Search.new(Network<Bool>.new(2, []), from(0), 1)
   with Searching = edit outer, Searching = edit inner { expect join_isolated(-1) == :stopped }
   expect inner.finish() fails Unfinished {}
+}
+
+// test/routing_threads.stet has this case at its full size.
+test "trip case 7: no link beyond the destination is followed, even if it costs nothing" {
+  (workers, bad) = (each(1, 2, 4), each(10, 15))
+  var search = Search.new(chain(20), from(0).until(10), workers)
+  with Searching = edit search, Endings = EndingList {} {
+    simulate(only: [], () => cores.each(workers, _ => Endings.add(join_isolated(bad))))
+    expect Endings.count(:returned) == workers
+  }
+
+  answer = search.finish()
+  expect answer.reached == 11 and answer.route(10) == List.filled_by(10, n => n)
+}
+
+test "if a worker is lost on the way to the destination, there's no answer" {
+  sim.allow_panics(1)
+  workers = each(1, 2, 4)
+
+  // The dearer route is found first.
+  network = network_of(4, [(0, 3, 9), (0, 1, 1), (1, 2, 1), (2, 3, 1)])
+  var search = Search.new(network, from(0).until(3), workers)
+  with Searching = edit search, Endings = EndingList {} {
+    simulate(only: [], () => cores.each(workers, _ => Endings.add(join_isolated(3))))
+    expect Endings.count(:stopped) == 1 and Endings.count(:told_of_loss) == workers - 1
+  }
+
+  expect search.finish() fails Unfinished {}
 }

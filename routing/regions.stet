@@ -19,6 +19,9 @@ port Regions {
 
   // Offers each route to its place's label, and returns the items that have to be queued.
   enter(region: Int, offers: [Offer]) -> List<Item<Visit>>
+
+  // Returns the best route to a place so far.
+  way_to(region: Int, place: Int) -> Way
 }
 
 // `redone` is how many of the places had been expanded before.
@@ -46,7 +49,7 @@ fn into_labels(take regions: List<Region>) -> List<List<Label>> {
   labels
 }
 
-// Most labels were last written by another core, so each method first fetches them side by side.
+// Most labels were last written by another core, so a batch's are first fetched side by side.
 Region is Regions {
   fn expand(edit self, _region: Int, items: [Item<Visit>]) -> Expansion {
     for item in items { @labels.prefetch(@stripes.slot_of(item.value.place)) }
@@ -71,6 +74,8 @@ Region is Regions {
     for offer in offers { @enter_one(offer, edit found) }
     found
   }
+
+  fn way_to(self, _region: Int, place: Int) -> Way { @labels[@stripes.slot_of(place)].way }
 }
 
 inline fn Region.enter_one(edit self, offer: Offer, edit found: List<Item<Visit>>) {
