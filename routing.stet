@@ -20,6 +20,7 @@ pub module
 part routing/answer
 part routing/exploring
 part routing/network
+part routing/pacing
 part routing/regions
 part proofs/best_routes
 part proofs/search_order
@@ -94,6 +95,7 @@ pub unique type Search<V: Copy + Owned> {
   pub plan: Plan<V>,
   pub status: LockedStatus,
   pub regions: List<Region>,
+  pub pacer: Pacer,
   pub queue: MultiQueue<Visit>,
 }
 
@@ -101,6 +103,7 @@ pub Search<V> is Searching {
   with Briefing = @plan
   with Status = edit @status
   with Regions = edit @regions
+  with Pacing = edit @pacer
   with multiqueue.Queue = edit @queue
 }
 
@@ -175,8 +178,9 @@ pub fn Search.new(
   name = tasks.Notify.new()
   Question { direction, destination, .. } = question
   plan = Plan { network, direction, cost_limit, only_start, destination, stripes, name }
+  pacer = Pacer { open: first.size }
   queue = multiqueue.new(worker_count, first, options)
-  Search { plan, status: LockedStatus { name }, regions, queue }
+  Search { plan, status: LockedStatus { name }, regions, pacer, queue }
 }
 
 spec fn Start.is_valid(self, place_count: Int) -> Bool {
@@ -218,7 +222,8 @@ fn Question.check(self, place_count: Size) fails Refusal {
 // Runs one of a search's workers. As with the queue's `join`, they have to run at the same time.
 // Give them all the same test, `allows`, which says whether a link with that value may be used.
 pub fn join<V: Copy + Owned>(allows: fn(V) -> Bool = allow_all) fails Canceled | WorkerLost
-    uses Briefing, Regions, Status, multiqueue.Crew, multiqueue.Heaps, multiqueue.Identity, tasks {
+    uses Briefing, Pacing, Regions, Status, multiqueue.Crew, multiqueue.Heaps, multiqueue.Identity,
+      tasks {
   multiqueue.join((edit worker: Worker<Visit>) => {
     // A search with another type of value hides all of the ports but this one.
     plan = Briefing<V>.plan()

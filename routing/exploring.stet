@@ -12,16 +12,21 @@ fn explore<V: Copy + Owned>(edit worker: Worker<Visit>, plan: Plan<V>, allows: f
   graph = plan.network.graph.value
   index = graph.index(plan.direction)
   stripes = plan.stripes
+  is_paced = plan.destination is not none
   var batch = List<Item<Visit>>(), due = List<Offer>()
+  var held = List<Held>(), found = List<Item<Visit>>()
   var items = ByRegion<Item<Visit>>.new(stripes), offers = ByRegion<Offer>.new(stripes)
   while worker.pop_batch(edit batch) {
+    horizon = if is_paced { Pacing.horizon() } else { no_horizon }
+
     // Each step starts to fetch what the next one reads, so that the cache misses overlap.
     for item in batch { index.prefetch_place(item.value.place) }
     for item in batch { items.add(item.value.place, item) }
     for item in batch { index.prefetch_links_at(item.value.place) }
     items.hand_over((region, share) => {
-      expansion = Regions.expand(region, share)
+      expansion = Regions.expand(region, share, horizon)
       worker.mark_redone(expansion.redone)
+      held.extend(expansion.held)
       for here in expansion.due {
         for number in index.links_at(here.place) { graph.links.prefetch(number) }
         due.push(here)
@@ -41,11 +46,13 @@ fn explore<V: Copy + Owned>(edit worker: Worker<Visit>, plan: Plan<V>, allows: f
       }
     }
 
-    offers.hand_over((region, share) => {
-      for item in Regions.enter(region, share) { worker.push(item.priority, item.value) }
-    })
+    offers.hand_over((region, share) => found.extend(Regions.enter(region, share)))
+    if is_paced { found.append(Pacing.report(batch.size, found.size, held)) }
+    for item in found { worker.push(item.priority, item.value) }
 
     due.clear()
+    held.clear()
+    found.clear()
   }
 
   Status.mark_finished()

@@ -142,3 +142,42 @@ test "if a worker is lost on the way to the destination, there's no answer" {
 
   expect search.finish() fails Unfinished {}
 }
+
+test "a trip of ten streets follows under a tenth of a grid's links, whatever they cost" {
+  dearest = each(0, 1, 97)
+  links = grid_links(place => dearest - place * place % max(dearest, 1))
+  question = opening([(0, each(0, 1 << 60))]).until(5 * 50 + 5)
+  options = each(Options {}, Options { heaps: 1, max_buffer: 1 }, Options { heaps: 256 })
+  workers = each(1, 4)
+  var search = Search.new(network_of(2500, links), question, workers, options)
+  with Searching = edit search, Calls = CallCount {} {
+    cores.each(workers, _ => join((_: Int) => {
+      Calls.add()
+      true
+    }))
+
+    expect Calls.total() < links.size / 10
+  }
+
+  expect search.finish().cost(5 * 50 + 5) is not none
+}
+
+test "while the worker on a trip is held up, the others go at most twice as far" {
+  (cost, trip) = (each(0, 1, 1 << 40), each(10, 60))
+
+  // Two branches leave the start. The slow one is the trip, and the other is longer.
+  links = List.filled_by(300, n => (if n == trip { 0 } else { n }, n + 1, cost))
+  question = opening([(0, each(0, 1 << 60))]).until(trip)
+  var search = Search.new(network_of(301, links), question, 3, Options { max_buffer: 1 })
+  with Searching = edit search, Calls = CallCount {} {
+    simulate(only: [], () => cores.each(3, _ => join((number: Int) => {
+      Calls.add()
+      if number < trip { _ = tasks.sleep(1s) }
+      true
+    })))
+
+    expect Calls.total() <= trip + 2 * trip + 1
+  }
+
+  expect search.finish().reached == 1 + 2 * trip
+}

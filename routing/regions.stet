@@ -14,8 +14,9 @@ type Offer { place: Int, way: Way }
 
 // A List of Regions provides this, and the first argument picks one of them.
 port Regions {
-  // Returns the best route to each of these places, unless its item is out of date.
-  expand(region: Int, items: [Item<Visit>]) -> Expansion
+  // Returns the best route to each of these places, unless its item is out of date or is held
+  // back for being beyond the horizon.
+  expand(region: Int, items: [Item<Visit>], horizon: i128) -> Expansion
 
   // Offers each route to its place's label, and returns the items that have to be queued.
   enter(region: Int, offers: [Offer]) -> List<Item<Visit>>
@@ -25,7 +26,7 @@ port Regions {
 }
 
 // `redone` is how many of the places had been expanded before.
-type Expansion { due: List<Offer>, redone: Size }
+type Expansion { due: List<Offer>, held: List<Held>, redone: Size }
 
 pub locked type Region {
   stripes: Stripes,
@@ -51,20 +52,23 @@ fn into_labels(take regions: List<Region>) -> List<List<Label>> {
 
 // Most labels were last written by another core, so a batch's are first fetched side by side.
 Region is Regions {
-  fn expand(edit self, _region: Int, items: [Item<Visit>]) -> Expansion {
+  fn expand(edit self, _region: Int, items: [Item<Visit>], horizon: i128) -> Expansion {
     for item in items { @labels.prefetch(@stripes.slot_of(item.value.place)) }
-    var due = List<Offer>(), redone = 0
+    var due = List<Offer>(), held = List<Held>(), redone = 0
     due.reserve(items.size)
     for item in items {
       edit label = @labels[@stripes.slot_of(item.value.place)]
       is_repeat = label.was_expanded
-      if label.expand(item.priority) {
+      distance = distance_of(label.way)
+      if distance > horizon {
+        held.push(Held { distance, item })
+      } else if label.expand(item.priority) {
         due.push(Offer { place: item.value.place, way: label.way })
         redone += Int(is_repeat)
       }
     }
 
-    Expansion { due, redone }
+    Expansion { due, held, redone }
   }
 
   fn enter(edit self, _region: Int, offers: [Offer]) -> List<Item<Visit>> {
