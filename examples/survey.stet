@@ -1,11 +1,12 @@
-// Times a search of a square grid, and a plain search of it with one thread and one heap.
+// Times a search of a square grid, a trip across part of it, and a plain search of it with one
+// thread and one heap.
 
 import cli
 import cores
 import error
 import multiqueue { Options, Positive }
 import random
-import multiqueue/routing { Link, Network, Question, Search, Start }
+import multiqueue/routing { Answer, Link, Network, Question, Search, Start }
 
 // Times a search of a square grid, with links both ways between neighbors.
 data Arguments {
@@ -14,6 +15,7 @@ data Arguments {
   dearest: Size = 100,    // the greatest cost of a link
   starts: Positive = 1,   // the first is a corner, and the others are random
   opening: Size = 0,      // the opening cost of each start
+  trip: Size = 10,        // the streets from the corner to the trip's destination
   workers: Positive = 4,
   runs: Positive = 7,
 }
@@ -84,6 +86,20 @@ fn Exits.plain_search(self, starts: [Start]) -> List<Int> {
   costs
 }
 
+fn ask(
+  network: Network<Street>,
+  question: Question,
+  workers: Positive,
+  seed: Int,
+) -> Answer<Street> {
+  var search = Search.new(network, question, workers, Options { seed })
+  with routing.Searching = edit search {
+    cores.each(workers, _ => routing.join((street: Street) => not street.has_stairs))
+  }
+
+  search.finish()
+}
+
 fn median_ms(times: [Duration]) -> Int { times.sorted()[times.size / 2].ms() }
 
 fn main() -> u8 {
@@ -97,32 +113,41 @@ fn main() -> u8 {
     opening_cost: arguments.opening,
   })
 
+  // On a small grid, the trip ends at the far corner.
+  streets = min(arguments.trip, 2 * (arguments.side - 1))
+  destination = streets / 2 * arguments.side + streets.ceil_div(2)
+
   question = Question { starts }
+  trip_question = Question { starts, destination }
   var began = Clock.monotonic()
   network = Network.new(place_count, links)
   Console.print("Network       {(Clock.monotonic() - began).ms()} ms to build")
 
-  var plain_times = List<Duration>(), times = List<Duration>()
+  var plain_times = List<Duration>(), times = List<Duration>(), trip_times = List<Duration>()
   for seed in 0..arguments.runs {
     began = Clock.monotonic()
     costs = exits.plain_search(question.starts)
     plain_times.push(Clock.monotonic() - began)
 
     began = Clock.monotonic()
-    var search = Search.new(network, question, workers, Options { seed })
-    with routing.Searching = edit search {
-      cores.each(workers, _ => routing.join((street: Street) => not street.has_stairs))
-    }
-
-    answer = search.finish()
+    answer = ask(network, question, workers, seed)
     times.push(Clock.monotonic() - began)
 
     for place, cost in costs {
       if (answer.cost(place) else out_of_reach) != cost { fail error.other("the costs differ") }
     }
+
+    began = Clock.monotonic()
+    trip = ask(network, trip_question, workers, seed)
+    trip_times.push(Clock.monotonic() - began)
+
+    if trip.route(destination) != answer.route(destination) {
+      fail error.other("the trip's route differs")
+    }
   }
 
   Console.print("Plain search  {median_ms(plain_times)} ms")
   Console.print("On the queue  {median_ms(times)} ms with {workers.with_noun("worker", "workers")}")
+  Console.print("A trip        {median_ms(trip_times)} ms for {streets} streets")
   0
 }
