@@ -28,6 +28,7 @@ part proofs/search_order
 import parallel
 import tasks
 import ./core/label { Label, Way, no_cost, no_way }
+import ./core/labels { Labels }
 import ./core/link_index { LinkIndex }
 import ./core/stripes { Stripes }
 import ./multiqueue { Canceled, Item, MultiQueue, Options, Positive, Worker, WorkerLost }
@@ -166,7 +167,7 @@ pub fn Search.new(
 
   stripes = Stripes.new(place_count, regions_per_worker * worker_count)
   cost_limit = if question.budget is some(budget) { u64(budget) } else { no_cost }
-  var regions = new_regions(stripes), first = List<Item<Visit>>()
+  var regions = new_regions(stripes, question.destination is not none), first = List<Item<Visit>>()
   for start in question.starts {
     offer = Offer { place: start.place, way: Way.at_start(start.opening_cost) }
     if offer.way.cost <= cost_limit {

@@ -19,7 +19,7 @@ pub type Answer<V: Copy + Owned> {
   // How many places were searched, and aren't out of reach.
   pub readonly reached: Size,
   plan: Plan<V>,
-  labels: List<List<Label>>,
+  labels: List<Labels>,
 
   // The destination's way. If there's none, it's `no_way`, and no place is farther than that.
   goal: Way,
@@ -40,27 +40,34 @@ spec fn Answer.ways(self) -> [Way] {
 
 spec fn Answer.way_in_label(self, place: Int) -> Way {
   region = @labels.get(@plan.stripes.region(place)) else return no_way
-  region.get(@plan.stripes.slot(place))?.way else no_way
+  region.way(@plan.stripes.slot(place))
 }
 
-fn Answer.new(take plan: Plan<V>, take labels: List<List<Label>>) -> Answer<V> fails TooLarge {
-  claim fails == any region in labels {
-    any label in region { label.way.is_too_large() }
-  }
-
+fn Answer.new(take plan: Plan<V>, take labels: List<Labels>) -> Answer<V> fails TooLarge {
+  claim fails == any region in labels { has_too_large(region.whole, no_way) }
   claim if succeeds {
     identical(result.plan, plan) and identical(result.labels, labels)
   }
 
   var answer = Answer { reached: 0, plan, labels, goal: no_way }
   if answer.plan.destination is some(place) { answer.goal = answer.way_to(place) }
-  answer.reached = parallel.map(answer.labels, region => count_reached(region, answer.goal)).sum()
+  answer.reached = parallel.map(answer.labels, region => count_in_region(region, answer.goal)).sum()
   if answer.plan.only_start is none { answer.starts = answer.find_starts() }
   answer
 }
 
+fn count_in_region(labels: Labels, goal: Way) -> Size fails TooLarge {
+  var reached = count_reached(labels.whole, goal)
+  for page in labels.pages { reached += count_reached(page, goal) }
+  reached
+}
+
+spec fn has_too_large(labels: [Label], goal: Way) -> Bool {
+  any label in labels { label.way.is_too_large() and not goal.is_nearer(label.way) }
+}
+
 fn count_reached(labels: [Label], goal: Way) -> Size fails TooLarge {
-  claim fails == any label in labels { label.way.is_too_large() }
+  claim fails == has_too_large(labels, goal)
 
   var reached = 0
   for label in labels {
@@ -148,5 +155,5 @@ fn Answer.best_way(self, place: Int) -> Way? fails NoSuchPlace | NotSearched {
 fn Answer.way_to(self, place: Int) -> Way {
   claim if place >= 0 { result == @way_in_label(place) }
 
-  @labels[@plan.stripes.region_of(place)][@plan.stripes.slot_of(place)].way
+  @labels[@plan.stripes.region_of(place)].way_at(@plan.stripes.slot_of(place))
 }

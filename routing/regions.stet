@@ -30,23 +30,30 @@ type Expansion { due: List<Offer>, held: List<Held>, redone: Size }
 
 pub locked type Region {
   stripes: Stripes,
-  labels: List<Label>,
+  labels: Labels,
 
   // This keeps neighboring regions out of each other's cache lines.
   _padding: [u8; 128] = [0; 128],
 }
 
-fn new_regions(stripes: Stripes) -> List<Region> {
+fn new_regions(stripes: Stripes, may_stop_early: Bool) -> List<Region> {
   var regions = List<Region>()
-  tables =
-    parallel.filled_by(stripes.region_count(), _ => List.filled(stripes.region_size, Label.new()))
+  tables = if may_stop_early {
+    List.filled(stripes.region_count(), Labels.as_needed(stripes.region_size))
+  } else {
+    parallel.filled_by(stripes.region_count(), _ => Labels.all_at_once(stripes.region_size))
+  }
+
   for labels in take tables { regions.push(Region { stripes, labels }) }
   regions
 }
 
-fn into_labels(take regions: List<Region>) -> List<List<Label>> {
-  var labels = List<List<Label>>()
-  for edit region in regions { labels.push(replace(edit region.labels, [])) }
+fn into_labels(take regions: List<Region>) -> List<Labels> {
+  var labels = List<Labels>()
+  for edit region in regions {
+    labels.push(replace(edit region.labels, Labels.as_needed(0)))
+  }
+
   labels
 }
 
@@ -57,7 +64,7 @@ Region is Regions {
     var due = List<Offer>(), held = List<Held>(), redone = 0
     due.reserve(items.size)
     for item in items {
-      edit label = @labels[@stripes.slot_of(item.value.place)]
+      edit label = @labels.at(@stripes.slot_of(item.value.place))
       is_repeat = label.was_expanded
       distance = distance_of(label.way)
       if distance > horizon {
@@ -79,11 +86,11 @@ Region is Regions {
     found
   }
 
-  fn way_to(self, _region: Int, place: Int) -> Way { @labels[@stripes.slot_of(place)].way }
+  fn way_to(self, _region: Int, place: Int) -> Way { @labels.way_at(@stripes.slot_of(place)) }
 }
 
 inline fn Region.enter_one(edit self, offer: Offer, edit found: List<Item<Visit>>) {
-  if @labels[@stripes.slot_of(offer.place)].offer(offer.way) is some(priority) {
+  if @labels.at(@stripes.slot_of(offer.place)).offer(offer.way) is some(priority) {
     found.push(Item { priority, value: Visit { place: offer.place } })
   }
 }
