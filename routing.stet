@@ -120,6 +120,7 @@ pub type Plan<V: Copy + Owned> {
   // Tells this search from others. Nothing waits on it.
   name: tasks.Notify,
 }
+  claim if @destination is some(place) { 0 <= place < @network.graph.place_count }
 
 spec fn Plan.is_for(self, question: Question) -> Bool {
   @direction == question.direction

@@ -28,6 +28,10 @@ pub fn Way.is_nearer(self, other: Way) -> Bool {
   @cost < other.cost or (@cost == other.cost and @length < other.length)
 }
 
+pub spec fn Way.is_nearer_than(self, cost: Int, length: Int) -> Bool {
+  @cost < cost or (@cost == cost and @length < length)
+}
+
 pub fn Way.is_too_large(self) -> Bool { largest_cost < @cost < no_cost }
 
 // A place is due from when its cost or length changes until its links are next followed. It's

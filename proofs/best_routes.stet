@@ -69,24 +69,67 @@ spec fn Problem.is_too_dear(self, place: Int) -> Bool {
   }
 }
 
-// No link or start would improve on a label, and each label comes from one of them.
+spec fn goal_of(ways: [Way], destination: Int?) -> Way {
+  place = destination else return no_way
+  ways.get(place) else no_way
+}
+
+// Whether the destination has a way, and a route of this cost and length is farther.
+spec fn is_beyond(ways: [Way], destination: Int?, cost: Int, length: Int) -> Bool {
+  goal = goal_of(ways, destination)
+  goal != no_way and (cost > goal.cost or (cost == goal.cost and length > goal.length))
+}
+
+spec fn is_searched(ways: [Way], destination: Int?, place: Int) -> Bool {
+  ways.get(place) is some(way)
+    and not goal_of(ways, destination).is_nearer_than(way.cost, way.length)
+}
+
+spec fn Problem.has_too_large(self, ways: [Way]) -> Bool {
+  any place, way in ways {
+    is_searched(ways, @question.destination, place) and way.is_too_large()
+  }
+}
+
+// Up to the destination, no link or start would improve on a label, and each label comes from one
+// of them.
 spec fn Problem.is_settled(self, ways: [Way]) -> Bool {
   (every link in @links { link.is_valid(ways.size) })
     and @question.is_valid(ways.size)
-    and (every place, way in ways { way.cost == no_cost or @accounts_for(ways, place, way) })
+    and (every place, way in ways {
+      if way.cost == no_cost {
+        way == no_way
+      } else if is_searched(ways, @question.destination, place) {
+        @accounts_for(ways, place, way)
+      }
+    })
     and (every start in @question.starts {
-      if @can_afford(start.opening_cost) { ways[start.place].is_no_worse(start.opening_cost, 0, 0) }
+      if @can_afford(start.opening_cost) {
+        @has_no_use_for(ways, start.place, start.opening_cost, 0, 0)
+      }
     })
     and every number, link in @links {
       near = ways[link.near_end(@question.direction)]
       if link.value and near.cost <= Int.max_value() and @can_afford(near.cost + link.cost) {
-        ways[link.far_end(@question.direction)].is_no_worse(
-          near.cost + link.cost,
-          near.length + 1,
-          number,
-        )
+        far = link.far_end(@question.direction)
+        @has_no_use_for(ways, far, near.cost + link.cost, near.length + 1, number)
       }
     }
+}
+
+// A route to this place is no better than its label, or is beyond the destination.
+spec fn Problem.has_no_use_for(
+  self,
+  ways: [Way],
+  place: Int,
+  cost: Int,
+  length: Int,
+  link: Int,
+) -> Bool {
+  is_beyond(ways, @question.destination, cost, length)
+    or (ways.get(place) is some(way)
+      and way.cost != no_cost
+      and way.is_no_worse(cost, length, link))
 }
 
 spec fn Problem.accounts_for(self, ways: [Way], place: Int, way: Way) -> Bool {
@@ -145,15 +188,16 @@ spec fn stop<V: Copy + Owned>(
   link.near_end(direction)
 }
 
-// If no cost is too large, each place's label gives its best route, or it has none in the budget.
+// If no searched place's cost is too large, each one's label gives its best route, or it has none
+// in the budget.
 internal proof fn settled_labels_are_right(
   problem: Problem,
   ways: [Way],
   place: Size,
   links: [Int],
 ) {
-  require problem.is_settled(ways) and place < ways.size
-  require every way in ways { not way.is_too_large() }
+  require problem.is_settled(ways) and is_searched(ways, problem.question.destination, place)
+  require not problem.has_too_large(ways)
   claim if ways[place].cost == no_cost {
     problem.is_out_of_reach(place)
   } else if is_traced(ways, problem.links, problem.question.direction, place, links) {
@@ -182,9 +226,51 @@ internal proof fn settled_labels_are_right(
   }
 }
 
-// A label is only too large if its place's least cost is.
+// The places that aren't searched are just those that have no route as near as the destination's
+// best one. If that's out of reach, they're all searched.
+internal proof fn just_farther_places_are_unsearched(
+  problem: Problem,
+  ways: [Way],
+  place: Size,
+  destination: Size,
+) {
+  spec goal = ways[destination]
+
+  require problem.is_settled(ways) and place < ways.size and destination < ways.size
+  require problem.question.destination == destination and not problem.has_too_large(ways)
+
+  claim is_searched(ways, destination, destination)
+  claim is_searched(ways, destination, place)
+    == (problem.is_out_of_reach(destination) or any route: Route {
+      problem.is_route(place, route.links, route.start)
+        and problem.cost_of(route.links, route.start) <= goal.cost
+        and (problem.cost_of(route.links, route.start) < goal.cost
+          or route.links.size <= goal.length)
+    })
+
+  settled_labels_are_right(problem, ways, destination, [])
+  if goal != no_way {
+    trip = route_to(problem, ways, destination)
+    prove problem.is_route(destination, trip.links, trip.start)
+    if is_searched(ways, destination, place) {
+      route = route_to(problem, ways, place)
+      prove problem.is_route(place, route.links, route.start)
+    } else {
+      prove every rival: Route {
+        if problem.is_route(place, rival.links, rival.start) {
+          is_beyond(ways, destination, problem.cost_of(rival.links, rival.start), rival.links.size)
+        }
+      } by {
+        no_route_is_better(problem, ways, place, rival.links, rival.start)
+      }
+    }
+  }
+}
+
+// A searched place's label is only too large if its least cost is.
 internal proof fn too_large_is_true(problem: Problem, ways: [Way], place: Size) {
-  require problem.is_settled(ways) and place < ways.size and ways[place].is_too_large()
+  require problem.is_settled(ways) and is_searched(ways, problem.question.destination, place)
+  require ways[place].is_too_large()
   claim problem.is_too_dear(place)
 
   route = route_to(problem, ways, place)
@@ -199,9 +285,12 @@ internal proof fn too_large_is_true(problem: Problem, ways: [Way], place: Size) 
 }
 
 spec fn route_to(problem: Problem, ways: [Way], place: Int) -> Route {
-  require problem.is_settled(ways) and 0 <= place < ways.size and ways[place].cost != no_cost
+  require problem.is_settled(ways) and is_searched(ways, problem.question.destination, place)
+  require ways[place].cost != no_cost
   decreases ways[place].length
   claim problem.is_route(place, result.links, result.start)
+  claim problem.cost_of(result.links, result.start) == ways[place].cost
+  claim result.links.size == ways[place].length
 
   way = ways[place]
   if way.length == 0 {
@@ -219,8 +308,8 @@ proof fn no_route_is_better(problem: Problem, ways: [Way], place: Int, links: [I
 
   claim 0 <= place < ways.size and cost >= 0
   claim if problem.can_afford(cost)
-      and (cost <= Int.max_value() or every way in ways { not way.is_too_large() }) {
-    ways[place].cost != no_cost and ways[place].is_no_worse(cost, links.size, links.first() else 0)
+      and (cost <= Int.max_value() or not problem.has_too_large(ways)) {
+    problem.has_no_use_for(ways, place, cost, links.size, links.first() else 0)
   }
 
   if links.first() is some(number) {
@@ -230,7 +319,8 @@ proof fn no_route_is_better(problem: Problem, ways: [Way], place: Int, links: [I
 }
 
 proof fn traced_links_add_up(problem: Problem, ways: [Way], place: Int, links: [Int]) {
-  require problem.is_settled(ways) and 0 <= place < ways.size and ways[place].cost != no_cost
+  require problem.is_settled(ways) and is_searched(ways, problem.question.destination, place)
+  require ways[place].cost != no_cost
   require is_traced(ways, problem.links, problem.question.direction, place, links)
   claim links.size == ways[place].length and any start in problem.question.starts {
     problem.is_route(place, links, start) and problem.cost_of(links, start) == ways[place].cost
@@ -250,7 +340,7 @@ proof fn traced_links_win(
   rival: [Int],
   start: Start,
 ) {
-  require problem.is_settled(ways) and 0 <= place < ways.size
+  require problem.is_settled(ways) and is_searched(ways, problem.question.destination, place)
   require ways[place].cost <= Int.max_value() and problem.is_route(place, rival, start)
   require is_traced(ways, problem.links, problem.question.direction, place, links)
   claim problem.beats(ways[place].cost, links, rival, start)

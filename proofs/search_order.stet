@@ -12,7 +12,7 @@ type Run {
   question: Question,
   labels: List<Label>,
 
-  // What's in the queue or in a worker's hands.
+  // What's in the queue, held back, or in a worker's hands.
   items: List<Item<Visit>> = [],
   offers: List<Offer>,
 }
@@ -29,7 +29,8 @@ type Run {
     if label.priority() is some(priority) { @items.has(Item { priority, value: Visit { place } }) }
   }
 
-  // Each start has been offered, and so has each link from a place that isn't due.
+  // Each start has been offered, and so has each link from a place that isn't due, unless
+  // that leads beyond the destination.
   claim every start in @question.starts {
     start.opening_cost > @plan.cost_limit or @has_offered(start.place, start.opening_cost, 0, 0)
   }
@@ -69,8 +70,14 @@ spec fn Run.is_earned(self, place: Int, way: Way) -> Bool {
     }
 }
 
+spec fn Run.goal(self) -> Way {
+  place = @plan.destination else return no_way
+  @labels.get(place)?.way else no_way
+}
+
 spec fn Run.has_offered(self, place: Int, cost: Int, length: Int, link: Int) -> Bool {
-  (@labels.get(place) is some(label) and label.way.is_no_worse(cost, length, link))
+  @goal().is_nearer_than(cost, length)
+    or (@labels.get(place) is some(label) and label.way.is_no_worse(cost, length, link))
     or any offer in @offers {
       offer.place == place and offer.way.is_no_worse(cost, length, link)
     }
@@ -92,6 +99,7 @@ internal fn Run.start(network: Network<Bool>, question: Question) -> Run {
 
 fn Run.enter(edit self, at: Size) {
   proved require at < @offers.size
+  claim not (old self).goal().is_nearer(@goal())
 
   offer = @offers.remove(at)
   if @labels[offer.place].offer(offer.way) is some(priority) {
@@ -106,6 +114,15 @@ fn Run.expand(edit self, at: Size) {
   place = item.value.place
   if not @labels[place].expand(item.priority) { return }
   @offers.append(offers_from(@plan, place, @labels[place].way))
+}
+
+// A worker doesn't follow the links of a way that's no nearer than the destination's was when it
+// looked. That's as if it had made the offers, and dropped each of them.
+fn Run.drop(edit self, at: Size, from: Way) {
+  proved require at < @offers.size and not from.is_nearer(@goal())
+  proved require @offers[at].way.cost >= from.cost and @offers[at].way.length == from.length + 1
+
+  _ = @offers.remove(at)
 }
 
 fn offers_from(plan: Plan<Bool>, place: Int, way: Way) -> List<Offer> {

@@ -27,36 +27,51 @@ pub type Answer<V: Copy + Owned> {
   // The start of each place's route. This is left empty if the question had just one.
   starts: List<Int> = [],
 }
+  claim @goal == @plan.goal_in(@labels)
 
 // The way in each place's label.
 spec fn Answer.ways(self) -> [Way] {
   opaque
 
   claim result.size == @plan.network.graph.place_count
-  claim every place, way in result { way == @way_in_label(place) }
+  claim every place, way in result { way == @plan.way_in(@labels, place) }
 
-  range_list(0, @plan.network.graph.place_count).map(place => @way_in_label(place))
+  range_list(0, @plan.network.graph.place_count).map(place => @plan.way_in(@labels, place))
 }
 
-spec fn Answer.way_in_label(self, place: Int) -> Way {
-  region = @labels.get(@plan.stripes.region(place)) else return no_way
-  region.way(@plan.stripes.slot(place))
+spec fn Plan.way_in(self, labels: [Labels], place: Int) -> Way {
+  region = labels.get(@stripes.region(place)) else return no_way
+  region.way(@stripes.slot(place))
+}
+
+spec fn Plan.goal_in(self, labels: [Labels]) -> Way {
+  if @destination is some(place) { @way_in(labels, place) } else { no_way }
+}
+
+spec fn Answer.is_searched(self, place: Int) -> Bool {
+  is_searched(@ways(), @plan.destination, place)
 }
 
 fn Answer.new(take plan: Plan<V>, take labels: List<Labels>) -> Answer<V> fails TooLarge {
-  claim fails == any region in labels { has_too_large(region.whole, no_way) }
+  claim fails == any region in labels { region_has_too_large(region, plan.goal_in(labels)) }
   claim if succeeds {
     identical(result.plan, plan) and identical(result.labels, labels)
   }
 
-  var answer = Answer { reached: 0, plan, labels, goal: no_way }
-  if answer.plan.destination is some(place) { answer.goal = answer.way_to(place) }
-  answer.reached = parallel.map(answer.labels, region => count_in_region(region, answer.goal)).sum()
+  goal = if plan.destination is some(place) { plan.way_to(labels, place) } else { no_way }
+  counts = parallel.map(labels, region => count_in_region(region, goal))
+  var answer = Answer { reached: counts.sum(), plan, labels, goal }
   if answer.plan.only_start is none { answer.starts = answer.find_starts() }
   answer
 }
 
+spec fn region_has_too_large(labels: Labels, goal: Way) -> Bool {
+  has_too_large(labels.whole, goal) or any page in labels.pages { has_too_large(page, goal) }
+}
+
 fn count_in_region(labels: Labels, goal: Way) -> Size fails TooLarge {
+  claim fails == region_has_too_large(labels, goal)
+
   var reached = count_reached(labels.whole, goal)
   for page in labels.pages { reached += count_reached(page, goal) }
   reached
@@ -81,7 +96,8 @@ fn count_reached(labels: [Label], goal: Way) -> Size fails TooLarge {
 
 // Returns a place's least cost, or none if it's out of reach.
 pub fn Answer.cost(self, place: Int) -> Int? fails NoSuchPlace | NotSearched {
-  claim succeeds == (0 <= place < @ways().size)
+  claim succeeds == @is_searched(place)
+  claim (fails NoSuchPlace(_)) == not (0 <= place < @ways().size)
   claim if succeeds {
     if result is some(cost) { cost == @ways()[place].cost } else { @ways()[place].cost == no_cost }
   }
@@ -103,7 +119,8 @@ pub fn Answer.route(self, place: Int) -> List<Int>? fails NoSuchPlace | NotSearc
   spec all = @plan.network.graph.links
   spec direction = @plan.direction
 
-  claim succeeds == (0 <= place < @ways().size)
+  claim succeeds == @is_searched(place)
+  claim (fails NoSuchPlace(_)) == not (0 <= place < @ways().size)
   claim if succeeds { (result is none) == (@ways()[place].cost == no_cost) }
   claim if succeeds and result is some(traveled) {
     toward_start = if direction is :outward { traveled.reversed() } else { traveled }
@@ -152,8 +169,10 @@ fn Answer.best_way(self, place: Int) -> Way? fails NoSuchPlace | NotSearched {
   if way.cost == no_cost { none } else { way }
 }
 
-fn Answer.way_to(self, place: Int) -> Way {
-  claim if place >= 0 { result == @way_in_label(place) }
+fn Answer.way_to(self, place: Int) -> Way { @plan.way_to(@labels, place) }
 
-  @labels[@plan.stripes.region_of(place)].way_at(@plan.stripes.slot_of(place))
+fn Plan.way_to(self, labels: [Labels], place: Int) -> Way {
+  claim if place >= 0 { result == @way_in(labels, place) }
+
+  labels[@stripes.region_of(place)].way_at(@stripes.slot_of(place))
 }

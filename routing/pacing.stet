@@ -28,7 +28,7 @@ fn Held.is_nearer(self, other: Held) -> Bool { @distance < other.distance }
 
 pub locked type Pacer {
   // How many items are in the queue, or in a batch that hasn't been reported.
-  open: Int,
+  open: Size,
   held: Heap<Held> = Heap(),
   horizon: i128 = -1,
 
@@ -36,12 +36,24 @@ pub locked type Pacer {
   // rounds, and yet it's never more than the distance that the search has covered.
   step: i128 = 0,
 }
+  claim @step >= 0
+
+  // The queue can't run out while an item is held.
+  claim @held.size == 0 or @open > 0
 
 Pacer is Pacing {
   fn horizon(self) -> i128 { @horizon }
 
   fn report(edit self, popped: Size, found: Size, held: [Held]) -> List<Item<Visit>> {
-    for one in held { @held.push(one, Held.is_nearer) }
+    claim @open == old @open - popped + found + result.size
+    claim every one in (old @held).items() + held { @held.items().has(one) or result.has(one.item) }
+
+    for at, one in held {
+      invariant every each in (old @held).items() + held[..at] { @held.items().has(each) }
+
+      @held.push(one, Held.is_nearer)
+    }
+
     @open += found - popped
     if @open > 0 { return [] }
 
@@ -49,8 +61,12 @@ Pacer is Pacing {
     @horizon = nearest.distance + @step
     @step = 2 * @step + 1
 
+    spec waiting = @held.items()
     var released = List<Item<Visit>>()
     while @held.peek() is some(next) and next.distance <= @horizon {
+      invariant released.size > 0 or @held.items() == waiting
+      invariant every each in waiting { @held.items().has(each) or released.has(each.item) }
+
       released.push(next.item)
       @held.pop(Held.is_nearer)
     }

@@ -90,6 +90,13 @@ Region is Regions {
 }
 
 inline fn Region.enter_one(edit self, offer: Offer, edit found: List<Item<Visit>>) {
+  // The offer only changes its own slot's way, even if that sets up a page.
+  spec slot = (old @stripes).slot_of(offer.place)
+
+  claim every other: Int {
+    other == slot or @labels.way(other) == (old @labels).way(other)
+  }
+
   if @labels.at(@stripes.slot_of(offer.place)).offer(offer.way) is some(priority) {
     found.push(Item { priority, value: Visit { place: offer.place } })
   }
