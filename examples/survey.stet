@@ -100,7 +100,9 @@ fn ask(
   search.finish()
 }
 
-fn median_ms(times: [Duration]) -> Int { times.sorted()[times.size / 2].ms() }
+fn median_ms(times: [Duration]) -> Text {
+  (times.sorted()[times.size / 2].float_seconds() * 1000.0).to_fixed(1)
+}
 
 fn main() -> u8 {
   arguments = cli.read<Arguments>("survey") catch e { return cli.report(e) }

@@ -36,6 +36,7 @@ fn use_routing<V: Copy + Owned>(value: V) {
     starts: [Start { place: 1, opening_cost: 4 }],
     direction: :inward,
     budget: 7,
+    destination: 0,
   }
 
   var search = Search.new(network, question, 2, Options { heaps: 3 })

@@ -5,7 +5,9 @@ import error
 import multiqueue { Canceled, Options, WorkerLost }
 import random
 import tasks
-import multiqueue/routing { Answer, Link, Network, Question, Search, Start, Unfinished }
+import multiqueue/routing {
+  Answer, Link, Network, NotSearched, Question, Search, Start, Unfinished,
+}
 
 const million = 1_000_000
 const from_first = Question { starts: [Start { place: 0 }] }
@@ -81,6 +83,22 @@ fn cancel_on_chain(chain: Network<Int>) {
   expect_no_answer(search)
 }
 
+// Case 7 of "Stop at my destination".
+fn stop_on_chain() {
+  links = List.filled_by(million, n => Link { from: n, to: n + 1, cost: 1, value: n })
+  chain = Network.new(million + 1, links)
+  for workers in [1, 2, 4, 16] {
+    var search = Search.new(chain, Question { ..from_first, destination: 10 }, workers)
+    with routing.Searching = edit search {
+      cores.each(workers, _ => routing.join((n: Int) => n != 500_000 or panic("it went too far")))
+    }
+
+    answer = search.finish()
+    check(answer.reached == 11 and answer.cost(10) == 10, "the trip on the chain is wrong")
+    check(answer.route(10) == List.filled_by(10, n => n), "the trip's route is wrong")
+  }
+}
+
 fn grid(side: Int, dearest: Int, edit rng: random.Rng) -> List<Link<Int>> {
   var ends = List<(Int, Int)>()
   for place in 0..side * side {
@@ -140,9 +158,32 @@ fn compare_on_grid(side: Int, workers: Int, options: Options, edit rng: random.R
   }
 
   expected = plain_search(side * side, links, question)
-  answer = ask(Network.new(side * side, links), question, workers, options, has_bars: true)
-  check(answer.reached == expected.count(best => best is not none), "the count differs")
+  network = Network.new(side * side, links)
+  compare(ask(network, question, workers, options, has_bars: true), expected, question)
+
+  trip = Question { ..question, destination: options.seed * 7919 % (side * side) }
+  compare(ask(network, trip, workers, options, has_bars: true), expected, trip)
+}
+
+fn is_searched(expected: [Arrival?], question: Question, place: Int) -> Bool {
+  goal = expected[question.destination else return true] else return true
+  expected[place] is some(best) and (best.cost, best.length) <= (goal.cost, goal.length)
+}
+
+fn expect_not_searched(answer: Answer<Int>, place: Int) {
+  _ = answer.cost(place) catch NotSearched(_) { return }
+  fail error.other("a place beyond the destination has an answer")
+}
+
+fn compare(answer: Answer<Int>, expected: [Arrival?], question: Question) {
+  var reached = 0
   for place, best in expected {
+    if not is_searched(expected, question, place) {
+      expect_not_searched(answer, place)
+      continue
+    }
+
+    reached += Int(best is not none)
     check(answer.cost(place) == best?.cost, "a cost differs")
     check(answer.start(place) == best?.start, "a start differs")
     if best is some(arrival) and answer.route(place) is some(route) {
@@ -150,6 +191,8 @@ fn compare_on_grid(side: Int, workers: Int, options: Options, edit rng: random.R
       check(route.size == arrival.length and (nearest else 0) == arrival.link, "a route differs")
     }
   }
+
+  check(answer.reached == reached, "the count differs")
 }
 
 // A hub that's offered a million ever cheaper routes mustn't be expanded for each of them.
@@ -163,8 +206,11 @@ fn search_hub() {
     links.push(Link { from: 1, to: 2 + n, cost: 1, value: million + n })
   }
 
-  answer = ask(Network.new(2 + million, links), from_first, 4)
-  check(answer.route(2) == [million - 1, million], "the hub's route is wrong")
+  network = Network.new(2 + million, links)
+  for question in [from_first, Question { ..from_first, destination: 2 }] {
+    answer = ask(network, question, 4)
+    check(answer.route(2) == [million - 1, million], "the hub's route is wrong")
+  }
 }
 
 fn main() {
@@ -173,6 +219,7 @@ fn main() {
   for workers in [1, 2, 4, 16] { panic_on_chain(chain, workers) }
   cancel_on_chain(chain)
   search_chain(chain)
+  stop_on_chain()
   search_hub()
 
   var rng = random.new(1)
