@@ -17,7 +17,7 @@ fn explore<V: Copy + Owned>(edit worker: Worker<Visit>, plan: Plan<V>, allows: f
   var held = List<Held>(), found = List<Item<Visit>>()
   var items = ByRegion<Item<Visit>>.new(stripes), offers = ByRegion<Offer>.new(stripes)
   while worker.pop_batch(edit batch) {
-    horizon = if is_paced { Pacing.horizon() } else { no_horizon }
+    horizon = if is_paced { some(Pacing.horizon()) } else { none }
 
     // Each step starts to fetch what the next one reads, so that the cache misses overlap.
     for item in batch { index.prefetch_place(item.value.place) }
@@ -46,7 +46,12 @@ fn explore<V: Copy + Owned>(edit worker: Worker<Visit>, plan: Plan<V>, allows: f
       }
     }
 
-    offers.hand_over((region, share) => found.extend(Regions.enter(region, share)))
+    offers.hand_over((region, share) => {
+      for item in Regions.enter(region, share) {
+        if is_paced { found.push(item) } else { worker.push(item.priority, item.value) }
+      }
+    })
+
     if is_paced { found.append(Pacing.report(batch.size, found.size, held)) }
     for item in found { worker.push(item.priority, item.value) }
 

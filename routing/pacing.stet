@@ -20,8 +20,6 @@ port Pacing {
 // A way's cost and length as one number. This only affects the speed.
 fn distance_of(way: Way) -> i128 { i128(way.cost) * (1 << 32) + way.length }
 
-const no_horizon = i128.max_value()
-
 type Held { distance: i128, item: Item<Visit> }
 
 fn Held.is_nearer(self, other: Held) -> Bool { @distance < other.distance }

@@ -16,7 +16,7 @@ type Offer { place: Int, way: Way }
 port Regions {
   // Returns the best route to each of these places, unless its item is out of date or is held
   // back for being beyond the horizon.
-  expand(region: Int, items: [Item<Visit>], horizon: i128) -> Expansion
+  expand(region: Int, items: [Item<Visit>], horizon: i128?) -> Expansion
 
   // Offers each route to its place's label, and returns the items that have to be queued.
   enter(region: Int, offers: [Offer]) -> List<Item<Visit>>
@@ -59,16 +59,15 @@ fn into_labels(take regions: List<Region>) -> List<Labels> {
 
 // Most labels were last written by another core, so a batch's are first fetched side by side.
 Region is Regions {
-  fn expand(edit self, _region: Int, items: [Item<Visit>], horizon: i128) -> Expansion {
+  fn expand(edit self, _region: Int, items: [Item<Visit>], horizon: i128?) -> Expansion {
     for item in items { @labels.prefetch(@stripes.slot_of(item.value.place)) }
     var due = List<Offer>(), held = List<Held>(), redone = 0
     due.reserve(items.size)
     for item in items {
       edit label = @labels.at(@stripes.slot_of(item.value.place))
       is_repeat = label.was_expanded
-      distance = distance_of(label.way)
-      if distance > horizon {
-        held.push(Held { distance, item })
+      if horizon is some(farthest) and distance_of(label.way) > farthest {
+        held.push(Held { distance: distance_of(label.way), item })
       } else if label.expand(item.priority) {
         due.push(Offer { place: item.value.place, way: label.way })
         redone += Int(is_repeat)
