@@ -5,7 +5,7 @@
   answers for the places reached *by then*. The first route that's found needn't be the cheapest,
   and what has been reached by then depends on the timing, so that would break rules 7 and 9. I kept
   those rules: the search ends once the destination's *best* route is certain, and answers for the
-  places that are no farther than the destination. Is that what you want?
+  places that cost less than the destination, or the same by no more links. Is that what you want?
 
 ## Rules that must always hold
 1. Every item that I insert is removed exactly once, unless a lost worker held it. No item is handed
@@ -55,14 +55,14 @@ In a search of my own network:
 - The rank error comes from a separate, recorded search. A batch counts as removed, in order, when
   its worker takes it. The record is replayed on another core while the exact search is timed.
 - A network's number of places is checked before its links. A search's starts are checked first,
-  then its budget, and then its destination.
-  A link or a start that both names no place and has a negative cost is refused for its place.
+  then its budget, and then its destination. A link or a start that both names no place and has a
+  negative cost is refused for its place.
 - A network may have no places. A bad start is refused even if it's above the budget.
 - If only some of a search's workers are canceled, the others finish it, and its answer stands. If
   one is lost before the finish, there's no answer, even if that one held no work.
 - A search that's unfinished fails as that, even if it has already met a cost that's too large.
-- A place is *farther* than my destination if it costs more, or costs the same and its route has
-  more links. Those places are "not searched", and so are any with no route within my budget. If the
-  destination is out of reach or too large, the result is as if I'd named none.
+- If my destination is reached, a place that's above my budget is "not searched", and not out of reach.
+- A worker that's lost after a route to my destination has been found, but before the finish, still
+  leaves no answer.
 - My test is only asked about links that lead on from a place that a route has been found to, and
   that keep within my budget. With a destination, that place may still end up as not searched.

@@ -28,7 +28,8 @@ try_example() {
 }
 
 try_example 1 "1000 jobs done"
-try_example 2 "3 reached; 7 by [1, 2]"
+try_example 2 "3 reached; 7 by [1, 2]
+2 reached; 3"
 
 sed 's|^import multiqueue|import scope/multiqueue|' "$package/test/every_call.stet" > src/main.stet
 check_quietly
