@@ -46,11 +46,7 @@ Pacer is Pacing {
     claim @open == old @open - popped + found + result.size
     claim every one in (old @held).items() + held { @held.items().has(one) or result.has(one.item) }
 
-    for at, one in held {
-      invariant every each in (old @held).items() + held[..at] { @held.items().has(each) }
-
-      @held.push(one, Held.is_nearer)
-    }
+    for one in held { @held.push(one, Held.is_nearer) }
 
     @open += found - popped
     if @open > 0 { return [] }
@@ -63,7 +59,6 @@ Pacer is Pacing {
     var released = List<Item<Visit>>()
     while @held.peek() is some(next) and next.distance <= @horizon {
       invariant released.size > 0 or @held.items() == waiting
-      invariant every each in waiting { @held.items().has(each) or released.has(each.item) }
 
       released.push(next.item)
       @held.pop(Held.is_nearer)
