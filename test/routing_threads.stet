@@ -87,8 +87,9 @@ fn cancel_on_chain(chain: Network<Int>) {
 fn stop_on_chain() {
   links = List.filled_by(million, n => Link { from: n, to: n + 1, cost: 1, value: n })
   chain = Network.new(million + 1, links)
+  trip = Question { ..from_first, destination: 10 }
   for workers in [1, 2, 4, 16] {
-    var search = Search.new(chain, Question { ..from_first, destination: 10 }, workers)
+    var search = Search.new(chain, trip, workers)
     with routing.Searching = edit search {
       cores.each(workers, _ => routing.join((n: Int) => n != 500_000 or panic("it went too far")))
     }
