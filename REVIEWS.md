@@ -63,3 +63,86 @@ that bound doesn't ensure rule 11.
   extremes and others), with buffers from 1 to the largest Int. The counts and sums all balanced.
 - The demo on 300 small cities, at the edges of its options, and saving through a link, to a folder
   and to a missing one. I didn't try a network or a city that's too large for the machine.
+
+## 2027-01-09, of 979bbf3
+A second look, where the review above didn't go. The code is the same, so its two bugs still stand,
+and I didn't run them again. I found two more, and both are again in how much work is done. I saw no
+wrong cost, no lost or repeated item, and no hang. Everything was run on four cores.
+
+### Bugs
+**1. Isolated workers with a large `max_buffer` take minutes, if a burst of work has a thin tail.**
+
+The network is a depot with N roads, the last of which goes on for a long way:
+- Place 0 has a link to each place i from 1 to N (cost i).
+- From place N, a chain of N/5 links (cost 1) leads on to new places.
+
+Search outward from 0 with `Options { max_buffer: 1_000_000 }` and four workers, each started as
+README advises, by `tasks.isolated(() => routing.join<Int>())`. That should take a second or two, as
+it does with either the isolation or the large buffer alone. README puts no upper limit on
+`max_buffer`, only warns of a *mix* of isolated and plain workers, and says that isolated ones "copy
+no more than their buffers". On the chain there's only one item to hold. The costs come out right,
+but the time grows at least with the square of N:
+
+| N | Links | Isolated, default buffer | Large buffer, not isolated | Both |
+|-:|-:|-:|-:|-:|
+| 250,000 | 300,000 | 0.2 s | 0.1 s | 1.6 s |
+| 500,000 | 600,000 | 0.3 s | 0.1 s | 8.9 s |
+| 1,000,000 | 1,200,000 | 0.9 s | 0.3 s | 45 s |
+| 2,000,000 | 2,400,000 | 1.6 s | 0.6 s | 269 s |
+
+At N = 1,000,000, a `max_buffer` of 100,000 took 27 s, 10,000 took 3 s, and 1,000 took 1 s.
+
+The queue does the same with no search. Start it with a million jobs whose priorities are 0, 1, 2, …,
+and let the last lead to a chain of 200,000 single jobs. With `max_buffer: 100_000`, one isolated
+worker took 48 s, and one plain worker took 36 ms.
+
+**2. With an opening cost of 2^38 or more, a short trip over free links can follow half the network.**
+
+A departure time in Unix milliseconds is that large. This needs no slow test and no second worker,
+unlike bug 2 above. The links, in order, are:
+- 0→1 (cost 41).
+- A tree of free links, (p - 2) / 10 + 1 → p (cost 0), for each p from 2 to 1,111,111.
+- 40 dead ends from place 0, which cost 1, 2, … 40.
+
+Search outward from 0 with destination 5,000, which is five links away, one worker, and a test that
+allows everything and counts its calls. 11,152 places are searched, 1% of them all, so about that
+many calls should do. The opening cost adds the same to every route, and shouldn't change that.
+README says that a short trip follows few links "even if they cost nothing" (NOTES.md's rule 11).
+These are the calls for `seed` 0 to 99, on a network of 1,111,151 links:
+
+| Opening cost | Median | Most | Runs over a tenth of the links |
+|-|-:|-:|-:|
+| 0, or 274,877,900,000 (just under 2^38) | 11,461 | 16,381 | 0 |
+| 2^38, or 1,800,000,000,000 | 111,741 | 570,841 (`seed: 16`) | 50 |
+
+With four workers and the default options, opening at 1,800,000,000,000, 206 of the trips to places
+1,112 to 2,111 followed over a tenth of the links, and one made 844,571 calls. Opening at 0, none
+went over a tenth. The costs were right. With so cheap a test the waste is only some 30 ms, so this
+matters where the test is costly, or panics on a far link.
+
+### Known gaps, for the owner to decide
+- **Many idle workers make each job slow.** README warns of having fewer items than threads, but
+  gives "about 1 µs" a job. A chain of 1,000 jobs that each sleep 1 ms took 1.1 s with 4 workers
+  under `tasks.each_index`, 2.4 s with 256, and 36 s with 1,000.
+- **A waiting item can take nearly three times README's 16 bytes.** One worker that pushed two and
+  popped one, 5 million times with falling priorities, used 225 MB. With tied or random priorities
+  it used under 90 MB.
+- **A city that's too large takes all of the machine's memory before it ends.** `--size 32768` is in
+  the range that `--help` gives. On 24 GB it printed two lines and was killed by the system, even
+  with `STET_MEMORY` set to 1 GB. README warns of this, and `--help` doesn't.
+
+### What else I tried
+- From an importing project: queues and networks of ten types of value (an empty record, NaN, none,
+  a large array, a recursive variant, a Frozen, a Map and others), which also passed `stet release`.
+  Also a search in a queue's job, a search in a search's test, and a queue in a queue's job.
+- A whole queue inside `tasks.isolated`, `cores.map` or `cores.each`, with its workers as tasks on
+  one core. Also one made in a unit of work that had ended, and a mix of isolated and plain workers.
+- 10,000 queues on real threads, whose workers left, failed or met deadlines at random, followed by
+  `drain`. Each job was accounted for once, and the counts balanced. Endless work stopped at a
+  deadline or a worker's failure, with every item left for `drain`.
+- Ladders, diamonds, bands, trees, dense and random networks of up to 4 million links, opening at 0
+  and above 2^38, against a plain Dijkstra's search's costs. Also up to 256 workers on a chain and
+  a grid.
+- The demo on 2,500 seeds, with mixed sizes, limits and workers. Its picture was the same with
+  `STET_CORES` from 1 to 1,000. `--heaps 10000` took 9 s and `--heaps 100000` over 40 s, which I
+  don't count, since that's the loose order that was asked for.
