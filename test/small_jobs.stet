@@ -1,0 +1,83 @@
+// Runs the cases of the ticket "Five small jobs that take far too much work" at their full size.
+
+import cores
+import error
+import multiqueue { Item, Options, Worker }
+import tasks
+import multiqueue/routing { Answer, Link, Network, Question, Search, Start }
+
+const million = 1_000_000
+const from_first = Question { starts: [Start { place: 0 }] }
+
+fn check(is_true: Bool, problem: LogLine) {
+  if not is_true { fail error.other(problem) }
+}
+
+fn timed<R: Owned, E>(name: Str, limit: Duration, job: fn() -> R fails E) -> R {
+  began = Clock.monotonic()
+  result = job()
+  time = Clock.monotonic() - began
+  check(time < limit, "{name} took {time}")
+  result
+}
+
+// Each link's value is its number.
+fn network_of(place_count: Int, links: [(Int, Int, Int)]) -> Network<Int> {
+  Network.new(place_count, List.filled_by(links.size, number => {
+    (from, to, cost) = links[number]
+    Link { from, to, cost, value: number }
+  }))
+}
+
+// Case 3.
+fn search_depot() {
+  last = 1_200_000
+  var links = List<(Int, Int, Int)>()
+  for place in 1..=million { links.push((0, place, place)) }
+  for place in million..last { links.push((place, place + 1, 1)) }
+  network = network_of(last + 1, links)
+  answer = timed("the depot", 5s, () => {
+    var search = Search.new(network, from_first, 4, Options { max_buffer: million })
+    with routing.Searching = edit search {
+      cores.each(4, _ => tasks.isolated(() => routing.join<Int>()))
+    }
+
+    search.finish()
+  })
+
+  check(answer.reached == last + 1 and answer.cost(last) == last, "the depot's costs are wrong")
+  check(answer.route(last)?.size == 200_001, "the depot's route is wrong")
+}
+
+fn first_jobs(count: Int) -> List<Item<Int>> {
+  List.filled_by(count, job => Item { priority: job, value: job })
+}
+
+fn check_each_once(done: [Int], count: Int) {
+  check(done.sorted() == List.filled_by(count, job => job), "a job was lost or repeated")
+}
+
+// Case 4.
+fn run_burst_and_chain() {
+  count = 1_200_000
+  with multiqueue.Queue = multiqueue.new(1, first_jobs(million), Options { max_buffer: 100_000 }) {
+    removed = timed("the burst and its chain", 5s, () => tasks.isolated(() => {
+      multiqueue.join((edit worker: Worker<Int>) => {
+        var done = List<Int>()
+        while worker.pop() is some(job) {
+          done.push(job.value)
+          if million <= job.value + 1 < count { worker.push(job.value + 1, job.value + 1) }
+        }
+
+        done
+      })
+    }))
+
+    check_each_once(removed, count)
+  }
+}
+
+fn main() {
+  search_depot()
+  run_burst_and_chain()
+}
