@@ -557,6 +557,42 @@ fn double_jobs_in_isolation(last: Int) {
   }))
 }
 
+type Hundreds = Int where 1 <= it <= 100
+type Doublings = Int where 0 <= it <= 20
+
+// Returns the bytes that an isolated worker asks for, on average, each time it makes these calls.
+// Before that, it pops some of a burst of items.
+fn bytes_for_calls(calls: [Call], burst: Size, popped: Size, options: Options) -> Int {
+  with Queue = new(1, numbers(burst).map(item), options) {
+    tasks.isolated(() => join((edit worker: Worker<Int>) => {
+      for _ in 0..popped { _ = worker.pop() }
+      _ = make_calls(edit worker, calls, 0)
+      sim.bytes_allocated(() => for _ in 0..100 { _ = make_calls(edit worker, calls, 0) }) / 100
+    }))
+  }
+}
+
+test "a burst that's over doesn't add to what an isolated worker copies" (
+  hundreds: Hundreds,
+  heaps: Few,
+  doublings: Doublings,
+) {
+  (burst, options) = (100 * hundreds, Options { heaps, max_buffer: 1 << doublings })
+  expect bytes_for_calls([:push, :pop], burst, burst, options)
+    <= 2 * bytes_for_calls([:push, :pop], 0, 0, options)
+}
+
+test "a batch that an isolated worker has yet to pop doesn't add to what its pushes copy" (
+  hundreds: Hundreds,
+  heaps: Few,
+  doublings: Doublings,
+) {
+  options = Options { heaps, max_buffer: 1 << doublings }
+
+  // This allows for its spare blocks, of which there are never many.
+  expect bytes_for_calls([:push, :flush], 100 * hundreds, 1, options) < 20_000
+}
+
 test "a canceled pop first shares what its worker has pushed" {
   with Queue = new<Int>(1, options: Options { heaps: 1 }) {
     join((edit worker: Worker<Int>) => {
