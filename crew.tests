@@ -232,18 +232,23 @@ fn Accounts.add_gone(edit self, job: Int) { @removals.push(job) }
 fn Accounts.inserted(self) -> List<Int> { @insertions }
 fn Accounts.gone(self) -> List<Int> { @removals }
 
-fn panic_holding(hand: Hand<Int>) {
+fn jobs_in(hand: Hand<Int>) -> List<Int> {
   var held = copy hand.outgoing, incoming = copy hand.incoming
   incoming.drain(edit held)
-  for job in held { Ledger.add_gone(job.value) }
+  held.map(job => job.value)
+}
+
+fn panic_holding(held: [Int]) {
+  for job in held { Ledger.add_gone(job) }
   panic("a bug")
 }
 
-// Stops a worker between a call of a heap and whatever it should do next, as a limit might.
-type Tripwire { calls_left: Int? }
+// Stops a worker between a call of a heap and whatever it should do next, as a limit might. An
+// insertion isn't shown the worker's batch, so this remembers it.
+type Tripwire { calls_left: Int?, batch: List<Int> = [] }
 
-fn Tripwire.count_call(edit self, hand: Hand<Int>) {
-  if @calls_left == 0 { panic_holding(hand) }
+fn Tripwire.count_call(edit self, held: [Int]) {
+  if @calls_left == 0 { panic_holding(held) }
   @calls_left = @calls_left.map(left => left - 1)
 }
 
@@ -251,14 +256,16 @@ Tripwire is Heaps<Int> {
   forward top, restore, remove_all
 
   fn insert(edit self, heap: Int, edit hand: Hand<Int>) -> Insertion {
+    @batch.retain(job => not Ledger.gone().has(job) and not jobs_in(hand).has(job))
     insertion = Heaps<Int>.insert(heap, edit hand)
-    @count_call(hand)
+    @count_call(@batch + jobs_in(hand))
     insertion
   }
 
   fn remove(edit self, heap: Int, limit: Positive, rival: Int, edit hand: Hand<Int>) {
     Heaps<Int>.remove(heap, limit, rival, edit hand)
-    @count_call(hand)
+    @batch = jobs_in(hand)
+    @count_call(jobs_in(hand))
   }
 }
 
@@ -280,7 +287,7 @@ fn act(edit worker: Worker<Int>, role: Role, last: Jobs) -> Text {
       match role.fate {
         :returns => return "returned"
         :fails_early => fail BadJob {}
-        :panics => panic_holding(worker.hand)
+        :panics => panic_holding(jobs_in(worker.hand))
         :stays | :panics_in_heap_call => {}
       }
     }

@@ -8,6 +8,9 @@
 // batch cost as much as the whole heap. A package can't tell such a worker from one on another
 // core. But `cores.each` also runs one *at home*, in the unit of work that made the queue, so a
 // heap only lends once that one has come to it.
+//
+// Such a worker's whole hand is copied at each call too, even its empty slots and spare blocks. So
+// a hand goes to a heap without its batch, and keeps few spares once it has seen a heap run out.
 
 part of multiqueue
 
@@ -115,6 +118,7 @@ fn Hand.take_from(edit self, heap: Int, limit: Positive, rival: Int) -> Bool {
   claim before Heaps<T>.restore(to, _) { to == heap }
   claim if @incoming.is_empty() { @has_searched(old self, heap, rival) }
 
+  @incoming.trim()
   Heaps<T>.remove(heap, limit, rival, edit self)
   if @borrowed.size == 0 { return false }
   @borrowed.pop_into(batch_size(@borrowed.size, limit), edit @incoming, edit @spares)
@@ -181,6 +185,7 @@ LockedHeap<T> is Heaps<T> {
     if hand.is_at_home { @is_used_at_home = true }
     top = @items.top() else {
       @was_found_empty = true
+      hand.spares.trim()
       hand.found_empty = proof_only(hand.found_empty + [_heap])
       return
     }
@@ -191,6 +196,7 @@ LockedHeap<T> is Heaps<T> {
       swap(edit @items, edit hand.borrowed)
     } else {
       @items.pop_into(count, edit hand.incoming, edit hand.spares)
+      if @items.size == 0 { hand.spares.trim() }
     }
 
     hand.note_exchange(proof_only((old hand).items()))

@@ -171,7 +171,11 @@ fn Worker.flush_to(edit self, heap: Int) -> Int? {
 
   if @hand.outgoing.is_empty() { return Heaps<T>.top(heap) }
   @counts.inserted += @hand.outgoing.size
+
+  // An isolated worker would copy all of its batch, however few items it inserts.
+  incoming = replace(edit @hand.incoming, Batch<T>.new())
   insertion = Heaps<T>.insert(heap, edit @hand)
+  @hand.incoming = incoming
   if insertion.was_found_empty { Crew<T>.start_round() }
   insertion.top
 }

@@ -77,6 +77,15 @@ pub fn Batch.drain(edit self, edit out: List<Item<T>>) {
   @next = @end
 }
 
+// Drops the slots of a batch that's empty, so that there are none to copy. Their memory is kept.
+pub fn Batch.trim(edit self) {
+  require @is_empty()
+  claim @items().size == 0
+
+  (@next, @end) = (0, 0)
+  @slots.clear()
+}
+
 // Adds the last `count` items of a block that's sorted with its most urgent item last.
 pub fn Batch.take_last(edit self, edit block: Block<T>, count: Size) {
   require count <= block.size

@@ -5,6 +5,9 @@ pub const block_size = 64
 // Enough for splitting a band, which is when a thread needs many blocks at once.
 const max_spare_blocks = 256
 
+// Enough for a chain of single jobs.
+const few_spare_blocks = 2
+
 // A value that's waiting its turn. A smaller priority is more urgent.
 pub data Item<T: Owned> { priority: Int, value: T }
 
@@ -51,6 +54,8 @@ pub fn Spares.put(edit self, take block: Block<T>) {
 
   if @blocks.size < max_spare_blocks { @blocks.push(block) }
 }
+
+pub fn Spares.trim(edit self) { @blocks.truncate(few_spare_blocks) }
 
 // Starts to fetch a block, which another core probably wrote.
 pub fn prefetch<T: Owned>(block: [Item<T>]) {
