@@ -2,7 +2,7 @@
 
 import cores
 import error
-import multiqueue { Item, Options, Worker }
+import multiqueue { Item, Options, Positive, Worker }
 import tasks
 import multiqueue/routing { Answer, Link, Network, Question, Search, Start }
 
@@ -77,7 +77,58 @@ fn run_burst_and_chain() {
   }
 }
 
+// Starts with job 0, and runs the workers as tasks. Each job sleeps, and then pushes those that
+// follow it. Returns the jobs that were done.
+fn run_tasks(
+  workers: Positive,
+  options: Options,
+  sleep_for: concurrent fn(Int) -> Duration,
+  following: concurrent fn(Int) -> List<Int>,
+) -> List<Int> {
+  with multiqueue.Queue = multiqueue.new(workers, first_jobs(1), options) {
+    tasks
+      .map_index(workers, _ => multiqueue.join((edit worker: Worker<Int>) => {
+        var done = List<Int>()
+        while worker.pop() is some(job) {
+          _ = tasks.sleep(sleep_for(job.value))
+          done.push(job.value)
+          for next in following(job.value) { worker.push(next, next) }
+        }
+
+        done
+      }))
+      .flatten()
+  }
+}
+
+// Case 7.
+fn run_quiet_chain() {
+  done = timed("the quiet chain", 5s, () => {
+    run_tasks(1000, Options {}, _ => 1ms, job => if job < 999 { [job + 1] } else { [] })
+  })
+
+  check_each_once(done, 1000)
+}
+
+// Case 8.
+fn run_sudden_burst() {
+  done = timed(
+    "the sudden burst",
+    3s,
+    () => run_tasks(
+      100,
+      Options { max_buffer: 1 },
+      job => if job == 0 { 100ms } else { 1s },
+      job => if job == 0 { List.filled_by(100, n => n + 1) } else { [] },
+    ),
+  )
+
+  check_each_once(done, 101)
+}
+
 fn main() {
   search_depot()
   run_burst_and_chain()
+  run_sudden_burst()
+  run_quiet_chain()
 }
