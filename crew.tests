@@ -355,3 +355,101 @@ test "if a worker is stopped while it waits, the others all get the same ending"
     expect Done.sorted() == numbers(4)
   }
 }
+
+// Counts the attempts to remove items, which is where a worker with nothing to do spends its time.
+locked port Attempts = JobCount { add, count }
+
+type CountedHeaps {}
+
+CountedHeaps is Heaps<Int> {
+  forward top, insert, restore, remove_all
+
+  fn remove(self, heap: Int, limit: Positive, rival: Int, edit hand: Hand<Int>) {
+    Attempts.add(1)
+    Heaps<Int>.remove(heap, limit, rival, edit hand)
+  }
+}
+
+// What a worker does once it has pushed the next job of a chain.
+type Habit = carries_on | flushes | leaves
+
+fn do_chain(edit worker: Worker<Int>, habit: Habit, last: Int) {
+  while worker.pop() is some(job) {
+    _ = tasks.sleep(1s)
+    if job.value == last { continue }
+    worker.push(job.value + 1, job.value + 1)
+    match habit {
+      :carries_on => {}
+      :flushes => worker.flush()
+      :leaves => return
+    }
+  }
+}
+
+test "however many workers are idle, a job or a worker only leads to a few searches of the heaps" (
+  starter: Starter,
+  idle: Several,
+  last: Jobs,
+  habit: Habit,
+  heaps: Few,
+  max_buffer: Few,
+  do_some_give_up: Bool,
+) {
+  // Those that give up are canceled one by one, while they rest.
+  workers = last + idle
+  with Queue = new(workers, [item(1)], Options { heaps, max_buffer }),
+      Attempts = JobCount { jobs: 0 },
+      Heaps = CountedHeaps {} {
+    match starter {
+      :cores => cores.each(workers, turn => join_chain(turn, habit, last, do_some_give_up))
+      :tasks => tasks.each_index(workers, turn => join_chain(turn, habit, last, do_some_give_up))
+    }
+
+    expect counts<Int>().removed == last
+    expect Attempts.count() <= 4 * (last + workers) * (heaps + 1)
+  }
+}
+
+fn join_chain(turn: Int, habit: Habit, last: Int, do_some_give_up: Bool) {
+  patience = if do_some_give_up and turn >= last { 100ms * turn } else { 24h }
+  tasks.limit_waits(patience, () => {
+    join((edit worker: Worker<Int>) => do_chain(edit worker, habit, last)) catch Canceled(_) {}
+  })
+}
+
+type Bursts = List<Few> where it.size <= 3
+
+// Each job takes an hour, so a job that had to wait for a busy worker would show. The first job of
+// each burst leads to the next burst.
+test "in any order, no job that has been shared waits while a worker rests" (
+  bursts: Bursts,
+  spare_workers: Few,
+  heaps: Few,
+  seed: u8,
+) {
+  sim.set_max_delay(0ms)
+  (starter, start) = (each(Starter.all), Clock.monotonic())
+  workers = (bursts.max() else 1) + spare_workers - 1
+  with Queue = new(workers, [item(0)], Options { heaps, max_buffer: 1, seed }) {
+    simulate(only: [], () => match starter {
+      :cores => cores.each(workers, _ => do_bursts(bursts))
+      :tasks => tasks.each_index(workers, _ => do_bursts(bursts))
+    })
+
+    expect counts<Int>().removed == 1 + bursts.sum()
+    expect Clock.monotonic() - start < 1h * (1 + bursts.size) + 1m
+  }
+}
+
+fn do_bursts(bursts: [Few]) {
+  join(
+    (edit worker: Worker<Int>) => while worker.pop() is some(job) {
+      _ = tasks.sleep(1h)
+      if bursts.get(job.value) is some(size) {
+        for at in 0..size {
+          worker.push(0, if at == 0 { job.value + 1 } else { -1 })
+        }
+      }
+    }
+  )
+}
