@@ -1,4 +1,4 @@
-// Shares a Roster between threads, and wakes the resting ones when it changes.
+// Shares a Roster between threads, and wakes a resting one when there's a search to make.
 //
 // A worker that panics or is stopped runs no more of its code, and a `cleanup` can't call a generic
 // port. So the crew notes each worker's unit of work, and has the end of that unit wake a resting
@@ -12,9 +12,14 @@ port Crew<T: Copy + Owned> {
   join() -> (Size, Plan)?
 
   // These change the Roster, as its methods of the same names do.
-  rest(worker: Size, round: Size)
-  start_round()
+  rest(worker: Size)
+  request_search()
+  resume(worker: Size)
   leave(worker: Size)
+
+  // Resumes a resting worker if a search has been requested. Returns false if it's to go on
+  // resting.
+  try_resume(worker: Size) -> Bool
 
   // Tells the Roster of each worker whose unit of work has ended inside its `join`.
   look_for_losses()
@@ -36,12 +41,12 @@ type Plan {
   // Tells this queue from others. Nothing waits on it.
   name: tasks.Notify,
 
-  // This is woken whenever the Progress changes, or a worker is lost.
+  // This wakes one worker on each core for a request or a loss, and all when the work is over.
   changed: tasks.Notify,
 }
 
 // When the work runs out, the queue is `finished`, or `incomplete` if a worker was lost.
-type Progress = in_round(Size) | finished | incomplete
+type Progress = running | finished | incomplete
 
 // A worker's time inside its `join`.
 type Shift { unit: tasks.UnitId, end_wake: tasks.EndWake }
@@ -72,21 +77,30 @@ LockedCrew<T> is Crew<T> {
     (index, @plan)
   }
 
-  fn rest(edit self, worker: Size, round: Size) {
-    @roster.rest(worker, round)
+  fn rest(edit self, worker: Size) {
+    @roster.rest(worker)
     if @roster.is_over { @plan.changed.wake_all() }
   }
 
-  fn start_round(edit self) {
-    is_anyone_resting = @roster.workers.has(:resting)
-    @roster.start_round()
-    if is_anyone_resting { @plan.changed.wake_all() }
+  fn request_search(edit self) {
+    if not @roster.has_request { @plan.changed.wake_one() }
+    @roster.request_search()
+  }
+
+  fn resume(edit self, worker: Size) { @roster.resume(worker) }
+
+  fn try_resume(edit self, worker: Size) -> Bool {
+    claim result == (old @roster.has_request or old @roster.is_over)
+
+    if not @roster.has_request { return @roster.is_over }
+    @roster.resume(worker)
+    true
   }
 
   fn leave(edit self, worker: Size) {
     if @shifts.swap_remove(worker) is some(shift) { shift.end_wake.cancel() }
     @roster.leave(worker)
-    @plan.changed.wake_all()
+    @plan.changed.wake_one()
   }
 
   fn look_for_losses(edit self) {
@@ -99,7 +113,7 @@ LockedCrew<T> is Crew<T> {
   }
 
   fn progress(self) -> Progress {
-    if not @roster.is_over { return :in_round(@roster.round) }
+    if not @roster.is_over { return :running }
     if @roster.has_loss { :incomplete } else { :finished }
   }
 
@@ -122,5 +136,5 @@ LockedCrew<T> is Crew<T> {
 fn LockedCrew.lose(edit self, worker: Size) {
   @shifts.swap_remove(worker)
   @roster.lose(worker)
-  @plan.changed.wake_all()
+  @plan.changed.wake_one()
 }

@@ -467,17 +467,17 @@ RestDuringLoan is Heaps<Int> {
     (index, plan) = Crew<Int>.join() else panic("there's one loan")
     var other = Worker<Int>.new(index, plan)
     expect not other.flush_and_take()
-    Crew<Int>.rest(index, 0)
+    Crew<Int>.rest(index)
     Heaps<Int>.restore(heap, edit hand)
   }
 }
 
-test "the end of a loan starts a round, if a worker rested during it" {
+test "the end of a loan requests a search, if a worker rested during it" {
   with Queue = new<Int>(2, options: Options { heaps: 3 }), Heaps = RestDuringLoan {} {
     join((edit worker: Worker<Int>) => {
       for job in numbers(40) { worker.push(job, job) }
       expect worker.pop() == item(1)
-      expect Crew<Int>.progress() == :in_round(1)
+      expect Crew<Int>.try_resume(1) and Crew<Int>.progress() == :running
     })
   }
 }

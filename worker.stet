@@ -27,7 +27,7 @@ pub unique type Worker<T: Copy + Owned> {
   hand: Hand<T>,
 
   // How far the crew had got when this worker last looked.
-  progress: Progress = :in_round(0),
+  progress: Progress = :running,
 
   // Items are counted a batch at a time, as they go to or come from a heap.
   counts: Counts = Counts {},
@@ -46,7 +46,9 @@ claim never uses Heaps.restore except [Worker.take_from]
 claim never uses Crew.rest except [Worker.rest]
 claim never uses Crew.leave except [Worker.leave]
 
-// A search only counts for the round that it began in, so no other function may learn of a new one.
+// A worker that takes up a request has to search afresh, so no other function may end its rest.
+claim never uses Crew.resume except [Worker.rest]
+claim never uses Crew.try_resume except [Worker.rest]
 claim never uses Crew.progress except [Worker.rest]
 
 // The crew doesn't wait for a worker that has left, so it can't leave partway through its work.
@@ -67,12 +69,12 @@ spec fn Worker.follows_crew(self, before: Worker<T>) -> Bool {
 
 // Once it has been told that the work is over, it's never told anything else.
 spec fn Worker.keeps_ending(self, before: Worker<T>) -> Bool {
-  before.progress is :in_round(_) or @progress == before.progress
+  before.progress is :running or @progress == before.progress
 }
 
 fn Worker.new(index: Size, plan: Plan) -> Worker<T> {
   claim result.hand.items().size == 0 and result.hand.found_empty.size == 0
-  claim result.index == index and identical(result.plan, plan) and result.progress == :in_round(0)
+  claim result.index == index and identical(result.plan, plan) and result.progress == :running
 
   buffer = BufferSize.new(plan.options.max_buffer, plan.options.redo_tolerance)
   hand = Hand<T> { is_at_home: tasks.current_unit() == plan.home }
@@ -166,7 +168,7 @@ fn Worker.flush_to(edit self, heap: Int) -> Int? {
 
   // Whoever found the heap empty may be resting, and has to be called back.
   claim after Heaps<T>.insert returned done {
-    if done.was_found_empty { Crew<T>.start_round called }
+    if done.was_found_empty { Crew<T>.request_search called }
   }
 
   if @hand.outgoing.is_empty() { return Heaps<T>.top(heap) }
@@ -176,7 +178,7 @@ fn Worker.flush_to(edit self, heap: Int) -> Int? {
   incoming = replace(edit @hand.incoming, Batch<T>.new())
   insertion = Heaps<T>.insert(heap, edit @hand)
   @hand.incoming = incoming
-  if insertion.was_found_empty { Crew<T>.start_round() }
+  if insertion.was_found_empty { Crew<T>.request_search() }
   insertion.top
 }
 
@@ -192,19 +194,25 @@ fn Worker.refill(edit self) fails Canceled | WorkerLost {
   @buffer.adjust()
   @counts.shrinks += Int(@buffer.items < size_before)
 
-  // The roster relies on this order: flush, find every heap empty, and only then rest.
-  while @progress is :in_round(round) {
+  // The roster relies on this order: flush, find every heap empty, and only then rest. A worker
+  // that has rested may be the only one that was woken, so unless it finds nothing, it passes that
+  // on.
+  var has_rested = false
+  while @progress is :running {
     if not tasks.may_wait() {
       @flush()
+      if has_rested { Crew<T>.request_search() }
       fail Canceled {}
     }
 
     if @flush_and_take() {
+      if has_rested { Crew<T>.request_search() }
       @counts.removed += @hand.incoming.size()
       return @buffer.count_removed(@hand.incoming.size())
     }
 
-    @rest(round)
+    @rest()
+    has_rested = true
   }
 
   if @progress is :incomplete {
@@ -218,7 +226,7 @@ fn Worker.refill(edit self) fails Canceled | WorkerLost {
 // The first of the two is also the random heap that gets the outgoing items, and the second
 // compares the tops itself. So a round takes two locks that another core had last, and not four.
 fn Worker.flush_and_take(edit self) -> Bool {
-  proved require @hand.incoming.is_empty() and @progress is :in_round(_)
+  proved require @hand.incoming.is_empty() and @progress is :running
   claim result or @hand.is_out_of_work(@plan.heap_count)
   claim @hand.has_same_balance(old @hand) and @hand.outgoing.size == 0
   claim result != @hand.incoming.is_empty() and @hand.incoming.size() <= @buffer.items
@@ -245,42 +253,43 @@ fn Worker.flush_and_take(edit self) -> Bool {
 
 // Returns false if the heap is empty, or its top is above `rival`.
 fn Worker.take_from(edit self, heap: Int, rival: Int) -> Bool {
-  proved require @hand.incoming.is_empty() and @progress is :in_round(_)
+  proved require @hand.incoming.is_empty() and @progress is :running
   claim result or @hand.has_searched(old @hand, heap, rival)
   claim @hand.has_same_balance(old @hand) and identical(@hand.outgoing, old @hand.outgoing)
   claim result != @hand.incoming.is_empty() and @hand.incoming.size() <= @buffer.items
 
   // A heap looks empty while it's on loan, so whoever rested meanwhile has to be called back.
-  claim after Heaps<T>.restore returned true { Crew<T>.start_round called }
+  claim after Heaps<T>.restore returned true { Crew<T>.request_search called }
 
   was_found_empty = @hand.take_from(heap, @buffer.items, rival)
-  if was_found_empty { Crew<T>.start_round() }
+  if was_found_empty { Crew<T>.request_search() }
   not @hand.incoming.is_empty()
 }
 
-// Waits until the round is over, or all the work is.
-fn Worker.rest(edit self, round: Size) {
-  proved require @hand.is_out_of_work(@plan.heap_count) and @progress == :in_round(round)
+// Waits until it takes up a request for a search, or all the work is over.
+fn Worker.rest(edit self) {
+  proved require @hand.is_out_of_work(@plan.heap_count) and @progress == :running
   claim @hand.has_same_balance(old @hand) and @hand.items().size == 0
-  claim before Crew<T>.rest(worker, in_round) { worker == old @index and in_round == round }
+  claim before Crew<T>.rest(worker) { worker == old @index }
+  claim before Crew<T>.resume(worker) { worker == old @index }
+  claim before Crew<T>.try_resume(worker) { worker == old @index }
 
-  // The search in the next round starts afresh.
+  // The next search starts afresh.
   claim @hand.found_empty.size == 0
     and last Crew<T>.progress returned latest
     and latest == @progress
 
-  // It only goes on once it no longer counts as resting in this round.
-  claim Crew<T>.start_round called
-    or any Crew<T>.progress() returned seen { seen != :in_round(round) }
+  // It only goes on once it no longer counts as resting.
+  claim Crew<T>.resume called or Crew<T>.try_resume returned true
 
-  Crew<T>.rest(@index, round)
+  Crew<T>.rest(@index)
   was_woken = @plan.changed.wait_until(() => {
     Crew<T>.look_for_losses()
-    Crew<T>.progress() != :in_round(round)
+    Crew<T>.try_resume(@index)
   })
 
   // A canceled worker goes back to its caller, who may push more, so it mustn't count as resting.
-  if not was_woken { Crew<T>.start_round() }
+  if not was_woken { Crew<T>.resume(@index) }
   @progress = Crew<T>.progress()
   @hand.found_empty = proof_only([])
 }

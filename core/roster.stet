@@ -4,9 +4,10 @@
 // insertion. So whoever last put an item in a heap has since seen that heap empty, and once all the
 // workers are resting there's no work anywhere.
 //
-// A worker that leaves early doesn't make that search. It starts a new *round* instead, in which
-// the others have to search again. A new round is also how resting workers are called back to work.
-// A worker that's lost is treated as one that left, except that the loss is remembered.
+// A worker that leaves early doesn't make that search. It *requests* one instead, and the work
+// isn't over until another has taken that up. A request is also how resting workers are called back
+// to work. Only one takes it up, so the rest cost nothing, and if that one finds work it requests
+// another. A worker that's lost is treated as one that left, except that the loss is remembered.
 //
 // A heap looks empty while it's on loan, but its borrower is busy, and giving it back counts as an
 // insertion. proofs/any_order.stet proves this whole argument.
@@ -17,67 +18,78 @@ pub type Status = busy | resting | left
 
 pub type Roster {
   pub readonly workers: List<Status>,
-  pub readonly round: Size,
-  pub readonly is_over: Bool,
+  pub readonly is_over: Bool = false,
+
+  // Whether a search has been requested, and no worker has resumed since.
+  pub readonly has_request: Bool = false,
 
   // Whether a worker was lost before the work was over.
   pub readonly has_loss: Bool = false,
 }
-  // It's never over while a worker is busy.
-  claim if @is_over { not @workers.has(:busy) }
+  // It's never over while a worker is busy, or a search is still to be made.
+  claim if @is_over { not @workers.has(:busy) and not @has_request }
 
-  // Nobody is left resting with no busy worker to wake them.
-  claim if @workers.has(:resting) { @is_over or @workers.has(:busy) }
+  // Nobody is left resting with no busy worker to wake them, and no request to take up.
+  claim if @workers.has(:resting) { @is_over or @workers.has(:busy) or @has_request }
 
   claim every method except [lose] { @has_loss == old @has_loss }
 
 // A worker counts as busy from the start, even if its thread hasn't begun yet.
 pub fn Roster.new(worker_count: Size) -> Roster {
   claim result.workers.size == worker_count and not result.is_over and not result.has_loss
-  claim every status in result.workers { status == :busy }
+  claim not result.has_request and every status in result.workers { status == :busy }
 
-  Roster { workers: List.filled(worker_count, Status.busy), round: 0, is_over: false }
+  Roster { workers: List.filled(worker_count, Status.busy) }
 }
 
-// Records that a worker found nothing in a search that it began in `round`. If that round is over,
-// the search is out of date, and nothing changes.
-pub fn Roster.rest(edit self, worker: Size, round: Size) {
-  require worker < @workers.size
-  claim @round == old @round and @workers.size == old @workers.size
-  claim if round == @round { @workers[worker] == :resting } else { identical(self, old self) }
-  claim every other in 0..@workers.size {
-    other == worker or @workers[other] == old @workers[other]
+// Of the workers, only this one's status has changed since `before`.
+spec fn Roster.only_changes(self, before: Roster, worker: Size) -> Bool {
+  @workers.size == before.workers.size and every other in 0..@workers.size {
+    other == worker or @workers[other] == before.workers[other]
   }
-
-  if round != @round { return }
-  @workers[worker] = :resting
-  @is_over = not @workers.has(:busy)
 }
 
-// Makes each resting worker busy again, unless the work is already over.
-pub fn Roster.start_round(edit self) {
-  claim @is_over == old @is_over
-  claim if @is_over { identical(self, old self) } else { @round > old @round }
-  claim if not @is_over { @workers == (old @workers).map(woken) }
+// Records that a worker has searched every heap, and found nothing.
+pub fn Roster.rest(edit self, worker: Size) {
+  require worker < @workers.size
+  claim @only_changes(old self, worker) and @workers[worker] == :resting
+  claim @has_request == old @has_request
+
+  @workers[worker] = :resting
+  @is_over = not @has_request and not @workers.has(:busy)
+}
+
+// Asks for one worker to search the heaps afresh, unless the work is already over.
+pub fn Roster.request_search(edit self) {
+  claim identical(self, Roster { ..old self, has_request: not old @is_over })
+
+  @has_request = not @is_over
+}
+
+// Makes a worker busy again, unless the work is already over. That takes up any request, so the
+// worker has to search afresh, or else leave.
+pub fn Roster.resume(edit self, worker: Size) {
+  require worker < @workers.size
+  claim @only_changes(old self, worker) and @is_over == old @is_over and not @has_request
+  claim if @is_over { identical(self, old self) } else { @workers[worker] == :busy }
 
   if @is_over { return }
-  @workers = @workers.map(woken)
-  @round += 1
+  @workers[worker] = :busy
+  @has_request = false
 }
 
 // Records that a worker has put back all that it held, and won't take any more.
 pub fn Roster.leave(edit self, worker: Size) {
   require worker < @workers.size
-  claim @is_over == old @is_over and @workers.size == old @workers.size
-  claim if not @is_over { @workers[worker] == :left and @round > old @round }
-  claim if not @is_over {
-    every other in 0..@workers.size {
-      other == worker or (@workers[other] == :busy) == (old @workers[other] != :left)
-    }
+  claim @only_changes(old self, worker) and @is_over == old @is_over
+  claim if @is_over {
+    identical(self, old self)
+  } else {
+    @workers[worker] == :left and @has_request
   }
 
   if @is_over { return }
-  @start_round()
+  @request_search()
   @workers[worker] = :left
 }
 
@@ -89,10 +101,4 @@ pub fn Roster.lose(edit self, worker: Size) {
   if @is_over { return }
   @leave(worker)
   @has_loss = true
-}
-
-fn woken(status: Status) -> Status {
-  claim result == if status == :left { Status.left } else { Status.busy }
-
-  if status is :resting { :busy } else { status }
 }

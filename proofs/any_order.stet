@@ -12,10 +12,9 @@ part of multiqueue
 // One that has been `warned` of a loss may still push.
 type Phase = working | waiting | warned | stopped
 
-// A worker, with the round that it last read. If it dies, it keeps its hand and its phase for good.
+// If a worker dies, it keeps its hand and its phase for good.
 type Member<T: Copy + Owned> {
   hand: Hand<T> = Hand {},
-  round: Size = 0,
   phase: Phase = :working,
   is_dead: Bool = false,
 }
@@ -59,14 +58,14 @@ type Run<T: Copy + Owned> {
     is_listed_truly(member, @crew.roster.workers[at], @crew.roster)
   }
 
-  // A heap that has items is still to be searched by some worker, unless they have all left.
+  // A heap that has items is still to be searched by some worker, or a search has been requested.
   claim every at, heap in @heaps {
     heap.items.size == 0
       or @has_late_item
-      or (not @crew.roster.is_over and every status in @crew.roster.workers { status == :left })
+      or @crew.roster.has_request
       or any index, member in @members {
         @crew.roster.workers[index] == :busy
-          and (member.round < @crew.roster.round or not member.hand.found_empty.has(at))
+          and (member.phase == :waiting or not member.hand.found_empty.has(at))
       }
   }
 
@@ -79,12 +78,9 @@ spec fn is_listed_truly<T: Copy + Owned>(
   status: Status,
   roster: Roster,
 ) -> Bool {
-  if member.round > roster.round { return false }
   (member.is_dead and roster.has_loss) or match member.phase {
     :working => status == :busy
-    :waiting => member.hand.items().size == 0
-      and status != :left
-      and (status == :busy or member.round == roster.round)
+    :waiting => member.hand.items().size == 0 and status != :left
     :warned => roster.is_over and roster.has_loss
     :stopped => member.hand.items().size == 0 and (status == :left or roster.is_over)
   }
@@ -158,23 +154,36 @@ fn Run.drain(edit self, heap: Size) {
   @removed = proof_only(@removed + hand.items())
 }
 
-fn Run.start_round(edit self) { @crew.start_round() }
+fn Run.request_search(edit self) { @crew.request_search() }
 
 fn Run.rest(edit self, worker: Size) {
   proved require @is_in(worker, :working)
     and @members[worker].hand.is_out_of_work(@crew.plan.heap_count)
 
-  @crew.rest(worker, @members[worker].round)
+  @crew.rest(worker)
   @members[worker].phase = :waiting
 }
 
+fn Run.try_resume(edit self, worker: Size) {
+  proved require @is_in(worker, :waiting)
+
+  _ = @crew.try_resume(worker)
+}
+
+fn Run.resume(edit self, worker: Size) {
+  proved require @is_in(worker, :waiting)
+
+  @crew.resume(worker)
+}
+
+// Once a worker has been resumed, no other changes its status.
 fn Run.read_progress(edit self, worker: Size) {
   proved require @is_in(worker, :waiting)
-  proved require @crew.progress() != :in_round(@members[worker].round)
+  proved require @crew.roster.is_over or @crew.roster.workers[worker] == :busy
 
   edit member = @members[worker]
   match @crew.progress() {
-    :in_round(round) => (member.phase, member.round) = (:working, round)
+    :running => member.phase = :working
     :finished => member.phase = :stopped
     :incomplete => member.phase = :warned
   }
@@ -212,9 +221,10 @@ fn a_run_can_finish() -> Bool {
   claim result
 
   var run = Run<Int>.start(1, [], Options { heaps: 1 })
-  run.start_round()
+  run.request_search()
   run.remove(0, 0, 1, Int.max_value())
-  run.rest(0)  // This is out of date, so the worker searches again.
+  run.rest(0)
+  run.try_resume(0)  // There's a request, so the worker searches again.
   run.read_progress(0)
   run.remove(0, 0, 1, Int.max_value())
   run.rest(0)
@@ -232,7 +242,7 @@ fn a_run_can_be_incomplete() -> Bool {
   run.push(0, Item { priority: 0, value: 0 })
   run.die(0)
   run.lose(0)
-  run.search_alone()  // This is out of date, since the loss began a new round.
+  run.search_alone()  // This doesn't end it, since the loss requested another search.
   run.search_alone()
   run.members[1].phase is :warned
 }
@@ -250,13 +260,14 @@ spec fn Run.is_down_to_one(self) -> Bool {
 
 fn Run.search_alone(edit self) {
   proved require @is_down_to_one()
-  claim if old @members[1].round == old @crew.roster.round {
-    @is_in(1, :warned)
+  claim if old @crew.roster.has_request {
+    @is_down_to_one() and not @crew.roster.has_request
   } else {
-    @is_down_to_one() and @members[1].round == @crew.roster.round
+    @is_in(1, :warned)
   }
 
   @remove(1, 0, 1, Int.max_value())
   @rest(1)
+  @try_resume(1)
   @read_progress(1)
 }
