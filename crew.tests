@@ -253,7 +253,7 @@ fn Tripwire.count_call(edit self, held: [Int]) {
 }
 
 Tripwire is Heaps<Int> {
-  forward top, restore, remove_all
+  forward top, note_if_empty, restore, remove_all
 
   fn insert(edit self, heap: Int, edit hand: Hand<Int>) -> Insertion {
     @batch.retain(job => not Ledger.gone().has(job) and not jobs_in(hand).has(job))
@@ -362,7 +362,7 @@ locked port Attempts = JobCount { add, count }
 type CountedHeaps {}
 
 CountedHeaps is Heaps<Int> {
-  forward top, insert, restore, remove_all
+  forward top, note_if_empty, insert, restore, remove_all
 
   fn remove(self, heap: Int, limit: Positive, rival: Int, edit hand: Hand<Int>) {
     Attempts.add(1)
@@ -410,6 +410,18 @@ test "however many workers are idle, a job or a worker only leads to a few searc
   }
 }
 
+test "a worker that takes back the one job that it pushed wakes nobody" (idle: Several, seed: u8) {
+  (workers, last) = (1 + idle, 100)
+  with Queue = new(workers, [item(1)], Options { seed }),
+      Attempts = JobCount { jobs: 0 },
+      Heaps = CountedHeaps {} {
+    tasks.each_index(workers, turn => join_chain(turn, :carries_on, last, false))
+
+    // Each worker searches every heap as it starts, and one does again at the end.
+    expect Attempts.count() <= 2 * last + (workers + 1) * (4 * workers + 1)
+  }
+}
+
 fn join_chain(turn: Int, habit: Habit, last: Int, do_some_give_up: Bool) {
   patience = if do_some_give_up and turn >= last { 100ms * turn } else { 24h }
   tasks.limit_waits(patience, () => {
@@ -437,6 +449,20 @@ test "in any order, no job that has been shared waits while a worker rests" (
     })
 
     expect counts<Int>().removed == 1 + bursts.sum()
+    expect Clock.monotonic() - start < 1h * (1 + bursts.size) + 1m
+  }
+}
+
+test "in any order, a job that a worker inserts as it pops doesn't wait while another rests" (
+  chain: Few,
+  heaps: Few,
+  seed: u8,
+) {
+  sim.set_max_delay(0ms)
+  start = Clock.monotonic()
+  bursts = List.filled(chain, Few(1)) + [Few(2)]
+  with Queue = new(2, [item(0)], Options { heaps, seed }) {
+    simulate(only: [], () => cores.each(2, _ => do_bursts(bursts)))
     expect Clock.monotonic() - start < 1h * (1 + bursts.size) + 1m
   }
 }

@@ -23,6 +23,9 @@ port Heaps<T: Copy + Owned> {
   // Returns the heap's smallest priority, or none if it's empty.
   top(heap: Int) -> Int?
 
+  // Returns true if the heap is empty, and then the next insertion is told that it was found so.
+  note_if_empty(heap: Int) -> Bool
+
   // Moves all of the hand's outgoing items into the heap.
   insert(heap: Int, edit hand: Hand<T>) -> Insertion
     claim hand.has_same_balance(old hand) and hand.outgoing.size == 0
@@ -155,6 +158,14 @@ LockedHeap<T> is Heaps<T> {
     claim result == @items.top()
 
     @items.top()
+  }
+
+  fn note_if_empty(edit self, _heap: Int) -> Bool {
+    claim result == (@items.size == 0) and identical(@items, old @items)
+    claim @was_found_empty == (old @was_found_empty or result)
+
+    if @items.size == 0 { @was_found_empty = true }
+    @items.size == 0
   }
 
   // allow(repeated-copy): if the workers are isolated, a hand only has its buffers

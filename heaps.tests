@@ -43,6 +43,13 @@ test "only the first insertion after a fruitless removal asks for a wake" {
   }
 }
 
+test "a heap that's noted as empty asks for a wake too" {
+  with Heaps = empty_heaps(1) {
+    expect Heaps<Int>.note_if_empty(0) and insert(0, [1])
+    expect not Heaps<Int>.note_if_empty(0) and not insert(0, [2])
+  }
+}
+
 test "a heap gives nothing if its rival's top is better" {
   with Heaps = empty_heaps(1) {
     _ = insert(0, [5, 6])

@@ -461,7 +461,7 @@ test "it never finishes if a worker panicked while holding work" {
 type RestDuringLoan {}
 
 RestDuringLoan is Heaps<Int> {
-  forward top, insert, remove, remove_all
+  forward top, note_if_empty, insert, remove, remove_all
 
   fn restore(self, heap: Int, edit hand: Hand<Int>) -> Bool {
     (index, plan) = Crew<Int>.join() else panic("there's one loan")
@@ -509,7 +509,7 @@ fn LightHands.check(self, hand: Hand<Int>) {
 }
 
 LightHands is Heaps<Int> {
-  forward top, remove_all
+  forward top, note_if_empty, remove_all
 
   fn insert(self, heap: Int, edit hand: Hand<Int>) -> Insertion {
     @check(hand)
@@ -622,7 +622,7 @@ fn ChoiceList.removals(self) -> List<(Int, Int)> { @compared }
 type WatchedHeaps {}
 
 WatchedHeaps is Heaps<Int> {
-  forward restore, remove_all
+  forward note_if_empty, restore, remove_all
 
   fn top(self, heap: Int) -> Int? {
     Choices.add_look(heap)

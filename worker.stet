@@ -42,6 +42,7 @@ pub unique type Worker<T: Copy + Owned> {
 
 // Only these functions make these calls, so their claims cover all of them.
 claim never uses Heaps.insert except [Worker.flush_to]
+claim never uses Worker.flush_to except [Worker.flush, Worker.flush_and_take]
 claim never uses Heaps.restore except [Worker.take_from]
 claim never uses Crew.rest except [Worker.rest]
 claim never uses Crew.leave except [Worker.leave]
@@ -135,8 +136,14 @@ pub fn Worker.flush(edit self) uses Crew, Heaps, Identity {
   claim @hand.has_same_balance(old @hand) and @hand.outgoing.size == 0
   claim identical(@hand.incoming, old @hand.incoming)
 
+  // Whoever found the heap empty may be resting, and has to be called back.
+  claim after Heaps<T>.insert returned done {
+    if done.was_found_empty { Crew<T>.request_search called }
+  }
+
   @check_queue()
-  if not @hand.outgoing.is_empty() { _ = @flush_to(@rng.below(@plan.heap_count)) }
+  if @hand.outgoing.is_empty() { return }
+  if @flush_to(@rng.below(@plan.heap_count)).was_found_empty { Crew<T>.request_search() }
 }
 
 // Says that `count` of the popped items repeated work that had been done out of order. If that
@@ -161,25 +168,22 @@ inline fn Worker.check_queue(self) {
   }
 }
 
-// Inserts the outgoing items in this heap, and returns its top.
-fn Worker.flush_to(edit self, heap: Int) -> Int? {
+// Inserts the outgoing items in this heap.
+fn Worker.flush_to(edit self, heap: Int) -> Insertion {
   claim @hand.has_same_balance(old @hand) and @hand.outgoing.size == 0
   claim identical(@hand.incoming, old @hand.incoming)
 
-  // Whoever found the heap empty may be resting, and has to be called back.
-  claim after Heaps<T>.insert returned done {
-    if done.was_found_empty { Crew<T>.request_search called }
+  if @hand.outgoing.is_empty() {
+    return Insertion { top: Heaps<T>.top(heap), was_found_empty: false }
   }
 
-  if @hand.outgoing.is_empty() { return Heaps<T>.top(heap) }
   @counts.inserted += @hand.outgoing.size
 
   // An isolated worker would copy all of its batch, however few items it inserts.
   incoming = replace(edit @hand.incoming, Batch<T>.new())
   insertion = Heaps<T>.insert(heap, edit @hand)
   @hand.incoming = incoming
-  if insertion.was_found_empty { Crew<T>.request_search() }
-  insertion.top
+  insertion
 }
 
 // Takes a batch from a heap, unless the work is over.
@@ -231,9 +235,28 @@ fn Worker.flush_and_take(edit self) -> Bool {
   claim @hand.has_same_balance(old @hand) and @hand.outgoing.size == 0
   claim result != @hand.incoming.is_empty() and @hand.incoming.size() <= @buffer.items
 
+  // Whoever found the first heap empty is called back, unless it's empty again, as in a chain.
+  claim after Heaps<T>.insert(heap, _) returned done {
+    if done.was_found_empty {
+      Crew<T>.request_search called or Heaps<T>.note_if_empty(heap) returned true
+    }
+  }
+
+  first = @rng.below(@plan.heap_count)
+  insertion = @flush_to(first)
+  has_taken = @take_any(first, insertion.top else Int.max_value())
+  if insertion.was_found_empty and not Heaps<T>.note_if_empty(first) { Crew<T>.request_search() }
+  has_taken
+}
+
+// Takes from a second heap unless its top is above the first's, or else tries them all in turn.
+fn Worker.take_any(edit self, first: Size, first_top: Int) -> Bool {
+  proved require @hand.items().size == 0 and @progress is :running and first < @plan.heap_count
+  claim result or @hand.is_out_of_work(@plan.heap_count)
+  claim @hand.has_same_balance(old @hand) and @hand.outgoing.size == 0
+  claim result != @hand.incoming.is_empty() and @hand.incoming.size() <= @buffer.items
+
   count = @plan.heap_count
-  first = @rng.below(count)
-  first_top = @flush_to(first) else Int.max_value()
   if count > 1 and @take_from((first + 1 + @rng.below(count - 1)) % count, first_top) {
     return true
   }
