@@ -4,7 +4,7 @@ import cores
 import error
 import multiqueue { Item, Options, Positive, Worker }
 import tasks
-import multiqueue/routing { Answer, Link, Network, Question, Search, Start }
+import multiqueue/routing { Answer, Link, Network, NotSearched, Question, Search, Start }
 
 const million = 1_000_000
 const from_first = Question { starts: [Start { place: 0 }] }
@@ -27,6 +27,43 @@ fn network_of(place_count: Int, links: [(Int, Int, Int)]) -> Network<Int> {
     (from, to, cost) = links[number]
     Link { from, to, cost, value: number }
   }))
+}
+
+locked port Calls = CallCount { add, total }
+
+type CallCount { count: Int = 0 }
+
+fn CallCount.add(edit self) { @count += 1 }
+fn CallCount.total(self) -> Int { @count }
+
+// `slow_links` is how many of the first links the test sleeps on.
+data Setup { workers: Positive, options: Options = Options {}, slow_links: Size = 0 }
+
+// Fails if the test is called `call_limit` times or more.
+fn ask(network: Network<Int>, question: Question, setup: Setup, call_limit: Int) -> Answer<Int> {
+  var search = Search.new(network, question, setup.workers, setup.options)
+  with routing.Searching = edit search, Calls = CallCount {} {
+    cores.each(setup.workers, _ => explore(setup))
+    check(
+      Calls.total() < call_limit,
+      "there were {Calls.total()} calls, and not under {call_limit}",
+    )
+  }
+
+  search.finish()
+}
+
+fn explore(setup: Setup) {
+  routing.join((number: Int) => {
+    Calls.add()
+    if number < setup.slow_links { _ = tasks.sleep(100ms) }
+    true
+  })
+}
+
+fn check_not_searched(answer: Answer<Int>, place: Int) {
+  _ = answer.cost(place) catch NotSearched(_) { return }
+  fail error.other("a place beyond the destination has an answer")
 }
 
 // Case 3.
@@ -75,6 +112,29 @@ fn run_burst_and_chain() {
 
     check_each_once(removed, count)
   }
+}
+
+// Case 5.
+fn take_slow_trip() {
+  (corner, side) = (211, 500)
+  var links = List<(Int, Int, Int)>()
+  for place in 0..10 { links.push((place, place + 1, 1000)) }
+  for cost in 1..=200 { links.push((0, 10 + cost, cost)) }
+  links.push((0, corner, 10_001))
+  for at in 0..side * side {
+    place = corner + at
+    if at % side > 0 { links.extend([(place, place - 1, 1), (place - 1, place, 1)]) }
+    if at >= side {
+      links.extend([(place, place - side, 1), (place - side, place, 1)])
+    }
+  }
+
+  network = network_of(corner + side * side, links)
+  trip = Question { ..from_first, destination: 10 }
+  answer = ask(network, trip, Setup { workers: 4, slow_links: 10 }, 20_000)
+  check(answer.reached == 211 and answer.cost(10) == 10_000, "the slow trip's costs are wrong")
+  check(answer.route(10) == List.filled_by(10, n => n), "the slow trip's route is wrong")
+  check_not_searched(answer, corner)
 }
 
 // Starts with job 0, and runs the workers as tasks. Each job sleeps, and then pushes those that
@@ -131,4 +191,5 @@ fn main() {
   run_burst_and_chain()
   run_sudden_burst()
   run_quiet_chain()
+  take_slow_trip()
 }
