@@ -7,6 +7,7 @@ import tasks
 import multiqueue/routing { Answer, Link, Network, NotSearched, Question, Search, Start }
 
 const million = 1_000_000
+const departure = 1_800_000_000_000
 const from_first = Question { starts: [Start { place: 0 }] }
 
 fn check(is_true: Bool, problem: LogLine) {
@@ -137,6 +138,24 @@ fn take_slow_trip() {
   check_not_searched(answer, corner)
 }
 
+// Case 6. The large cost is either the opening cost, or is added to each of the start's links.
+fn take_late_trip(opening_cost: Int, surcharge: Int) {
+  last = 1_111_111
+  var links: List<(Int, Int, Int)> = [(0, 1, surcharge + 41)]
+  for place in 2..=last { links.push(((place - 2) / 10 + 1, place, 0)) }
+  for cost in 1..=40 { links.push((0, last + cost, surcharge + cost)) }
+  network = network_of(last + 41, links)
+  trip = Question { starts: [Start { place: 0, opening_cost }], destination: 5000 }
+  for workers in [1, 4] {
+    for seed in 0..100 {
+      answer = ask(network, trip, Setup { workers, options: Options { seed } }, 100_000)
+      check(answer.reached == 11_152, "the late trip's count is wrong")
+      check(answer.cost(5000) == departure + 41, "the late trip's cost is wrong")
+      check(answer.route(5000) == [0, 4, 49, 499, 4999], "the late trip's route is wrong")
+    }
+  }
+}
+
 // Starts with job 0, and runs the workers as tasks. Each job sleeps, and then pushes those that
 // follow it. Returns the jobs that were done.
 fn run_tasks(
@@ -191,5 +210,7 @@ fn main() {
   run_burst_and_chain()
   run_sudden_burst()
   run_quiet_chain()
+  take_late_trip(departure, 0)
+  take_late_trip(0, departure)
   take_slow_trip()
 }
