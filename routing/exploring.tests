@@ -1,6 +1,7 @@
 // What happens to a search when its workers are canceled or lost, or get to its destination.
 
 import cores
+import random
 import sim
 
 // Link n leads from place n to the next one.
@@ -180,4 +181,80 @@ test "while the worker on a trip is held up, the others go at most twice as far"
   }
 
   expect search.finish().reached == 1 + 2 * trip
+}
+
+// Returns the answer, and how often the test was called. It sleeps on each link that's `slow`.
+fn ask_counting(
+  network: Network<Int>,
+  question: Question,
+  workers: Positive,
+  options: Options,
+  slow: [Int],
+) -> (Answer<Int>, Int) {
+  var search = Search.new(network, question, workers, options)
+  calls = with Searching = edit search, Calls = CallCount {} {
+    cores.each(workers, _ => join((number: Int) => {
+      Calls.add()
+      if slow.has(number) { _ = tasks.sleep(1s) }
+      true
+    }))
+
+    Calls.total()
+  }
+
+  (search.finish(), calls)
+}
+
+// Adds links that lead from the `first` place to all the others before `end`. They make a tree, of
+// any shape from a chain to a star, with some shortcuts.
+fn add_district(edit links: List<(Int, Int, Int)>, first: Int, end: Int, edit rng: random.Rng) {
+  (fanout, dearest) = (1 << rng.below(10), [0, 0, 1, 100][rng.below(4)])
+  for place in first + 1..end {
+    links.push((first + (place - first - 1) / fanout, place, rng.between(0, dearest)))
+  }
+
+  for _ in 0..rng.below(end - first) {
+    links.push((rng.between(first, end - 1), rng.between(first, end - 1), rng.between(0, dearest)))
+  }
+}
+
+// The destination is at the end of a road, or in a much larger district that begins about as far
+// away. The dead ends give a search many costs to get past first.
+fn check_random_trip(seed: Int, workers: Positive, options: Options, district_size: Int) {
+  var rng = random.new(seed), links = List<(Int, Int, Int)>()
+  (road, dead_ends) = (rng.between(1, 10), rng.below(100))
+  (toll, turning) = ([0, 100, 1000, 1 << 40][rng.below(4)], rng.below(road))
+  (gate, end) = (road + dead_ends + 1, road + dead_ends + 1 + district_size)
+  for place in 0..road { links.push((place, place + 1, toll)) }
+  for at in 1..=dead_ends { links.push((0, road + at, at)) }
+  links.push((turning, gate, (road - turning) * toll + rng.below(3)))
+  add_district(edit links, gate, end, edit rng)
+
+  destination = if rng.chance(0.5) { road } else { gate + rng.below(district_size / 20) }
+  question = opening([(0, [0, 1 << 40, 1 << 60][rng.below(3)])]).until(destination)
+  slow = if rng.chance(0.7) { List.filled_by(road, n => n) } else { [] }
+  (answer, calls) = ask_counting(network_of(end, links), question, workers, options, slow)
+  expect calls
+    <= 5 * links.count(((from, _, _)) => (answer.cost(from) catch _ { none }) is not none)
+}
+
+test "a trip follows at most five times the links that lead on from the places searched" {
+  for seed in 0..300 {
+    options = Options { heaps: 1 + seed % 11, max_buffer: 1 << (seed % 7), seed }
+    check_random_trip(seed, 1 + seed % 4, options, 1000)
+  }
+}
+
+type Several = Int where 1 <= it <= 4
+
+test "in any order of the threads, a trip keeps to that bound" (
+  seed: u32,
+  workers: Several,
+  heaps: Several,
+  max_buffer: Several,
+) {
+  simulate(
+    only: [],
+    () => check_random_trip(seed, workers, Options { heaps, max_buffer, seed }, 60),
+  )
 }
