@@ -1,12 +1,5 @@
 # Notes
 
-## Open questions
-- "Stop at my destination" ends a search as soon as *a* route to the destination is found, and
-  answers for the places reached *by then*. The first route that's found needn't be the cheapest,
-  and what has been reached by then depends on the timing, so that would break rules 7 and 9. I kept
-  those rules: the search ends once the destination's *best* route is certain, and answers for the
-  places that cost less than the destination, or the same by no more links. Is that what you want?
-
 ## Rules that must always hold
 1. Every item that I insert is removed exactly once, unless a lost worker held it. No item is handed
    out twice.
@@ -26,7 +19,8 @@ In a search of my own network:
 9. The same question always gets the same costs and routes, whatever the workers, options and
    timing.
 10. A search that a cancel or a lost worker leaves unfinished gives no costs.
-11. A short trip doesn't follow the links of the whole network.
+11. A short trip doesn't follow the links of the whole network, whatever its costs and however slow
+    my test or a worker is. README.md gives the bound.
 
 ## Other rules
 - Items of equal priority come out in any order, and there's no bound on how far out of order one

@@ -42,6 +42,9 @@ pub type Label {
   pub readonly way: Way = no_way,
   due: Due = :no,
   pub readonly was_expanded: Bool = false,
+
+  // The round of the search in which that was last done.
+  round: u32 = 0,
 }
   claim @due is :no or @way.cost <= largest_cost
 
@@ -82,11 +85,16 @@ pub fn Label.offer(edit self, way: Way) -> Int? {
   @priority()
 }
 
-// Returns true if the place's links are to be followed, now that it has been popped at this
-// priority. If not, the item is out of date, and a later one takes its place.
-pub fn Label.expand(edit self, priority: Int) -> Bool {
-  if @priority() != priority { return false }
+// Whether an item of this priority is the place's turn. If not, the item is out of date, and a
+// later one takes its place.
+pub fn Label.is_due_at(self, priority: Int) -> Bool { @priority() == priority }
+
+// Notes that the place's links are to be followed. Returns true if that's the first time this
+// round.
+pub fn Label.expand(edit self, round: u32) -> Bool {
+  is_new = not @was_expanded or @round != round
   @due = :no
   @was_expanded = true
-  true
+  @round = round
+  is_new
 }

@@ -19,15 +19,21 @@ test "a place is expanded for its latest way, and only once" {
   var label = Label.new()
   dear = label.offer(way(9, 1, 0)) else panic("it's due")
   cheap = label.offer(way(5, 3, 1)) else panic("it's due")
-  expect cheap < dear and not label.expand(dear)
+  expect cheap < dear and not label.is_due_at(dear)
 
   short = label.offer(way(5, 2, 7)) else panic("it's due")
-  expect short < cheap and not label.expand(cheap)
-  expect label.expand(short) and not label.expand(short)
+  expect short < cheap and not label.is_due_at(cheap)
+  expect label.is_due_at(short) and label.expand(0) and not label.is_due_at(short)
 
   // A lower link changes nothing for the places beyond, but a shorter way does.
   expect label.offer(way(5, 2, 6)) is none and label.way.link == 6
   expect label.offer(way(5, 1, 8)) is not none
+}
+
+test "only a place's first expansion in each round is new" {
+  var label = Label.new()
+  expect label.expand(0) and not label.expand(0)
+  expect label.expand(7) and not label.expand(7)
 }
 
 test "a cost that's too large is kept, but never followed" {
@@ -52,7 +58,7 @@ test "a cheaper way is more urgent, however long it is" {
 
 test "at a large cost, a way that's only shorter waits for every cost" {
   var label = Label.new()
-  expect label.expand(label.offer(way(small_costs, 9, 0)) else panic("it's due"))
+  expect label.offer(way(small_costs, 9, 0)) is not none and label.expand(0)
   shorter = label.offer(way(small_costs, 8, 0)) else panic("it's due")
   shortest = label.offer(way(small_costs, 1, 0)) else panic("it's due")
   expect priority_of(way(Int.max_value(), 9, 0)) < shortest < shorter

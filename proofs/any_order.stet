@@ -135,7 +135,11 @@ fn Run.insert(edit self, worker: Size, heap: Size) {
   _ = @heaps[heap].insert(heap, edit @members[worker].hand)
 }
 
-fn Run.note_if_empty(edit self, heap: Size) { _ = @heaps[heap].note_if_empty(heap) }
+fn Run.note_if_empty(edit self, worker: Size, heap: Size) {
+  proved require @is_in(worker, :working)
+
+  _ = @heaps[heap].note_if_empty(heap)
+}
 
 fn Run.remove(edit self, worker: Size, heap: Size, limit: Positive, rival: Int) {
   proved require @is_in(worker, :working) and @members[worker].hand.borrowed.size == 0

@@ -107,12 +107,13 @@ fn Run.enter(edit self, at: Size) {
   }
 }
 
-fn Run.expand(edit self, at: Size) {
+fn Run.expand(edit self, at: Size, round: u32) {
   proved require at < @items.size
 
   item = @items.remove(at)
   place = item.value.place
-  if not @labels[place].expand(item.priority) { return }
+  if not @labels[place].is_due_at(item.priority) { return }
+  _ = @labels[place].expand(round)
   @offers.append(offers_from(@plan, place, @labels[place].way))
 }
 

@@ -15,16 +15,21 @@ fn explore<V: Copy + Owned>(edit worker: Worker<Visit>, plan: Plan<V>, allows: f
   is_paced = plan.destination is not none
   var batch = List<Item<Visit>>(), due = List<Offer>()
   var held = List<Held>(), found = List<Item<Visit>>()
-  var items = ByRegion<Item<Visit>>.new(stripes), offers = ByRegion<Offer>.new(stripes)
+  var items = ByRegion<Task>.new(stripes), offers = ByRegion<Offer>.new(stripes)
   while worker.pop_batch(edit batch) {
-    horizon = if is_paced { some(Pacing.horizon()) } else { none }
-
     // Each step starts to fetch what the next one reads, so that the cache misses overlap.
     for item in batch { index.prefetch_place(item.value.place) }
-    for item in batch { items.add(item.value.place, item) }
-    for item in batch { index.prefetch_links_at(item.value.place) }
+    var link_total = 0
+    for item in batch {
+      link_count = index.links_at(item.value.place).size
+      link_total += link_count
+      items.add(item.value.place, Task { item, link_count })
+      index.prefetch_links_at(item.value.place)
+    }
+
+    var permit = if is_paced { Pacing.permit(link_total) } else { Permit.unlimited() }
     items.hand_over((region, share) => {
-      expansion = Regions.expand(region, share, horizon)
+      expansion = Regions.expand(region, share, edit permit)
       worker.mark_redone(expansion.redone)
       held.extend(expansion.held)
       for here in expansion.due {
@@ -52,7 +57,10 @@ fn explore<V: Copy + Owned>(edit worker: Worker<Visit>, plan: Plan<V>, allows: f
       }
     })
 
-    if is_paced { found.append(Pacing.report(batch.size, found.size, held)) }
+    if is_paced {
+      found.append(Pacing.report(permit, batch.size, found.size, held))
+    }
+
     for item in found { worker.push(item.priority, item.value) }
 
     due.clear()

@@ -1,38 +1,90 @@
-// Keeps a search with a destination from running far ahead of its slowest worker.
+// Keeps the work that a search wastes in proportion to the work that it needs.
 //
-// If the worker that has the way to the destination is held up, by a slow test or a busy machine,
-// the others could search the whole network meanwhile. So items beyond a *horizon* are held back,
-// and it only widens once all the work within it is done. No worker waits here: those with nothing
-// to do rest in the queue, which knows of cancels and losses.
+// A worker that follows a place's links while nearer work is unfinished is *guessing*. The place
+// may turn out to be beyond the destination, or to have a better route. If the worker that has the
+// way to the destination is held up, the others could guess their way over the whole network.
+//
+// So a trip goes in *rounds*, and each ends when the queue runs out. The nearest places at its
+// start are *certain*. Other places are held back if they're beyond a *horizon*, or if
+// an *allowance* can't pay for their links. A round that does all the work within its horizon shows
+// that its guesses were good, so it adds to the allowance, and the next horizon is wider.
+//
+// No worker waits here: those with nothing to do rest in the queue, which knows of cancels and
+// losses. All of this only affects the speed.
 
 part of routing
 
+// What a link adds to the allowance, once it's known to lead on from a place that's searched. It's
+// only counted once, and only followed once for certain, which gives README.md's bound.
+const guesses_per_link = 4
+
 port Pacing {
-  // This can't change while a worker has a batch that it hasn't reported.
-  horizon() -> i128
+  // Lends some of the allowance, for a batch whose places have this many links. The round can't end
+  // until that batch is reported.
+  permit(link_count: Size) -> Permit
 
   // Says that a batch of `popped` items is done, apart from the `held` ones, and that it found
   // `found` more. Returns any items that are now to be queued again. A worker has to call this
   // before it pushes what it found, or another might report those first.
-  report(popped: Size, found: Size, held: [Held]) -> List<Item<Visit>>
+  report(permit: Permit, popped: Size, found: Size, held: [Held]) -> List<Item<Visit>>
 }
 
-// A way's cost and length as one number. This only affects the speed.
+// A way's cost and length as one number.
 fn distance_of(way: Way) -> i128 { i128(way.cost) * (1 << 32) + way.length }
 
-type Held { distance: i128, item: Item<Visit> }
+const beyond_all: i128 = 1 << 96
+
+// An item, and how many links lead on from its place.
+type Task { item: Item<Visit>, link_count: Size }
+
+type Held { distance: i128, task: Task }
 
 fn Held.is_nearer(self, other: Held) -> Bool { @distance < other.distance }
+
+// What one batch may do.
+type Permit {
+  round: Round,
+  links_left: Size,
+
+  // The links of those of its places that hadn't yet been expanded in this round.
+  new_links: Size = 0,
+}
+
+// The number only tells a round from the last few, so it may wrap.
+type Round { number: u32, certain: i128, horizon: i128 }
+
+fn Permit.unlimited() -> Permit {
+  Permit { round: Round { number: 0, certain: beyond_all, horizon: beyond_all }, links_left: 0 }
+}
+
+// Returns true if a place at this distance may be expanded, and then pays for it if it's a guess.
+inline fn Permit.admit(edit self, distance: i128, link_count: Size) -> Bool {
+  // Nothing that's certain is held back, and no guess is free.
+  claim if distance <= @round.certain {
+    result and @links_left == old @links_left
+  } else {
+    @links_left == old @links_left - if result { link_count } else { 0 }
+  }
+
+  if distance <= @round.certain { return true }
+  if distance > @round.horizon or link_count > @links_left { return false }
+  @links_left -= link_count
+  true
+}
 
 pub locked type Pacer {
   // How many items are in the queue, or in a batch that hasn't been reported.
   open: Size,
   held: Heap<Held> = Heap(),
-  horizon: i128 = -1,
+  round: Round = Round { number: 0, certain: -1, horizon: -1 },
 
   // How far the next horizon will be beyond the nearest held item. It doubles, so there are few
   // rounds, and yet it's never more than the distance that the search has covered.
   step: i128 = 0,
+
+  // How many more links may be followed as guesses, and the total of this round's `new_links`.
+  allowance: Size = 0,
+  new_links: Size = 0,
 }
   claim @step >= 0
 
@@ -40,31 +92,75 @@ pub locked type Pacer {
   claim @held.size == 0 or @open > 0
 
 Pacer is Pacing {
-  fn horizon(self) -> i128 { @horizon }
+  // A batch may be mostly out of date, so one can't have all of the allowance.
+  fn permit(edit self, link_count: Size) -> Permit {
+    claim @allowance + result.links_left == old @allowance
 
-  fn report(edit self, popped: Size, found: Size, held: [Held]) -> List<Item<Visit>> {
+    links_left = min(link_count, @allowance / 2)
+    @allowance -= links_left
+    Permit { round: @round, links_left }
+  }
+
+  fn report(
+    edit self,
+    permit: Permit,
+    popped: Size,
+    found: Size,
+    held: [Held],
+  ) -> List<Item<Visit>> {
     claim @open == old @open - popped + found + result.size
-    claim every one in (old @held).items() + held { @held.items().has(one) or result.has(one.item) }
+    claim every one in (old @held).items() + held {
+      @held.items().has(one) or result.has(one.task.item)
+    }
 
     for one in held { @held.push(one, Held.is_nearer) }
 
+    @allowance += permit.links_left
+    @new_links += permit.new_links
     @open += found - popped
     if @open > 0 { return [] }
 
-    nearest = @held.peek() else return []
-    @horizon = nearest.distance + @step
-    @step = 2 * @step + 1
+    nearest = @held.peek()?.distance else return []
+    if nearest >= @round.horizon { @allowance += guesses_per_link * @new_links } else { @step = 0 }
+    @new_links = 0
+    @round = Round { number: @round.number +% 1, certain: nearest, horizon: nearest + @step }
 
-    spec waiting = @held.items()
-    var released = List<Item<Visit>>()
-    while @held.peek() is some(next) and next.distance <= @horizon {
-      invariant released.size > 0 or @held.items() == waiting
+    released = release(edit @held, Permit { round: @round, links_left: @allowance / 2 })
 
-      released.push(next.item)
-      @held.pop(Held.is_nearer)
-    }
-
+    // The horizon stops short if there's more within it than the allowance is likely to pay for.
+    if @held.peek() is some(next) { @round.horizon = min(@round.horizon, next.distance) }
+    @step = 2 * (@round.horizon - nearest) + 1
     @open += released.size
     released
   }
+}
+
+// Takes out the nearest items, for as long as the permit admits them.
+fn release(edit held: Heap<Held>, take permit: Permit) -> List<Item<Visit>> {
+  claim every one in (old held).items() { held.items().has(one) or result.has(one.task.item) }
+  claim result.size > 0 or held.items() == (old held).items()
+  claim if (old held).peek() is some(nearest) and nearest.distance <= permit.round.certain {
+    result.size > 0
+  }
+
+  horizon = permit.round.horizon
+  many = held.size / 32 + 1
+  var released = List<Item<Visit>>()
+  while held.peek() is some(next) and permit.admit(next.distance, next.task.link_count) {
+    released.push(next.task.item)
+    held.pop(Held.is_nearer)
+
+    // If there are many, and it would admit them all, one pass is faster than sorting them.
+    if released.size == many and links_within(held, horizon) <= permit.links_left {
+      released.append(held.unordered()
+        .filter_map(one => if one.distance <= horizon { some(one.task.item) } else { none }))
+      held.retain(one => one.distance > horizon, Held.is_nearer)
+    }
+  }
+
+  released
+}
+
+fn links_within(held: Heap<Held>, horizon: i128) -> Int {
+  held.unordered().sum(one => if one.distance <= horizon { one.task.link_count } else { 0 })
 }

@@ -14,9 +14,9 @@ type Offer { place: Int, way: Way }
 
 // A List of Regions provides this, and the first argument picks one of them.
 port Regions {
-  // Returns the best route to each of these places, unless its item is out of date or is held
-  // back for being beyond the horizon.
-  expand(region: Int, items: [Item<Visit>], horizon: i128?) -> Expansion
+  // Returns the best route to each of these places, unless its item is out of date or the permit
+  // holds it back.
+  expand(region: Int, share: [Task], edit permit: Permit) -> Expansion
 
   // Offers each route to its place's label, and returns the items that have to be queued.
   enter(region: Int, offers: [Offer]) -> List<Item<Visit>>
@@ -59,18 +59,21 @@ fn into_labels(take regions: List<Region>) -> List<Labels> {
 
 // Most labels were last written by another core, so a batch's are first fetched side by side.
 Region is Regions {
-  fn expand(edit self, _region: Int, items: [Item<Visit>], horizon: i128?) -> Expansion {
-    for item in items { @labels.prefetch(@stripes.slot_of(item.value.place)) }
+  fn expand(edit self, _region: Int, share: [Task], edit permit: Permit) -> Expansion {
+    for task in share { @labels.prefetch(@stripes.slot_of(task.item.value.place)) }
     var due = List<Offer>(), held = List<Held>(), redone = 0
-    due.reserve(items.size)
-    for item in items {
-      edit label = @labels.at(@stripes.slot_of(item.value.place))
-      is_repeat = label.was_expanded
-      if horizon is some(farthest) and distance_of(label.way) > farthest {
-        held.push(Held { distance: distance_of(label.way), item })
-      } else if label.expand(item.priority) {
-        due.push(Offer { place: item.value.place, way: label.way })
-        redone += Int(is_repeat)
+    due.reserve(share.size)
+    for task in share {
+      place = task.item.value.place
+      edit label = @labels.at(@stripes.slot_of(place))
+      if not label.is_due_at(task.item.priority) { continue }
+      distance = distance_of(label.way)
+      if permit.admit(distance, task.link_count) {
+        due.push(Offer { place, way: label.way })
+        redone += Int(label.was_expanded)
+        if label.expand(permit.round.number) { permit.new_links += task.link_count }
+      } else {
+        held.push(Held { distance, task })
       }
     }
 
