@@ -38,13 +38,21 @@ fn CallCount.add(edit self) { @count += 1 }
 fn CallCount.total(self) -> Int { @count }
 
 // `slow_links` is how many of the first links the test sleeps on.
-data Setup { workers: Positive, options: Options = Options {}, slow_links: Size = 0 }
+data Setup {
+  workers: Positive,
+  options: Options = Options {},
+  is_isolated: Bool = false,
+  slow_links: Size = 0,
+}
 
 // Fails if the test is called `call_limit` times or more.
 fn ask(network: Network<Int>, question: Question, setup: Setup, call_limit: Int) -> Answer<Int> {
   var search = Search.new(network, question, setup.workers, setup.options)
   with routing.Searching = edit search, Calls = CallCount {} {
-    cores.each(setup.workers, _ => explore(setup))
+    cores.each(setup.workers, _ => {
+      if setup.is_isolated { tasks.isolated(() => explore(setup)) } else { explore(setup) }
+    })
+
     check(
       Calls.total() < call_limit,
       "there were {Calls.total()} calls, and not under {call_limit}",
@@ -65,6 +73,31 @@ fn explore(setup: Setup) {
 fn check_not_searched(answer: Answer<Int>, place: Int) {
   _ = answer.cost(place) catch NotSearched(_) { return }
   fail error.other("a place beyond the destination has an answer")
+}
+
+// Cases 1 and 2. The memory was measured by hand.
+fn search_station(setup: Setup) {
+  n = 30_000
+  var links = List<(Int, Int, Int)>()
+  for stop in 0..n - 1 { links.push((stop, stop + 1, 1)) }
+  for stop in 0..n { links.push((stop, n, 2 * (n - stop))) }
+  for place in n + 1..=2 * n { links.push((n, place, 1)) }
+  outward = network_of(2 * n + 1, links)
+  inward = network_of(2 * n + 1, links.map(((from, to, cost)) => (to, from, cost)))
+  call_limit = 20 * links.size
+
+  to_first = Question { ..from_first, direction: :inward }
+  for (network, question) in [(outward, from_first), (inward, to_first)] {
+    answer = timed("the station", 2s, () => ask(network, question, setup, call_limit))
+    check(answer.reached == 60_001, "the station's count is wrong")
+    check(answer.cost(n) == 30_001 and answer.route(n)?.size == 30_000, "the station is wrong")
+    check(answer.cost(2 * n) == 30_002 and answer.route(2 * n)?.size == 30_001, "a place is wrong")
+  }
+
+  trip = Question { ..from_first, destination: n - 1 }
+  answer = timed("the station's road", 2s, () => ask(outward, trip, setup, call_limit))
+  check(answer.reached == 30_000 and answer.cost(n - 1) == 29_999, "the station's road is wrong")
+  check_not_searched(answer, n)
 }
 
 // Case 3.
@@ -206,6 +239,12 @@ fn run_sudden_burst() {
 }
 
 fn main() {
+  for workers in [1, 4] {
+    search_station(Setup { workers })
+    search_station(Setup { workers, options: Options { max_buffer: 1 } })
+    search_station(Setup { workers, is_isolated: true })
+  }
+
   search_depot()
   run_burst_and_chain()
   run_sudden_burst()
