@@ -258,3 +258,40 @@ test "in any order of the threads, a trip keeps to that bound" (
     () => check_random_trip(seed, workers, Options { heaps, max_buffer, seed }, 60),
   )
 }
+
+// Each stop on a road offers some of a district's places a cheaper route than the last stop did.
+fn check_random_bargains(seed: Int, workers: Positive, options: Options, road: Int) {
+  var rng = random.new(seed), links = List<(Int, Int, Int)>()
+  (end, gates) = (6 * road, rng.between(1, 3))
+  for stop in 0..road - 1 { links.push((stop, stop + 1, 1)) }
+  for stop in 0..road {
+    for gate in 0..gates { links.push((stop, road + gate, 2 * (road - stop))) }
+  }
+
+  add_district(edit links, road, end, edit rng)
+  question = opening([(0, [0, 1 << 60][rng.below(2)])])
+  slow = if rng.chance(0.7) { List.filled_by(road - 1, n => n) } else { [] }
+  network = network_of(end, links)
+  (answer, calls) = ask_counting(network, question, workers, options, slow)
+  expect calls <= 9 * links.size
+
+  in_order = ask(network, question, 1, options: Options { heaps: 1, max_buffer: 1 })
+  expect answer.costs() == in_order.costs() and answer.route(end - 1) == in_order.route(end - 1)
+}
+
+test "a search follows at most nine times the network's links, however often its routes improve" {
+  for seed in 0..100 {
+    options = Options { heaps: 1 + seed % 11, max_buffer: 1 << (seed % 7), seed }
+    check_random_bargains(seed, 1 + seed % 4, options, 60)
+  }
+}
+
+test "in any order of the threads, a search keeps to that bound" (
+  seed: u32,
+  workers: Several,
+  heaps: Several,
+  max_buffer: Several,
+) {
+  options = Options { heaps, max_buffer, seed }
+  simulate(only: [], () => check_random_bargains(seed, workers, options, 16))
+}
