@@ -21,6 +21,8 @@ In a search of my own network:
 10. A search that a cancel or a lost worker leaves unfinished gives no costs.
 11. A short trip doesn't follow the links of the whole network, whatever its costs and however slow
     my test or a worker is. README.md gives the bound.
+12. A search's time and memory grow roughly in step with the network, however often its routes
+    improve.
 
 ## Other rules
 - Items of equal priority come out in any order, and there's no bound on how far out of order one

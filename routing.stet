@@ -180,7 +180,12 @@ pub fn Search.new(
   name = tasks.Notify.new()
   Question { direction, destination, .. } = question
   plan = Plan { network, direction, cost_limit, only_start, destination, stripes, name }
-  pacer = Pacer { open: first.size }
+  pacer = if destination is none {
+    Pacer.for_whole_network(first.size, network.graph.links.size)
+  } else {
+    Pacer.for_trip(first.size)
+  }
+
   queue = multiqueue.new(worker_count, first, options)
   Search { plan, status: LockedStatus { name }, regions, pacer, queue }
 }

@@ -12,7 +12,6 @@ fn explore<V: Copy + Owned>(edit worker: Worker<Visit>, plan: Plan<V>, allows: f
   graph = plan.network.graph.value
   index = graph.index(plan.direction)
   stripes = plan.stripes
-  is_paced = plan.destination is not none
   var batch = List<Item<Visit>>(), due = List<Offer>()
   var held = List<Held>(), found = List<Item<Visit>>()
   var items = ByRegion<Task>.new(stripes), offers = ByRegion<Offer>.new(stripes)
@@ -27,7 +26,7 @@ fn explore<V: Copy + Owned>(edit worker: Worker<Visit>, plan: Plan<V>, allows: f
       index.prefetch_links_at(item.value.place)
     }
 
-    var permit = if is_paced { Pacing.permit(link_total) } else { Permit.unlimited() }
+    var permit = Pacing.permit(link_total)
     items.hand_over((region, share) => {
       expansion = Regions.expand(region, share, edit permit)
       worker.mark_redone(expansion.redone)
@@ -51,16 +50,8 @@ fn explore<V: Copy + Owned>(edit worker: Worker<Visit>, plan: Plan<V>, allows: f
       }
     }
 
-    offers.hand_over((region, share) => {
-      for item in Regions.enter(region, share) {
-        if is_paced { found.push(item) } else { worker.push(item.priority, item.value) }
-      }
-    })
-
-    if is_paced {
-      found.append(Pacing.report(permit, batch.size, found.size, held))
-    }
-
+    offers.hand_over((region, share) => found.extend(Regions.enter(region, share)))
+    found.append(Pacing.report(permit, batch.size, found.size, held))
     for item in found { worker.push(item.priority, item.value) }
 
     due.clear()

@@ -1,13 +1,14 @@
 // Keeps the work that a search wastes in proportion to the work that it needs.
 //
 // A worker that follows a place's links while nearer work is unfinished is *guessing*. The place
-// may turn out to be beyond the destination, or to have a better route. If the worker that has the
-// way to the destination is held up, the others could guess their way over the whole network.
+// may turn out to be beyond the destination, or to have a better route. Left alone, the workers
+// could guess their way over the whole network while one is held up, or follow a hub's links again
+// for each cheaper route to it.
 //
-// So a trip goes in *rounds*, and each ends when the queue runs out. The nearest places at its
-// start are *certain*. Other places are held back if they're beyond a *horizon*, or if
-// an *allowance* can't pay for their links. A round that does all the work within its horizon shows
-// that its guesses were good, so it adds to the allowance, and the next horizon is wider.
+// So a search goes in *rounds*, and each ends when the queue runs out. The nearest places at its
+// start are *certain*. Others are held back if they're beyond a *horizon*, or if an *allowance*
+// can't pay for their links. A round that does all the work within its horizon shows that its
+// guesses were good, so it adds to the allowance, and the next horizon is wider.
 //
 // No worker waits here: those with nothing to do rest in the queue, which knows of cancels and
 // losses. All of this only affects the speed.
@@ -15,7 +16,7 @@
 part of routing
 
 // What a link adds to the allowance, once it's known to lead on from a place that's searched. It's
-// only counted once, and only followed once for certain, which gives README.md's bound.
+// only counted once, and only followed once for certain, which gives README.md's bounds.
 const guesses_per_link = 4
 
 port Pacing {
@@ -26,13 +27,11 @@ port Pacing {
   // Says that a batch of `popped` items is done, apart from the `held` ones, and that it found
   // `found` more. Returns any items that are now to be queued again. A worker has to call this
   // before it pushes what it found, or another might report those first.
-  report(permit: Permit, popped: Size, found: Size, held: [Held]) -> List<Item<Visit>>
+  report(take permit: Permit, popped: Size, found: Size, held: [Held]) -> List<Item<Visit>>
 }
 
 // A way's cost and length as one number.
 fn distance_of(way: Way) -> i128 { i128(way.cost) * (1 << 32) + way.length }
-
-const beyond_all: i128 = 1 << 96
 
 // An item, and how many links lead on from its place.
 type Task { item: Item<Visit>, link_count: Size }
@@ -42,7 +41,7 @@ type Held { distance: i128, task: Task }
 fn Held.is_nearer(self, other: Held) -> Bool { @distance < other.distance }
 
 // What one batch may do.
-type Permit {
+unique type Permit {
   round: Round,
   links_left: Size,
 
@@ -52,10 +51,6 @@ type Permit {
 
 // The number only tells a round from the last few, so it may wrap.
 type Round { number: u32, certain: i128, horizon: i128 }
-
-fn Permit.unlimited() -> Permit {
-  Permit { round: Round { number: 0, certain: beyond_all, horizon: beyond_all }, links_left: 0 }
-}
 
 // Returns true if a place at this distance may be expanded, and then pays for it if it's a guess.
 inline fn Permit.admit(edit self, distance: i128, link_count: Size) -> Bool {
@@ -91,6 +86,15 @@ pub locked type Pacer {
   // The queue can't run out while an item is held.
   claim @held.size == 0 or @open > 0
 
+fn Pacer.for_trip(open: Size) -> Pacer { Pacer { open } }
+
+// With no destination, every place that's found is searched. So there's no horizon at first, and
+// the allowance is as if every link had been counted. Few searches need a second round.
+fn Pacer.for_whole_network(open: Size, link_count: Size) -> Pacer {
+  round = Round { number: 0, certain: -1, horizon: distance_of(no_way) }
+  Pacer { open, round, allowance: guesses_per_link * link_count }
+}
+
 Pacer is Pacing {
   // A batch may be mostly out of date, so one can't have all of the allowance.
   fn permit(edit self, link_count: Size) -> Permit {
@@ -103,7 +107,7 @@ Pacer is Pacing {
 
   fn report(
     edit self,
-    permit: Permit,
+    take permit: Permit,
     popped: Size,
     found: Size,
     held: [Held],
