@@ -168,7 +168,9 @@ pub fn Search.new(
 
   stripes = Stripes.new(place_count, regions_per_worker * worker_count)
   cost_limit = if question.budget is some(budget) { u64(budget) } else { no_cost }
-  var regions = new_regions(stripes, question.destination is not none), first = List<Item<Visit>>()
+  index = network.graph.index(question.direction)
+  var regions = new_regions(stripes, index, question.destination is not none)
+  var first = List<Item<Visit>>()
   for start in question.starts {
     offer = Offer { place: start.place, way: Way.at_start(start.opening_cost) }
     if offer.way.cost <= cost_limit {

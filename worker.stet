@@ -131,6 +131,18 @@ pub fn Worker.pop_batch(edit self, edit batch: List<Item<T>>) -> Bool fails Canc
   not batch.is_empty()
 }
 
+// Like `pop_batch`, but returns false wherever that would wait, fail or finish.
+internal fn Worker.try_pop_batch(edit self, edit batch: List<Item<T>>) -> Bool
+    uses Crew, Heaps, Identity, tasks {
+  claim @accounts_for(old self, [], batch) and result == (batch.size > 0)
+
+  @check_queue()
+  batch.clear()
+  if @hand.incoming.is_empty() and @progress is :running and tasks.may_wait() { _ = @try_refill() }
+  @hand.incoming.drain(edit batch)
+  not batch.is_empty()
+}
+
 // Lets other workers take the items that this one has pushed. Call it before a long job.
 pub fn Worker.flush(edit self) uses Crew, Heaps, Identity {
   claim @hand.has_same_balance(old @hand) and @hand.outgoing.size == 0
@@ -194,10 +206,6 @@ fn Worker.refill(edit self) fails Canceled | WorkerLost {
   claim (fails WorkerLost(_)) == (@progress is :incomplete)
   claim @follows_crew(old self) and @keeps_ending(old self)
 
-  size_before = @buffer.items
-  @buffer.adjust()
-  @counts.shrinks += Int(@buffer.items < size_before)
-
   // The roster relies on this order: flush, find every heap empty, and only then rest. A worker
   // that has rested may be the only one that was woken, so unless it finds nothing, it passes that
   // on.
@@ -209,10 +217,9 @@ fn Worker.refill(edit self) fails Canceled | WorkerLost {
       fail Canceled {}
     }
 
-    if @flush_and_take() {
+    if @try_refill() {
       if has_rested { Crew<T>.request_search() }
-      @counts.removed += @hand.incoming.size()
-      return @buffer.count_removed(@hand.incoming.size())
+      return
     }
 
     @rest()
@@ -223,6 +230,22 @@ fn Worker.refill(edit self) fails Canceled | WorkerLost {
     @flush()
     fail WorkerLost {}
   }
+}
+
+// Takes a batch from a heap, and counts it. Returns false if they're all empty.
+inline fn Worker.try_refill(edit self) -> Bool {
+  proved require @hand.incoming.is_empty() and @progress is :running
+  claim result or @hand.is_out_of_work(@plan.heap_count)
+  claim @hand.has_same_balance(old @hand) and @hand.outgoing.size == 0
+  claim result != @hand.incoming.is_empty() and @hand.incoming.size() <= @buffer.items
+
+  size_before = @buffer.items
+  @buffer.adjust()
+  @counts.shrinks += Int(@buffer.items < size_before)
+  has_taken = @flush_and_take()
+  @counts.removed += @hand.incoming.size()
+  @buffer.count_removed(@hand.incoming.size())
+  has_taken
 }
 
 // Takes from the better of two random heaps, or else from any. Returns false if all are empty.

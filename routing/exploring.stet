@@ -4,59 +4,61 @@ part of routing
 
 claim never uses Status.mark_finished except [explore]
 
-// A worker can only fail in `pop_batch`, when it has finished its last batch. So one that's
-// canceled leaves nothing half done, and the others can still finish.
+// A worker can only fail in `pop_batch`, when it has finished its last batch and handed back its
+// permit. So one that's canceled leaves nothing half done, and the others can still finish.
 fn explore<V: Copy + Owned>(edit worker: Worker<Visit>, plan: Plan<V>, allows: fn(V) -> Bool) {
   claim before Status.mark_finished() { last Worker<Visit>.pop_batch returned false }
 
   graph = plan.network.graph.value
-  index = graph.index(plan.direction)
+  index = graph.index(plan.direction).value
   stripes = plan.stripes
-  var batch = List<Item<Visit>>(), due = List<Offer>()
-  var held = List<Held>(), found = List<Item<Visit>>()
-  var items = ByRegion<Task>.new(stripes), offers = ByRegion<Offer>.new(stripes)
+  var batch = List<Item<Visit>>(), due = List<Offer>(), held = List<Held>()
+  var items = ByRegion<Item<Visit>>.new(stripes), offers = ByRegion<Offer>.new(stripes)
   while worker.pop_batch(edit batch) {
-    // Each step starts to fetch what the next one reads, so that the cache misses overlap.
-    for item in batch { index.prefetch_place(item.value.place) }
-    var link_total = 0
-    for item in batch {
-      link_count = index.links_at(item.value.place).size
-      link_total += link_count
-      items.add(item.value.place, Task { item, link_count })
-      index.prefetch_links_at(item.value.place)
-    }
+    var permit = Pacing.permit()
+    loop {
+      // Each step starts to fetch what the next one reads, so that the cache misses overlap.
+      for item in batch { index.prefetch_place(item.value.place) }
+      for item in batch { items.add(item.value.place, item) }
+      for item in batch { index.prefetch_links_at(item.value.place) }
+      link_total = batch.sum(item => index.links_at(item.value.place).size)
+      permit.added_items -= batch.size
+      if permit.links_left < link_total { Pacing.top_up(edit permit, link_total) }
+      items.hand_over((region, share) => {
+        expansion = Regions.expand(region, share, edit permit)
+        worker.mark_redone(expansion.redone)
+        held.extend(expansion.held)
+        for here in expansion.due {
+          for number in index.links_at(here.place) { graph.links.prefetch(number) }
+          due.push(here)
+        }
+      })
 
-    var permit = Pacing.permit(link_total)
-    items.hand_over((region, share) => {
-      expansion = Regions.expand(region, share, edit permit)
-      worker.mark_redone(expansion.redone)
-      held.extend(expansion.held)
-      for here in expansion.due {
-        for number in index.links_at(here.place) { graph.links.prefetch(number) }
-        due.push(here)
+      if plan.destination is some(place) {
+        goal = Regions.way_to(stripes.region_of(place), place)
+        due.retain(here => here.way.is_nearer(goal))
       }
-    })
 
-    if plan.destination is some(place) {
-      goal = Regions.way_to(stripes.region_of(place), place)
-      due.retain(here => here.way.is_nearer(goal))
-    }
-
-    for here in due {
-      for number in index.links_at(here.place) {
-        if plan.offer_along(number, here.way, allows) is some(offer) {
-          offers.add(offer.place, offer)
+      for here in due {
+        for number in index.links_at(here.place) {
+          if plan.offer_along(number, here.way, allows) is some(offer) {
+            offers.add(offer.place, offer)
+          }
         }
       }
+
+      offers.hand_over((region, share) => {
+        found = Regions.enter(region, share)
+        permit.added_items += found.size
+        for item in found { worker.push(item.priority, item.value) }
+      })
+
+      due.clear()
+      if not worker.try_pop_batch(edit batch) { break }
     }
 
-    offers.hand_over((region, share) => found.extend(Regions.enter(region, share)))
-    found.append(Pacing.report(permit, batch.size, found.size, held))
-    for item in found { worker.push(item.priority, item.value) }
-
-    due.clear()
+    for item in Pacing.hand_back(permit, held) { worker.push(item.priority, item.value) }
     held.clear()
-    found.clear()
   }
 
   Status.mark_finished()

@@ -35,8 +35,8 @@ pub type Network<V: Copy + Owned> { graph: Frozen<Graph<V>> }
 type Graph<V: Copy + Owned> {
   place_count: Size,
   links: List<Link<V>>,
-  outgoing: LinkIndex,
-  incoming: LinkIndex,
+  outgoing: Frozen<LinkIndex>,
+  incoming: Frozen<LinkIndex>,
 }
   claim every link in @links { link.is_valid(@place_count) }
   claim every place: Int {
@@ -72,13 +72,13 @@ pub fn Network.new(place_count: Int, take links: List<Link<V>>) -> Network<V> fa
     if link.cost < 0 { fail :negative_link_cost(number) }
   }
 
-  outgoing = LinkIndex.new(place_count, links.map(link => link.from))
-  incoming = LinkIndex.new(place_count, links.map(link => link.to))
+  outgoing = Frozen.of(LinkIndex.new(place_count, links.map(link => link.from)))
+  incoming = Frozen.of(LinkIndex.new(place_count, links.map(link => link.to)))
   Network { graph: Frozen.of(Graph { place_count, links, outgoing, incoming }) }
 }
 
 // The links, by their near ends.
-fn Graph.index(self, direction: Direction) -> read LinkIndex {
+fn Graph.index(self, direction: Direction) -> read Frozen<LinkIndex> {
   match direction {
     :outward => @outgoing
     :inward => @incoming

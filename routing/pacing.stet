@@ -19,34 +19,37 @@ part of routing
 // only counted once, and only followed once for certain, which gives README.md's bounds.
 const guesses_per_link = 4
 
+// A worker keeps one permit for as long as it finds batches without waiting, so it seldom comes
+// here.
 port Pacing {
-  // Lends some of the allowance, for a batch whose places have this many links. The round can't end
-  // until that batch is reported.
-  permit(link_count: Size) -> Permit
+  // The round can't end until this permit has been handed back.
+  permit() -> Permit
 
-  // Says that a batch of `popped` items is done, apart from the `held` ones, and that it found
-  // `found` more. Returns any items that are now to be queued again. A worker has to call this
-  // before it pushes what it found, or another might report those first.
-  report(take permit: Permit, popped: Size, found: Size, held: [Held]) -> List<Item<Visit>>
+  // Lends some of the allowance, for a batch whose places have this many links.
+  top_up(edit permit: Permit, link_count: Size)
+
+  // Takes back a permit, with the items that it held back. Returns any that are now to be queued.
+  hand_back(take permit: Permit, held: [Held]) -> List<Item<Visit>>
 }
 
 // A way's cost and length as one number.
 fn distance_of(way: Way) -> i128 { i128(way.cost) * (1 << 32) + way.length }
 
-// An item, and how many links lead on from its place.
-type Task { item: Item<Visit>, link_count: Size }
-
-type Held { distance: i128, task: Task }
+// An item, with its place's distance and how many links lead on from there.
+type Held { distance: i128, link_count: Size, item: Item<Visit> }
 
 fn Held.is_nearer(self, other: Held) -> Bool { @distance < other.distance }
 
-// What one batch may do.
+// What a worker may do, and what it has done.
 unique type Permit {
   round: Round,
-  links_left: Size,
+  links_left: Size = 0,
 
-  // The links of those of its places that hadn't yet been expanded in this round.
+  // The links of the places that it was the first to expand in this round.
   new_links: Size = 0,
+
+  // The items that it has pushed, less those that it has popped.
+  added_items: Int = 0,
 }
 
 // The number only tells a round from the last few, so it may wrap.
@@ -68,8 +71,10 @@ inline fn Permit.admit(edit self, distance: i128, link_count: Size) -> Bool {
 }
 
 pub locked type Pacer {
-  // How many items are in the queue, or in a batch that hasn't been reported.
-  open: Size,
+  // How many items are in the queue, apart from those that were added under the permits that are
+  // out.
+  open: Int,
+  permits_out: Size = 0,
   held: Heap<Held> = Heap(),
   round: Round = Round { number: 0, certain: -1, horizon: -1 },
 
@@ -84,7 +89,7 @@ pub locked type Pacer {
   claim @step >= 0
 
   // The queue can't run out while an item is held.
-  claim @held.size == 0 or @open > 0
+  claim @held.size == 0 or @open > 0 or @permits_out > 0
 
 fn Pacer.for_trip(open: Size) -> Pacer { Pacer { open } }
 
@@ -96,33 +101,32 @@ fn Pacer.for_whole_network(open: Size, link_count: Size) -> Pacer {
 }
 
 Pacer is Pacing {
-  // A batch may be mostly out of date, so one can't have all of the allowance.
-  fn permit(edit self, link_count: Size) -> Permit {
-    claim @allowance + result.links_left == old @allowance
-
-    links_left = min(link_count, @allowance / 2)
-    @allowance -= links_left
-    Permit { round: @round, links_left }
+  fn permit(edit self) -> Permit {
+    @permits_out += 1
+    Permit { round: @round }
   }
 
-  fn report(
-    edit self,
-    take permit: Permit,
-    popped: Size,
-    found: Size,
-    held: [Held],
-  ) -> List<Item<Visit>> {
-    claim @open == old @open - popped + found + result.size
-    claim every one in (old @held).items() + held {
-      @held.items().has(one) or result.has(one.task.item)
-    }
+  // A little extra saves coming back for each batch. But a batch may be mostly out of date, so none
+  // can have all of the allowance.
+  fn top_up(edit self, edit permit: Permit, link_count: Size) {
+    claim @allowance + permit.links_left == old @allowance + old permit.links_left
+
+    available = @allowance + permit.links_left
+    permit.links_left = min(link_count + available / 1024, available / 2)
+    @allowance = available - permit.links_left
+  }
+
+  fn hand_back(edit self, take permit: Permit, held: [Held]) -> List<Item<Visit>> {
+    claim @open == old @open + permit.added_items + result.size
+    claim every one in (old @held).items() + held { @held.items().has(one) or result.has(one.item) }
 
     for one in held { @held.push(one, Held.is_nearer) }
 
     @allowance += permit.links_left
     @new_links += permit.new_links
-    @open += found - popped
-    if @open > 0 { return [] }
+    @open += permit.added_items
+    @permits_out -= 1
+    if @open > 0 or @permits_out > 0 { return [] }
 
     nearest = @held.peek()?.distance else return []
     if nearest >= @round.horizon { @allowance += guesses_per_link * @new_links } else { @step = 0 }
@@ -141,7 +145,7 @@ Pacer is Pacing {
 
 // Takes out the nearest items, for as long as the permit admits them.
 fn release(edit held: Heap<Held>, take permit: Permit) -> List<Item<Visit>> {
-  claim every one in (old held).items() { held.items().has(one) or result.has(one.task.item) }
+  claim every one in (old held).items() { held.items().has(one) or result.has(one.item) }
   claim result.size > 0 or held.items() == (old held).items()
   claim if (old held).peek() is some(nearest) and nearest.distance <= permit.round.certain {
     result.size > 0
@@ -150,14 +154,14 @@ fn release(edit held: Heap<Held>, take permit: Permit) -> List<Item<Visit>> {
   horizon = permit.round.horizon
   many = held.size / 32 + 1
   var released = List<Item<Visit>>()
-  while held.peek() is some(next) and permit.admit(next.distance, next.task.link_count) {
-    released.push(next.task.item)
+  while held.peek() is some(next) and permit.admit(next.distance, next.link_count) {
+    released.push(next.item)
     held.pop(Held.is_nearer)
 
     // If there are many, and it would admit them all, one pass is faster than sorting them.
     if released.size == many and links_within(held, horizon) <= permit.links_left {
       released.append(held.unordered()
-        .filter_map(one => if one.distance <= horizon { some(one.task.item) } else { none }))
+        .filter_map(one => if one.distance <= horizon { some(one.item) } else { none }))
       held.retain(one => one.distance > horizon, Held.is_nearer)
     }
   }
@@ -166,5 +170,5 @@ fn release(edit held: Heap<Held>, take permit: Permit) -> List<Item<Visit>> {
 }
 
 fn links_within(held: Heap<Held>, horizon: i128) -> Int {
-  held.unordered().sum(one => if one.distance <= horizon { one.task.link_count } else { 0 })
+  held.unordered().sum(one => if one.distance <= horizon { one.link_count } else { 0 })
 }

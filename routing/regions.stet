@@ -16,7 +16,7 @@ type Offer { place: Int, way: Way }
 port Regions {
   // Returns the best route to each of these places, unless its item is out of date or the permit
   // holds it back.
-  expand(region: Int, share: [Task], edit permit: Permit) -> Expansion
+  expand(region: Int, items: [Item<Visit>], edit permit: Permit) -> Expansion
 
   // Offers each route to its place's label, and returns the items that have to be queued.
   enter(region: Int, offers: [Offer]) -> List<Item<Visit>>
@@ -31,12 +31,13 @@ type Expansion { due: List<Offer>, held: List<Held>, redone: Size }
 pub locked type Region {
   stripes: Stripes,
   labels: Labels,
+  index: Frozen<LinkIndex>,
 
   // This keeps neighboring regions out of each other's cache lines.
   _padding: [u8; 128] = [0; 128],
 }
 
-fn new_regions(stripes: Stripes, may_stop_early: Bool) -> List<Region> {
+fn new_regions(stripes: Stripes, index: Frozen<LinkIndex>, may_stop_early: Bool) -> List<Region> {
   var regions = List<Region>()
   tables = if may_stop_early {
     List.filled(stripes.region_count(), Labels.as_needed(stripes.region_size))
@@ -44,7 +45,7 @@ fn new_regions(stripes: Stripes, may_stop_early: Bool) -> List<Region> {
     parallel.filled_by(stripes.region_count(), _ => Labels.all_at_once(stripes.region_size))
   }
 
-  for labels in take tables { regions.push(Region { stripes, labels }) }
+  for labels in take tables { regions.push(Region { stripes, labels, index }) }
   regions
 }
 
@@ -59,21 +60,22 @@ fn into_labels(take regions: List<Region>) -> List<Labels> {
 
 // Most labels were last written by another core, so a batch's are first fetched side by side.
 Region is Regions {
-  fn expand(edit self, _region: Int, share: [Task], edit permit: Permit) -> Expansion {
-    for task in share { @labels.prefetch(@stripes.slot_of(task.item.value.place)) }
+  fn expand(edit self, _region: Int, items: [Item<Visit>], edit permit: Permit) -> Expansion {
+    for item in items { @labels.prefetch(@stripes.slot_of(item.value.place)) }
     var due = List<Offer>(), held = List<Held>(), redone = 0
-    due.reserve(share.size)
-    for task in share {
-      place = task.item.value.place
+    due.reserve(items.size)
+    index = @index.value
+    for item in items {
+      place = item.value.place
       edit label = @labels.at(@stripes.slot_of(place))
-      if not label.is_due_at(task.item.priority) { continue }
-      distance = distance_of(label.way)
-      if permit.admit(distance, task.link_count) {
+      if not label.is_due_at(item.priority) { continue }
+      (distance, link_count) = (distance_of(label.way), index.links_at(place).size)
+      if permit.admit(distance, link_count) {
         due.push(Offer { place, way: label.way })
         redone += Int(label.was_expanded)
-        if label.expand(permit.round.number) { permit.new_links += task.link_count }
+        if label.expand(permit.round.number) { permit.new_links += link_count }
       } else {
-        held.push(Held { distance, task })
+        held.push(Held { distance, link_count, item })
       }
     }
 
