@@ -87,10 +87,15 @@ LockedCrew<T> is Crew<T> {
     @roster.request_search()
   }
 
-  fn resume(edit self, worker: Size) { @roster.resume(worker) }
+  fn resume(edit self, worker: Size) {
+    claim @roster.is_over or @roster.workers[worker] == :busy
+
+    @roster.resume(worker)
+  }
 
   fn try_resume(edit self, worker: Size) -> Bool {
     claim result == (old @roster.has_request or old @roster.is_over)
+    claim if result { @roster.is_over or @roster.workers[worker] == :busy }
 
     if not @roster.has_request { return @roster.is_over }
     @roster.resume(worker)

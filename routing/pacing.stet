@@ -120,13 +120,19 @@ Pacer is Pacing {
     claim @open == old @open + permit.added_items + result.size
     claim every one in (old @held).items() + held { @held.items().has(one) or result.has(one.item) }
 
+    // The allowance only grows once the queue has run out, and by no more than the round has
+    // earned.
+    claim @allowance - old @allowance - permit.links_left
+      <= if result.is_empty() { 0 } else { 4 * (old @new_links + permit.new_links - @new_links) }
+
     for one in held { @held.push(one, Held.is_nearer) }
 
     @allowance += permit.links_left
     @new_links += permit.new_links
     @open += permit.added_items
     @permits_out -= 1
-    if @open > 0 or @permits_out > 0 { return [] }
+    if @permits_out > 0 or @open > 0 { return [] }
+    if @open < 0 { panic("the workers popped more items than they pushed") }
 
     nearest = @held.peek()?.distance else return []
     if nearest >= @round.horizon { @allowance += guesses_per_link * @new_links } else { @step = 0 }
