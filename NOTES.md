@@ -28,7 +28,8 @@ In a search of my own network:
 - Items of equal priority come out in any order, and there's no bound on how far out of order one
   removal can be.
 - A worker holds work from one `pop` to its next, and one that hasn't joined yet counts as busy.
-- Resting workers go back to work one at a time, and each that finds an item calls for the next.
+- Resting workers go back to work one at a time, and each that finds an item calls for the next. A
+  call is offered to about 32 of them, so it waits if all of those are on cores that are busy.
 - A removal takes at most half of a heap, rounded up. If both sampled heaps are empty, it tries all
   the others. A heap that another worker has borrowed only offers what was inserted since then.
 - Heaps are only lent once a worker in the unit of work that made the queue has used them, as the

@@ -6,13 +6,18 @@
 
 part of multiqueue
 
+// A resting worker waits on a *bell*, which it shares with about this many others. Ringing that
+// wakes one of them on each core, so a core that's busy can't hold up a request. But if they all
+// shared one, hundreds of threads could be woken for each.
+const workers_per_bell = 32
+
 // T only tells the crews of two queues apart.
 port Crew<T: Copy + Owned> {
   // Returns the next worker's index, or none if they have all joined.
   join() -> (Size, Plan)?
 
-  // These change the Roster, as its methods of the same names do.
-  rest(worker: Size)
+  // These change the Roster, as its methods of the same names do. `rest` returns the worker's bell.
+  rest(worker: Size) -> tasks.Notify
   request_search()
   resume(worker: Size)
   leave(worker: Size)
@@ -41,8 +46,8 @@ type Plan {
   // Tells this queue from others. Nothing waits on it.
   name: tasks.Notify,
 
-  // This wakes one worker on each core for a request or a loss, and all when the work is over.
-  changed: tasks.Notify,
+  // This wakes a resting worker when another is lost.
+  loss: tasks.Notify,
 }
 
 // When the work runs out, the queue is `finished`, or `incomplete` if a worker was lost.
@@ -56,6 +61,7 @@ pub locked type LockedCrew<T: Copy + Owned> {
   roster: Roster,
   joined: Size = 0,
   shifts: Map<Size, Shift> = Map(),
+  bells: List<tasks.Notify> = [],
   counts: Counts,
 }
 
@@ -71,19 +77,28 @@ LockedCrew<T> is Crew<T> {
     if index >= @roster.workers.size { return none }
     @joined += 1
 
-    // The end of a unit may only wake one worker, so that mustn't be one in a copy of this queue.
-    if @shifts.is_empty() { @plan.changed = tasks.Notify.new() }
-    @shifts[index] = Shift { unit: tasks.current_unit(), end_wake: @plan.changed.wake_one_at_end() }
+    // A wake may only reach one worker, so that mustn't be one in a copy of this queue.
+    if @shifts.is_empty() {
+      @plan.loss = tasks.Notify.new()
+      @bells =
+        List.filled_by(@roster.workers.size.ceil_div(workers_per_bell), _ => tasks.Notify.new())
+    }
+
+    @shifts[index] = Shift { unit: tasks.current_unit(), end_wake: @plan.loss.wake_one_at_end() }
     (index, @plan)
   }
 
-  fn rest(edit self, worker: Size) {
+  fn rest(edit self, worker: Size) -> tasks.Notify {
     @roster.rest(worker)
-    if @roster.is_over { @plan.changed.wake_all() }
+    if @roster.is_over {
+      for bell in @bells { bell.wake_all() }
+    }
+
+    @bell_of(worker)
   }
 
   fn request_search(edit self) {
-    if not @roster.has_request { @plan.changed.wake_one() }
+    if not @roster.has_request { @ring() }
     @roster.request_search()
   }
 
@@ -105,7 +120,7 @@ LockedCrew<T> is Crew<T> {
   fn leave(edit self, worker: Size) {
     if @shifts.swap_remove(worker) is some(shift) { shift.end_wake.cancel() }
     @roster.leave(worker)
-    @plan.changed.wake_one()
+    @ring()
   }
 
   fn look_for_losses(edit self) {
@@ -138,8 +153,19 @@ LockedCrew<T> is Crew<T> {
   fn totals(self) -> Counts { @counts }
 }
 
+// It's random, so that a bell's workers are on many cores, in whatever order they joined.
+fn LockedCrew.bell_of(self, worker: Size) -> tasks.Notify {
+  var rng = random.stream(0, worker)
+  @bells[rng.below(@bells.size)]
+}
+
+// If no worker is resting, the next that tries to takes up the request instead.
+fn LockedCrew.ring(self) {
+  if @roster.workers.find(:resting) is some(worker) { @bell_of(worker).wake_one() }
+}
+
 fn LockedCrew.lose(edit self, worker: Size) {
   @shifts.swap_remove(worker)
   @roster.lose(worker)
-  @plan.changed.wake_one()
+  @ring()
 }

@@ -422,6 +422,94 @@ test "a worker that takes back the one job that it pushed wakes nobody" (idle: S
   }
 }
 
+test "waking a resting worker for a loss doesn't count as an interruption of its caller" {
+  sim.allow_panics(1)
+  with Queue = new<Int>(2) {
+    (ending, _) = tasks.all(
+      () => tasks.within(24h, () => join(pop_all) catch WorkerLost(_) { [-1] }),
+      () => {
+        _ = tasks.sleep(1s)
+        lose_a_worker()
+      },
+    )
+
+    expect ending is :whole([-1])
+  }
+}
+
+// What becomes of a worker after a second's rest.
+type Rest = lasts | is_canceled | is_stopped
+
+fn rest_and_work(rest: Rest) -> Text {
+  tasks.isolated(() => {
+    (ending, _) = tasks.all(
+      () => tasks.limit_waits(if rest is :is_canceled { 1s } else { 24h }, () => {
+        join(
+          (edit worker: Worker<Int>) => while worker.pop() is some(job) {
+            Done.add(job.value)
+            _ = tasks.sleep(1m)
+            if job.value == 0 {
+              for next in 1..=5 { worker.push(next, next) }
+            }
+          }
+        ) catch e {
+          return "{e}"
+        }
+
+        Text("returned")
+      }),
+      () => if rest is :is_stopped {
+        _ = tasks.sleep(1s)
+        panic("a bug in another task")
+      },
+    )
+
+    ending
+  }) catch tasks.StopReport(_) {
+    "stopped"
+  }
+}
+
+test "with several bells, those who are left get the work and are told, whoever has gone" (
+  seed: u8,
+  starter: Starter,
+) {
+  sim.set_max_delay(0ms)
+  var rng = random.new(seed)
+  odds = [rng.float(), rng.float()]
+  rests = List.filled_by(3 * workers_per_bell, _ => {
+    if rng.chance(odds[0]) {
+      Rest.is_stopped
+    } else if rng.chance(odds[1]) {
+      :is_canceled
+    } else {
+      :lasts
+    }
+  }) + List.filled(5, Rest.lasts)
+
+  sim.allow_panics(rests.count(rest => rest is :is_stopped))
+  start = Clock.monotonic()
+  with Queue = new<Int>(rests.size + 1, options: Options { heaps: 2, max_buffer: 1 }),
+      Done = Numbers {},
+      Endings = EndingList { texts: List.filled(rests.size, Text("")) } {
+    _ = tasks.all(
+      () => match starter {
+        :cores => cores.each(rests.size, turn => Endings.set(turn, rest_and_work(rests[turn])))
+        :tasks =>
+          tasks.each_index(rests.size, turn => Endings.set(turn, rest_and_work(rests[turn])))
+      },
+      () => {
+        _ = tasks.sleep(2s)
+        join((edit worker: Worker<Int>) => worker.push(0, 0))
+      },
+    )
+
+    expect Done.sorted() == through(0, 5) and Clock.monotonic() - start < 3m
+    told = if rests.has(:is_stopped) { told_of_loss } else { "returned" }
+    for turn, rest in rests { expect rest != :lasts or Endings.all()[turn] == told }
+  }
+}
+
 fn join_chain(turn: Int, habit: Habit, last: Int, do_some_give_up: Bool) {
   patience = if do_some_give_up and turn >= last { 100ms * turn } else { 24h }
   tasks.limit_waits(patience, () => {

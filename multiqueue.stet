@@ -89,7 +89,7 @@ pub fn new<T: Copy + Owned>(
 
   heap_count = options.heaps else (default_heaps_per_worker * worker_count)
   name = tasks.Notify.new()
-  plan = Plan { options, heap_count, home: tasks.current_unit(), name, changed: tasks.Notify.new() }
+  plan = Plan { options, heap_count, home: tasks.current_unit(), name, loss: tasks.Notify.new() }
   crew = LockedCrew<T> {
     plan,
     roster: Roster.new(worker_count),

@@ -467,7 +467,7 @@ RestDuringLoan is Heaps<Int> {
     (index, plan) = Crew<Int>.join() else panic("there's one loan")
     var other = Worker<Int>.new(index, plan)
     expect not other.flush_and_take()
-    Crew<Int>.rest(index)
+    _ = Crew<Int>.rest(index)
     Heaps<Int>.restore(heap, edit hand)
   }
 }

@@ -328,14 +328,24 @@ fn Worker.rest(edit self) {
   // It only goes on once it no longer counts as resting.
   claim Crew<T>.resume called or Crew<T>.try_resume returned true
 
-  Crew<T>.rest(@index)
-  was_woken = @plan.changed.wait_until(() => {
-    Crew<T>.look_for_losses()
-    Crew<T>.try_resume(@index)
-  })
+  bell = Crew<T>.rest(@index)
+  loop {
+    has_resumed = tasks.cancel_on_wake(@plan.loss, () => bell.wait_until(() => {
+      Crew<T>.look_for_losses()
+      Crew<T>.try_resume(@index)
+    }))
 
-  // A canceled worker goes back to its caller, who may push more, so it mustn't count as resting.
-  if not was_woken { Crew<T>.resume(@index) }
+    if has_resumed { break }
+
+    // A canceled worker goes back to its caller, who may push more, so it mustn't count as resting.
+    // It may also be the only one that was woken for a loss.
+    if not tasks.may_wait() {
+      Crew<T>.look_for_losses()
+      Crew<T>.resume(@index)
+      break
+    }
+  }
+
   @progress = Crew<T>.progress()
   @hand.found_empty = proof_only([])
 }

@@ -166,7 +166,7 @@ fn Run.rest(edit self, worker: Size) {
   proved require @is_in(worker, :working)
     and @members[worker].hand.is_out_of_work(@crew.plan.heap_count)
 
-  @crew.rest(worker)
+  _ = @crew.rest(worker)
   @members[worker].phase = :waiting
 }
 

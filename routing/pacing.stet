@@ -135,7 +135,12 @@ Pacer is Pacing {
     if @open < 0 { panic("the workers popped more items than they pushed") }
 
     nearest = @held.peek()?.distance else return []
-    if nearest >= @round.horizon { @allowance += guesses_per_link * @new_links } else { @step /= 16 }
+    if nearest >= @round.horizon {
+      @allowance += guesses_per_link * @new_links
+    } else {
+      @step /= 16
+    }
+
     @new_links = 0
     @round = Round { number: @round.number +% 1, certain: nearest, horizon: nearest + @step }
 

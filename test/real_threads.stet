@@ -156,6 +156,21 @@ fn main() {
     run_with_losses(workers, jobs, bad_jobs, :panics)
   }
 
+  // These have enough workers to rest on several bells.
+  for seed in 0..20 {
+    workers = rng.between(33, 100)
+    options = Options { max_buffer: rng.between(1, 8), seed }
+    run(Trial {
+      jobs: 500,
+      fanout: rng.between(1, 3),
+      workers,
+      do_some_leave: seed % 2 == 0,
+      options,
+    })
+
+    run_with_losses(workers, 50, [rng.below(50)], :panics)
+  }
+
   for harm in Harm.all { run_with_losses(4, 1000, [500, 999], harm) }
   run(Trial { jobs: 1_000_000, fanout: 3, workers: 4, do_some_leave: false, options: Options {} })
   run_isolated(3_000_000)

@@ -230,5 +230,6 @@ fn main() {
   }
 
   compare_on_grid(100, 256, Options {}, edit rng)
+  compare_on_grid(200, 256, Options { seed: 5 }, edit rng)
   compare_on_grid(400, 4, Options {}, edit rng)
 }
