@@ -61,7 +61,7 @@ pub locked type LockedCrew<T: Copy + Owned> {
   roster: Roster,
   joined: Size = 0,
   shifts: Map<Size, Shift> = Map(),
-  bells: List<tasks.Notify> = [],
+  bells: List<tasks.Notify>,
   counts: Counts,
 }
 
@@ -80,8 +80,7 @@ LockedCrew<T> is Crew<T> {
     // A wake may only reach one worker, so that mustn't be one in a copy of this queue.
     if @shifts.is_empty() {
       @plan.loss = tasks.Notify.new()
-      @bells =
-        List.filled_by(@roster.workers.size.ceil_div(workers_per_bell), _ => tasks.Notify.new())
+      @bells = new_bells(@roster.workers.size)
     }
 
     @shifts[index] = Shift { unit: tasks.current_unit(), end_wake: @plan.loss.wake_one_at_end() }
@@ -151,6 +150,10 @@ LockedCrew<T> is Crew<T> {
   }
 
   fn totals(self) -> Counts { @counts }
+}
+
+fn new_bells(worker_count: Size) -> List<tasks.Notify> {
+  List.filled_by(worker_count.ceil_div(workers_per_bell), _ => tasks.Notify.new())
 }
 
 // It's random, so that a bell's workers are on many cores, in whatever order they joined.

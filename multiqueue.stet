@@ -93,6 +93,7 @@ pub fn new<T: Copy + Owned>(
   crew = LockedCrew<T> {
     plan,
     roster: Roster.new(worker_count),
+    bells: new_bells(worker_count),
     counts: Counts { inserted: first.size },
   }
 

@@ -227,14 +227,10 @@ fn a_run_can_finish() -> Bool {
   claim result
 
   var run = Run<Int>.start(1, [], Options { heaps: 1 })
+  prove run.heaps.size == 1 and run.heaps[0].items.size == 0
   run.request_search()
-  run.remove(0, 0, 1, Int.max_value())
-  run.rest(0)
-  run.try_resume(0)  // There's a request, so the worker searches again.
-  run.read_progress(0)
-  run.remove(0, 0, 1, Int.max_value())
-  run.rest(0)
-  run.read_progress(0)
+  run.search_alone(0)  // This doesn't end it, since there's a request to take up.
+  run.search_alone(0)
   run.leave(0)
   run.crew.progress() is :finished
 }
@@ -248,32 +244,31 @@ fn a_run_can_be_incomplete() -> Bool {
   run.push(0, Item { priority: 0, value: 0 })
   run.die(0)
   run.lose(0)
-  run.search_alone()  // This doesn't end it, since the loss requested another search.
-  run.search_alone()
+  run.search_alone(1)  // This doesn't end it, since the loss requested another search.
+  run.search_alone(1)
   run.members[1].phase is :warned
 }
 
-// Worker 0 is lost, and worker 1 has nothing to do.
-spec fn Run.is_down_to_one(self) -> Bool {
-  @members.size == 2
-    and @crew.roster.has_loss
-    and @crew.roster.workers[0] == :left
-    and @is_in(1, :working)
-    and @members[1].hand.items().size == 0
+// All the other workers are gone, and this one has nothing to do.
+spec fn Run.is_down_to(self, worker: Size) -> Bool {
+  @is_in(worker, :working)
+    and (every other, status in @crew.roster.workers { other == worker or status == :left })
+    and @members[worker].hand.items().size == 0
     and @heaps.size == 1
     and @heaps[0].items.size == 0
 }
 
-fn Run.search_alone(edit self) {
-  proved require @is_down_to_one()
+fn Run.search_alone(edit self, worker: Size) {
+  proved require @is_down_to(worker)
+  claim @crew.roster.has_loss == old @crew.roster.has_loss
   claim if old @crew.roster.has_request {
-    @is_down_to_one() and not @crew.roster.has_request
+    @is_down_to(worker) and not @crew.roster.has_request
   } else {
-    @is_in(1, :warned)
+    @crew.roster.is_over and @is_in(worker, if @crew.roster.has_loss { :warned } else { :stopped })
   }
 
-  @remove(1, 0, 1, Int.max_value())
-  @rest(1)
-  @try_resume(1)
-  @read_progress(1)
+  @remove(worker, 0, 1, Int.max_value())
+  @rest(worker)
+  @try_resume(worker)
+  @read_progress(worker)
 }
