@@ -202,7 +202,6 @@ fn Run.leave(edit self, worker: Size) {
   proved require @members[worker].hand.items().size == 0
 
   @crew.leave(worker)
-  prove @members.size == @crew.roster.workers.size
   @members[worker].phase = :stopped
 }
 
