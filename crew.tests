@@ -2,19 +2,9 @@
 
 import cores
 import sim
-
-const told_of_loss = "a worker was lost with the work it held"
-
-data BadJob {}
-
-BadJob is Shown {
-  fn text(self) -> Text { "bad job" }
-}
-
-fn through(from: Int, to: Int) -> List<Int> { List.filled_by(to - from + 1, i => from + i) }
-
-fn jobs(from: Int, to: Int) -> List<Item<Int>> {
-  through(from, to).map(job => Item { priority: job, value: job })
+import /test/helpers/workers {
+  BadJob, Count, Ending, Starter, UpTo24, UpTo4, UpTo40, are_told_of_losses, isolated_ending_of,
+  item, jobs, through,
 }
 
 locked port Done = Numbers { add, sorted }
@@ -28,60 +18,41 @@ fn do_all(edit worker: Worker<Int>) {
   while worker.pop() is some(job) { Done.add(job.value) }
 }
 
-// Runs a worker in isolation, and returns "returned", "stopped" or the text of its failure.
-fn ending_of<E: Copy + Shown>(
+fn join_isolated(
   limits: tasks.Limits = tasks.Limits {},
-  work: concurrent fn(edit Worker<Int>) fails E,
-) -> Text {
-  tasks.isolated(limits, () => {
-    join(work) catch e { return "{e}" }
-    Text("returned")
-  }) catch tasks.StopReport(_) {
-    "stopped"
-  }
+  work: concurrent fn(edit Worker<Int>) fails BadJob | Canceled | WorkerLost,
+) -> Ending {
+  isolated_ending_of(limits, () => join(work))
 }
-
-locked port Endings = EndingList { set, all }
-
-type EndingList { texts: List<Text> }
-
-fn EndingList.set(edit self, turn: Int, take text: Text) { @texts[turn] = text }
-fn EndingList.all(self) -> List<Text> { @texts }
 
 // Runs the workers in many orders, as tasks and on cores, and returns their endings. They mustn't
 // wait for another task, which sleeps for an hour and then cancels them.
-fn beside_a_sleeper(count: Few, run_worker: concurrent fn(Int) -> Text) -> List<Text> {
+fn beside_a_sleeper(count: UpTo4, run_worker: concurrent fn(Int) -> Ending) -> List<Ending> {
   sim.set_max_delay(0ms)
   starter = each(Starter.all)
   start = Clock.monotonic()
-  with Endings = EndingList { texts: List.filled(count, Text("")) } {
-    simulate(
-      only: [],
-      () => tasks.cancel_when(
-        () => match starter {
-          :cores => cores.each(count, turn => Endings.set(turn, run_worker(turn)))
-          :tasks => tasks.each_index(count, turn => Endings.set(turn, run_worker(turn)))
-        },
-        () => _ = tasks.sleep(1h),
-      ),
-    )
+  endings = simulate(
+    only: [],
+    () => tasks.cancel_when(() => starter.endings(count, run_worker), () => _ = tasks.sleep(1h)),
+  )
 
-    expect Clock.monotonic() - start < 1h
-    Endings.all()
-  }
+  expect Clock.monotonic() - start < 1h
+  endings
 }
+
+expect "{WorkerLost {}}" == "a worker was lost with the work it held"
 
 test "if a job panics, the other workers do the rest and are then told" {
   sim.allow_panics(1)
   with Queue = new(4, jobs(0, 999), Options { max_buffer: 1 }), Done = Numbers {} {
-    endings = beside_a_sleeper(4, _ => ending_of((edit worker) => {
+    endings = beside_a_sleeper(4, _ => join_isolated((edit worker) => {
       while worker.pop() is some(job) {
         if job.value == 500 { panic("a bad job") }
         Done.add(job.value)
       }
     }))
 
-    expect endings.sorted() == [told_of_loss, told_of_loss, told_of_loss, "stopped"]
+    expect are_told_of_losses(endings, 1)
     expect Done.sorted() == through(0, 499) + through(501, 999)
     expect drain<Int>().is_empty()
   }
@@ -91,7 +62,7 @@ test "a worker that waits for a batch is told when another runs out of CPU time"
   sim.allow_panics(1)
   with Queue = new(2, jobs(1, 1)) {
     endings = beside_a_sleeper(2, turn => if turn == 0 {
-      ending_of(tasks.Limits { cpu: :total(50ms) }, (edit worker) => {
+      join_isolated(tasks.Limits { cpu: :total(50ms) }, (edit worker) => {
         _ = worker.pop()
         _ = tasks.sleep(1m)
         var rng = random.new(0)
@@ -99,19 +70,15 @@ test "a worker that waits for a batch is told when another runs out of CPU time"
       })
     } else {
       _ = tasks.sleep(1s)
-      ending_of((edit worker) => {
-        var batch = jobs(7, 8), failure = ""
-        _ = worker.pop_batch(edit batch) catch e {
-          failure = "{e}"
-          false
-        }
-
-        expect failure == told_of_loss and batch.is_empty() and not worker.is_finished()
+      join_isolated((edit worker) => {
+        var batch = jobs(7, 8)
+        expect worker.pop_batch(edit batch) fails WorkerLost {}
+        expect batch.is_empty() and not worker.is_finished()
         _ = worker.pop()
       })
     })
 
-    expect endings == ["stopped", told_of_loss]
+    expect endings == [:stopped, :told_of_loss]
   }
 }
 
@@ -120,10 +87,10 @@ test "a worker that joins after a loss does the work, and is then told" {
   with Queue = new(2, jobs(1, 10)), Done = Numbers {} {
     endings = beside_a_sleeper(2, turn => {
       _ = tasks.sleep(1s * turn)
-      ending_of((edit worker) => if turn == 0 { panic("a bug") } else { do_all(edit worker) })
+      join_isolated((edit worker) => if turn == 0 { panic("a bug") } else { do_all(edit worker) })
     })
 
-    expect endings == ["stopped", told_of_loss]
+    expect endings == [:stopped, :told_of_loss]
     expect Done.sorted() == through(1, 10)
   }
 }
@@ -131,21 +98,21 @@ test "a worker that joins after a loss does the work, and is then told" {
 test "a panic after the finish changes nothing" {
   sim.allow_panics(1)
   with Queue = new(2, jobs(1, 10)), Done = Numbers {} {
-    endings = beside_a_sleeper(2, turn => ending_of((edit worker) => {
+    endings = beside_a_sleeper(2, turn => join_isolated((edit worker) => {
       do_all(edit worker)
       if turn == 0 { panic("a bug") }
       _ = tasks.sleep(1s)
       expect worker.pop() is none and worker.is_finished()
     }))
 
-    expect endings == ["stopped", "returned"]
+    expect endings == [:stopped, :returned]
     expect Done.sorted() == through(1, 10)
   }
 }
 
 test "a worker that fails isn't lost" {
   with Queue = new(2, jobs(1, 10)), Done = Numbers {} {
-    endings = beside_a_sleeper(2, turn => ending_of((edit worker) => if turn == 0 {
+    endings = beside_a_sleeper(2, turn => join_isolated((edit worker) => if turn == 0 {
       Done.add(worker.pop()?.value else panic("there are enough jobs"))
       fail BadJob {}
     } else {
@@ -154,17 +121,17 @@ test "a worker that fails isn't lost" {
       expect worker.is_finished()
     }))
 
-    expect endings == ["bad job", "returned"]
+    expect endings == [:failed, :returned]
     expect Done.sorted() == through(1, 10)
   }
 }
 
-fn lose_a_worker() -> Text { ending_of((edit _worker) => panic("a bug")) }
+fn lose_a_worker() -> Ending { join_isolated((edit _worker) => panic("a bug")) }
 
 test "once a worker is told of a loss, its pops keep failing and its pushes are left to drain" {
   sim.allow_panics(1)
   with Queue = new<Int>(2, options: Options { max_buffer: each(1, 64) }) {
-    expect lose_a_worker() == "stopped"
+    expect lose_a_worker() == :stopped
     join((edit worker: Worker<Int>) => {
       var batch = jobs(7, 8)
       expect worker.pop() fails WorkerLost {}
@@ -186,7 +153,7 @@ test "once a worker is told of a loss, its pops keep failing and its pushes are 
 test "a loss is told to its own queue, and not to a nearer one of another type" {
   sim.allow_panics(1)
   with Queue = new<Int>(2), Queue = new<Text>(1) {
-    expect lose_a_worker() == "stopped"
+    expect lose_a_worker() == :stopped
     expect join((edit worker: Worker<Text>) => worker.pop()) is none
     expect join(pop_all) fails WorkerLost {}
   }
@@ -200,11 +167,11 @@ test "a loss is told to its own queue, while a worker waits in a copy of it" {
   endings = beside_a_sleeper(2, turn => with Queue = copy original {
     (waiter, _) = tasks.all(
       () => {
-        ending = ending_of((edit worker) => _ = worker.pop())
+        ending = join_isolated((edit worker) => _ = worker.pop())
         expect turn != unlucky or Clock.monotonic() - start < 1m
         ending
       },
-      () => ending_of((edit _worker) => {
+      () => join_isolated((edit _worker) => {
         _ = tasks.sleep(if turn == unlucky { 1s } else { 10m })
         if turn == unlucky { panic("a bug") }
       }),
@@ -213,7 +180,7 @@ test "a loss is told to its own queue, while a worker waits in a copy of it" {
     waiter
   })
 
-  expect endings[unlucky] == told_of_loss and endings[1 - unlucky] == "returned"
+  expect endings[unlucky] == :told_of_loss and endings[1 - unlucky] == :returned
 }
 
 // What a worker does once it has had so many jobs, or made so many calls that may change a heap.
@@ -269,30 +236,30 @@ Tripwire is Heaps<Int> {
   }
 }
 
-// Returns the worker's ending, or "finished" if `pop` returned none.
-fn play(role: Role, last: Jobs) -> Text {
+// Returns the worker's ending. One that `pop` has told of the finish adds itself to Finishers.
+fn play(role: Role, last: UpTo24) -> Ending {
   if role.is_late { _ = tasks.sleep(1m) }
   calls_left = if role.fate is :panics_in_heap_call { some(Int(role.countdown)) } else { none }
-  tasks.isolated(() => with Heaps = Tripwire { calls_left } {
-    join((edit worker: Worker<Int>) => act(edit worker, role, last)) catch e { "{e}" }
-  }) catch tasks.StopReport(_) {
-    "stopped"
-  }
+  isolated_ending_of(() => with Heaps = Tripwire { calls_left } {
+    join((edit worker: Worker<Int>) => act(edit worker, role, last))
+  })
 }
 
-fn act(edit worker: Worker<Int>, role: Role, last: Jobs) -> Text {
+locked port Finishers = Count { add, total }
+
+fn act(edit worker: Worker<Int>, role: Role, last: UpTo24) {
   var jobs_done = 0
   loop {
     if jobs_done == role.countdown {
       match role.fate {
-        :returns => return "returned"
+        :returns => return
         :fails_early => fail BadJob {}
         :panics => panic_holding(jobs_in(worker.hand))
         :stays | :panics_in_heap_call => {}
       }
     }
 
-    job = worker.pop() else return "finished"
+    job = worker.pop() else return Finishers.add(1)
     Ledger.add_gone(job.value)
     for child in 2 * job.value..=min(2 * job.value + 1, last) {
       Ledger.add_inserted(child)
@@ -306,22 +273,25 @@ fn act(edit worker: Worker<Int>, role: Role, last: Jobs) -> Text {
 
 test "whoever is lost and whenever, nobody is left waiting or misled, and no other job is missed" (
   roles: Roles,
-  heaps: Few,
-  max_buffer: Few,
-  last: Jobs,
+  heaps: UpTo4,
+  max_buffer: UpTo4,
+  last: UpTo24,
   seed: u8,
 ) {
   sim.allow_panics(roles.size)
   with Queue = new(roles.size, [item(1)], Options { heaps, max_buffer, seed }),
-      Ledger = Accounts { insertions: [1] } {
+      Ledger = Accounts { insertions: [1] },
+      Finishers = Count {} {
     endings = beside_a_sleeper(roles.size, turn => play(roles[turn], last))
-    told = endings.filter(ending => not ["returned", "bad job", "stopped"].has(ending))
-    expect told.all(
-      ending => ending == if endings.has("stopped") { told_of_loss } else { "finished" }
-    )
+    expect not endings.has(:canceled)
+    expect if endings.has(:stopped) {
+      Finishers.total() == 0
+    } else {
+      not endings.has(:told_of_loss)
+    }
 
     left = drain<Int>().map(job => job.value)
-    expect told.is_empty() or left.is_empty()
+    if Finishers.total() > 0 or endings.has(:told_of_loss) { expect left.is_empty() }
     expect (Ledger.gone() + left).sorted() == Ledger.inserted().sorted()
   }
 }
@@ -332,32 +302,28 @@ test "if a worker is stopped while it waits, the others all get the same ending"
     // The others join before the stop, at the same moment, or after it.
     delay = each(0s, 2s, 3s)
     endings = beside_a_sleeper(3, turn => if turn == 0 {
-      tasks.isolated(() => {
-        _ = tasks.all(
+      isolated_ending_of(
+        () => _ = tasks.all(
           () => join(do_all) catch _ {},
           () => {
             _ = tasks.sleep(2s)
             panic("a bug in another task")
           },
         )
-
-        Text("returned")
-      }) catch tasks.StopReport(_) {
-        "stopped"
-      }
+      )
     } else {
       _ = tasks.sleep(delay)
-      ending_of(do_all)
+      join_isolated(do_all)
     })
 
-    expect endings == ["stopped", "returned", "returned"]
-      or endings == ["stopped", told_of_loss, told_of_loss]
-    expect Done.sorted() == numbers(4)
+    expect endings == [:stopped, :returned, :returned]
+      or endings == [:stopped, :told_of_loss, :told_of_loss]
+    expect Done.sorted() == through(1, 4)
   }
 }
 
 // Counts the attempts to remove items, which is where a worker with nothing to do spends its time.
-locked port Attempts = JobCount { add, count }
+locked port Attempts = Count { add, total }
 
 type CountedHeaps {}
 
@@ -388,37 +354,33 @@ fn do_chain(edit worker: Worker<Int>, habit: Habit, last: Int) {
 
 test "however many workers are idle, a job or a worker only leads to a few searches of the heaps" (
   starter: Starter,
-  idle: Several,
-  last: Jobs,
+  idle: UpTo40,
+  last: UpTo24,
   habit: Habit,
-  heaps: Few,
-  max_buffer: Few,
+  heaps: UpTo4,
+  max_buffer: UpTo4,
   do_some_give_up: Bool,
 ) {
   // Those that give up are canceled one by one, while they rest.
   workers = last + idle
   with Queue = new(workers, [item(1)], Options { heaps, max_buffer }),
-      Attempts = JobCount { jobs: 0 },
+      Attempts = Count {},
       Heaps = CountedHeaps {} {
-    match starter {
-      :cores => cores.each(workers, turn => join_chain(turn, habit, last, do_some_give_up))
-      :tasks => tasks.each_index(workers, turn => join_chain(turn, habit, last, do_some_give_up))
-    }
-
+    starter.run(workers, turn => join_chain(turn, habit, last, do_some_give_up))
     expect counts<Int>().removed == last
-    expect Attempts.count() <= 4 * (last + workers) * (heaps + 1)
+    expect Attempts.total() <= 4 * (last + workers) * (heaps + 1)
   }
 }
 
-test "a worker that takes back the one job that it pushed wakes nobody" (idle: Several, seed: u8) {
+test "a worker that takes back the one job that it pushed wakes nobody" (idle: UpTo40, seed: u8) {
   (workers, last) = (1 + idle, 100)
   with Queue = new(workers, [item(1)], Options { seed }),
-      Attempts = JobCount { jobs: 0 },
+      Attempts = Count {},
       Heaps = CountedHeaps {} {
     tasks.each_index(workers, turn => join_chain(turn, :carries_on, last, false))
 
     // Each worker searches every heap as it starts, and one does again at the end.
-    expect Attempts.count() <= 2 * last + (workers + 1) * (4 * workers + 1)
+    expect Attempts.total() <= 2 * last + (workers + 1) * (4 * workers + 1)
   }
 }
 
@@ -440,33 +402,26 @@ test "waking a resting worker for a loss doesn't count as an interruption of its
 // What becomes of a worker after a second's rest.
 type Rest = lasts | is_canceled | is_stopped
 
-fn rest_and_work(rest: Rest) -> Text {
-  tasks.isolated(() => {
-    (ending, _) = tasks.all(
-      () => tasks.limit_waits(if rest is :is_canceled { 1s } else { 24h }, () => {
-        join(
-          (edit worker: Worker<Int>) => while worker.pop() is some(job) {
-            Done.add(job.value)
-            _ = tasks.sleep(1m)
-            if job.value == 0 {
-              for next in 1..=5 { worker.push(next, next) }
-            }
-          }
-        ) catch e {
-          return "{e}"
-        }
-
-        Text("returned")
-      }),
+fn rest_and_work(rest: Rest) -> Ending {
+  isolated_ending_of(
+    () => _ = tasks.all(
+      () => tasks.limit_waits(if rest is :is_canceled { 1s } else { 24h }, () => join(do_slow_fan)),
       () => if rest is :is_stopped {
         _ = tasks.sleep(1s)
         panic("a bug in another task")
       },
     )
+  )
+}
 
-    ending
-  }) catch tasks.StopReport(_) {
-    "stopped"
+// Each job takes a minute, and job 0 leads to five more.
+fn do_slow_fan(edit worker: Worker<Int>) {
+  while worker.pop() is some(job) {
+    Done.add(job.value)
+    _ = tasks.sleep(1m)
+    if job.value == 0 {
+      for next in 1..=5 { worker.push(next, next) }
+    }
   }
 }
 
@@ -490,14 +445,9 @@ test "with several bells, those who are left get the work and are told, whoever 
   sim.allow_panics(rests.count(rest => rest is :is_stopped))
   start = Clock.monotonic()
   with Queue = new<Int>(rests.size + 1, options: Options { heaps: 2, max_buffer: 1 }),
-      Done = Numbers {},
-      Endings = EndingList { texts: List.filled(rests.size, Text("")) } {
-    _ = tasks.all(
-      () => match starter {
-        :cores => cores.each(rests.size, turn => Endings.set(turn, rest_and_work(rests[turn])))
-        :tasks =>
-          tasks.each_index(rests.size, turn => Endings.set(turn, rest_and_work(rests[turn])))
-      },
+      Done = Numbers {} {
+    (endings, _) = tasks.all(
+      () => starter.endings(rests.size, turn => rest_and_work(rests[turn])),
       () => {
         _ = tasks.sleep(2s)
         join((edit worker: Worker<Int>) => worker.push(0, 0))
@@ -505,8 +455,8 @@ test "with several bells, those who are left get the work and are told, whoever 
     )
 
     expect Done.sorted() == through(0, 5) and Clock.monotonic() - start < 3m
-    told = if rests.has(:is_stopped) { told_of_loss } else { "returned" }
-    for turn, rest in rests { expect rest != :lasts or Endings.all()[turn] == told }
+    told: Ending = if rests.has(:is_stopped) { :told_of_loss } else { :returned }
+    for turn, rest in rests { expect rest != :lasts or endings[turn] == told }
   }
 }
 
@@ -517,45 +467,41 @@ fn join_chain(turn: Int, habit: Habit, last: Int, do_some_give_up: Bool) {
   })
 }
 
-type Bursts = List<Few> where it.size <= 3
+type Bursts = List<UpTo4> where it.size <= 3
 
 // Each job takes an hour, so a job that had to wait for a busy worker would show. The first job of
 // each burst leads to the next burst.
 test "in any order, no job that has been shared waits while a worker rests" (
   bursts: Bursts,
-  spare_workers: Few,
-  heaps: Few,
+  spare_workers: UpTo4,
+  heaps: UpTo4,
   seed: u8,
 ) {
   sim.set_max_delay(0ms)
   (starter, start) = (each(Starter.all), Clock.monotonic())
   workers = (bursts.max() else 1) + spare_workers - 1
   with Queue = new(workers, [item(0)], Options { heaps, max_buffer: 1, seed }) {
-    simulate(only: [], () => match starter {
-      :cores => cores.each(workers, _ => do_bursts(bursts))
-      :tasks => tasks.each_index(workers, _ => do_bursts(bursts))
-    })
-
+    simulate(only: [], () => starter.run(workers, _ => do_bursts(bursts)))
     expect counts<Int>().removed == 1 + bursts.sum()
     expect Clock.monotonic() - start < 1h * (1 + bursts.size) + 1m
   }
 }
 
 test "in any order, a job that a worker inserts as it pops doesn't wait while another rests" (
-  chain: Few,
-  heaps: Few,
+  chain: UpTo4,
+  heaps: UpTo4,
   seed: u8,
 ) {
   sim.set_max_delay(0ms)
   start = Clock.monotonic()
-  bursts = List.filled(chain, Few(1)) + [Few(2)]
+  bursts = List.filled(chain, UpTo4(1)) + [UpTo4(2)]
   with Queue = new(2, [item(0)], Options { heaps, seed }) {
     simulate(only: [], () => cores.each(2, _ => do_bursts(bursts)))
     expect Clock.monotonic() - start < 1h * (1 + bursts.size) + 1m
   }
 }
 
-fn do_bursts(bursts: [Few]) {
+fn do_bursts(bursts: [UpTo4]) {
   join(
     (edit worker: Worker<Int>) => while worker.pop() is some(job) {
       _ = tasks.sleep(1h)

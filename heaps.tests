@@ -1,3 +1,5 @@
+import /test/helpers/workers { through }
+
 fn empty_heaps(count: Size) -> List<LockedHeap<Int>> {
   List.filled_by(count, _ => LockedHeap<Int> {
     items: QuickHeap.new(),
@@ -17,8 +19,6 @@ fn remove(heap: Int, limit: Positive, rival: Int = Int.max_value()) -> List<Int>
   hand.incoming.drain(edit items)
   items.map(item => item.priority)
 }
-
-fn run(from: Int, to: Int) -> List<Int> { List.filled_by(to - from, i => from + i) }
 
 test "a removal takes the most urgent items, and at most half of them" {
   with Heaps = empty_heaps(2) {
@@ -60,17 +60,17 @@ test "a heap gives nothing if its rival's top is better" {
 
 test "a large batch follows the same rules, through a loan" {
   with Heaps = empty_heaps(1) {
-    _ = insert(0, run(0, 200).reversed())
-    expect remove(0, 64) == run(0, 64) and remove(0, 999) == run(64, 132)
+    _ = insert(0, through(0, 199).reversed())
+    expect remove(0, 64) == through(0, 63) and remove(0, 999) == through(64, 131)
     expect Heaps<Int>.top(0) == 132
   }
 }
 
 test "what's inserted during a loan is kept, and a worker that found nothing is woken" {
-  late = run(-each(0, 3, 300), 0)
+  late = through(-each(0, 3, 300), -1)
   with Heaps = empty_heaps(1) {
     var hand = Hand<Int> {}
-    _ = insert(0, run(0, 100))
+    _ = insert(0, through(0, 99))
     Heaps<Int>.remove(0, 64, Int.max_value(), edit hand)
     expect hand.borrowed.size == 100
 
@@ -81,6 +81,6 @@ test "what's inserted during a loan is kept, and a worker that found nothing is 
 
     var removed = List<Int>()
     while Heaps<Int>.top(0) is not none { removed.append(remove(0, 64)) }
-    expect removed == late + run(0, 100)
+    expect removed == late + through(0, 99)
   }
 }

@@ -1,10 +1,6 @@
 import cores
 import sim
-
-type Few = Int where 1 <= it <= 4
-type Jobs = Int where 1 <= it <= 24
-
-fn item(priority: Int) -> Item<Int> { Item { priority, value: priority } }
+import /test/helpers/workers { Count, Starter, UpTo24, UpTo4, UpTo40, item, jobs, through }
 
 fn pop_all(edit worker: Worker<Int>) -> List<Int> {
   var values = List<Int>()
@@ -17,8 +13,6 @@ fn push_children(edit worker: Worker<Int>, job: Int, last: Int) {
   for child in 2 * job..=min(2 * job + 1, last) { worker.push(child, child) }
 }
 
-fn numbers(last: Int) -> List<Int> { List.filled_by(last, i => i + 1) }
-
 locked port Results = ResultList { set, all }
 
 type ResultList { lists: List<List<Int>> }
@@ -28,7 +22,7 @@ fn ResultList.all(self) -> List<List<Int>> { @lists }
 
 // Runs each worker on a core of its own, in many different orders, and returns their results.
 fn race<E: Copy>(
-  workers: Few,
+  workers: UpTo4,
   work: concurrent fn(edit Worker<Int>) -> List<Int> fails E,
 ) -> List<List<Int>> fails E {
   with Results = ResultList { lists: List.filled(workers, List<Int>()) } {
@@ -47,7 +41,7 @@ test "an empty queue is finished at once" {
   }
 }
 
-test "one heap and one worker give exact order" (priorities: List<Int>, max_buffer: Few) {
+test "one heap and one worker give exact order" (priorities: List<Int>, max_buffer: UpTo4) {
   with Queue = new(1, priorities.map(item), Options { heaps: 1, max_buffer }) {
     expect join(pop_all) == priorities.sorted()
   }
@@ -55,8 +49,8 @@ test "one heap and one worker give exact order" (priorities: List<Int>, max_buff
 
 test "a buffer may be larger than any list" {
   max_buffer = each(92_337_203_685_477_580, Int.max_value())
-  with Queue = new(1, numbers(100).map(item), Options { heaps: 2, max_buffer }) {
-    expect join(pop_all).sorted() == numbers(100)
+  with Queue = new(1, jobs(1, 100), Options { heaps: 2, max_buffer }) {
+    expect join(pop_all).sorted() == through(1, 100)
   }
 }
 
@@ -67,10 +61,10 @@ test "a removal takes the better top of two heaps" (priorities: List<Int>, seed:
 }
 
 test "workers at once remove each item exactly once" (
-  workers: Few,
-  heaps: Few,
-  max_buffer: Few,
-  last: Jobs,
+  workers: UpTo4,
+  heaps: UpTo4,
+  max_buffer: UpTo4,
+  last: UpTo24,
   seed: Int,
 ) {
   with Queue = new(workers, [item(1)], Options { heaps, max_buffer, seed }) {
@@ -84,7 +78,7 @@ test "workers at once remove each item exactly once" (
       done
     })
 
-    expect results.flatten().sorted() == numbers(last)
+    expect results.flatten().sorted() == through(1, last)
     expect counts<Int>() == Counts { inserted: last, removed: last }
     expect drain<Int>().is_empty()
   }
@@ -92,8 +86,8 @@ test "workers at once remove each item exactly once" (
 
 test "workers that borrow whole heaps lose nothing, and don't finish early" (seed: u8) {
   (workers, first, last) = (2, 120, 240)
-  with Queue = new(workers, numbers(first).map(item), Options { heaps: 3, max_buffer: 16, seed }),
-      Unfinished = JobCount { jobs: last } {
+  with Queue = new(workers, jobs(1, first), Options { heaps: 3, max_buffer: 16, seed }),
+      Unfinished = Count { so_far: last } {
     results = race(workers, (edit worker) => {
       var done = List<Int>(), batch = List<Item<Int>>()
       while worker.pop_batch(edit batch) {
@@ -105,26 +99,25 @@ test "workers that borrow whole heaps lose nothing, and don't finish early" (see
         Unfinished.add(-batch.size)
       }
 
-      expect Unfinished.count() == 0
+      expect Unfinished.total() == 0
       done
     })
 
-    expect results.flatten().sorted() == numbers(last)
+    expect results.flatten().sorted() == through(1, last)
     expect counts<Int>() == Counts { inserted: last, removed: last }
   }
 }
 
 // Counts the jobs that have been created and not yet completed, independently of the queue.
-locked port Unfinished = JobCount { add, count }
+locked port Unfinished = Count { add, total }
 
-type JobCount { jobs: Int }
-
-fn JobCount.add(edit self, change: Int) { @jobs += change }
-fn JobCount.count(self) -> Int { @jobs }
-
-test "it isn't finished while a slow worker holds work" (heaps: Few, max_buffer: Few, last: Jobs) {
+test "it isn't finished while a slow worker holds work" (
+  heaps: UpTo4,
+  max_buffer: UpTo4,
+  last: UpTo24,
+) {
   with Queue = new(3, [item(1)], Options { heaps, max_buffer }),
-      Unfinished = JobCount { jobs: last } {
+      Unfinished = Count { so_far: last } {
     results = race(3, (edit worker) => {
       if worker.index == 2 { _ = tasks.sleep(1s) }
       while worker.pop() is some(job) {
@@ -133,7 +126,7 @@ test "it isn't finished while a slow worker holds work" (heaps: Few, max_buffer:
         Unfinished.add(-1)
       }
 
-      [Unfinished.count()]
+      [Unfinished.total()]
     })
 
     expect results == [[0], [0], [0]]
@@ -161,7 +154,7 @@ test "the others do the work that a worker leaves behind" {
   last = 7
   workers = each(2, 3)
   options = Options { heaps: each(1, 2), max_buffer: 4, seed: each(0..3) }
-  with Queue = new(workers, [item(1)], options), Unfinished = JobCount { jobs: last } {
+  with Queue = new(workers, [item(1)], options), Unfinished = Count { so_far: last } {
     results = race(workers, (edit worker) => {
       var done = List<Int>()
       while worker.pop() is some(job) {
@@ -171,11 +164,11 @@ test "the others do the work that a worker leaves behind" {
         if worker.index > 0 { return done }
       }
 
-      expect Unfinished.count() == 0
+      expect Unfinished.total() == 0
       done
     })
 
-    expect results.flatten().sorted() == numbers(last)
+    expect results.flatten().sorted() == through(1, last)
   }
 }
 
@@ -219,7 +212,7 @@ test "every worker is told of the finish, even while the others stay in their jo
 }
 
 test "what every worker leaves behind can be drained" {
-  with Queue = new(2, numbers(10).map(item), Options { heaps: each(1, 3) }) {
+  with Queue = new(2, jobs(1, 10), Options { heaps: each(1, 3) }) {
     popped = race(2, (edit worker) => {
       worker.push(0, 11 + worker.index)
       [worker.pop()?.value else panic("there are enough items")]
@@ -228,12 +221,16 @@ test "what every worker leaves behind can be drained" {
     expect counts<Int>() == Counts { inserted: 12, removed: 2 }
     left = drain<Int>()
     expect left.map(job => job.priority).is_sorted()
-    expect (popped.flatten() + left.map(job => job.value)).sorted() == numbers(12)
+    expect (popped.flatten() + left.map(job => job.value)).sorted() == through(1, 12)
     expect counts<Int>() == Counts { inserted: 12, removed: 12 }
   }
 }
 
-test "a drain returns all that's left, in order" (priorities: List<Int>, copies: Few, heaps: Few) {
+test "a drain returns all that's left, in order" (
+  priorities: List<Int>,
+  copies: UpTo4,
+  heaps: UpTo4,
+) {
   first = List.filled(40 * copies, priorities).flatten()
   with Queue = new(1, first.map(item), Options { heaps }) {
     expect drain<Int>() == first.sorted().map(item)
@@ -244,8 +241,7 @@ test "a drain returns all that's left, in order" (priorities: List<Int>, copies:
 data Broken { job: Int }
 
 test "a failure stops the other workers, and loses no item" {
-  with Queue = new(3, numbers(9).map(item), Options { max_buffer: 2 }),
-      Unfinished = JobCount { jobs: 9 } {
+  with Queue = new(3, jobs(1, 9), Options { max_buffer: 2 }), Unfinished = Count { so_far: 9 } {
     expect race(3, (edit worker) => {
       while worker.pop() is some(job) {
         Unfinished.add(-1)
@@ -256,7 +252,7 @@ test "a failure stops the other workers, and loses no item" {
       []
     }) fails Broken { job: 3 }
 
-    expect drain<Int>().size == Unfinished.count()
+    expect drain<Int>().size == Unfinished.total()
   }
 }
 
@@ -290,7 +286,7 @@ test "a worker that gave up waiting counts as busy again" {
 }
 
 test "buffers shrink while work is redone, and then grow back" {
-  with Queue = new(1, numbers(4000).map(item), Options { max_buffer: 16 }) {
+  with Queue = new(1, jobs(1, 4000), Options { max_buffer: 16 }) {
     var sizes = List<Int>(), popped = 0
     join((edit worker: Worker<Int>) => {
       while worker.pop() is not none {
@@ -309,8 +305,7 @@ test "buffers shrink while work is redone, and then grow back" {
 test "each worker's buffers shrink just when more than the tolerated share is redone" {
   (redo_tolerance, redone, shrinks) =
     each((0, 0, 0), (0, 1, 1), (25, 64, 0), (25, 65, 1), (100, 256, 0))
-  with Queue =
-      new(2, numbers(1000).map(item), Options { heaps: 1, max_buffer: 16, redo_tolerance }) {
+  with Queue = new(2, jobs(1, 1000), Options { heaps: 1, max_buffer: 16, redo_tolerance }) {
     for _ in 0..2 {
       join((edit worker: Worker<Int>) => {
         for _ in 0..256 { _ = worker.pop() }
@@ -326,7 +321,7 @@ test "each worker's buffers shrink just when more than the tolerated share is re
 }
 
 test "a shrunken buffer holds nothing back" {
-  with Queue = new(1, numbers(1000).map(item), Options { heaps: 1, max_buffer: 2 }) {
+  with Queue = new(1, jobs(1, 1000), Options { heaps: 1, max_buffer: 2 }) {
     join((edit worker: Worker<Int>) => {
       while worker.buffer_size() > 1 and worker.pop() is not none { worker.mark_redone() }
       worker.push(0, 0)
@@ -338,7 +333,7 @@ test "a shrunken buffer holds nothing back" {
   }
 }
 
-test "batches and single pops can be mixed" (priorities: List<Int>, max_buffer: Few, seed: u8) {
+test "batches and single pops can be mixed" (priorities: List<Int>, max_buffer: UpTo4, seed: u8) {
   var rng = random.new(seed), popped = List<Int>(), batch = List<Item<Int>>()
   with Queue = new(1, priorities.map(item), Options { heaps: 1, max_buffer }) {
     join((edit worker: Worker<Int>) => {
@@ -370,7 +365,7 @@ test "pushes under a second queue of the same type panic, and don't end up in th
   sim.allow_panics(1)
   expect tasks.isolated(() => with Queue = new<Int>(1) {
     join((edit outer: Worker<Int>) => with Queue = new<Int>(1) {
-      for job in numbers(64) { outer.push(job, job) }
+      for job in through(1, 64) { outer.push(job, job) }
       join(pop_all)
     })
   }) fails tasks.StopReport { reason: :panic, .. }
@@ -400,7 +395,7 @@ type Misuse = nothing | call(Call) | swap_workers
 test "nested queues keep their own items, or panic if a worker is used under the other one" (
   calls: List<Call>,
   misuse: Misuse,
-  max_buffer: Few,
+  max_buffer: UpTo4,
 ) {
   sim.allow_panics(1)
   options = Options { max_buffer }
@@ -475,7 +470,7 @@ RestDuringLoan is Heaps<Int> {
 test "the end of a loan requests a search, if a worker rested during it" {
   with Queue = new<Int>(2, options: Options { heaps: 3 }), Heaps = RestDuringLoan {} {
     join((edit worker: Worker<Int>) => {
-      for job in numbers(40) { worker.push(job, job) }
+      for job in through(1, 40) { worker.push(job, job) }
       expect worker.pop() == item(1)
       expect Crew<Int>.try_resume(1) and Crew<Int>.progress() == :running
     })
@@ -488,7 +483,7 @@ test "in any order, a worker gets its share of a heap that another has borrowed"
   with Queue = new<Int>(2, options: Options { heaps: 3, seed: each(0..3) }) {
     results = race(2, (edit worker) => {
       if worker.index == 0 {
-        for job in numbers(40) { worker.push(job, job) }
+        for job in through(1, 40) { worker.push(job, job) }
       }
 
       popped = worker.pop() else return []
@@ -527,24 +522,17 @@ LightHands is Heaps<Int> {
   }
 }
 
-type Starter = cores | tasks
-type Several = Int where 1 <= it <= 40
-
 // All that an isolated worker holds is copied at each call, so it mustn't grow with the queue.
 test "isolated workers never hold more than their two buffers" (
   starter: Starter,
-  workers: Few,
-  heaps: Several,
-  max_buffer: Several,
+  workers: UpTo4,
+  heaps: UpTo40,
+  max_buffer: UpTo40,
 ) {
   last = 1000
-  with Queue = new(workers, numbers(last / 2).map(item), Options { heaps, max_buffer }),
+  with Queue = new(workers, jobs(1, last / 2), Options { heaps, max_buffer }),
       Heaps = LightHands { most_items: 2 * max_buffer } {
-    match starter {
-      :cores => cores.each(workers, _ => double_jobs_in_isolation(last))
-      :tasks => tasks.each_index(workers, _ => double_jobs_in_isolation(last))
-    }
-
+    starter.run(workers, _ => double_jobs_in_isolation(last))
     expect counts<Int>() == Counts { inserted: last, removed: last }
   }
 }
@@ -563,7 +551,7 @@ type Doublings = Int where 0 <= it <= 20
 // Returns the bytes that an isolated worker asks for, on average, each time it makes these calls.
 // Before that, it pops some of a burst of items.
 fn bytes_for_calls(calls: [Call], burst: Size, popped: Size, options: Options) -> Int {
-  with Queue = new(1, numbers(burst).map(item), options) {
+  with Queue = new(1, jobs(1, burst), options) {
     tasks.isolated(() => join((edit worker: Worker<Int>) => {
       for _ in 0..popped { _ = worker.pop() }
       _ = make_calls(edit worker, calls, 0)
@@ -574,7 +562,7 @@ fn bytes_for_calls(calls: [Call], burst: Size, popped: Size, options: Options) -
 
 test "a burst that's over doesn't add to what an isolated worker copies" (
   hundreds: Hundreds,
-  heaps: Few,
+  heaps: UpTo4,
   doublings: Doublings,
 ) {
   (burst, options) = (100 * hundreds, Options { heaps, max_buffer: 1 << doublings })
@@ -584,7 +572,7 @@ test "a burst that's over doesn't add to what an isolated worker copies" (
 
 test "a batch that an isolated worker has yet to pop doesn't add to what its pushes copy" (
   hundreds: Hundreds,
-  heaps: Few,
+  heaps: UpTo4,
   doublings: Doublings,
 ) {
   options = Options { heaps, max_buffer: 1 << doublings }
@@ -673,8 +661,7 @@ test "an insertion goes to a random heap, whatever prompts it" {
 }
 
 test "the first items go to random heaps, and a removal compares two random ones" {
-  with Queue =
-        new(1, numbers(1000).map(item), Options { heaps: 4, max_buffer: 1, seed: each(0..3) }),
+  with Queue = new(1, jobs(1, 1000), Options { heaps: 4, max_buffer: 1, seed: each(0..3) }),
       Choices = ChoiceList {},
       Heaps = WatchedHeaps {} {
     var homes = List.filled(1000, 0), hand = Hand<Int> {}

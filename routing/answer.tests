@@ -2,6 +2,7 @@
 
 import cores
 import random
+import /test/helpers/workers { UpTo4 }
 
 // With so few costs there are many ties, and the large ones overflow in pairs.
 const costs = [0, 0, 0, 1, 1, 2, 3, 1 << 62, Int.max_value() - 1, Int.max_value()]
@@ -128,13 +129,11 @@ test "the answers are the model's, for many small networks" {
   expect 20 < too_large < 200
 }
 
-type Few = Int where 1 <= it <= 4
-
 test "in any order of the threads, the answers are the model's" (
   seed: u32,
-  workers: Few,
-  heaps: Few,
-  max_buffer: Few,
+  workers: UpTo4,
+  heaps: UpTo4,
+  max_buffer: UpTo4,
 ) {
   trial = random_trial(seed)
   found = simulate(only: [], () => trial.searched(workers, Options { heaps, max_buffer, seed }))
@@ -161,9 +160,9 @@ test "with a destination, the answers are the model's, for many small networks" 
 
 test "with a destination, in any order of the threads, the answers are the model's" (
   seed: u32,
-  workers: Few,
-  heaps: Few,
-  max_buffer: Few,
+  workers: UpTo4,
+  heaps: UpTo4,
+  max_buffer: UpTo4,
 ) {
   trial = random_trip(seed)
   found = simulate(only: [], () => trial.searched(workers, Options { heaps, max_buffer, seed }))

@@ -3,6 +3,9 @@
 import cores
 import random
 import sim
+import /test/helpers/workers {
+  Ending, Starter, UpTo4, are_told_of_losses, ending_of, isolated_ending_of, through,
+}
 
 // Link n leads from place n to the next one.
 fn chain(link_count: Int) -> Network<Int> {
@@ -12,31 +15,18 @@ fn chain(link_count: Int) -> Network<Int> {
 
 fn expect_whole_chain(answer: Answer<Int>, link_count: Int) {
   expect answer.reached == link_count + 1 and answer.costs().all(cost => cost == 0)
-  expect answer.route(link_count) == List.filled_by(link_count, n => n)
+  expect answer.route(link_count) == through(0, link_count - 1)
 }
 
 fn panic_at(number: Int, bad: Int) -> Bool { number != bad or panic("a bad link") }
 
-type Ending = returned | stopped | told_of_loss | canceled
-
-locked port Endings = EndingList { add, count }
-
-type EndingList { all: List<Ending> = [] }
-
-fn EndingList.add(edit self, ending: Ending) { @all.push(ending) }
-fn EndingList.count(self, ending: Ending) -> Int { @all.count(each => each == ending) }
-
 fn join_isolated(bad: Int) -> Ending {
-  tasks.isolated(() => {
-    join((number: Int) => panic_at(number, bad))
-    Ending.returned
-  }) catch e {
-    match e {
-      tasks.StopReport(_) => Ending.stopped
-      WorkerLost(_) => Ending.told_of_loss
-      Canceled(_) => Ending.canceled
-    }
-  }
+  isolated_ending_of(() => join((number: Int) => panic_at(number, bad)))
+}
+
+// Runs the workers on cores, in many orders, and returns their endings.
+fn race(workers: Int, run_worker: concurrent fn(Int) -> Ending) -> List<Ending> {
+  simulate(only: [], () => Starter.cores.endings(workers, run_worker))
 }
 
 // test/routing_threads.stet has cases 7 and 8 at their full size.
@@ -44,9 +34,9 @@ test "case 8: if the test panics, the other workers are told, and there's no ans
   sim.allow_panics(1)
   (network, workers) = (chain(20), each(1, 2, 4))
   var search = Search.new(network, from(0), workers)
-  with Searching = edit search, Endings = EndingList {} {
-    simulate(only: [], () => cores.each(workers, _ => Endings.add(join_isolated(10))))
-    expect Endings.count(:stopped) == 1 and Endings.count(:told_of_loss) == workers - 1
+  with Searching = edit search {
+    endings = race(workers, _ => join_isolated(10))
+    expect are_told_of_losses(endings, 1)
   }
 
   expect search.finish() fails Unfinished {}
@@ -67,22 +57,18 @@ test "if one stop ends all of the workers, there's no answer" {
 
 // Each link takes a second.
 fn join_slowly(time_limit: Duration) -> Ending {
-  tasks.limit_waits(time_limit, () => join((_: Int) => {
+  ending_of(() => tasks.limit_waits(time_limit, () => join((_: Int) => {
     _ = tasks.sleep(1s)
     true
-  })) catch Canceled(_) {
-    return :canceled
-  }
-
-  :returned
+  })))
 }
 
 test "if every worker is canceled partway, there's no answer" {
   (workers, time_limit) = (each(1, 3), each(0s, 10s))
   var search = Search.new(chain(20), each(from(0), from(0).until(20)), workers)
-  with Searching = edit search, Endings = EndingList {} {
-    simulate(only: [], () => cores.each(workers, _ => Endings.add(join_slowly(time_limit))))
-    expect Endings.count(:canceled) == workers
+  with Searching = edit search {
+    endings = race(workers, _ => join_slowly(time_limit))
+    expect endings.all(ending => ending is :canceled)
   }
 
   expect search.finish() fails Unfinished {}
@@ -90,9 +76,9 @@ test "if every worker is canceled partway, there's no answer" {
 
 test "if only some workers are canceled, the others finish the search" {
   var search = Search.new(chain(20), each(from(0), from(0).until(20)), 3)
-  with Searching = edit search, Endings = EndingList {} {
-    simulate(only: [], () => cores.each(3, at => Endings.add(join_slowly([5s, 10s, 24h][at]))))
-    expect Endings.count(:canceled) == 2 and Endings.count(:returned) == 1
+  with Searching = edit search {
+    endings = race(3, at => join_slowly([5s, 10s, 24h][at]))
+    expect endings == [:canceled, :canceled, :returned]
   }
 
   expect_whole_chain(search.finish(), 20)
@@ -120,13 +106,13 @@ test "a worker panics if its search is hidden by one with another type of value"
 test "trip case 7: no link beyond the destination is followed, even if it costs nothing" {
   (workers, bad) = (each(1, 2, 4), each(10, 15))
   var search = Search.new(chain(20), from(0).until(10), workers)
-  with Searching = edit search, Endings = EndingList {} {
-    simulate(only: [], () => cores.each(workers, _ => Endings.add(join_isolated(bad))))
-    expect Endings.count(:returned) == workers
+  with Searching = edit search {
+    endings = race(workers, _ => join_isolated(bad))
+    expect endings.all(ending => ending is :returned)
   }
 
   answer = search.finish()
-  expect answer.reached == 11 and answer.route(10) == List.filled_by(10, n => n)
+  expect answer.reached == 11 and answer.route(10) == through(0, 9)
 }
 
 test "if a worker is lost on the way to the destination, there's no answer" {
@@ -136,9 +122,9 @@ test "if a worker is lost on the way to the destination, there's no answer" {
   // The dearer route is found first.
   network = network_of(4, [(0, 3, 9), (0, 1, 1), (1, 2, 1), (2, 3, 1)])
   var search = Search.new(network, from(0).until(3), workers)
-  with Searching = edit search, Endings = EndingList {} {
-    simulate(only: [], () => cores.each(workers, _ => Endings.add(join_isolated(3))))
-    expect Endings.count(:stopped) == 1 and Endings.count(:told_of_loss) == workers - 1
+  with Searching = edit search {
+    endings = race(workers, _ => join_isolated(3))
+    expect are_told_of_losses(endings, 1)
   }
 
   expect search.finish() fails Unfinished {}
@@ -232,7 +218,7 @@ fn check_random_trip(seed: Int, workers: Positive, options: Options, district_si
 
   destination = if rng.chance(0.5) { road } else { gate + rng.below(district_size / 20) }
   question = opening([(0, [0, 1 << 40, 1 << 60][rng.below(3)])]).until(destination)
-  slow = if rng.chance(0.7) { List.filled_by(road, n => n) } else { [] }
+  slow = if rng.chance(0.7) { through(0, road - 1) } else { [] }
   (answer, calls) = ask_counting(network_of(end, links), question, workers, options, slow)
   expect calls
     <= 5 * links.count(((from, _, _)) => (answer.cost(from) catch _ { none }) is not none)
@@ -245,13 +231,11 @@ test "a trip follows at most five times the links that lead on from the places s
   }
 }
 
-type Several = Int where 1 <= it <= 4
-
 test "in any order of the threads, a trip keeps to that bound" (
   seed: u32,
-  workers: Several,
-  heaps: Several,
-  max_buffer: Several,
+  workers: UpTo4,
+  heaps: UpTo4,
+  max_buffer: UpTo4,
 ) {
   simulate(
     only: [],
@@ -270,7 +254,7 @@ fn check_random_bargains(seed: Int, workers: Positive, options: Options, road: I
 
   add_district(edit links, road, end, edit rng)
   question = opening([(0, [0, 1 << 60][rng.below(2)])])
-  slow = if rng.chance(0.7) { List.filled_by(road - 1, n => n) } else { [] }
+  slow = if rng.chance(0.7) { through(0, road - 2) } else { [] }
   network = network_of(end, links)
   (answer, calls) = ask_counting(network, question, workers, options, slow)
   expect calls <= 9 * links.size
@@ -288,9 +272,9 @@ test "a search follows at most nine times the network's links, however often its
 
 test "in any order of the threads, a search keeps to that bound" (
   seed: u32,
-  workers: Several,
-  heaps: Several,
-  max_buffer: Several,
+  workers: UpTo4,
+  heaps: UpTo4,
+  max_buffer: UpTo4,
 ) {
   options = Options { heaps, max_buffer, seed }
   simulate(only: [], () => check_random_bargains(seed, workers, options, 16))

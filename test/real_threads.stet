@@ -4,9 +4,10 @@
 
 import cores
 import error
-import multiqueue { Item, Options, Worker, WorkerLost }
+import multiqueue { Item, Options, Worker }
 import random
 import tasks
+import ./helpers/workers { Starter, are_told_of_losses, isolated_ending_of, item }
 
 locked port Ledger = Tally { mark_done, done_count, is_each_done_once }
 
@@ -26,10 +27,11 @@ type Trial { jobs: Int, fanout: Int, workers: Int, do_some_leave: Bool, options:
 
 fn work(edit worker: Worker<Text>, trial: Trial) {
   var rng = random.stream(trial.options.seed, worker.index)
-  while worker.pop() is some(item) {
-    job = item.value.trim_prefix("the job that has the number ").to_int() else panic("it's garbled")
+  while worker.pop() is some(popped) {
+    job = popped.value.trim_prefix("the job that has the number ").to_int()
+      else panic("it's garbled")
     for child in job * trial.fanout + 1..min((job + 1) * trial.fanout + 1, trial.jobs) {
-      worker.push(item.priority + rng.below(100), "the job that has the number {child}")
+      worker.push(popped.priority + rng.below(100), "the job that has the number {child}")
     }
 
     if rng.chance(0.1) { worker.mark_redone() }
@@ -66,15 +68,6 @@ fn run_isolated(jobs: Int) {
   }
 }
 
-type Ending = finished | told_of_loss | stopped
-
-locked port Endings = EndingList { add, count }
-
-type EndingList { all: List<Ending> = [] }
-
-fn EndingList.add(edit self, ending: Ending) { @all.push(ending) }
-fn EndingList.count(self, ending: Ending) -> Int { @all.count(each => each == ending) }
-
 // What a bad job does to its worker.
 type Harm = panics | spins | hoards
 
@@ -96,30 +89,16 @@ fn work_until_harmed(edit worker: Worker<Int>, bad_jobs: [Int], harm: Harm) {
 
 // With no buffers, a lost worker only holds its bad job. If nobody were told, this would deadlock.
 fn run_with_losses(workers: Int, jobs: Int, bad_jobs: [Int], harm: Harm) {
-  first = List.filled_by(jobs, job => Item { priority: job, value: job })
+  first = List.filled_by(jobs, item)
   limits = tasks.Limits { cpu: :total(if harm is :spins { 200ms } else { 60s }), memory: 16 << 20 }
   with multiqueue.Queue = multiqueue.new(workers, first, Options { max_buffer: 1 }),
-      Ledger = Tally { times_done: List.filled(jobs, 0) },
-      Endings = EndingList {} {
-    cores.each(workers, _ => {
-      ending = tasks.isolated(limits, () => {
-        multiqueue.join(
-          (edit worker: Worker<Int>) => work_until_harmed(edit worker, bad_jobs, harm)
-        )
-        Ending.finished
-      }) catch e {
-        match e {
-          WorkerLost(_) => Ending.told_of_loss
-          tasks.StopReport(_) => Ending.stopped
-          multiqueue.Canceled(canceled) => fail canceled
-        }
-      }
-
-      Endings.add(ending)
-    })
+      Ledger = Tally { times_done: List.filled(jobs, 0) } {
+    endings = Starter.cores.endings(workers, _ => isolated_ending_of(limits, () => {
+      multiqueue.join((edit worker: Worker<Int>) => work_until_harmed(edit worker, bad_jobs, harm))
+    }))
 
     if not Ledger.is_each_done_once() { fail error.other("a job was lost or repeated") }
-    if Endings.count(:told_of_loss) != workers - bad_jobs.size {
+    if not are_told_of_losses(endings, bad_jobs.size) {
       fail error.other("a worker wasn't told of a loss")
     }
   }
