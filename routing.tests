@@ -2,16 +2,9 @@
 // "Stop at my destination".
 
 import cores
+import /test/helpers/searches { ask, ask_counting, from, grid_links, network_of, opening, to }
 
 const largest = Int.max_value()
-
-// Each link's value is its number.
-fn network_of(place_count: Int, links: [(Int, Int, Int)]) -> Network<Int> {
-  Network.new(place_count, List.filled_by(links.size, number => {
-    (from, to, cost) = links[number]
-    Link { from, to, cost, value: number }
-  }))
-}
 
 test "case 4: a network is refused for its first bad link" {
   expect network_of(2, [(0, 1, 1), (1, 0, -1), (0, 2, 1)]) fails :negative_link_cost(1)
@@ -50,27 +43,6 @@ fn six_places() -> Network<Int> {
   ])
 }
 
-fn from(place: Int, budget: Int? = none) -> Question {
-  Question { starts: [Start { place }], budget }
-}
-
-fn to(place: Int) -> Question { Question { starts: [Start { place }], direction: :inward } }
-
-fn ask(
-  network: Network<Int>,
-  question: Question,
-  workers: Positive,
-  barred: [Int] = [],
-  options: Options = Options {},
-) -> Answer<Int> {
-  var search = Search.new(network, question, workers, options)
-  with Searching = edit search {
-    cores.each(workers, _ => join((number: Int) => not barred.has(number)))
-  }
-
-  search.finish()
-}
-
 fn any_workers() -> Int { each(1, 2, 3, 4, 9) }
 
 fn Answer.costs(self) -> List<Int?> {
@@ -84,11 +56,12 @@ test "case 1: outward, with stairs barred and with a budget" {
   expect open.route(4) == [4, 5] and open.start(4) == 0
   expect open.route(5) is none and open.start(5) is none
 
-  step_free = ask(network, from(0), workers, barred: [4])
+  step_free = ask(network, from(0), workers, allows: link => link != 4)
   expect step_free.costs() == [0, 3, 1, 8, 11, none] and step_free.route(4) == [1, 2, 3, 5]
-  expect ask(network, from(0, budget: 8), workers, barred: [4]).costs() == [0, 3, 1, 8, none, none]
+  expect ask(network, from(0, budget: 8), workers, allows: link => link != 4).costs()
+    == [0, 3, 1, 8, none, none]
 
-  near = ask(network, from(0, budget: 7), workers, barred: [4])
+  near = ask(network, from(0, budget: 7), workers, allows: link => link != 4)
   expect near.costs() == [0, 3, 1, none, none, none] and near.reached == 3
 }
 
@@ -98,13 +71,14 @@ test "case 2: inward" {
   expect answer.route(1) == [3, 6] and answer.start(1) == 0
 }
 
-fn opening(starts: [(Int, Int)], budget: Int? = none) -> Question {
-  Question { starts: starts.map(((place, opening_cost)) => Start { place, opening_cost }), budget }
-}
-
 test "case 3: several starts, or none" {
   workers = any_workers()
-  answer = ask(six_places(), opening([(0, 0), (1, 9), (3, 20), (3, 8)]), workers, barred: [4])
+  answer = ask(
+    six_places(),
+    opening([(0, 0), (1, 9), (3, 20), (3, 8)]),
+    workers,
+    allows: link => link != 4,
+  )
   expect answer.costs() == [0, 3, 1, 8, 11, none]
   expect answer.route(1) == [1, 2] and answer.start(1) == 0
   expect answer.route(3) == [] and answer.start(3) == 3
@@ -154,8 +128,9 @@ test "case 5: ties" {
 test "case 6: costs that are too large" {
   (network, workers) = (network_of(3, [(0, 1, largest), (1, 2, 1), (0, 2, 5)]), any_workers())
   expect ask(network, from(0), workers).costs() == [0, largest, 5]
-  expect ask(network, from(0), workers, barred: [2]) fails TooLarge {}
-  expect ask(network, from(0, budget: largest), workers, barred: [2]).costs() == [0, largest, none]
+  expect ask(network, from(0), workers, allows: link => link != 2) fails TooLarge {}
+  expect ask(network, from(0, budget: largest), workers, allows: link => link != 2).costs()
+    == [0, largest, none]
 }
 
 test "with no test, every link may be used" {
@@ -164,49 +139,17 @@ test "with no test, every link may be used" {
   expect search.finish().costs() == [0, 3, 1, 2, 5, none]
 }
 
-locked port Calls = CallCount { add, total }
-
-type CallCount { count: Int = 0 }
-
-fn CallCount.add(edit self) { @count += 1 }
-fn CallCount.total(self) -> Int { @count }
-
-// The links of a grid that's 50 places square.
-fn grid_links(cost_at: fn(Int) -> Int) -> List<(Int, Int, Int)> {
-  var ends = List<(Int, Int, Int)>()
-  for place in 0..2500 {
-    cost = cost_at(place)
-    if place % 50 > 0 {
-      ends.extend([(place, place - 1, cost), (place - 1, place, cost)])
-    }
-
-    if place >= 50 {
-      ends.extend([(place, place - 50, cost), (place - 50, place, cost)])
-    }
-  }
-
-  ends
-}
-
 test "where links cost nothing, each is still only followed once or twice" {
   (opening_cost, most_times) = each((0, 1), (1 << 60, 2))
-  ends = grid_links(_ => 0)
+  links = grid_links(50, cost_at: _ => 0)
   in_order = Options { heaps: 1, max_buffer: 1 }
-  var search = Search.new(network_of(2500, ends), opening([(0, opening_cost)]), 1, in_order)
-  with Searching = edit search, Calls = CallCount {} {
-    join((_: Int) => {
-      Calls.add()
-      true
-    })
-
-    expect Calls.total() <= most_times * ends.size
-  }
-
-  expect search.finish().route(2499)?.size == 98
+  (answer, calls) = ask_counting(network_of(2500, links), opening([(0, opening_cost)]), 1, in_order)
+  expect calls <= most_times * links.size
+  expect answer.route(2499)?.size == 98
 }
 
 fn counts_on_grid(options: Options) -> multiqueue.Counts {
-  network = network_of(2500, grid_links(place => 1 + place * place % 97))
+  network = network_of(2500, grid_links(50, cost_at: place => 1 + place * place % 97))
   var search = Search.new(network, from(0), 1, options)
   with Searching = edit search {
     join<Int>()
@@ -253,7 +196,8 @@ test "trip case 3: the destination is a start" {
 test "trip case 4: a destination that's out of reach changes nothing" {
   (network, workers) = (four_streets(), any_workers())
   expect ask(network, from(0).until(5), workers).costs() == [0, 2, 5, 9, 14, none]
-  expect ask(network, from(0).until(3), workers, barred: [2]).costs() == [0, 2, 5, none, none, none]
+  expect ask(network, from(0).until(3), workers, allows: link => link != 2).costs()
+    == [0, 2, 5, none, none, none]
   expect ask(network, from(0, budget: 8).until(3), workers).costs() == [0, 2, 5, none, none, none]
   expect ask(network, opening([]).until(3), workers).costs().all(cost => cost is none)
 

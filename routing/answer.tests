@@ -1,7 +1,7 @@
 // Compares the search with a slow model, which tries every route and follows the ticket's words.
 
-import cores
 import random
+import /test/helpers/searches { ask }
 import /test/helpers/workers { UpTo4 }
 
 // With so few costs there are many ties, and the large ones overflow in pairs.
@@ -108,9 +108,11 @@ fn Answer.outcome(self, place: Int) -> Outcome {
 }
 
 fn Trial.searched(self, workers: Positive, options: Options) -> List<Outcome>? {
-  var search = Search.new(Network.new(@place_count, @links), @question, workers, options)
-  with Searching = edit search { cores.each(workers, _ => join((is_open: Bool) => is_open)) }
-  answer = search.finish() catch TooLarge(_) { return none }
+  network = Network.new(@place_count, @links)
+  answer = ask(network, @question, workers, options, allows: is_open => is_open) catch TooLarge(_) {
+    return none
+  }
+
   all = List.filled_by(@place_count, place => answer.outcome(place))
   expect answer.reached == all.count(outcome => outcome is :reached(_))
   all

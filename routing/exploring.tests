@@ -1,16 +1,10 @@
 // What happens to a search when its workers are canceled or lost, or get to its destination.
 
-import cores
 import random
 import sim
+import /test/helpers/searches { ask, ask_counting, chain, from, grid_links, network_of, opening }
 import /test/helpers/workers {
   Ending, Starter, UpTo4, are_told_of_losses, ending_of, isolated_ending_of, through,
-}
-
-// Link n leads from place n to the next one.
-fn chain(link_count: Int) -> Network<Int> {
-  links = List.filled_by(link_count, n => Link { from: n, to: n + 1, cost: 0, value: n })
-  Network.new(link_count + 1, links)
 }
 
 fn expect_whole_chain(answer: Answer<Int>, link_count: Int) {
@@ -132,21 +126,12 @@ test "if a worker is lost on the way to the destination, there's no answer" {
 
 test "a trip of ten streets follows under a tenth of a grid's links, whatever they cost" {
   dearest = each(0, 1, 97)
-  links = grid_links(place => dearest - place * place % max(dearest, 1))
+  links = grid_links(50, cost_at: place => dearest - place * place % max(dearest, 1))
   question = opening([(0, each(0, 1 << 60))]).until(5 * 50 + 5)
   options = each(Options {}, Options { heaps: 1, max_buffer: 1 }, Options { heaps: 256 })
-  workers = each(1, 4)
-  var search = Search.new(network_of(2500, links), question, workers, options)
-  with Searching = edit search, Calls = CallCount {} {
-    cores.each(workers, _ => join((_: Int) => {
-      Calls.add()
-      true
-    }))
-
-    expect Calls.total() < links.size / 10
-  }
-
-  expect search.finish().cost(5 * 50 + 5) is not none
+  (answer, calls) = ask_counting(network_of(2500, links), question, each(1, 4), options)
+  expect calls < links.size / 10
+  expect answer.cost(5 * 50 + 5) is not none
 }
 
 test "while the worker on a trip is held up, the others go at most twice as far" {
@@ -155,40 +140,11 @@ test "while the worker on a trip is held up, the others go at most twice as far"
   // Two branches leave the start. The slow one is the trip, and the other is longer.
   links = List.filled_by(300, n => (if n == trip { 0 } else { n }, n + 1, cost))
   question = opening([(0, each(0, 1 << 60))]).until(trip)
-  var search = Search.new(network_of(301, links), question, 3, Options { max_buffer: 1 })
-  with Searching = edit search, Calls = CallCount {} {
-    simulate(only: [], () => cores.each(3, _ => join((number: Int) => {
-      Calls.add()
-      if number < trip { _ = tasks.sleep(1s) }
-      true
-    })))
-
-    expect Calls.total() <= trip + 2 * trip + 1
-  }
-
-  expect search.finish().reached == 1 + 2 * trip
-}
-
-// Returns the answer, and how often the test was called. It sleeps on each link that's `slow`.
-fn ask_counting(
-  network: Network<Int>,
-  question: Question,
-  workers: Positive,
-  options: Options,
-  slow: [Int],
-) -> (Answer<Int>, Int) {
-  var search = Search.new(network, question, workers, options)
-  calls = with Searching = edit search, Calls = CallCount {} {
-    cores.each(workers, _ => join((number: Int) => {
-      Calls.add()
-      if slow.has(number) { _ = tasks.sleep(1s) }
-      true
-    }))
-
-    Calls.total()
-  }
-
-  (search.finish(), calls)
+  (network, options) = (network_of(301, links), Options { max_buffer: 1 })
+  (answer, calls) =
+    simulate(only: [], () => ask_counting(network, question, 3, options, slow_links: trip))
+  expect calls <= trip + 2 * trip + 1
+  expect answer.reached == 1 + 2 * trip
 }
 
 // Adds links that lead from the `first` place to all the others before `end`. They make a tree, of
@@ -218,8 +174,9 @@ fn check_random_trip(seed: Int, workers: Positive, options: Options, district_si
 
   destination = if rng.chance(0.5) { road } else { gate + rng.below(district_size / 20) }
   question = opening([(0, [0, 1 << 40, 1 << 60][rng.below(3)])]).until(destination)
-  slow = if rng.chance(0.7) { through(0, road - 1) } else { [] }
-  (answer, calls) = ask_counting(network_of(end, links), question, workers, options, slow)
+  slow = if rng.chance(0.7) { road } else { 0 }
+  (answer, calls) =
+    ask_counting(network_of(end, links), question, workers, options, slow_links: slow)
   expect calls
     <= 5 * links.count(((from, _, _)) => (answer.cost(from) catch _ { none }) is not none)
 }
@@ -254,9 +211,9 @@ fn check_random_bargains(seed: Int, workers: Positive, options: Options, road: I
 
   add_district(edit links, road, end, edit rng)
   question = opening([(0, [0, 1 << 60][rng.below(2)])])
-  slow = if rng.chance(0.7) { through(0, road - 2) } else { [] }
+  slow = if rng.chance(0.7) { road - 1 } else { 0 }
   network = network_of(end, links)
-  (answer, calls) = ask_counting(network, question, workers, options, slow)
+  (answer, calls) = ask_counting(network, question, workers, options, slow_links: slow)
   expect calls <= 9 * links.size
 
   in_order = ask(network, question, 1, options: Options { heaps: 1, max_buffer: 1 })

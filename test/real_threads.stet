@@ -3,10 +3,10 @@
 // queue finishes, or as a worker is lost.
 
 import cores
-import error
 import multiqueue { Item, Options, Worker }
 import random
 import tasks
+import ./helpers/checks { check }
 import ./helpers/workers { Starter, are_told_of_losses, isolated_ending_of, item }
 
 locked port Ledger = Tally { mark_done, done_count, is_each_done_once }
@@ -39,7 +39,7 @@ fn work(edit worker: Worker<Text>, trial: Trial) {
     if trial.do_some_leave and worker.index > 0 and rng.chance(0.1) { return }
   }
 
-  if Ledger.done_count() != trial.jobs { fail error.other("the queue finished early") }
+  check(Ledger.done_count() == trial.jobs, "the queue finished early")
 }
 
 fn run(trial: Trial) {
@@ -50,7 +50,7 @@ fn run(trial: Trial) {
       trial.workers,
       _ => multiqueue.join((edit worker: Worker<Text>) => work(edit worker, trial)),
     )
-    if not Ledger.is_each_done_once() { fail error.other("a job was lost or repeated") }
+    check(Ledger.is_each_done_once(), "a job was lost or repeated")
   }
 }
 
@@ -64,7 +64,7 @@ fn run_isolated(jobs: Int) {
       while worker.pop() is not none {}
     })))
 
-    if multiqueue.counts<Text>().removed != jobs { fail error.other("a job was lost or repeated") }
+    check(multiqueue.counts<Text>().removed == jobs, "a job was lost or repeated")
   }
 }
 
@@ -97,10 +97,8 @@ fn run_with_losses(workers: Int, jobs: Int, bad_jobs: [Int], harm: Harm) {
       multiqueue.join((edit worker: Worker<Int>) => work_until_harmed(edit worker, bad_jobs, harm))
     }))
 
-    if not Ledger.is_each_done_once() { fail error.other("a job was lost or repeated") }
-    if not are_told_of_losses(endings, bad_jobs.size) {
-      fail error.other("a worker wasn't told of a loss")
-    }
+    check(Ledger.is_each_done_once(), "a job was lost or repeated")
+    check(are_told_of_losses(endings, bad_jobs.size), "a worker wasn't told of a loss")
   }
 }
 

@@ -2,50 +2,33 @@
 
 import cores
 import error
-import multiqueue { Canceled, Options, WorkerLost }
+import multiqueue { Canceled, Options }
 import random
 import tasks
-import multiqueue/routing {
-  Answer, Link, Network, NotSearched, Question, Search, Start, Unfinished,
-}
+import multiqueue/routing { Answer, Link, Network, Question, Search, Start, Unfinished }
+import ./helpers/checks { check, million, timed }
+import ./helpers/searches { ask, chain, from, grid_links, is_unsearched }
+import ./helpers/workers { Starter, are_told_of_losses, isolated_ending_of, through }
 
-const million = 1_000_000
-const from_first = Question { starts: [Start { place: 0 }] }
-
-fn check(is_true: Bool, problem: LogLine) {
-  if not is_true { fail error.other(problem) }
-}
-
-// Each link's value is its number, and those that end in 99 are barred if `has_bars`.
-fn is_open(number: Int, has_bars: Bool) -> Bool { not has_bars or number % 100 != 99 }
-
-fn ask(
+fn ask_in_time(
   network: Network<Int>,
   question: Question,
   workers: Int,
   options: Options = Options {},
-  has_bars: Bool = false,
+  allows: concurrent fn(Int) -> Bool = routing.allow_all,
 ) -> Answer<Int> {
-  began = Clock.monotonic()
-  var search = Search.new(network, question, workers, options)
-  with routing.Searching = edit search {
-    cores.each(workers, _ => routing.join((number: Int) => is_open(number, has_bars)))
-  }
-
-  answer = search.finish()
-  check(Clock.monotonic() - began < 10s, "a search took too long")
-  answer
+  timed("a search", 10s, () => ask(network, question, workers, options, allows: allows))
 }
 
 // Case 7 of the ticket.
-fn search_chain(chain: Network<Int>) {
-  answer = ask(chain, from_first, 4)
+fn search_chain(network: Network<Int>) {
+  answer = ask_in_time(network, from(0), 4)
   check(answer.reached == million + 1, "the chain wasn't all reached")
   for place in 0..=million {
     check(answer.cost(place) == 0 and answer.start(place) == 0, "a place on the chain is wrong")
   }
 
-  check(answer.route(million) == List.filled_by(million, n => n), "the chain's route is wrong")
+  check(answer.route(million) == through(0, million - 1), "the chain's route is wrong")
 }
 
 fn expect_no_answer(take search: Search<Int>) {
@@ -54,28 +37,21 @@ fn expect_no_answer(take search: Search<Int>) {
 }
 
 // Case 8. If a worker were left waiting, this would deadlock.
-fn panic_on_chain(chain: Network<Int>, workers: Int) {
-  var search = Search.new(chain, from_first, workers)
+fn panic_on_chain(network: Network<Int>, workers: Int) {
+  var search = Search.new(network, from(0), workers)
   with routing.Searching = edit search {
-    cores.each(workers, _ => {
-      tasks.isolated(() => {
-        routing.join((number: Int) => number != 500 or panic("this link is meant to be bad"))
-      }) catch e {
-        match e {
-          tasks.StopReport(_) | WorkerLost(_) => return
-          Canceled(canceled) => fail canceled
-        }
-      }
+    endings = Starter.cores.endings(workers, _ => isolated_ending_of(() => {
+      routing.join((number: Int) => number != 500 or panic("this link is meant to be bad"))
+    }))
 
-      fail error.other("a worker wasn't told of a loss")
-    })
+    check(are_told_of_losses(endings, 1), "a worker wasn't told of a loss")
   }
 
   expect_no_answer(search)
 }
 
-fn cancel_on_chain(chain: Network<Int>) {
-  var search = Search.new(chain, from_first, 4)
+fn cancel_on_chain(network: Network<Int>) {
+  var search = Search.new(network, from(0), 4)
   with routing.Searching = edit search {
     tasks.limit_waits(5ms, () => cores.each(4, _ => routing.join<Int>())) catch Canceled(_) {}
   }
@@ -85,28 +61,20 @@ fn cancel_on_chain(chain: Network<Int>) {
 
 // Case 7 of "Stop at my destination".
 fn stop_on_chain() {
-  links = List.filled_by(million, n => Link { from: n, to: n + 1, cost: 1, value: n })
-  chain = Network.new(million + 1, links)
-  trip = Question { ..from_first, destination: 10 }
+  network = chain(million, cost: 1)
+  trip = Question { ..from(0), destination: 10 }
   for workers in [1, 2, 4, 16] {
-    var search = Search.new(chain, trip, workers)
-    with routing.Searching = edit search {
-      cores.each(workers, _ => routing.join((n: Int) => n != 500_000 or panic("it went too far")))
-    }
-
-    answer = search.finish()
+    answer = ask(network, trip, workers, allows: n => n != 500_000 or panic("it went too far"))
     check(answer.reached == 11 and answer.cost(10) == 10, "the trip on the chain is wrong")
-    check(answer.route(10) == List.filled_by(10, n => n), "the trip's route is wrong")
+    check(answer.route(10) == through(0, 9), "the trip's route is wrong")
   }
 }
 
-fn grid(side: Int, dearest: Int, edit rng: random.Rng) -> List<Link<Int>> {
-  var ends = List<(Int, Int)>()
-  for place in 0..side * side {
-    if place % side > 0 { ends.extend([(place, place - 1), (place - 1, place)]) }
-    if place >= side { ends.extend([(place, place - side), (place - side, place)]) }
-  }
+// Each link's value is its number, and those that end in 99 are barred.
+fn is_open(number: Int) -> Bool { number % 100 != 99 }
 
+fn grid(side: Int, dearest: Int, edit rng: random.Rng) -> List<Link<Int>> {
+  var ends = grid_links(side, cost_at: _ => 0)
   rng.shuffle(edit ends)
   List.filled_by(ends.size, n => {
     Link { from: ends[n].0, to: ends[n].1, cost: rng.between(0, dearest), value: n }
@@ -123,7 +91,7 @@ fn comes_first(a: Arrival, b: Arrival) -> Bool {
 fn plain_search(place_count: Int, links: [Link<Int>], question: Question) -> List<Arrival?> {
   var exits = List.filled(place_count, List<(Int, Int)>())
   for number, link in links {
-    if not is_open(number, true) { continue }
+    if not is_open(number) { continue }
     match question.direction {
       :outward => exits[link.from].push((number, link.to))
       :inward => exits[link.to].push((number, link.from))
@@ -150,20 +118,20 @@ fn plain_search(place_count: Int, links: [Link<Int>], question: Question) -> Lis
 // The costs are small, so that there are many ties for the threads to meet in different orders.
 fn compare_on_grid(side: Int, workers: Int, options: Options, edit rng: random.Rng) {
   links = grid(side, rng.below(6), edit rng)
-  opening = if rng.chance(0.5) { 0 } else { 1 << 60 }
+  opening_cost = if rng.chance(0.5) { 0 } else { 1 << 60 }
   question = Question {
     starts: List.filled_by(rng.between(1, 4), _ => {
-      Start { place: rng.below(side * side), opening_cost: opening + rng.below(3) }
+      Start { place: rng.below(side * side), opening_cost: opening_cost + rng.below(3) }
     }),
     direction: if rng.chance(0.5) { :outward } else { :inward },
   }
 
   expected = plain_search(side * side, links, question)
   network = Network.new(side * side, links)
-  compare(ask(network, question, workers, options, has_bars: true), expected, question)
+  compare(ask_in_time(network, question, workers, options, is_open), expected, question)
 
   trip = Question { ..question, destination: options.seed * 7919 % (side * side) }
-  compare(ask(network, trip, workers, options, has_bars: true), expected, trip)
+  compare(ask_in_time(network, trip, workers, options, is_open), expected, trip)
 }
 
 fn is_searched(expected: [Arrival?], question: Question, place: Int) -> Bool {
@@ -171,16 +139,11 @@ fn is_searched(expected: [Arrival?], question: Question, place: Int) -> Bool {
   expected[place] is some(best) and (best.cost, best.length) <= (goal.cost, goal.length)
 }
 
-fn expect_not_searched(answer: Answer<Int>, place: Int) {
-  _ = answer.cost(place) catch NotSearched(_) { return }
-  fail error.other("a place beyond the destination has an answer")
-}
-
 fn compare(answer: Answer<Int>, expected: [Arrival?], question: Question) {
   var reached = 0
   for place, best in expected {
     if not is_searched(expected, question, place) {
-      expect_not_searched(answer, place)
+      check(is_unsearched(answer, place), "a place beyond the destination has an answer")
       continue
     }
 
@@ -208,18 +171,17 @@ fn search_hub() {
   }
 
   network = Network.new(2 + million, links)
-  for question in [from_first, Question { ..from_first, destination: 2 }] {
-    answer = ask(network, question, 4)
+  for question in [from(0), Question { ..from(0), destination: 2 }] {
+    answer = ask_in_time(network, question, 4)
     check(answer.route(2) == [million - 1, million], "the hub's route is wrong")
   }
 }
 
 fn main() {
-  links = List.filled_by(million, n => Link { from: n, to: n + 1, cost: 0, value: n })
-  chain = Network.new(million + 1, links)
-  for workers in [1, 2, 4, 16] { panic_on_chain(chain, workers) }
-  cancel_on_chain(chain)
-  search_chain(chain)
+  network = chain(million)
+  for workers in [1, 2, 4, 16] { panic_on_chain(network, workers) }
+  cancel_on_chain(network)
+  search_chain(network)
   stop_on_chain()
   search_hub()
 

@@ -1,82 +1,20 @@
 // Runs the cases of the ticket "Five small jobs that take far too much work" at their full size.
 
-import cores
-import error
-import multiqueue { Item, Options, Positive, Worker }
+import multiqueue { Options, Positive, Worker }
 import tasks
-import multiqueue/routing { Answer, Link, Network, NotSearched, Question, Search, Start }
+import multiqueue/routing { Question, Start }
+import ./helpers/checks { check, million, timed }
+import ./helpers/searches { ask, ask_counting, from, grid_links, is_unsearched, network_of, to }
+import ./helpers/workers { item, jobs, through }
 
-const million = 1_000_000
 const departure = 1_800_000_000_000
-const from_first = Question { starts: [Start { place: 0 }] }
 
-fn check(is_true: Bool, problem: LogLine) {
-  if not is_true { fail error.other(problem) }
-}
-
-fn timed<R: Owned, E>(name: Str, limit: Duration, job: fn() -> R fails E) -> R {
-  began = Clock.monotonic()
-  result = job()
-  time = Clock.monotonic() - began
-  check(time < limit, "{name} took {time}")
-  result
-}
-
-// Each link's value is its number.
-fn network_of(place_count: Int, links: [(Int, Int, Int)]) -> Network<Int> {
-  Network.new(place_count, List.filled_by(links.size, number => {
-    (from, to, cost) = links[number]
-    Link { from, to, cost, value: number }
-  }))
-}
-
-locked port Calls = CallCount { add, total }
-
-type CallCount { count: Int = 0 }
-
-fn CallCount.add(edit self) { @count += 1 }
-fn CallCount.total(self) -> Int { @count }
-
-// `slow_links` is how many of the first links the test sleeps on.
-data Setup {
-  workers: Positive,
-  options: Options = Options {},
-  is_isolated: Bool = false,
-  slow_links: Size = 0,
-}
-
-// Fails if the test is called `call_limit` times or more.
-fn ask(network: Network<Int>, question: Question, setup: Setup, call_limit: Int) -> Answer<Int> {
-  var search = Search.new(network, question, setup.workers, setup.options)
-  with routing.Searching = edit search, Calls = CallCount {} {
-    cores.each(setup.workers, _ => {
-      if setup.is_isolated { tasks.isolated(() => explore(setup)) } else { explore(setup) }
-    })
-
-    check(
-      Calls.total() < call_limit,
-      "there were {Calls.total()} calls, and not under {call_limit}",
-    )
-  }
-
-  search.finish()
-}
-
-fn explore(setup: Setup) {
-  routing.join((number: Int) => {
-    Calls.add()
-    if number < setup.slow_links { _ = tasks.sleep(100ms) }
-    true
-  })
-}
-
-fn check_not_searched(answer: Answer<Int>, place: Int) {
-  _ = answer.cost(place) catch NotSearched(_) { return }
-  fail error.other("a place beyond the destination has an answer")
+fn check_calls(calls: Int, limit: Int) {
+  check(calls < limit, "there were {calls} calls of the test, and not under {limit}")
 }
 
 // Cases 1 and 2. The memory was measured by hand.
-fn search_station(setup: Setup) {
+fn search_station(workers: Positive, options: Options, is_isolated: Bool) {
   n = 30_000
   var links = List<(Int, Int, Int)>()
   for stop in 0..n - 1 { links.push((stop, stop + 1, 1)) }
@@ -84,20 +22,24 @@ fn search_station(setup: Setup) {
   for place in n + 1..=2 * n { links.push((n, place, 1)) }
   outward = network_of(2 * n + 1, links)
   inward = network_of(2 * n + 1, links.map(((from, to, cost)) => (to, from, cost)))
-  call_limit = 20 * links.size
-
-  to_first = Question { ..from_first, direction: :inward }
-  for (network, question) in [(outward, from_first), (inward, to_first)] {
-    answer = timed("the station", 2s, () => ask(network, question, setup, call_limit))
+  for (network, question) in [(outward, from(0)), (inward, to(0))] {
+    (answer, calls) =
+      timed("the station", 2s, () => ask_counting(network, question, workers, options, is_isolated))
+    check_calls(calls, 20 * links.size)
     check(answer.reached == 60_001, "the station's count is wrong")
     check(answer.cost(n) == 30_001 and answer.route(n)?.size == 30_000, "the station is wrong")
     check(answer.cost(2 * n) == 30_002 and answer.route(2 * n)?.size == 30_001, "a place is wrong")
   }
 
-  trip = Question { ..from_first, destination: n - 1 }
-  answer = timed("the station's road", 2s, () => ask(outward, trip, setup, call_limit))
+  trip = Question { ..from(0), destination: n - 1 }
+  (answer, calls) = timed(
+    "the station's road",
+    2s,
+    () => ask_counting(outward, trip, workers, options, is_isolated),
+  )
+  check_calls(calls, 20 * links.size)
   check(answer.reached == 30_000 and answer.cost(n - 1) == 29_999, "the station's road is wrong")
-  check_not_searched(answer, n)
+  check(is_unsearched(answer, n), "a place beyond the destination has an answer")
 }
 
 // Case 3.
@@ -107,31 +49,20 @@ fn search_depot() {
   for place in 1..=million { links.push((0, place, place)) }
   for place in million..last { links.push((place, place + 1, 1)) }
   network = network_of(last + 1, links)
-  answer = timed("the depot", 5s, () => {
-    var search = Search.new(network, from_first, 4, Options { max_buffer: million })
-    with routing.Searching = edit search {
-      cores.each(4, _ => tasks.isolated(() => routing.join<Int>()))
-    }
-
-    search.finish()
-  })
-
+  options = Options { max_buffer: million }
+  answer = timed("the depot", 5s, () => ask(network, from(0), 4, options, is_isolated: true))
   check(answer.reached == last + 1 and answer.cost(last) == last, "the depot's costs are wrong")
   check(answer.route(last)?.size == 200_001, "the depot's route is wrong")
 }
 
-fn first_jobs(count: Int) -> List<Item<Int>> {
-  List.filled_by(count, job => Item { priority: job, value: job })
-}
-
 fn check_each_once(done: [Int], count: Int) {
-  check(done.sorted() == List.filled_by(count, job => job), "a job was lost or repeated")
+  check(done.sorted() == through(0, count - 1), "a job was lost or repeated")
 }
 
 // Case 4.
 fn run_burst_and_chain() {
   count = 1_200_000
-  with multiqueue.Queue = multiqueue.new(1, first_jobs(million), Options { max_buffer: 100_000 }) {
+  with multiqueue.Queue = multiqueue.new(1, jobs(0, million - 1), Options { max_buffer: 100_000 }) {
     removed = timed("the burst and its chain", 5s, () => tasks.isolated(() => {
       multiqueue.join((edit worker: Worker<Int>) => {
         var done = List<Int>()
@@ -155,20 +86,14 @@ fn take_slow_trip() {
   for place in 0..10 { links.push((place, place + 1, 1000)) }
   for cost in 1..=200 { links.push((0, 10 + cost, cost)) }
   links.push((0, corner, 10_001))
-  for at in 0..side * side {
-    place = corner + at
-    if at % side > 0 { links.extend([(place, place - 1, 1), (place - 1, place, 1)]) }
-    if at >= side {
-      links.extend([(place, place - side, 1), (place - side, place, 1)])
-    }
-  }
-
+  links.append(grid_links(side, corner, _ => 1))
   network = network_of(corner + side * side, links)
-  trip = Question { ..from_first, destination: 10 }
-  answer = ask(network, trip, Setup { workers: 4, slow_links: 10 }, 20_000)
+  trip = Question { ..from(0), destination: 10 }
+  (answer, calls) = ask_counting(network, trip, 4, slow_links: 10, delay: 100ms)
+  check_calls(calls, 20_000)
   check(answer.reached == 211 and answer.cost(10) == 10_000, "the slow trip's costs are wrong")
-  check(answer.route(10) == List.filled_by(10, n => n), "the slow trip's route is wrong")
-  check_not_searched(answer, corner)
+  check(answer.route(10) == through(0, 9), "the slow trip's route is wrong")
+  check(is_unsearched(answer, corner), "a place beyond the destination has an answer")
 }
 
 // Case 6. The large cost is either the opening cost, or is added to each of the start's links.
@@ -181,7 +106,8 @@ fn take_late_trip(opening_cost: Int, surcharge: Int) {
   trip = Question { starts: [Start { place: 0, opening_cost }], destination: 5000 }
   for workers in [1, 4] {
     for seed in 0..100 {
-      answer = ask(network, trip, Setup { workers, options: Options { seed } }, 100_000)
+      (answer, calls) = ask_counting(network, trip, workers, Options { seed })
+      check_calls(calls, 100_000)
       check(answer.reached == 11_152, "the late trip's count is wrong")
       check(answer.cost(5000) == departure + 41, "the late trip's cost is wrong")
       check(answer.route(5000) == [0, 4, 49, 499, 4999], "the late trip's route is wrong")
@@ -197,7 +123,7 @@ fn run_tasks(
   sleep_for: concurrent fn(Int) -> Duration,
   following: concurrent fn(Int) -> List<Int>,
 ) -> List<Int> {
-  with multiqueue.Queue = multiqueue.new(workers, first_jobs(1), options) {
+  with multiqueue.Queue = multiqueue.new(workers, [item(0)], options) {
     tasks
       .map_index(workers, _ => multiqueue.join((edit worker: Worker<Int>) => {
         var done = List<Int>()
@@ -231,7 +157,7 @@ fn run_sudden_burst() {
       100,
       Options { max_buffer: 1 },
       job => if job == 0 { 100ms } else { 1s },
-      job => if job == 0 { List.filled_by(100, n => n + 1) } else { [] },
+      job => if job == 0 { through(1, 100) } else { [] },
     ),
   )
 
@@ -240,9 +166,9 @@ fn run_sudden_burst() {
 
 fn main() {
   for workers in [1, 4] {
-    search_station(Setup { workers })
-    search_station(Setup { workers, options: Options { max_buffer: 1 } })
-    search_station(Setup { workers, is_isolated: true })
+    search_station(workers, Options {}, is_isolated: false)
+    search_station(workers, Options { max_buffer: 1 }, is_isolated: false)
+    search_station(workers, Options {}, is_isolated: true)
   }
 
   search_depot()
