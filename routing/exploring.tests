@@ -23,7 +23,7 @@ fn race(workers: Int, run_worker: concurrent fn(Int) -> Ending) -> List<Ending> 
   simulate(only: [], () => Starter.cores.endings(workers, run_worker))
 }
 
-// test/routing_threads.stet has cases 7 and 8 at their full size.
+// test/routing_threads.stet does this on a chain of a million links.
 test "case 8: if the test panics, the other workers are told, and there's no answer" {
   sim.allow_panics(1)
   (network, workers) = (chain(20), each(1, 2, 4))
@@ -96,7 +96,7 @@ test "a worker panics if its search is hidden by one with another type of value"
   expect inner.finish() fails Unfinished {}
 }
 
-// test/routing_threads.stet has this case at its full size.
+// test/routing_threads.stet does this on a chain of a million links.
 test "trip case 7: no link beyond the destination is followed, even if it costs nothing" {
   (workers, bad) = (each(1, 2, 4), each(10, 15))
   var search = Search.new(chain(20), from(0).until(10), workers)

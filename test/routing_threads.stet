@@ -1,4 +1,5 @@
-// Searches large networks on real threads, which the simulated tests can't.
+// Checks the answers and endings of large searches on real threads, which the simulated tests
+// can't.
 
 import cores
 import error
@@ -20,7 +21,7 @@ fn ask_in_time(
   timed("a search", 10s, () => ask(network, question, workers, options, allows: allows))
 }
 
-// Case 7 of the ticket.
+// A route may have any number of links, even if they all cost nothing.
 fn search_chain(network: Network<Int>) {
   answer = ask_in_time(network, from(0), 4)
   check(answer.reached == million + 1, "the chain wasn't all reached")
@@ -36,7 +37,8 @@ fn expect_no_answer(take search: Search<Int>) {
   fail error.other("an unfinished search gave an answer")
 }
 
-// Case 8. If a worker were left waiting, this would deadlock.
+// If the test panics, the other workers are told and there's no answer. If one were left waiting,
+// this would deadlock.
 fn panic_on_chain(network: Network<Int>, workers: Int) {
   var search = Search.new(network, from(0), workers)
   with routing.Searching = edit search {
@@ -59,7 +61,7 @@ fn cancel_on_chain(network: Network<Int>) {
   expect_no_answer(search)
 }
 
-// Case 7 of "Stop at my destination".
+// A trip doesn't follow the links that are far beyond its destination.
 fn stop_on_chain() {
   network = chain(million, cost: 1)
   trip = Question { ..from(0), destination: 10 }
@@ -159,31 +161,12 @@ fn compare(answer: Answer<Int>, expected: [Arrival?], question: Question) {
   check(answer.reached == reached, "the count differs")
 }
 
-// A hub that's offered a million ever cheaper routes mustn't be expanded for each of them.
-fn search_hub() {
-  var links = List<Link<Int>>()
-  for n in 0..million {
-    links.push(Link { from: 0, to: 1, cost: million - n, value: n })
-  }
-
-  for n in 0..million {
-    links.push(Link { from: 1, to: 2 + n, cost: 1, value: million + n })
-  }
-
-  network = Network.new(2 + million, links)
-  for question in [from(0), Question { ..from(0), destination: 2 }] {
-    answer = ask_in_time(network, question, 4)
-    check(answer.route(2) == [million - 1, million], "the hub's route is wrong")
-  }
-}
-
 fn main() {
   network = chain(million)
   for workers in [1, 2, 4, 16] { panic_on_chain(network, workers) }
   cancel_on_chain(network)
   search_chain(network)
   stop_on_chain()
-  search_hub()
 
   var rng = random.new(1)
   for seed in 0..300 {

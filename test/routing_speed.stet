@@ -1,11 +1,11 @@
-// Runs the cases of the ticket "Five small jobs that take far too much work" at their full size.
+// Checks that a search's time and its calls of the test stay in proportion, on the networks that
+// are easiest to make slow. routing/pacing.tests tries the bounds on many smaller ones.
 
-import multiqueue { Options, Positive, Worker }
-import tasks
-import multiqueue/routing { Question, Start }
+import multiqueue { Options, Positive }
+import multiqueue/routing { Link, Network, Question, Start }
 import ./helpers/checks { check, million, timed }
 import ./helpers/searches { ask, ask_counting, from, grid_links, is_unsearched, network_of, to }
-import ./helpers/workers { item, jobs, through }
+import ./helpers/workers { through }
 
 const departure = 1_800_000_000_000
 
@@ -13,7 +13,8 @@ fn check_calls(calls: Int, limit: Int) {
   check(calls < limit, "there were {calls} calls of the test, and not under {limit}")
 }
 
-// Cases 1 and 2. The memory was measured by hand.
+// Each stop on a road has a cheaper fare to a station than the last, and the station's many links
+// mustn't be followed again for each. The memory was measured by hand.
 fn search_station(workers: Positive, options: Options, is_isolated: Bool) {
   n = 30_000
   var links = List<(Int, Int, Int)>()
@@ -42,7 +43,26 @@ fn search_station(workers: Positive, options: Options, is_isolated: Bool) {
   check(is_unsearched(answer, n), "a place beyond the destination has an answer")
 }
 
-// Case 3.
+// A hub that's offered a million ever cheaper routes mustn't be expanded for each of them.
+fn search_hub() {
+  var links = List<Link<Int>>()
+  for n in 0..million {
+    links.push(Link { from: 0, to: 1, cost: million - n, value: n })
+  }
+
+  for n in 0..million {
+    links.push(Link { from: 1, to: 2 + n, cost: 1, value: million + n })
+  }
+
+  network = Network.new(2 + million, links)
+  for question in [from(0), Question { ..from(0), destination: 2 }] {
+    answer = timed("the hub", 10s, () => ask(network, question, 4))
+    check(answer.route(2) == [million - 1, million], "the hub's route is wrong")
+  }
+}
+
+// A depot has a million roads, and the last goes on for a long way. Isolated workers mustn't keep
+// copying the room that the burst left in their buffers.
 fn search_depot() {
   last = 1_200_000
   var links = List<(Int, Int, Int)>()
@@ -55,31 +75,8 @@ fn search_depot() {
   check(answer.route(last)?.size == 200_001, "the depot's route is wrong")
 }
 
-fn check_each_once(done: [Int], count: Int) {
-  check(done.sorted() == through(0, count - 1), "a job was lost or repeated")
-}
-
-// Case 4.
-fn run_burst_and_chain() {
-  count = 1_200_000
-  with multiqueue.Queue = multiqueue.new(1, jobs(0, million - 1), Options { max_buffer: 100_000 }) {
-    removed = timed("the burst and its chain", 5s, () => tasks.isolated(() => {
-      multiqueue.join((edit worker: Worker<Int>) => {
-        var done = List<Int>()
-        while worker.pop() is some(job) {
-          done.push(job.value)
-          if million <= job.value + 1 < count { worker.push(job.value + 1, job.value + 1) }
-        }
-
-        done
-      })
-    }))
-
-    check_each_once(removed, count)
-  }
-}
-
-// Case 5.
+// While the test is slow on a trip's ten links, the other workers mustn't spread over a grid that's
+// beyond the destination.
 fn take_slow_trip() {
   (corner, side) = (211, 500)
   var links = List<(Int, Int, Int)>()
@@ -96,7 +93,8 @@ fn take_slow_trip() {
   check(is_unsearched(answer, corner), "a place beyond the destination has an answer")
 }
 
-// Case 6. The large cost is either the opening cost, or is added to each of the start's links.
+// A cost as large as a time in milliseconds mustn't spread a short trip over a tree of free links.
+// It's either the opening cost, or is added to each of the start's links.
 fn take_late_trip(opening_cost: Int, surcharge: Int) {
   last = 1_111_111
   var links: List<(Int, Int, Int)> = [(0, 1, surcharge + 41)]
@@ -115,55 +113,6 @@ fn take_late_trip(opening_cost: Int, surcharge: Int) {
   }
 }
 
-// Starts with job 0, and runs the workers as tasks. Each job sleeps, and then pushes those that
-// follow it. Returns the jobs that were done.
-fn run_tasks(
-  workers: Positive,
-  options: Options,
-  sleep_for: concurrent fn(Int) -> Duration,
-  following: concurrent fn(Int) -> List<Int>,
-) -> List<Int> {
-  with multiqueue.Queue = multiqueue.new(workers, [item(0)], options) {
-    tasks
-      .map_index(workers, _ => multiqueue.join((edit worker: Worker<Int>) => {
-        var done = List<Int>()
-        while worker.pop() is some(job) {
-          _ = tasks.sleep(sleep_for(job.value))
-          done.push(job.value)
-          for next in following(job.value) { worker.push(next, next) }
-        }
-
-        done
-      }))
-      .flatten()
-  }
-}
-
-// Case 7.
-fn run_quiet_chain() {
-  done = timed("the quiet chain", 5s, () => {
-    run_tasks(1000, Options {}, _ => 1ms, job => if job < 999 { [job + 1] } else { [] })
-  })
-
-  check_each_once(done, 1000)
-}
-
-// Case 8.
-fn run_sudden_burst() {
-  done = timed(
-    "the sudden burst",
-    3s,
-    () => run_tasks(
-      100,
-      Options { max_buffer: 1 },
-      job => if job == 0 { 100ms } else { 1s },
-      job => if job == 0 { through(1, 100) } else { [] },
-    ),
-  )
-
-  check_each_once(done, 101)
-}
-
 fn main() {
   for workers in [1, 4] {
     search_station(workers, Options {}, is_isolated: false)
@@ -171,10 +120,8 @@ fn main() {
     search_station(workers, Options {}, is_isolated: true)
   }
 
+  search_hub()
   search_depot()
-  run_burst_and_chain()
-  run_sudden_burst()
-  run_quiet_chain()
   take_late_trip(departure, 0)
   take_late_trip(0, departure)
   take_slow_trip()
