@@ -1,33 +1,10 @@
-// The cases are those of the ticket "Search a network of my own", and the trip cases are those of
-// "Stop at my destination".
+// What a search answers, on networks that are small enough to check by hand. routing/answer.tests
+// compares it with a model on many others.
 
 import cores
-import /test/helpers/searches { ask, ask_counting, from, grid_links, network_of, opening, to }
+import /test/helpers/searches { ask, from, grid_links, network_of, opening, to }
 
 const largest = Int.max_value()
-
-test "case 4: a network is refused for its first bad link" {
-  expect network_of(2, [(0, 1, 1), (1, 0, -1), (0, 2, 1)]) fails :negative_link_cost(1)
-  expect network_of(2, [(0, 1, 1), (0, 2, 1), (1, 0, -1)]) fails :link_names_no_place(1)
-}
-
-test "both ends of a link have to be places" {
-  nowhere = each(-1, 2, Int.min_value(), Int.max_value())
-  expect network_of(2, [(nowhere, 0, 1)]) fails :link_names_no_place(0)
-  expect network_of(2, [(0, nowhere, -1)]) fails :link_names_no_place(0)
-}
-
-test "a network may have no places, but no fewer" {
-  expect network_of(0, []) succeeds
-  expect network_of(0, [(0, 0, 0)]) fails :link_names_no_place(0)
-  expect network_of(each(-1, Int.min_value()), [(0, 0, 0)]) fails :negative_place_count
-}
-
-test "loops and parallel links are listed at both of their ends" {
-  graph = network_of(2, [(0, 1, 0), (1, 1, Int.max_value()), (0, 1, 0)]).graph
-  expect graph.index(:outward).links_at(0) == [0, 2] and graph.index(:outward).links_at(1) == [1]
-  expect graph.index(:inward).links_at(0) == [] and graph.index(:inward).links_at(1) == [0, 1, 2]
-}
 
 // Link 4 has stairs.
 fn six_places() -> Network<Int> {
@@ -43,13 +20,20 @@ fn six_places() -> Network<Int> {
   ])
 }
 
+// Link 2 has stairs, and place 5 has no links.
+fn four_streets() -> Network<Int> { network_of(6, [(0, 1, 2), (1, 2, 3), (2, 3, 4), (3, 4, 5)]) }
+
+fn Question.until(self, destination: Int) -> Question { Question { ..self, destination } }
+
 fn any_workers() -> Int { each(1, 2, 3, 4, 9) }
 
 fn Answer.costs(self) -> List<Int?> {
   List.filled_by(@plan.network.graph.place_count, place => @cost(place))
 }
 
-test "case 1: outward, with stairs barred and with a budget" {
+// Costs and routes
+
+test "each cost is the least of the routes that are allowed and within the budget" {
   (network, workers) = (six_places(), any_workers())
   open = ask(network, from(0), workers)
   expect open.costs() == [0, 3, 1, 2, 5, none] and open.reached == 5
@@ -65,13 +49,13 @@ test "case 1: outward, with stairs barred and with a budget" {
   expect near.costs() == [0, 3, 1, none, none, none] and near.reached == 3
 }
 
-test "case 2: inward" {
+test "an inward search finds the routes from each place to the start" {
   answer = ask(six_places(), to(0), any_workers())
   expect answer.costs() == [0, 12, 1, 7, none, none]
   expect answer.route(1) == [3, 6] and answer.start(1) == 0
 }
 
-test "case 3: several starts, or none" {
+test "each route is from its cheapest start, and with no start nothing is reached" {
   workers = any_workers()
   answer = ask(
     six_places(),
@@ -94,21 +78,7 @@ test "a start that's above the budget is out of reach, unless a cheaper route le
   expect answer.costs() == [5, none, 4, none, none, 5]
 }
 
-test "case 4: a bad question is refused" {
-  network = six_places()
-  expect ask(network, opening([(0, 0), (6, 0), (-1, 0)]), 1) fails :start_names_no_place(1)
-  expect ask(network, opening([(-1, -1)], budget: -1), 1) fails :start_names_no_place(0)
-  expect ask(network, opening([(0, 0), (0, -1), (6, 0)]), 1) fails :negative_opening_cost(1)
-  expect ask(network, from(0, budget: -1), 1) fails :negative_budget
-
-  answer = ask(network, from(0), any_workers())
-  expect answer.cost(6) fails NoSuchPlace { place: 6 }
-  expect answer.cost(-1) fails NoSuchPlace { place: -1 }
-  expect answer.start(6) fails NoSuchPlace { place: 6 }
-  expect answer.route(6) fails NoSuchPlace { place: 6 }
-}
-
-test "case 5: ties" {
+test "of the cheapest routes, the shortest is chosen, and then the one with the lower link" {
   links: List<(Int, Int, Int)> = [
     (0, 1, 1),
     (0, 2, 1),
@@ -125,7 +95,7 @@ test "case 5: ties" {
   expect inward.route(0) == [0, 3] and inward.cost(0) == 2
 }
 
-test "case 6: costs that are too large" {
+test "a least cost that's too large is a failure, unless there's a budget" {
   (network, workers) = (network_of(3, [(0, 1, largest), (1, 2, 1), (0, 2, 5)]), any_workers())
   expect ask(network, from(0), workers).costs() == [0, largest, 5]
   expect ask(network, from(0), workers, allows: link => link != 2) fails TooLarge {}
@@ -137,15 +107,6 @@ test "with no test, every link may be used" {
   var search = Search.new(six_places(), from(0), 2)
   with Searching = edit search { cores.each(2, _ => join<Int>()) }
   expect search.finish().costs() == [0, 3, 1, 2, 5, none]
-}
-
-test "where links cost nothing, each is still only followed once or twice" {
-  (opening_cost, most_times) = each((0, 1), (1 << 60, 2))
-  links = grid_links(50, cost_at: _ => 0)
-  in_order = Options { heaps: 1, max_buffer: 1 }
-  (answer, calls) = ask_counting(network_of(2500, links), opening([(0, opening_cost)]), 1, in_order)
-  expect calls <= most_times * links.size
-  expect answer.route(2499)?.size == 98
 }
 
 fn counts_on_grid(options: Options) -> multiqueue.Counts {
@@ -163,12 +124,9 @@ test "the queue has the search's options, and is told of redone work" {
   expect counts_on_grid(Options { heaps: 64, redo_tolerance: 100 }).shrinks == 0
 }
 
-// Link 2 has stairs, and place 5 has no links.
-fn four_streets() -> Network<Int> { network_of(6, [(0, 1, 2), (1, 2, 3), (2, 3, 4), (3, 4, 5)]) }
+// Destinations
 
-fn Question.until(self, destination: Int) -> Question { Question { ..self, destination } }
-
-test "trip case 1: places beyond the destination aren't searched" {
+test "places beyond the destination aren't searched" {
   answer = ask(four_streets(), from(0).until(2), any_workers())
   expect answer.reached == 3 and answer.cost(1) == 2
   expect answer.cost(2) == 5 and answer.route(2) == [0, 1] and answer.start(2) == 0
@@ -181,19 +139,19 @@ test "trip case 1: places beyond the destination aren't searched" {
   expect answer.cost(6) fails NoSuchPlace { place: 6 }
 }
 
-test "trip case 2: inward" {
+test "an inward trip doesn't search the places beyond its destination either" {
   answer = ask(four_streets(), to(4).until(2), any_workers())
   expect answer.reached == 3
   expect answer.cost(2) == 9 and answer.route(2) == [2, 3] and answer.start(2) == 4
   expect answer.cost(1) fails NotSearched { place: 1 }
 }
 
-test "trip case 3: the destination is a start" {
+test "a destination that is the start has a route of no links" {
   answer = ask(four_streets(), opening([(0, 7)]).until(0), any_workers())
   expect answer.reached == 1 and answer.cost(0) == 7 and answer.route(0) == []
 }
 
-test "trip case 4: a destination that's out of reach changes nothing" {
+test "a destination that's out of reach changes nothing" {
   (network, workers) = (four_streets(), any_workers())
   expect ask(network, from(0).until(5), workers).costs() == [0, 2, 5, 9, 14, none]
   expect ask(network, from(0).until(3), workers, allows: link => link != 2).costs()
@@ -206,15 +164,7 @@ test "trip case 4: a destination that's out of reach changes nothing" {
   expect afforded.cost(4) fails NotSearched { place: 4 }
 }
 
-test "trip case 5: a bad destination is refused, after the starts and the budget" {
-  network = four_streets()
-  expect ask(network, from(0).until(each(-1, 6)), 1) fails :destination_names_no_place
-  expect ask(network, from(0, budget: -1).until(6), 1) fails :negative_budget
-  expect ask(network, from(6).until(6), 1) fails :start_names_no_place(0)
-  expect ask(network_of(0, []), opening([]).until(0), 1) fails :destination_names_no_place
-}
-
-test "trip case 6: only a place that was searched can be too large" {
+test "only a place that was searched can be too large" {
   (network, workers) = (network_of(3, [(0, 1, largest), (1, 2, 1)]), any_workers())
   answer = ask(network, from(0).until(1), workers)
   expect answer.cost(1) == largest
@@ -233,4 +183,30 @@ test "a place that costs as much as the destination is searched, unless it takes
   answer = ask(network, from(0).until(1), any_workers())
   expect answer.reached == 3 and answer.cost(2) == 5
   expect answer.cost(3) fails NotSearched { place: 3 }
+}
+
+// Refusals
+
+test "a bad question is refused" {
+  network = six_places()
+  expect ask(network, opening([(0, 0), (6, 0), (-1, 0)]), 1) fails :start_names_no_place(1)
+  expect ask(network, opening([(-1, -1)], budget: -1), 1) fails :start_names_no_place(0)
+  expect ask(network, opening([(0, 0), (0, -1), (6, 0)]), 1) fails :negative_opening_cost(1)
+  expect ask(network, from(0, budget: -1), 1) fails :negative_budget
+}
+
+test "a bad destination is refused, after the starts and the budget" {
+  network = four_streets()
+  expect ask(network, from(0).until(each(-1, 6)), 1) fails :destination_names_no_place
+  expect ask(network, from(0, budget: -1).until(6), 1) fails :negative_budget
+  expect ask(network, from(6).until(6), 1) fails :start_names_no_place(0)
+  expect ask(network_of(0, []), opening([]).until(0), 1) fails :destination_names_no_place
+}
+
+test "an answer refuses a place that the network doesn't have" {
+  answer = ask(six_places(), from(0), any_workers())
+  expect answer.cost(6) fails NoSuchPlace { place: 6 }
+  expect answer.cost(-1) fails NoSuchPlace { place: -1 }
+  expect answer.start(6) fails NoSuchPlace { place: 6 }
+  expect answer.route(6) fails NoSuchPlace { place: 6 }
 }

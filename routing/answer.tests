@@ -1,4 +1,4 @@
-// Compares the search with a slow model, which tries every route and follows the ticket's words.
+// Compares the search with a slow model, which tries every route and follows README.md's words.
 
 import random
 import /test/helpers/searches { ask }
