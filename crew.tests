@@ -40,8 +40,6 @@ fn beside_a_sleeper(count: UpTo4, run_worker: concurrent fn(Int) -> Ending) -> L
   endings
 }
 
-expect "{WorkerLost {}}" == "a worker was lost with the work it held"
-
 test "if a job panics, the other workers do the rest and are then told" {
   sim.allow_panics(1)
   with Queue = new(4, jobs(0, 999), Options { max_buffer: 1 }), Done = Numbers {} {

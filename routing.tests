@@ -23,6 +23,13 @@ fn six_places() -> Network<Int> {
 // Link 2 has stairs, and place 5 has no links.
 fn four_streets() -> Network<Int> { network_of(6, [(0, 1, 2), (1, 2, 3), (2, 3, 4), (3, 4, 5)]) }
 
+// Links 0 and 1 are parallel, and with `tied_starts`, link 2's route to place 2 ties with theirs.
+fn tied_routes() -> Network<Int> {
+  network_of(5, [(0, 2, 5), (0, 2, 5), (1, 2, 3), (2, 3, 0), (3, 4, 1)])
+}
+
+fn tied_starts() -> Question { opening([(0, 0), (1, 2)], budget: 5) }
+
 fn Question.until(self, destination: Int) -> Question { Question { ..self, destination } }
 
 fn any_workers() -> Int { each(1, 2, 3, 4, 9) }
@@ -93,6 +100,12 @@ test "of the cheapest routes, the shortest is chosen, and then the one with the 
   expect outward.route(3) == [1, 2] and outward.cost(3) == 2
   inward = ask(network, to(3), workers)
   expect inward.route(0) == [0, 3] and inward.cost(0) == 2
+}
+
+test "a tie between starts goes to the lower link, and a free link goes on at the budget" {
+  answer = ask(tied_routes(), tied_starts(), any_workers())
+  expect answer.reached == 4 and answer.cost(4) is none
+  expect answer.cost(3) == 5 and answer.start(3) == 0 and answer.route(3) == [0, 3]
 }
 
 test "a least cost that's too large is a failure, unless there's a budget" {
@@ -185,7 +198,16 @@ test "a place that costs as much as the destination is searched, unless it takes
   expect answer.cost(3) fails NotSearched { place: 3 }
 }
 
-// Refusals
+test "of the routes that tie for a destination, the one with the lowest allowed link is chosen" {
+  (first_allowed, start) = each((0, 0), (1, 0), (2, 1))
+  trip = tied_starts().until(2)
+  answer = ask(tied_routes(), trip, any_workers(), allows: link => link >= first_allowed)
+  expect answer.reached == 3 and answer.cost(2) == 5
+  expect answer.start(2) == start and answer.route(2) == [first_allowed]
+  for place in 3..=4 { expect answer.cost(place) fails NotSearched { place } }
+}
+
+// Refusals and other failures
 
 test "a bad question is refused" {
   network = six_places()
@@ -209,4 +231,23 @@ test "an answer refuses a place that the network doesn't have" {
   expect answer.cost(-1) fails NoSuchPlace { place: -1 }
   expect answer.start(6) fails NoSuchPlace { place: 6 }
   expect answer.route(6) fails NoSuchPlace { place: 6 }
+}
+
+test "a refusal says what's wrong, and names the bad link or start" {
+  expect "{Refusal.negative_place_count}" == "the number of places is negative"
+  expect "{Refusal.link_names_no_place(3)}" == "link 3 names no place"
+  expect "{Refusal.negative_link_cost(3)}" == "link 3 has a negative cost"
+  expect "{Refusal.start_names_no_place(3)}" == "start 3 names no place"
+  expect "{Refusal.negative_opening_cost(3)}" == "start 3 has a negative opening cost"
+  expect "{Refusal.negative_budget}" == "the budget is negative"
+  expect "{Refusal.destination_names_no_place}" == "the destination names no place"
+}
+
+test "each other failure says what happened" {
+  expect "{TooLarge {}}" == "the least cost of a place is too large for an integer"
+  expect "{Unfinished {}}" == "the search was left unfinished"
+  expect "{Canceled {}}" == "a worker of the queue was canceled"
+  expect "{WorkerLost {}}" == "a worker was lost with the work it held"
+  expect "{NoSuchPlace { place: 9 }}" == "the network has no place 9"
+  expect "{NotSearched { place: 9 }}" == "place 9 wasn't searched"
 }

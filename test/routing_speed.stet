@@ -43,6 +43,20 @@ fn search_station(workers: Positive, options: Options, is_isolated: Bool) {
   check(is_unsearched(answer, n), "a place beyond the destination has an answer")
 }
 
+// Every place links to every later one, and short links are the cheapest way, so each place's route
+// improves once for each place before it. The bound is README.md's, of 9 calls for each link.
+fn search_dense_network() {
+  var links = List<(Int, Int, Int)>()
+  for i in 0..1000 {
+    for j in i + 1..1000 { links.push((i, j, (j - i) * (j - i))) }
+  }
+
+  (answer, calls) = ask_counting(network_of(1000, links), from(0), 4)
+  check(calls <= 4_495_500, "the dense network took {calls} calls of the test")
+  check(answer.reached == 1000, "the dense network's count is wrong")
+  check(answer.cost(999) == 999 and answer.route(999)?.size == 999, "its last place is wrong")
+}
+
 // A hub that's offered a million ever cheaper routes mustn't be expanded for each of them.
 fn search_hub() {
   var links = List<Link<Int>>()
@@ -120,6 +134,7 @@ fn main() {
     search_station(workers, Options {}, is_isolated: true)
   }
 
+  search_dense_network()
   search_hub()
   search_depot()
   take_late_trip(departure, 0)

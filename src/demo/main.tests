@@ -19,6 +19,20 @@ test "it maps a city, and agrees with the exact search" with scenarios {
   })
 }
 
+test "it maps a city of one junction" with scenarios {
+  with_demo(() => {
+    result = run_command("--size 1")
+    expect result.exit_code == 0
+    expect row(result.stdout, "City") == "1 junction, 0 streets"
+    expect row(result.stdout, "Reachable") == "1 junction"
+    expect row(result.stdout, "Hardest") == "0 J, by 0 streets"
+    expect row(result.stdout, "Items") == "1 inserted, 1 removed"
+
+    // The map comes between a blank line and its key.
+    expect result.stdout.contains("\n\n0\n0 to 9: ")
+  })
+}
+
 test "an exact queue has no rank error, and a loose one has some" with scenarios {
   with_demo(() => {
     exact_order = "0 at the median, 0 at the 99th percentile, 0 at worst"
