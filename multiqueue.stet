@@ -11,7 +11,7 @@
 
 pub module
 
-part crew, heaps, worker, proofs/any_order
+part crew, heaps, resting, worker, proofs/any_order
 
 import random
 import tasks

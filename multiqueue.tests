@@ -13,6 +13,14 @@ fn push_children(edit worker: Worker<Int>, job: Int, last: Int) {
   for child in 2 * job..=min(2 * job + 1, last) { worker.push(child, child) }
 }
 
+// The jobs that the workers have done.
+locked port Done = Numbers { add, sorted }
+
+type Numbers { all: List<Int> = [] }
+
+fn Numbers.add(edit self, number: Int) { @all.push(number) }
+fn Numbers.sorted(self) -> List<Int> { @all.sorted() }
+
 locked port Results = ResultList { set, all }
 
 type ResultList { lists: List<List<Int>> }
@@ -169,28 +177,6 @@ test "the others do the work that a worker leaves behind" {
     })
 
     expect results.flatten().sorted() == through(1, last)
-  }
-}
-
-test "a resting worker is woken to share new work" {
-  sim.set_max_delay(0ms)
-  start = Clock.monotonic()
-  with Queue = new<Int>(2) {
-    results = race(2, (edit worker) => {
-      if worker.index == 0 {
-        popped = worker.pop() else return []
-        expect Clock.monotonic() - start < 1m
-        return [popped.value]
-      }
-
-      _ = tasks.sleep(1s)
-      worker.push(1, 1)
-      worker.flush()
-      _ = tasks.sleep(1h)
-      []
-    })
-
-    expect results == [[1], []]
   }
 }
 
@@ -449,50 +435,6 @@ test "it never finishes if a worker panicked while holding work" {
     })) fails tasks.StopReport { .. }
 
     expect tasks.limit_waits(1h, () => join(pop_all)) fails WorkerLost {}
-  }
-}
-
-// Just before a loan ends, has worker 1 search the heaps and rest, as it might on another thread.
-type RestDuringLoan {}
-
-RestDuringLoan is Heaps<Int> {
-  forward top, note_if_empty, insert, remove, remove_all
-
-  fn restore(self, heap: Int, edit hand: Hand<Int>) -> Bool {
-    (index, plan) = Crew<Int>.join() else panic("there's one loan")
-    var other = Worker<Int>.new(index, plan)
-    expect not other.flush_and_take()
-    _ = Crew<Int>.rest(index)
-    Heaps<Int>.restore(heap, edit hand)
-  }
-}
-
-test "the end of a loan requests a search, if a worker rested during it" {
-  with Queue = new<Int>(2, options: Options { heaps: 3 }), Heaps = RestDuringLoan {} {
-    join((edit worker: Worker<Int>) => {
-      for job in through(1, 40) { worker.push(job, job) }
-      expect worker.pop() == item(1)
-      expect Crew<Int>.try_resume(1) and Crew<Int>.progress() == :running
-    })
-  }
-}
-
-test "in any order, a worker gets its share of a heap that another has borrowed" {
-  sim.set_max_delay(0ms)
-  start = Clock.monotonic()
-  with Queue = new<Int>(2, options: Options { heaps: 3, seed: each(0..3) }) {
-    results = race(2, (edit worker) => {
-      if worker.index == 0 {
-        for job in through(1, 40) { worker.push(job, job) }
-      }
-
-      popped = worker.pop() else return []
-      expect Clock.monotonic() - start < 1m
-      _ = tasks.sleep(1h)
-      [popped.value]
-    })
-
-    expect results.flatten().sorted() == [1, 21]
   }
 }
 
