@@ -99,6 +99,38 @@ test "a resting worker is woken to share new work" {
   }
 }
 
+// Worker 1's deadline passes just as the job is shared, so it may be woken for a job that it can't
+// take. The workers stay in their joins, since leaving would wake the third anyway.
+test "in any order, a worker that's canceled as it's called back passes the call on" {
+  sim.set_max_delay(0ms)
+  (starter, start) = (each(Starter.all), Clock.monotonic())
+  with Queue = new<Int>(3), Done = Numbers {} {
+    simulate(only: [], () => starter.run(3, turn => join((edit worker: Worker<Int>) => {
+      match turn {
+        0 => {
+          _ = tasks.sleep(1s)
+          worker.push(1, 1)
+          worker.flush()
+        }
+        1 => {
+          popped = tasks.limit_waits(1s, () => worker.pop()) catch Canceled(_) { none }
+          if popped is some(job) { do_promptly(job, start) }
+        }
+        else => while worker.pop() is some(job) { do_promptly(job, start) }
+      }
+
+      if turn < 2 { _ = tasks.sleep(1h) }
+    })))
+
+    expect Done.sorted() == [1]
+  }
+}
+
+fn do_promptly(job: Item<Int>, start: MonotonicTime) {
+  expect Clock.monotonic() - start < 1m
+  Done.add(job.value)
+}
+
 type Bursts = List<UpTo4> where it.size <= 3
 
 // Each job takes an hour, so a job that had to wait for a busy worker would show. The first job of
