@@ -3,7 +3,7 @@
 import sim
 import /test/helpers/workers {
   BadJob, Count, Ending, Starter, UpTo24, UpTo4, are_told_of_losses, isolated_ending_of, item, jobs,
-  through,
+  pop_all, through,
 }
 
 fn do_all(edit worker: Worker<Int>) {
@@ -72,16 +72,24 @@ test "a worker that waits for a batch is told when another runs out of CPU time"
   }
 }
 
-test "a worker that joins after a loss does the work, and is then told" {
+test "a worker that joins after a loss does any work that's left, and is then told" {
   sim.allow_panics(1)
-  with Queue = new(2, jobs(1, 10)), Done = Numbers {} {
+
+  // The lost worker holds none of ten jobs, or else the only one.
+  (held, last) = each((0, 10), (1, 1))
+  with Queue = new(2, jobs(1, last)), Done = Numbers {} {
     endings = beside_a_sleeper(2, turn => {
       _ = tasks.sleep(1s * turn)
-      join_isolated((edit worker) => if turn == 0 { panic("a bug") } else { do_all(edit worker) })
+      join_isolated((edit worker) => if turn == 0 {
+        for _ in 0..held { _ = worker.pop() }
+        panic("a bug")
+      } else {
+        do_all(edit worker)
+      })
     })
 
     expect endings == [:stopped, :told_of_loss]
-    expect Done.sorted() == through(1, 10)
+    expect Done.sorted() == through(held + 1, last)
   }
 }
 

@@ -1,4 +1,7 @@
-import /test/helpers/workers { through }
+// What one heap does, and how little an isolated worker brings to it.
+
+import sim
+import /test/helpers/workers { Call, Starter, UpTo4, UpTo40, jobs, make_calls, through }
 
 fn empty_heaps(count: Size) -> List<LockedHeap<Int>> {
   List.filled_by(count, _ => LockedHeap<Int> {
@@ -19,6 +22,8 @@ fn remove(heap: Int, limit: Positive, rival: Int = Int.max_value()) -> List<Int>
   hand.incoming.drain(edit items)
   items.map(item => item.priority)
 }
+
+// Removals and loans
 
 test "a removal takes the most urgent items, and at most half of them" {
   with Heaps = empty_heaps(2) {
@@ -83,4 +88,91 @@ test "what's inserted during a loan is kept, and a worker that found nothing is 
     while Heaps<Int>.top(0) is not none { removed.append(remove(0, 64)) }
     expect removed == late + through(0, 99)
   }
+}
+
+// What an isolated worker copies
+
+// Checks how many items go into and come out of each call of a heap.
+type LightHands { most_items: Int }
+
+fn LightHands.check(self, hand: Hand<Int>) {
+  expect hand.outgoing.size + hand.incoming.size() + hand.borrowed.size <= @most_items
+}
+
+LightHands is Heaps<Int> {
+  forward top, note_if_empty, remove_all
+
+  fn insert(self, heap: Int, edit hand: Hand<Int>) -> Insertion {
+    @check(hand)
+    Heaps<Int>.insert(heap, edit hand)
+  }
+
+  fn remove(self, heap: Int, limit: Positive, rival: Int, edit hand: Hand<Int>) {
+    Heaps<Int>.remove(heap, limit, rival, edit hand)
+    @check(hand)
+  }
+
+  fn restore(self, heap: Int, edit hand: Hand<Int>) -> Bool {
+    @check(hand)
+    Heaps<Int>.restore(heap, edit hand)
+  }
+}
+
+// All that an isolated worker holds is copied at each call, so it mustn't grow with the queue.
+test "isolated workers never hold more than their two buffers" (
+  starter: Starter,
+  workers: UpTo4,
+  heaps: UpTo40,
+  max_buffer: UpTo40,
+) {
+  last = 1000
+  with Queue = new(workers, jobs(1, last / 2), Options { heaps, max_buffer }),
+      Heaps = LightHands { most_items: 2 * max_buffer } {
+    starter.run(workers, _ => double_jobs_in_isolation(last))
+    expect counts<Int>() == Counts { inserted: last, removed: last }
+  }
+}
+
+fn double_jobs_in_isolation(last: Int) {
+  tasks.isolated(() => join((edit worker: Worker<Int>) => {
+    while worker.pop() is some(job) {
+      if job.value <= last / 2 { worker.push(job.value, job.value + last / 2) }
+    }
+  }))
+}
+
+type Hundreds = Int where 1 <= it <= 100
+type Doublings = Int where 0 <= it <= 20
+
+// Returns the bytes that an isolated worker asks for, on average, each time it makes these calls.
+// Before that, it pops some of a burst of items.
+fn bytes_for_calls(calls: [Call], burst: Size, popped: Size, options: Options) -> Int {
+  with Queue = new(1, jobs(1, burst), options) {
+    tasks.isolated(() => join((edit worker: Worker<Int>) => {
+      for _ in 0..popped { _ = worker.pop() }
+      _ = make_calls(edit worker, calls, 0)
+      sim.bytes_allocated(() => for _ in 0..100 { _ = make_calls(edit worker, calls, 0) }) / 100
+    }))
+  }
+}
+
+test "a burst that's over doesn't add to what an isolated worker copies" (
+  hundreds: Hundreds,
+  heaps: UpTo4,
+  doublings: Doublings,
+) {
+  (burst, options) = (100 * hundreds, Options { heaps, max_buffer: 1 << doublings })
+  expect bytes_for_calls([:push, :pop], burst, burst, options)
+    <= 2 * bytes_for_calls([:push, :pop], 0, 0, options)
+}
+
+test "a batch that an isolated worker has yet to pop doesn't add to what its pushes copy" (
+  hundreds: Hundreds,
+  heaps: UpTo4,
+  doublings: Doublings,
+) {
+  options = Options { heaps, max_buffer: 1 << doublings }
+
+  // This allows for its spare blocks, of which there are never many.
+  expect bytes_for_calls([:push, :flush], 100 * hundreds, 1, options) < 20_000
 }

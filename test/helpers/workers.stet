@@ -1,7 +1,7 @@
 // Helps the tests and the scripts to make jobs, start workers and see how they ended.
 
 import cores
-import multiqueue { Canceled, Item, WorkerLost }
+import multiqueue { Canceled, Item, Worker, WorkerLost }
 import tasks
 
 // The ranges of generated numbers of workers, heaps and so on.
@@ -17,6 +17,29 @@ pub fn through(first: Int, last: Int) -> List<Int> {
 // A job's number is both its priority and its value.
 pub fn item(job: Int) -> Item<Int> { Item { priority: job, value: job } }
 pub fn jobs(first: Int, last: Int) -> List<Item<Int>> { through(first, last).map(item) }
+
+pub fn pop_all(edit worker: Worker<Int>) -> List<Int> {
+  var values = List<Int>()
+  while worker.pop() is some(popped) { values.push(popped.value) }
+  values
+}
+
+pub type Call = push | pop | pop_batch | flush
+
+// Makes the calls, pushing `value` each time, and returns the values that were popped.
+pub fn make_calls(edit worker: Worker<Int>, calls: [Call], value: Int) -> List<Int> {
+  var popped = List<Int>(), batch = List<Item<Int>>()
+  for call in calls {
+    match call {
+      :push => worker.push(0, value)
+      :pop => if worker.pop() is some(job) { popped.push(job.value) }
+      :pop_batch => if worker.pop_batch(edit batch) { popped.append(batch.map(job => job.value)) }
+      :flush => worker.flush()
+    }
+  }
+
+  popped
+}
 
 // Whether each worker has a core of its own, or they're all tasks on one.
 pub type Starter = cores | tasks
