@@ -1,4 +1,4 @@
-// Shares a Roster between threads, and wakes a resting one when there's a search to make.
+// Shares a Roster between threads, and wakes a resting one when there's a scan to make.
 //
 // A worker that panics or is stopped runs no more of its code, and a `cleanup` can't call a generic
 // port. So the crew notes each worker's unit of work, and has the end of that unit wake a resting
@@ -18,11 +18,11 @@ port Crew<T: Copy + Owned> {
 
   // These change the Roster, as its methods of the same names do. `rest` returns the worker's bell.
   rest(worker: Size) -> tasks.Notify
-  request_search()
+  request_scan()
   resume(worker: Size)
   leave(worker: Size)
 
-  // Resumes a resting worker if a search has been requested. Returns false if it's to go on
+  // Resumes a resting worker if a scan has been requested. Returns false if it's to go on
   // resting.
   try_resume(worker: Size) -> Bool
 
@@ -96,9 +96,9 @@ LockedCrew<T> is Crew<T> {
     @bell_of(worker)
   }
 
-  fn request_search(edit self) {
+  fn request_scan(edit self) {
     if not @roster.has_request { @ring() }
-    @roster.request_search()
+    @roster.request_scan()
   }
 
   fn resume(edit self, worker: Size) {

@@ -43,7 +43,7 @@ port Heaps<T: Copy + Owned> {
       hand.incoming.size() <= limit and is_in_order(hand.incoming.items())
     }
     claim if old hand.borrowed.size == 0 and hand.borrowed.size == 0 and hand.incoming.is_empty() {
-      hand.has_searched(old hand, heap, rival)
+      hand.has_scanned(old hand, heap, rival)
     }
 
   // Takes back what the hand has borrowed. Returns true if a worker has found the stand-in empty.
@@ -94,13 +94,13 @@ spec fn Hand.has_same_balance(self, other: Hand<T>) -> Bool {
   every item: Item<T> { @balance(item) == other.balance(item) }
 }
 
-// It holds nothing, and has searched every heap in vain.
+// It holds nothing, and has scanned every heap in vain.
 spec fn Hand.is_out_of_work(self, heap_count: Int) -> Bool {
   @items().size == 0 and every heap in 0..heap_count { @found_empty.has(heap) }
 }
 
 // Since `before`, it has found this heap empty too, unless the heap may have lost to its rival.
-spec fn Hand.has_searched(self, before: Hand<T>, heap: Int, rival: Int) -> Bool {
+spec fn Hand.has_scanned(self, before: Hand<T>, heap: Int, rival: Int) -> Bool {
   (every other in before.found_empty { @found_empty.has(other) })
     and (rival < Int.max_value() or @found_empty.has(heap))
 }
@@ -119,7 +119,7 @@ fn Hand.take_from(edit self, heap: Int, limit: Positive, rival: Int) -> Bool {
   claim result == (Heaps<T>.restore returned true)
   claim before Heaps<T>.remove(from, _, _, _) { from == heap }
   claim before Heaps<T>.restore(to, _) { to == heap }
-  claim if @incoming.is_empty() { @has_searched(old self, heap, rival) }
+  claim if @incoming.is_empty() { @has_scanned(old self, heap, rival) }
 
   @incoming.trim()
   Heaps<T>.remove(heap, limit, rival, edit self)

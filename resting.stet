@@ -2,7 +2,7 @@
 
 part of multiqueue
 
-// Waits until it takes up a request for a search, or all the work is over.
+// Waits until it takes up a request for a scan, or all the work is over.
 fn Worker.rest(edit self) {
   proved require @hand.is_out_of_work(@plan.heap_count) and @progress == :running
   claim @hand.has_same_balance(old @hand) and @hand.items().size == 0
@@ -10,7 +10,7 @@ fn Worker.rest(edit self) {
   claim before Crew<T>.resume(worker) { worker == old @index }
   claim before Crew<T>.try_resume(worker) { worker == old @index }
 
-  // The next search starts afresh.
+  // The next scan starts afresh.
   claim @hand.found_empty.size == 0
     and last Crew<T>.progress returned latest
     and latest == @progress

@@ -43,7 +43,7 @@ fn join_chain(turn: Int, habit: Habit, last: Int, do_some_give_up: Bool) {
   })
 }
 
-test "however many workers are idle, a job or a worker only leads to a few searches of the heaps" (
+test "however many workers are idle, a job or a worker only leads to a few scans of the heaps" (
   starter: Starter,
   idle: UpTo40,
   last: UpTo24,
@@ -70,7 +70,7 @@ test "a worker that takes back the one job that it pushed wakes nobody" (idle: U
       Heaps = CountedHeaps {} {
     tasks.each_index(workers, turn => join_chain(turn, :carries_on, last, false))
 
-    // Each worker searches every heap as it starts, and one does again at the end.
+    // Each worker scans every heap as it starts, and one does again at the end.
     expect Attempts.total() <= 2 * last + (workers + 1) * (4 * workers + 1)
   }
 }
@@ -178,7 +178,7 @@ test "in any order, a job that a worker inserts as it pops doesn't wait while an
   }
 }
 
-// Just before a loan ends, has worker 1 search the heaps and rest, as it might on another thread.
+// Just before a loan ends, has worker 1 scan the heaps and rest, as it might on another thread.
 type RestDuringLoan {}
 
 RestDuringLoan is Heaps<Int> {
@@ -193,7 +193,7 @@ RestDuringLoan is Heaps<Int> {
   }
 }
 
-test "the end of a loan requests a search, if a worker rested during it" {
+test "the end of a loan requests a scan, if a worker rested during it" {
   with Queue = new<Int>(2, options: Options { heaps: 3 }), Heaps = RestDuringLoan {} {
     join((edit worker: Worker<Int>) => {
       for job in through(1, 40) { worker.push(job, job) }

@@ -47,7 +47,7 @@ claim never uses Heaps.restore except [Worker.take_from]
 claim never uses Crew.rest except [Worker.rest]
 claim never uses Crew.leave except [Worker.leave]
 
-// A worker that takes up a request has to search afresh, so no other function may end its rest.
+// A worker that takes up a request has to scan afresh, so no other function may end its rest.
 claim never uses Crew.resume except [Worker.rest]
 claim never uses Crew.try_resume except [Worker.rest]
 claim never uses Crew.progress except [Worker.rest]
@@ -150,12 +150,12 @@ pub fn Worker.flush(edit self) uses Crew, Heaps, Identity {
 
   // Whoever found the heap empty may be resting, and has to be called back.
   claim after Heaps<T>.insert returned done {
-    if done.was_found_empty { Crew<T>.request_search called }
+    if done.was_found_empty { Crew<T>.request_scan called }
   }
 
   @check_queue()
   if @hand.outgoing.is_empty() { return }
-  if @flush_to(@rng.below(@plan.heap_count)).was_found_empty { Crew<T>.request_search() }
+  if @flush_to(@rng.below(@plan.heap_count)).was_found_empty { Crew<T>.request_scan() }
 }
 
 // Says that `count` of the popped items repeated work that had been done out of order. If that
@@ -213,12 +213,12 @@ fn Worker.refill(edit self) fails Canceled | WorkerLost {
   while @progress is :running {
     if not tasks.may_wait() {
       @flush()
-      if has_rested { Crew<T>.request_search() }
+      if has_rested { Crew<T>.request_scan() }
       fail Canceled {}
     }
 
     if @try_refill() {
-      if has_rested { Crew<T>.request_search() }
+      if has_rested { Crew<T>.request_scan() }
       return
     }
 
@@ -261,14 +261,14 @@ fn Worker.flush_and_take(edit self) -> Bool {
   // Whoever found the first heap empty is called back, unless it's empty again, as in a chain.
   claim after Heaps<T>.insert(heap, _) returned done {
     if done.was_found_empty {
-      Crew<T>.request_search called or Heaps<T>.note_if_empty(heap) returned true
+      Crew<T>.request_scan called or Heaps<T>.note_if_empty(heap) returned true
     }
   }
 
   first = @rng.below(@plan.heap_count)
   insertion = @flush_to(first)
   has_taken = @take_any(first, insertion.top else Int.max_value())
-  if insertion.was_found_empty and not Heaps<T>.note_if_empty(first) { Crew<T>.request_search() }
+  if insertion.was_found_empty and not Heaps<T>.note_if_empty(first) { Crew<T>.request_scan() }
   has_taken
 }
 
@@ -300,15 +300,15 @@ fn Worker.take_any(edit self, first: Size, first_top: Int) -> Bool {
 // Returns false if the heap is empty, or its top is above `rival`.
 fn Worker.take_from(edit self, heap: Int, rival: Int) -> Bool {
   proved require @hand.incoming.is_empty() and @progress is :running
-  claim result or @hand.has_searched(old @hand, heap, rival)
+  claim result or @hand.has_scanned(old @hand, heap, rival)
   claim @hand.has_same_balance(old @hand) and identical(@hand.outgoing, old @hand.outgoing)
   claim result != @hand.incoming.is_empty() and @hand.incoming.size() <= @buffer.items
 
   // A heap looks empty while it's on loan, so whoever rested meanwhile has to be called back.
-  claim after Heaps<T>.restore returned true { Crew<T>.request_search called }
+  claim after Heaps<T>.restore returned true { Crew<T>.request_scan called }
 
   was_found_empty = @hand.take_from(heap, @buffer.items, rival)
-  if was_found_empty { Crew<T>.request_search() }
+  if was_found_empty { Crew<T>.request_scan() }
   not @hand.incoming.is_empty()
 }
 

@@ -1,10 +1,10 @@
 // Decides when a queue's work is over, with no count of its items for the workers to compete for.
 //
-// A worker rests only when it holds nothing, and has found every heap empty since its own last
-// insertion. So whoever last put an item in a heap has since seen that heap empty, and once all the
-// workers are resting there's no work anywhere.
+// A worker rests only when it holds nothing, and a *scan* since its own last insertion has found
+// every heap empty. So whoever last put an item in a heap has since seen that heap empty, and once
+// all the workers are resting there's no work anywhere.
 //
-// A worker that leaves early doesn't make that search. It *requests* one instead, and the work
+// A worker that leaves early doesn't make that scan. It *requests* one instead, and the work
 // isn't over until another has taken that up. A request is also how resting workers are called back
 // to work. Only one takes it up, so the rest cost nothing, and if that one finds work it requests
 // another. A worker that's lost is treated as one that left, except that the loss is remembered.
@@ -20,13 +20,13 @@ pub type Roster {
   pub readonly workers: List<Status>,
   pub readonly is_over: Bool = false,
 
-  // Whether a search has been requested, and no worker has resumed since.
+  // Whether a scan has been requested, and no worker has resumed since.
   pub readonly has_request: Bool = false,
 
   // Whether a worker was lost before the work was over.
   pub readonly has_loss: Bool = false,
 }
-  // It's never over while a worker is busy, or a search is still to be made.
+  // It's never over while a worker is busy, or a scan is still to be made.
   claim if @is_over { not @workers.has(:busy) and not @has_request }
 
   // Nobody is left resting with no busy worker to wake them, and no request to take up.
@@ -49,7 +49,7 @@ spec fn Roster.only_changes(self, before: Roster, worker: Size) -> Bool {
   }
 }
 
-// Records that a worker has searched every heap, and found nothing.
+// Records that a worker has scanned every heap, and found nothing.
 pub fn Roster.rest(edit self, worker: Size) {
   require worker < @workers.size
   claim @only_changes(old self, worker) and @workers[worker] == :resting
@@ -59,15 +59,15 @@ pub fn Roster.rest(edit self, worker: Size) {
   @is_over = not @has_request and not @workers.has(:busy)
 }
 
-// Asks for one worker to search the heaps afresh, unless the work is already over.
-pub fn Roster.request_search(edit self) {
+// Asks for one worker to scan the heaps afresh, unless the work is already over.
+pub fn Roster.request_scan(edit self) {
   claim identical(self, Roster { ..old self, has_request: not old @is_over })
 
   @has_request = not @is_over
 }
 
 // Makes a worker busy again, unless the work is already over. That takes up any request, so the
-// worker has to search afresh, or else leave.
+// worker has to scan afresh, or else leave.
 pub fn Roster.resume(edit self, worker: Size) {
   require worker < @workers.size
   claim @only_changes(old self, worker) and @is_over == old @is_over and not @has_request
@@ -89,7 +89,7 @@ pub fn Roster.leave(edit self, worker: Size) {
   }
 
   if @is_over { return }
-  @request_search()
+  @request_scan()
   @workers[worker] = :left
 }
 

@@ -5,17 +5,17 @@ test "it finishes when the last worker rests" {
   roster.rest(1)
   expect roster.is_over
 
-  roster.request_search()
+  roster.request_scan()
   roster.resume(1)
   roster.leave(0)
   expect roster.is_over and not roster.has_request
 }
 
-test "a worker that was woken has to search again, and the others go on resting" {
+test "a worker that was woken has to scan again, and the others go on resting" {
   var roster = Roster.new(3)
   roster.rest(0)
   roster.rest(2)
-  roster.request_search()
+  roster.request_scan()
   roster.resume(0)
   roster.rest(1)
   expect not roster.is_over
@@ -23,7 +23,7 @@ test "a worker that was woken has to search again, and the others go on resting"
   expect roster.is_over
 }
 
-test "a search doesn't count if another worker left during it" {
+test "a scan doesn't count if another worker left during it" {
   var roster = Roster.new(2)
   roster.leave(1)
   roster.rest(0)

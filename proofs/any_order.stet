@@ -58,7 +58,7 @@ type Run<T: Copy + Owned> {
     is_listed_truly(member, @crew.roster.workers[at], @crew.roster)
   }
 
-  // A heap that has items is still to be searched by some worker, or a search has been requested.
+  // A heap that has items is still to be scanned by some worker, or a scan has been requested.
   claim every at, heap in @heaps {
     heap.items.size == 0
       or @has_late_item
@@ -160,7 +160,7 @@ fn Run.drain(edit self, heap: Size) {
   @removed = proof_only(@removed + hand.items())
 }
 
-fn Run.request_search(edit self) { @crew.request_search() }
+fn Run.request_scan(edit self) { @crew.request_scan() }
 
 fn Run.rest(edit self, worker: Size) {
   proved require @is_in(worker, :working)
@@ -227,9 +227,9 @@ fn a_run_can_finish() -> Bool {
 
   var run = Run<Int>.start(1, [], Options { heaps: 1 })
   prove run.heaps.size == 1 and run.heaps[0].items.size == 0
-  run.request_search()
-  run.search_alone(0)  // This doesn't end it, since there's a request to take up.
-  run.search_alone(0)
+  run.request_scan()
+  run.scan_alone(0)  // This doesn't end it, since there's a request to take up.
+  run.scan_alone(0)
   run.leave(0)
   run.crew.progress() is :finished
 }
@@ -243,8 +243,8 @@ fn a_run_can_be_incomplete() -> Bool {
   run.push(0, Item { priority: 0, value: 0 })
   run.die(0)
   run.lose(0)
-  run.search_alone(1)  // This doesn't end it, since the loss requested another search.
-  run.search_alone(1)
+  run.scan_alone(1)  // This doesn't end it, since the loss requested another scan.
+  run.scan_alone(1)
   run.members[1].phase is :warned
 }
 
@@ -257,7 +257,7 @@ spec fn Run.is_down_to(self, worker: Size) -> Bool {
     and @heaps[0].items.size == 0
 }
 
-fn Run.search_alone(edit self, worker: Size) {
+fn Run.scan_alone(edit self, worker: Size) {
   proved require @is_down_to(worker)
   claim @crew.roster.has_loss == old @crew.roster.has_loss
   claim if old @crew.roster.has_request {
