@@ -14,7 +14,7 @@ const workers_per_bell = 32
 // T only tells the crews of two queues apart.
 port Crew<T: Copy + Owned> {
   // Returns the next worker's index, or none if they have all joined.
-  join() -> (Size, Plan)?
+  join() -> (Size, Setup)?
 
   // These change the Roster, as its methods of the same names do. `rest` returns the worker's bell.
   rest(worker: Size) -> tasks.Notify
@@ -36,7 +36,7 @@ port Crew<T: Copy + Owned> {
 }
 
 // What a worker needs to know about its queue.
-type Plan {
+type Setup {
   options: Options,
   heap_count: Positive,
 
@@ -57,7 +57,7 @@ type Progress = running | finished | incomplete
 type Shift { unit: tasks.UnitId, end_wake: tasks.EndWake }
 
 pub locked type LockedCrew<T: Copy + Owned> {
-  plan: Plan,
+  setup: Setup,
   roster: Roster,
   joined: Size = 0,
   shifts: Map<Size, Shift> = Map(),
@@ -66,11 +66,11 @@ pub locked type LockedCrew<T: Copy + Owned> {
 }
 
 LockedCrew<T> is Crew<T> {
-  fn join(edit self) -> (Size, Plan)? {
+  fn join(edit self) -> (Size, Setup)? {
     // No two workers get the same index, and each is told of all the heaps and the options.
     claim (result is none) == (old @joined >= @roster.workers.size)
-    claim if result is some((index, plan)) {
-      index == old @joined and @joined == index + 1 and identical(plan, @plan)
+    claim if result is some((index, setup)) {
+      index == old @joined and @joined == index + 1 and identical(setup, @setup)
     }
 
     index = @joined
@@ -79,12 +79,12 @@ LockedCrew<T> is Crew<T> {
 
     // A wake may only reach one worker, so that mustn't be one in a copy of this queue.
     if @shifts.is_empty() {
-      @plan.loss = tasks.Notify.new()
+      @setup.loss = tasks.Notify.new()
       @bells = new_bells(@roster.workers.size)
     }
 
-    @shifts[index] = Shift { unit: tasks.current_unit(), end_wake: @plan.loss.wake_one_at_end() }
-    (index, @plan)
+    @shifts[index] = Shift { unit: tasks.current_unit(), end_wake: @setup.loss.wake_one_at_end() }
+    (index, @setup)
   }
 
   fn rest(edit self, worker: Size) -> tasks.Notify {
@@ -137,9 +137,9 @@ LockedCrew<T> is Crew<T> {
   }
 
   fn heap_count(self) -> Int {
-    claim result == @plan.heap_count
+    claim result == @setup.heap_count
 
-    @plan.heap_count
+    @setup.heap_count
   }
 
   fn add_counts(edit self, counts: Counts) {

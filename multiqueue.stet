@@ -19,7 +19,7 @@ import ./core/batch { Batch }
 import ./core/blocks { Block, Spares, all_precede, block_size, is_in_order }
 import ./core/buffer_size { BufferSize }
 import ./core/quickheap { QuickHeap }
-import ./core/roster { Roster, Status }
+import ./core/roster { Roster, Activity }
 
 const default_heaps_per_worker = 4
 
@@ -68,14 +68,14 @@ pub MultiQueue<T> is Queue<T> {
 
 // Says which queue is provided. It has no lock, so a worker can afford to ask on every call.
 port Identity<T: Copy + Owned> {
-  is_queue_of(plan: Plan) -> Bool
+  is_queue_of(setup: Setup) -> Bool
 }
 
 // A Notify serves as a queue's name, since `Notify.new` never returns the same one twice.
 pub type QueueKey<T: Copy + Owned> { name: tasks.Notify }
 
 QueueKey<T> is Identity<T> {
-  fn is_queue_of(self, plan: Plan) -> Bool { plan.name == @name }
+  fn is_queue_of(self, setup: Setup) -> Bool { setup.name == @name }
 }
 
 // Returns a queue that holds the `first` items, for exactly `worker_count` calls of `join`.
@@ -85,13 +85,13 @@ pub fn new<T: Copy + Owned>(
   options: Options = Options {},
 ) -> MultiQueue<T> uses tasks {
   claim every item: Item<T> { copies_in_heaps(result.heaps, item) == first.count_of(item) }
-  claim result.crew.plan.heap_count == result.heaps.size and result.crew.plan.options == options
+  claim result.crew.setup.heap_count == result.heaps.size and result.crew.setup.options == options
 
   heap_count = options.heaps else (default_heaps_per_worker * worker_count)
   name = tasks.Notify.new()
-  plan = Plan { options, heap_count, home: tasks.current_unit(), name, loss: tasks.Notify.new() }
+  setup = Setup { options, heap_count, home: tasks.current_unit(), name, loss: tasks.Notify.new() }
   crew = LockedCrew<T> {
-    plan,
+    setup,
     roster: Roster.new(worker_count),
     bells: new_bells(worker_count),
     counts: Counts { inserted: first.size },
@@ -159,14 +159,14 @@ pub fn join<T: Copy + Owned, R: Owned, E>(work: fn(edit Worker<T>) -> R fails E)
   claim Worker.leave called
 
   // It acts as the worker that the crew says it is, with the queue's own options.
-  claim before Worker<T>.new(as_index, by_plan) {
-    last Crew<T>.join returned some((given_index, given_plan))
+  claim before Worker<T>.new(as_index, by_setup) {
+    last Crew<T>.join returned some((given_index, given_setup))
       and as_index == given_index
-      and identical(by_plan, given_plan)
+      and identical(by_setup, given_setup)
   }
 
-  (index, plan) = Crew<T>.join() else panic("more workers joined than the queue was made for")
-  var worker = Worker<T>.new(index, plan)
+  (index, setup) = Crew<T>.join() else panic("more workers joined than the queue was made for")
+  var worker = Worker<T>.new(index, setup)
   result = work(edit worker) catch e {
     worker.leave()
     fail e

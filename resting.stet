@@ -4,7 +4,7 @@ part of multiqueue
 
 // Waits until it takes up a request for a scan, or all the work is over.
 fn Worker.rest(edit self) {
-  proved require @hand.is_out_of_work(@plan.heap_count) and @progress == :running
+  proved require @hand.is_out_of_work(@setup.heap_count) and @progress == :running
   claim @hand.has_same_balance(old @hand) and @hand.items().size == 0
   claim before Crew<T>.rest(worker) { worker == old @index }
   claim before Crew<T>.resume(worker) { worker == old @index }
@@ -20,7 +20,7 @@ fn Worker.rest(edit self) {
 
   bell = Crew<T>.rest(@index)
   loop {
-    has_resumed = tasks.cancel_on_wake(@plan.loss, () => bell.wait_until(() => {
+    has_resumed = tasks.cancel_on_wake(@setup.loss, () => bell.wait_until(() => {
       Crew<T>.look_for_losses()
       Crew<T>.try_resume(@index)
     }))

@@ -185,8 +185,8 @@ RestDuringLoan is Heaps<Int> {
   forward top, note_if_empty, insert, remove, remove_all
 
   fn restore(self, heap: Int, edit hand: Hand<Int>) -> Bool {
-    (index, plan) = Crew<Int>.join() else panic("there's one loan")
-    var other = Worker<Int>.new(index, plan)
+    (index, setup) = Crew<Int>.join() else panic("there's one loan")
+    var other = Worker<Int>.new(index, setup)
     expect not other.flush_and_take()
     _ = Crew<Int>.rest(index)
     Heaps<Int>.restore(heap, edit hand)

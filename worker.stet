@@ -21,7 +21,7 @@ WorkerLost is Shown {
 pub unique type Worker<T: Copy + Owned> {
   // The workers are numbered from 0, in the order that they joined.
   pub readonly index: Size,
-  plan: Plan,
+  setup: Setup,
   rng: random.Rng,
   buffer: BufferSize,
   hand: Hand<T>,
@@ -33,9 +33,9 @@ pub unique type Worker<T: Copy + Owned> {
   counts: Counts = Counts {},
 }
   claim @hand.borrowed.size == 0
-  claim @buffer.max_items == @plan.options.max_buffer
-  claim @buffer.redo_tolerance == @plan.options.redo_tolerance
-  claim every method { @index == old @index and identical(@plan, old @plan) }
+  claim @buffer.max_items == @setup.options.max_buffer
+  claim @buffer.redo_tolerance == @setup.options.redo_tolerance
+  claim every method { @index == old @index and identical(@setup, old @setup) }
   claim if @progress is :finished { @hand.items().size == 0 }
   claim if @progress is :incomplete { @hand.incoming.is_empty() }
   claim every method except [pop, pop_batch, refill, rest] { @progress == old @progress }
@@ -73,13 +73,13 @@ spec fn Worker.keeps_ending(self, before: Worker<T>) -> Bool {
   before.progress is :running or @progress == before.progress
 }
 
-fn Worker.new(index: Size, plan: Plan) -> Worker<T> {
+fn Worker.new(index: Size, setup: Setup) -> Worker<T> {
   claim result.hand.items().size == 0 and result.hand.found_empty.size == 0
-  claim result.index == index and identical(result.plan, plan) and result.progress == :running
+  claim result.index == index and identical(result.setup, setup) and result.progress == :running
 
-  buffer = BufferSize.new(plan.options.max_buffer, plan.options.redo_tolerance)
-  hand = Hand<T> { is_at_home: tasks.current_unit() == plan.home }
-  Worker { index, plan, rng: random.stream(plan.options.seed, index), buffer, hand }
+  buffer = BufferSize.new(setup.options.max_buffer, setup.options.redo_tolerance)
+  hand = Hand<T> { is_at_home: tasks.current_unit() == setup.home }
+  Worker { index, setup, rng: random.stream(setup.options.seed, index), buffer, hand }
 }
 
 // Inserts an item. Other workers can't take it until this one's buffer fills, or it calls `flush`,
@@ -155,7 +155,7 @@ pub fn Worker.flush(edit self) uses Crew, Heaps, Identity {
 
   @check_queue()
   if @hand.outgoing.is_empty() { return }
-  if @flush_to(@rng.below(@plan.heap_count)).was_found_empty { Crew<T>.request_scan() }
+  if @flush_to(@rng.below(@setup.heap_count)).was_found_empty { Crew<T>.request_scan() }
 }
 
 // Says that `count` of the popped items repeated work that had been done out of order. If that
@@ -175,7 +175,7 @@ pub fn Worker.is_finished(self) -> Bool { @progress is :finished }
 
 // A call of a port goes to the nearest provider, which may be another queue.
 inline fn Worker.check_queue(self) {
-  if not Identity<T>.is_queue_of(@plan) {
+  if not Identity<T>.is_queue_of(@setup) {
     panic("a worker was used while another queue of its item type was provided")
   }
 }
@@ -235,7 +235,7 @@ fn Worker.refill(edit self) fails Canceled | WorkerLost {
 // Takes a batch from a heap, and counts it. Returns false if they're all empty.
 inline fn Worker.try_refill(edit self) -> Bool {
   proved require @hand.incoming.is_empty() and @progress is :running
-  claim result or @hand.is_out_of_work(@plan.heap_count)
+  claim result or @hand.is_out_of_work(@setup.heap_count)
   claim @hand.has_same_balance(old @hand) and @hand.outgoing.size == 0
   claim result != @hand.incoming.is_empty() and @hand.incoming.size() <= @buffer.items
 
@@ -254,7 +254,7 @@ inline fn Worker.try_refill(edit self) -> Bool {
 // compares the tops itself. So a round takes two locks that another core had last, and not four.
 fn Worker.flush_and_take(edit self) -> Bool {
   proved require @hand.incoming.is_empty() and @progress is :running
-  claim result or @hand.is_out_of_work(@plan.heap_count)
+  claim result or @hand.is_out_of_work(@setup.heap_count)
   claim @hand.has_same_balance(old @hand) and @hand.outgoing.size == 0
   claim result != @hand.incoming.is_empty() and @hand.incoming.size() <= @buffer.items
 
@@ -265,7 +265,7 @@ fn Worker.flush_and_take(edit self) -> Bool {
     }
   }
 
-  first = @rng.below(@plan.heap_count)
+  first = @rng.below(@setup.heap_count)
   insertion = @flush_to(first)
   has_taken = @take_any(first, insertion.top else Int.max_value())
   if insertion.was_found_empty and not Heaps<T>.note_if_empty(first) { Crew<T>.request_scan() }
@@ -274,12 +274,12 @@ fn Worker.flush_and_take(edit self) -> Bool {
 
 // Takes from a second heap unless its top is above the first's, or else tries them all in turn.
 fn Worker.take_any(edit self, first: Size, first_top: Int) -> Bool {
-  proved require @hand.items().size == 0 and @progress is :running and first < @plan.heap_count
-  claim result or @hand.is_out_of_work(@plan.heap_count)
+  proved require @hand.items().size == 0 and @progress is :running and first < @setup.heap_count
+  claim result or @hand.is_out_of_work(@setup.heap_count)
   claim @hand.has_same_balance(old @hand) and @hand.outgoing.size == 0
   claim result != @hand.incoming.is_empty() and @hand.incoming.size() <= @buffer.items
 
-  count = @plan.heap_count
+  count = @setup.heap_count
   if count > 1 and @take_from((first + 1 + @rng.below(count - 1)) % count, first_top) {
     return true
   }

@@ -14,10 +14,10 @@
 
 must only panic explicitly
 
-pub type Status = busy | resting | left
+pub type Activity = busy | resting | left
 
 pub type Roster {
-  pub readonly workers: List<Status>,
+  pub readonly workers: List<Activity>,
   pub readonly is_over: Bool = false,
 
   // Whether a scan has been requested, and no worker has resumed since.
@@ -37,12 +37,12 @@ pub type Roster {
 // A worker counts as busy from the start, even if its thread hasn't begun yet.
 pub fn Roster.new(worker_count: Size) -> Roster {
   claim result.workers.size == worker_count and not result.is_over and not result.has_loss
-  claim not result.has_request and every status in result.workers { status == :busy }
+  claim not result.has_request and every activity in result.workers { activity == :busy }
 
-  Roster { workers: List.filled(worker_count, Status.busy) }
+  Roster { workers: List.filled(worker_count, Activity.busy) }
 }
 
-// Of the workers, only this one's status has changed since `before`.
+// Of the workers, only this one's activity has changed since `before`.
 spec fn Roster.only_changes(self, before: Roster, worker: Size) -> Bool {
   @workers.size == before.workers.size and every other in 0..@workers.size {
     other == worker or @workers[other] == before.workers[other]

@@ -19,7 +19,7 @@ type Member<T: Copy + Owned> {
   is_dead: Bool = false,
 }
 
-type Run<T: Copy + Owned> {
+type QueueRun<T: Copy + Owned> {
   heaps: List<LockedHeap<T>>,
   crew: LockedCrew<T>,
   members: List<Member<T>>,
@@ -52,7 +52,7 @@ type Run<T: Copy + Owned> {
   }
 
   // The rest are the reasons. The roster lists a worker as busy unless it's really waiting or gone.
-  claim @members.size == @crew.roster.workers.size and @heaps.size == @crew.plan.heap_count
+  claim @members.size == @crew.roster.workers.size and @heaps.size == @crew.setup.heap_count
   claim if @has_late_item { @crew.progress() is :incomplete }
   claim every at, member in @members {
     is_listed_truly(member, @crew.roster.workers[at], @crew.roster)
@@ -75,29 +75,29 @@ spec fn copies_in_hands<T: Copy + Owned>(members: [Member<T>], item: Item<T>) ->
 
 spec fn is_listed_truly<T: Copy + Owned>(
   member: Member<T>,
-  status: Status,
+  activity: Activity,
   roster: Roster,
 ) -> Bool {
   (member.is_dead and roster.has_loss) or match member.phase {
-    :working => status == :busy
-    :waiting => member.hand.items().size == 0 and status != :left
+    :working => activity == :busy
+    :waiting => member.hand.items().size == 0 and activity != :left
     :warned => roster.is_over and roster.has_loss
-    :stopped => member.hand.items().size == 0 and (status == :left or roster.is_over)
+    :stopped => member.hand.items().size == 0 and (activity == :left or roster.is_over)
   }
 }
 
-spec fn Run.is_in(self, worker: Size, phase: Phase) -> Bool {
+spec fn QueueRun.is_in(self, worker: Size, phase: Phase) -> Bool {
   worker < @members.size and @members[worker].phase == phase and not @members[worker].is_dead
 }
 
-spec fn Run.may_push(self, worker: Size) -> Bool {
+spec fn QueueRun.may_push(self, worker: Size) -> Bool {
   @is_in(worker, :working) or @is_in(worker, :warned)
 }
 
-fn Run.start(workers: Positive, take first: List<Item<T>>, options: Options) -> Run<T> {
+fn QueueRun.start(workers: Positive, take first: List<Item<T>>, options: Options) -> QueueRun<T> {
   spec given = old first
   MultiQueue { heaps, crew, .. } = new(workers, first, options)
-  Run {
+  QueueRun {
     heaps,
     crew,
     members: List.filled_by(workers, _ => Member<T> {}),
@@ -105,7 +105,7 @@ fn Run.start(workers: Positive, take first: List<Item<T>>, options: Options) -> 
   }
 }
 
-fn Run.push(edit self, worker: Size, take item: Item<T>) {
+fn QueueRun.push(edit self, worker: Size, take item: Item<T>) {
   proved require @may_push(worker)
 
   if @members[worker].phase is :warned { @has_late_item = true }
@@ -113,7 +113,7 @@ fn Run.push(edit self, worker: Size, take item: Item<T>) {
   @members[worker].hand.outgoing.push(item)
 }
 
-fn Run.pop(edit self, worker: Size) {
+fn QueueRun.pop(edit self, worker: Size) {
   proved require @is_in(worker, :working)
 
   if @members[worker].hand.incoming.pop() is some(item) { @removed = proof_only(@removed + [item]) }
@@ -121,7 +121,7 @@ fn Run.pop(edit self, worker: Size) {
 
 // A worker may move items within its hand, as it does when it sorts out a loan, or before it
 // leaves.
-fn Run.rearrange(edit self, worker: Size, take hand: Hand<T>) {
+fn QueueRun.rearrange(edit self, worker: Size, take hand: Hand<T>) {
   proved require @may_push(worker)
   proved require is_permutation(hand.items(), @members[worker].hand.items())
   proved require hand.found_empty == @members[worker].hand.found_empty
@@ -129,61 +129,61 @@ fn Run.rearrange(edit self, worker: Size, take hand: Hand<T>) {
   @members[worker].hand = hand
 }
 
-fn Run.insert(edit self, worker: Size, heap: Size) {
+fn QueueRun.insert(edit self, worker: Size, heap: Size) {
   proved require @may_push(worker)
 
   _ = @heaps[heap].insert(heap, edit @members[worker].hand)
 }
 
-fn Run.note_if_empty(edit self, worker: Size, heap: Size) {
+fn QueueRun.note_if_empty(edit self, worker: Size, heap: Size) {
   proved require @is_in(worker, :working)
 
   _ = @heaps[heap].note_if_empty(heap)
 }
 
-fn Run.remove(edit self, worker: Size, heap: Size, limit: Positive, rival: Int) {
+fn QueueRun.remove(edit self, worker: Size, heap: Size, limit: Positive, rival: Int) {
   proved require @is_in(worker, :working) and @members[worker].hand.borrowed.size == 0
 
   @heaps[heap].remove(heap, limit, rival, edit @members[worker].hand)
 }
 
-fn Run.restore(edit self, worker: Size, heap: Size) {
+fn QueueRun.restore(edit self, worker: Size, heap: Size) {
   proved require @is_in(worker, :working)
 
   _ = @heaps[heap].restore(heap, edit @members[worker].hand)
 }
 
 // `drain` may empty a heap at any time. It isn't a worker, and has a hand of its own.
-fn Run.drain(edit self, heap: Size) {
+fn QueueRun.drain(edit self, heap: Size) {
   var hand = Hand<T> {}
   @heaps[heap].remove_all(heap, edit hand)
   @removed = proof_only(@removed + hand.items())
 }
 
-fn Run.request_scan(edit self) { @crew.request_scan() }
+fn QueueRun.request_scan(edit self) { @crew.request_scan() }
 
-fn Run.rest(edit self, worker: Size) {
+fn QueueRun.rest(edit self, worker: Size) {
   proved require @is_in(worker, :working)
-    and @members[worker].hand.is_out_of_work(@crew.plan.heap_count)
+    and @members[worker].hand.is_out_of_work(@crew.setup.heap_count)
 
   _ = @crew.rest(worker)
   @members[worker].phase = :waiting
 }
 
-fn Run.try_resume(edit self, worker: Size) {
+fn QueueRun.try_resume(edit self, worker: Size) {
   proved require @is_in(worker, :waiting)
 
   _ = @crew.try_resume(worker)
 }
 
-fn Run.resume(edit self, worker: Size) {
+fn QueueRun.resume(edit self, worker: Size) {
   proved require @is_in(worker, :waiting)
 
   @crew.resume(worker)
 }
 
-// Once a worker has been resumed, no other changes its status.
-fn Run.read_progress(edit self, worker: Size) {
+// Once a worker has been resumed, no other changes its activity.
+fn QueueRun.read_progress(edit self, worker: Size) {
   proved require @is_in(worker, :waiting)
   proved require @crew.roster.is_over or @crew.roster.workers[worker] == :busy
 
@@ -197,7 +197,7 @@ fn Run.read_progress(edit self, worker: Size) {
   member.hand.found_empty = proof_only([])
 }
 
-fn Run.leave(edit self, worker: Size) {
+fn QueueRun.leave(edit self, worker: Size) {
   proved require @may_push(worker) or @is_in(worker, :stopped)
   proved require @members[worker].hand.items().size == 0
 
@@ -206,7 +206,7 @@ fn Run.leave(edit self, worker: Size) {
 }
 
 // A worker may die between any two steps, even with a heap on loan. One that has left isn't lost.
-fn Run.die(edit self, worker: Size) {
+fn QueueRun.die(edit self, worker: Size) {
   proved require worker < @members.size
   proved require @members[worker].phase != :stopped or @crew.progress() is :finished
 
@@ -214,7 +214,7 @@ fn Run.die(edit self, worker: Size) {
 }
 
 // The crew only finds that out later, when another worker looks for losses.
-fn Run.lose(edit self, worker: Size) {
+fn QueueRun.lose(edit self, worker: Size) {
   proved require worker < @members.size and @members[worker].is_dead
 
   @crew.lose(worker)
@@ -225,7 +225,7 @@ fn Run.lose(edit self, worker: Size) {
 fn a_run_can_finish() -> Bool {
   claim result
 
-  var run = Run<Int>.start(1, [], Options { heaps: 1 })
+  var run = QueueRun<Int>.start(1, [], Options { heaps: 1 })
   prove run.heaps.size == 1 and run.heaps[0].items.size == 0
   run.request_scan()
   run.scan_alone(0)  // This doesn't end it, since there's a request to take up.
@@ -238,7 +238,7 @@ fn a_run_can_finish() -> Bool {
 fn a_run_can_be_incomplete() -> Bool {
   claim result
 
-  var run = Run<Int>.start(2, [], Options { heaps: 1 })
+  var run = QueueRun<Int>.start(2, [], Options { heaps: 1 })
   prove run.heaps.size == 1 and run.heaps[0].items.size == 0
   run.push(0, Item { priority: 0, value: 0 })
   run.die(0)
@@ -249,15 +249,15 @@ fn a_run_can_be_incomplete() -> Bool {
 }
 
 // All the other workers are gone, and this one has nothing to do.
-spec fn Run.is_down_to(self, worker: Size) -> Bool {
+spec fn QueueRun.is_down_to(self, worker: Size) -> Bool {
   @is_in(worker, :working)
-    and (every other, status in @crew.roster.workers { other == worker or status == :left })
+    and (every other, activity in @crew.roster.workers { other == worker or activity == :left })
     and @members[worker].hand.items().size == 0
     and @heaps.size == 1
     and @heaps[0].items.size == 0
 }
 
-fn Run.scan_alone(edit self, worker: Size) {
+fn QueueRun.scan_alone(edit self, worker: Size) {
   proved require @is_down_to(worker)
   claim @crew.roster.has_loss == old @crew.roster.has_loss
   claim if old @crew.roster.has_request {

@@ -7,7 +7,7 @@
 part of routing
 
 // Each link's value stands for what the caller's test says of it.
-type Run {
+type SearchRun {
   plan: Plan<Bool>,
   question: Question,
   labels: List<Label>,
@@ -50,7 +50,7 @@ type Run {
     }
   }
 
-spec fn Run.is_earned(self, place: Int, way: Way) -> Bool {
+spec fn SearchRun.is_earned(self, place: Int, way: Way) -> Bool {
   0 <= place < @labels.size
     and way.cost <= @plan.cost_limit
     and way.cost < no_cost
@@ -70,12 +70,12 @@ spec fn Run.is_earned(self, place: Int, way: Way) -> Bool {
     }
 }
 
-spec fn Run.goal(self) -> Way {
+spec fn SearchRun.goal(self) -> Way {
   place = @plan.destination else return no_way
   @labels.get(place)?.way else no_way
 }
 
-spec fn Run.has_offered(self, place: Int, cost: Int, length: Int, link: Int) -> Bool {
+spec fn SearchRun.has_offered(self, place: Int, cost: Int, length: Int, link: Int) -> Bool {
   @goal().is_nearer_than(cost, length)
     or (@labels.get(place) is some(label) and label.way.is_no_worse(cost, length, link))
     or any offer in @offers {
@@ -84,7 +84,7 @@ spec fn Run.has_offered(self, place: Int, cost: Int, length: Int, link: Int) -> 
 }
 
 // Any question that isn't refused begins a run, so the claims above aren't empty.
-internal fn Run.start(network: Network<Bool>, question: Question) -> Run {
+internal fn SearchRun.start(network: Network<Bool>, question: Question) -> SearchRun {
   claim succeeds == question.is_valid(network.graph.place_count)
   claim if succeeds {
     identical(result.plan.network, network) and result.question == question
@@ -94,10 +94,10 @@ internal fn Run.start(network: Network<Bool>, question: Question) -> Run {
   offers = question.starts
     .filter(start => start.opening_cost <= plan.cost_limit)
     .map(start => Offer { place: start.place, way: Way.at_start(start.opening_cost) })
-  Run { plan, question, labels: List.filled(network.graph.place_count, Label.new()), offers }
+  SearchRun { plan, question, labels: List.filled(network.graph.place_count, Label.new()), offers }
 }
 
-fn Run.enter(edit self, at: Size) {
+fn SearchRun.enter(edit self, at: Size) {
   proved require at < @offers.size
   claim not (old self).goal().is_nearer(@goal())
 
@@ -107,7 +107,7 @@ fn Run.enter(edit self, at: Size) {
   }
 }
 
-fn Run.expand(edit self, at: Size, round: u32) {
+fn SearchRun.expand(edit self, at: Size, round: u32) {
   proved require at < @items.size
 
   item = @items.remove(at)
@@ -119,7 +119,7 @@ fn Run.expand(edit self, at: Size, round: u32) {
 
 // A worker doesn't follow the links of a way that's no nearer than the destination's was when it
 // looked. That's as if it had made the offers, and dropped each of them.
-fn Run.drop(edit self, at: Size, from: Way) {
+fn SearchRun.drop(edit self, at: Size, from: Way) {
   proved require at < @offers.size and not from.is_nearer(@goal())
   proved require @offers[at].way.cost >= from.cost and @offers[at].way.length == from.length + 1
 
@@ -132,7 +132,7 @@ fn offers_from(plan: Plan<Bool>, place: Int, way: Way) -> List<Offer> {
 }
 
 // The queue only finishes when no heap or worker holds anything.
-internal proof fn finished_labels_are_settled(run: Run) {
+internal proof fn finished_labels_are_settled(run: SearchRun) {
   spec problem = Problem { links: run.plan.network.graph.links, question: run.question }
 
   require run.items.is_empty() and run.offers.is_empty()
