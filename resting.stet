@@ -1,6 +1,46 @@
 // How a worker with nothing to do rests, and is called back.
+//
+// A worker *scans* the heaps by trying each in turn, and rests if they're all empty. It's called
+// back by a *request* for another scan, which only one worker takes up. A worker makes a request
+// for just two reasons: it has put items in a heap that was found empty, or it took up a request
+// and isn't going back to rest. The crew also makes one when a worker leaves or is lost.
 
 part of multiqueue
+
+claim never uses Crew.request_scan except [announce_items, Worker.wait_for_work]
+claim never uses Crew.rest except [Worker.rest]
+
+// A worker that takes up a request has to scan afresh, so no other function may end its rest.
+claim never uses Crew.resume except [Worker.rest]
+claim never uses Crew.try_resume except [Worker.rest]
+claim never uses Crew.progress except [Worker.rest]
+
+// Call this when a heap has gained items. Whoever found it empty may be resting.
+inline fn announce_items<T: Copy + Owned>(was_found_empty: Bool) {
+  claim if was_found_empty { Crew<T>.request_scan called }
+
+  if was_found_empty { Crew<T>.request_scan() }
+}
+
+// Rests and scans in turn, until it has taken a batch, it's canceled or the work is over.
+fn Worker.wait_for_work(edit self) {
+  proved require @hand.is_out_of_work(@setup.heap_count) and @progress == :running
+  claim @hand.has_same_balance(old @hand) and @hand.outgoing.size == 0
+  claim @hand.incoming.size() <= @buffer.items
+  claim last Crew<T>.progress returned latest and latest == @progress
+
+  // No call is dropped while there may be work.
+  claim if @progress is :running { Crew<T>.request_scan called }
+
+  loop {
+    @rest()
+    if @progress is not :running { return }
+    if not tasks.may_wait() or @try_refill() { break }
+  }
+
+  // It may be the only one that was woken, and it hasn't found the heaps empty.
+  Crew<T>.request_scan()
+}
 
 // Waits until it takes up a request for a scan, or all the work is over.
 fn Worker.rest(edit self) {

@@ -38,19 +38,15 @@ pub unique type Worker<T: Copy + Owned> {
   claim every method { @index == old @index and identical(@setup, old @setup) }
   claim if @progress is :finished { @hand.items().size == 0 }
   claim if @progress is :incomplete { @hand.incoming.is_empty() }
-  claim every method except [pop, pop_batch, refill, rest] { @progress == old @progress }
+  claim every method except [pop, pop_batch, refill, wait_for_work, rest] {
+    @progress == old @progress
+  }
 
 // Only these functions make these calls, so their claims cover all of them.
 claim never uses Heaps.insert except [Worker.flush_to]
 claim never uses Worker.flush_to except [Worker.flush, Worker.flush_and_take]
 claim never uses Heaps.restore except [Worker.take_from]
-claim never uses Crew.rest except [Worker.rest]
 claim never uses Crew.leave except [Worker.leave]
-
-// A worker that takes up a request has to scan afresh, so no other function may end its rest.
-claim never uses Crew.resume except [Worker.rest]
-claim never uses Crew.try_resume except [Worker.rest]
-claim never uses Crew.progress except [Worker.rest]
 
 // The crew doesn't wait for a worker that has left, so it can't leave partway through its work.
 claim never uses Worker.leave except [join]
@@ -155,7 +151,8 @@ pub fn Worker.flush(edit self) uses Crew, Heaps, Identity {
 
   @check_queue()
   if @hand.outgoing.is_empty() { return }
-  if @flush_to(@rng.below(@setup.heap_count)).was_found_empty { Crew<T>.request_scan() }
+  insertion = @flush_to(@rng.below(@setup.heap_count))
+  announce_items<T>(insertion.was_found_empty)
 }
 
 // Says that `count` of the popped items repeated work that had been done out of order. If that
@@ -206,30 +203,13 @@ fn Worker.refill(edit self) fails Canceled | WorkerLost {
   claim (fails WorkerLost(_)) == (@progress is :incomplete)
   claim @follows_crew(old self) and @keeps_ending(old self)
 
-  // The roster relies on this order: flush, find every heap empty, and only then rest. A worker
-  // that has rested may be the only one that was woken, so unless it finds nothing, it passes that
-  // on.
-  var has_rested = false
-  while @progress is :running {
-    if not tasks.may_wait() {
-      @flush()
-      if has_rested { Crew<T>.request_scan() }
-      fail Canceled {}
-    }
+  // The roster relies on this order: flush, find every heap empty, and only then rest.
+  if @progress is :running and tasks.may_wait() and not @try_refill() { @wait_for_work() }
+  if not @hand.incoming.is_empty() or @progress is :finished { return }
 
-    if @try_refill() {
-      if has_rested { Crew<T>.request_scan() }
-      return
-    }
-
-    @rest()
-    has_rested = true
-  }
-
-  if @progress is :incomplete {
-    @flush()
-    fail WorkerLost {}
-  }
+  @flush()
+  if @progress is :incomplete { fail WorkerLost {} }
+  fail Canceled {}
 }
 
 // Takes a batch from a heap, and counts it. Returns false if they're all empty.
@@ -268,7 +248,7 @@ fn Worker.flush_and_take(edit self) -> Bool {
   first = @rng.below(@setup.heap_count)
   insertion = @flush_to(first)
   has_taken = @take_any(first, insertion.top else Int.max_value())
-  if insertion.was_found_empty and not Heaps<T>.note_if_empty(first) { Crew<T>.request_scan() }
+  announce_items<T>(insertion.was_found_empty and not Heaps<T>.note_if_empty(first))
   has_taken
 }
 
@@ -308,7 +288,7 @@ fn Worker.take_from(edit self, heap: Int, rival: Int) -> Bool {
   claim after Heaps<T>.restore returned true { Crew<T>.request_scan called }
 
   was_found_empty = @hand.take_from(heap, @buffer.items, rival)
-  if was_found_empty { Crew<T>.request_scan() }
+  announce_items<T>(was_found_empty)
   not @hand.incoming.is_empty()
 }
 
