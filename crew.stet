@@ -6,18 +6,14 @@
 
 part of multiqueue
 
-// A resting worker waits on a *bell*, which it shares with about this many others. Ringing that
-// wakes one of them on each core, so a core that's busy can't hold up a request. But if they all
-// shared one, hundreds of threads could be woken for each.
-const workers_per_bell = 32
-
 // T only tells the crews of two queues apart.
 port Crew<T: Copy + Owned> {
   // Returns the next worker's index, or none if they have all joined.
   join() -> (Size, Setup)?
 
-  // These change the Roster, as its methods of the same names do. `rest` returns the worker's bell.
-  rest(worker: Size) -> tasks.Notify
+  // These change the Roster, as its methods of the same names do. `rest` returns the worker's own
+  // bell, and the one for a loss.
+  rest(worker: Size) -> (tasks.Notify, tasks.Notify)
   request_scan()
   resume(worker: Size)
   leave(worker: Size)
@@ -45,9 +41,6 @@ type Setup {
 
   // Tells this queue from others. Nothing waits on it.
   name: tasks.Notify,
-
-  // This wakes a resting worker when another is lost.
-  loss: tasks.Notify,
 }
 
 // When the work runs out, the queue is `finished`, or `incomplete` if a worker was lost.
@@ -61,8 +54,11 @@ pub locked type LockedCrew<T: Copy + Owned> {
   roster: Roster,
   joined: Size = 0,
   shifts: Map<Size, Shift> = Map(),
-  bells: List<tasks.Notify>,
   counts: Counts,
+
+  // The first worker to join replaces these. Those that `new` makes are for the workers of
+  // proofs/any_order.stet, which rest without joining.
+  bells: Bells,
 }
 
 LockedCrew<T> is Crew<T> {
@@ -77,23 +73,21 @@ LockedCrew<T> is Crew<T> {
     if index >= @roster.workers.size { return none }
     @joined += 1
 
-    // A wake may only reach one worker, so that mustn't be one in a copy of this queue.
-    if @shifts.is_empty() {
-      @setup.loss = tasks.Notify.new()
-      @bells = new_bells(@roster.workers.size)
-    }
+    // A copy of a queue starts with the same bells, and a ring may only reach one worker, which
+    // mustn't be the copy's. So each gets its own, while nobody can be waiting on the old ones.
+    if @shifts.is_empty() { @bells = Bells.new(@roster.workers.size) }
 
-    @shifts[index] = Shift { unit: tasks.current_unit(), end_wake: @setup.loss.wake_one_at_end() }
+    @shifts[index] = Shift { unit: tasks.current_unit(), end_wake: @bells.loss.wake_one_at_end() }
     (index, @setup)
   }
 
-  fn rest(edit self, worker: Size) -> tasks.Notify {
+  fn rest(edit self, worker: Size) -> (tasks.Notify, tasks.Notify) {
     @roster.rest(worker)
     if @roster.is_over {
-      for bell in @bells { bell.wake_all() }
+      for bell in @bells.calls { bell.wake_all() }
     }
 
-    @bell_of(worker)
+    (@bells.of(worker), @bells.loss)
   }
 
   fn request_scan(edit self) {
@@ -152,19 +146,9 @@ LockedCrew<T> is Crew<T> {
   fn totals(self) -> Counts { @counts }
 }
 
-fn new_bells(worker_count: Size) -> List<tasks.Notify> {
-  List.filled_by(worker_count.ceil_div(workers_per_bell), _ => tasks.Notify.new())
-}
-
-// It's random, so that a bell's workers are on many cores, in whatever order they joined.
-fn LockedCrew.bell_of(self, worker: Size) -> tasks.Notify {
-  var rng = random.stream(0, worker)
-  @bells[rng.below(@bells.size)]
-}
-
 // If no worker is resting, the next that tries to takes up the request instead.
 fn LockedCrew.ring(self) {
-  if @roster.workers.find(:resting) is some(worker) { @bell_of(worker).wake_one() }
+  if @roster.workers.find(:resting) is some(worker) { @bells.of(worker).wake_one() }
 }
 
 fn LockedCrew.lose(edit self, worker: Size) {

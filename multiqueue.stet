@@ -89,11 +89,11 @@ pub fn new<T: Copy + Owned>(
 
   heap_count = options.heaps else (default_heaps_per_worker * worker_count)
   name = tasks.Notify.new()
-  setup = Setup { options, heap_count, home: tasks.current_unit(), name, loss: tasks.Notify.new() }
+  setup = Setup { options, heap_count, home: tasks.current_unit(), name }
   crew = LockedCrew<T> {
     setup,
     roster: Roster.new(worker_count),
-    bells: new_bells(worker_count),
+    bells: Bells.new(worker_count),
     counts: Counts { inserted: first.size },
   }
 

@@ -58,9 +58,9 @@ fn Worker.rest(edit self) {
   // It only goes on once it no longer counts as resting.
   claim Crew<T>.resume called or Crew<T>.try_resume returned true
 
-  bell = Crew<T>.rest(@index)
+  (bell, loss) = Crew<T>.rest(@index)
   loop {
-    has_resumed = tasks.cancel_on_wake(@setup.loss, () => bell.wait_until(() => {
+    has_resumed = tasks.cancel_on_wake(loss, () => bell.wait_until(() => {
       Crew<T>.look_for_losses()
       Crew<T>.try_resume(@index)
     }))
@@ -78,4 +78,27 @@ fn Worker.rest(edit self) {
 
   @progress = Crew<T>.progress()
   @hand.found_empty = proof_only([])
+}
+
+// A resting worker waits on a *bell*, which it shares with about this many others. Ringing that
+// wakes one of them on each core, so a core that's busy can't hold up a request. But if they all
+// shared one, hundreds of threads could be woken for each.
+const workers_per_bell = 32
+
+type Bells {
+  calls: List<tasks.Notify>,
+
+  // Every resting worker also waits on this one, which rings when a worker is lost.
+  loss: tasks.Notify,
+}
+
+fn Bells.new(worker_count: Size) -> Bells {
+  calls = List.filled_by(worker_count.ceil_div(workers_per_bell), _ => tasks.Notify.new())
+  Bells { calls, loss: tasks.Notify.new() }
+}
+
+// It's random, so that a bell's workers are on many cores, in whatever order they joined.
+fn Bells.of(self, worker: Size) -> tasks.Notify {
+  var rng = random.stream(0, worker)
+  @calls[rng.below(@calls.size)]
 }
