@@ -86,6 +86,7 @@ pub fn new<T: Copy + Owned>(
 ) -> MultiQueue<T> uses tasks {
   claim every item: Item<T> { copies_in_heaps(result.heaps, item) == first.count_of(item) }
   claim result.crew.setup.heap_count == result.heaps.size and result.crew.setup.options == options
+  claim identical(result.crew.roster, Roster.new(worker_count))
 
   heap_count = options.heaps else (default_heaps_per_worker * worker_count)
   name = tasks.Notify.new()
