@@ -28,6 +28,17 @@ pub fn Way.is_nearer(self, other: Way) -> Bool {
   @cost < other.cost or (@cost == other.cost and @length < other.length)
 }
 
+// A way with this many links would have too great a distance, which would only affect the speed.
+const lengths_per_cost = 1 << 32
+
+// A way's cost and length as one number, for when it matters how much nearer one way is.
+pub fn Way.distance(self) -> i128 { i128(@cost) * lengths_per_cost + @length }
+
+proof fn nearer_is_less_distant(way: Way, other: Way) {
+  require 0 <= way.length < lengths_per_cost and 0 <= other.length < lengths_per_cost
+  claim way.is_nearer(other) == (way.distance() < other.distance())
+}
+
 pub spec fn Way.is_nearer_than(self, cost: Int, length: Int) -> Bool {
   @cost < cost or (@cost == cost and @length < length)
 }
@@ -43,7 +54,7 @@ pub type Label {
   due: Due = :no,
   pub readonly was_expanded: Bool = false,
 
-  // The round of the search in which that was last done.
+  // The round of the search in which it was last expanded, if it has been.
   round: u32 = 0,
 }
   claim @due is :no or @way.cost <= largest_cost

@@ -19,6 +19,18 @@ part of routing
 // only counted once, and only followed once for certain, which gives README.md's bounds.
 const guesses_per_link = 4
 
+// A permit gets one part in this many of the allowance, beyond what its batch needs.
+const parts_for_extra = 1024
+
+// After a round that falls short of its horizon, the next goes this many times less far.
+const narrowing = 16
+
+// Once one in this many of the held items has been released, the rest may go in one pass.
+const parts_for_one_pass = 32
+
+// No place is within this, so it makes none certain, or holds them all back as a horizon.
+const below_every_distance: i128 = -1
+
 // A worker keeps one permit for as long as it finds batches without waiting, so it seldom comes
 // here.
 port Pacing {
@@ -31,9 +43,6 @@ port Pacing {
   // Takes back a permit, with the items that it held back. Returns any that are now to be queued.
   hand_back(take permit: Permit, held: [Held]) -> List<Item<Visit>>
 }
-
-// A way's cost and length as one number.
-fn distance_of(way: Way) -> i128 { i128(way.cost) * (1 << 32) + way.length }
 
 // An item, with its place's distance and how many links lead on from there.
 type Held { distance: i128, link_count: Size, item: Item<Visit> }
@@ -76,7 +85,7 @@ pub locked type Pacer {
   open: Int,
   permits_out: Size = 0,
   held: Heap<Held> = Heap(),
-  round: Round = Round { number: 0, certain: -1, horizon: -1 },
+  round: Round = Round { number: 0, certain: below_every_distance, horizon: below_every_distance },
 
   // How far the next horizon will be beyond the nearest held item. It doubles, so there are few
   // rounds, and yet it's never more than the distance that the search has covered.
@@ -96,7 +105,7 @@ fn Pacer.for_trip(open: Size) -> Pacer { Pacer { open } }
 // With no destination, every place that's found is searched. So there's no horizon at first, and
 // the allowance is as if every link had been counted. Few searches need a second round.
 fn Pacer.for_whole_network(open: Size, link_count: Size) -> Pacer {
-  round = Round { number: 0, certain: -1, horizon: distance_of(no_way) }
+  round = Round { number: 0, certain: below_every_distance, horizon: no_way.distance() }
   Pacer { open, round, allowance: guesses_per_link * link_count }
 }
 
@@ -112,7 +121,7 @@ Pacer is Pacing {
     claim @allowance + permit.links_left == old @allowance + old permit.links_left
 
     available = @allowance + permit.links_left
-    permit.links_left = min(link_count + available / 1024, available / 2)
+    permit.links_left = min(link_count + available / parts_for_extra, available / 2)
     @allowance = available - permit.links_left
   }
 
@@ -138,7 +147,7 @@ Pacer is Pacing {
     if nearest >= @round.horizon {
       @allowance += guesses_per_link * @new_links
     } else {
-      @step /= 16
+      @step /= narrowing
     }
 
     @new_links = 0
@@ -163,7 +172,7 @@ fn release(edit held: Heap<Held>, take permit: Permit) -> List<Item<Visit>> {
   }
 
   horizon = permit.round.horizon
-  many = held.size / 32 + 1
+  many = held.size / parts_for_one_pass + 1
   var released = List<Item<Visit>>()
   while held.peek() is some(next) and permit.admit(next.distance, next.link_count) {
     released.push(next.item)

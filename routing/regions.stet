@@ -69,7 +69,7 @@ Region is Regions {
       place = item.value.place
       edit label = @labels.at(@stripes.slot_of(place))
       if not label.is_due_at(item.priority) { continue }
-      (distance, link_count) = (distance_of(label.way), index.links_at(place).size)
+      (distance, link_count) = (label.way.distance(), index.links_at(place).size)
       if permit.admit(distance, link_count) {
         due.push(Offer { place, way: label.way })
         redone += Int(label.was_expanded)
