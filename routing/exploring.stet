@@ -23,7 +23,7 @@ fn explore<V: Copy + Owned>(edit worker: Worker<Visit>, plan: Plan<V>, allows: f
       for item in batch { index.prefetch_links_at(item.value.place) }
       link_total = batch.sum(item => index.links_at(item.value.place).size)
       permit.added_items -= batch.size
-      if permit.links_left < link_total { Pacing.top_up(edit permit, link_total) }
+      if permit.quota.links_left < link_total { Pacing.top_up(edit permit, link_total) }
       items.hand_over((region, share) => {
         expansion = Regions.expand(region, share, edit permit)
         worker.mark_redone(expansion.redone)

@@ -70,10 +70,10 @@ Region is Regions {
       edit label = @labels.at(@stripes.slot_of(place))
       if not label.is_due_at(item.priority) { continue }
       (distance, link_count) = (label.way.distance(), index.links_at(place).size)
-      if permit.admit(distance, link_count) {
+      if permit.quota.admit(distance, link_count) {
         due.push(Offer { place, way: label.way })
         redone += Int(label.was_expanded)
-        if label.expand(permit.round.number) { permit.new_links += link_count }
+        if label.expand(permit.quota.round.number) { permit.new_links += link_count }
       } else {
         held.push(Held { distance, link_count, item })
       }
