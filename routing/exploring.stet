@@ -9,59 +9,106 @@ claim never uses Status.mark_finished except [explore]
 fn explore<V: Copy + Owned>(edit worker: Worker<Visit>, plan: Plan<V>, allows: fn(V) -> Bool) {
   claim before Status.mark_finished() { last Worker<Visit>.pop_batch returned false }
 
-  graph = plan.network.graph.value
-  index = graph.index(plan.direction).value
-  stripes = plan.stripes
-  var batch = List<Item<Visit>>(), due = List<Offer>(), held = List<Held>()
-  var items = ByRegion<Item<Visit>>.new(stripes), offers = ByRegion<Offer>.new(stripes)
+  var batch = List<Item<Visit>>(), explorer = Explorer.new(plan)
   while worker.pop_batch(edit batch) {
     var permit = Pacing.permit()
     loop {
-      // Each step starts to fetch what the next one reads, so that the cache misses overlap.
-      for item in batch { index.prefetch_place(item.value.place) }
-      for item in batch { items.add(item.value.place, item) }
-      for item in batch { index.prefetch_links_at(item.value.place) }
-      link_total = batch.sum(item => index.links_at(item.value.place).size)
-      permit.added_items -= batch.size
-      if permit.quota.links_left < link_total { Pacing.top_up(edit permit, link_total) }
-      items.hand_over((region, share) => {
-        expansion = Regions.expand(region, share, edit permit)
-        worker.mark_redone(expansion.redone)
-        held.extend(expansion.held)
-        for here in expansion.due {
-          for number in index.links_at(here.place) { graph.links.prefetch(number) }
-          due.push(here)
-        }
-      })
-
-      if plan.destination is some(place) {
-        goal = Regions.way_to(stripes.region_of(place), place)
-        due.retain(here => here.way.is_nearer(goal))
-      }
-
-      for here in due {
-        for number in index.links_at(here.place) {
-          if plan.offer_along(number, here.way, allows) is some(offer) {
-            offers.add(offer.place, offer)
-          }
-        }
-      }
-
-      offers.hand_over((region, share) => {
-        found = Regions.enter(region, share)
-        permit.added_items += found.size
-        for item in found { worker.push(item.priority, item.value) }
-      })
-
-      due.clear()
+      permit.count_popped(batch.size, explorer.take_in(batch))
+      worker.mark_redone(explorer.expand(edit permit))
+      explorer.follow_links(allows)
+      permit.count_pushed(explorer.enter_offers(edit worker))
       if not worker.try_pop_batch(edit batch) { break }
     }
 
-    for item in Pacing.hand_back(permit, held) { worker.push(item.priority, item.value) }
-    held.clear()
+    push_all(edit worker, Pacing.hand_back(permit, explorer.held))
+    explorer.held.clear()
   }
 
   Status.mark_finished()
+}
+
+inline fn push_all(edit worker: Worker<Visit>, items: [Item<Visit>]) {
+  for item in items { worker.push(item.priority, item.value) }
+}
+
+// Takes a batch through its steps, each of which fills a list that the next one empties. A step
+// also starts to fetch what the next one reads, so that the cache misses overlap.
+type Explorer<V: Copy + Owned> {
+  plan: Plan<V>,
+  index: Frozen<LinkIndex>,
+  items: ByRegion<Item<Visit>>,
+  due: List<Offer> = [],
+  offers: ByRegion<Offer>,
+
+  // What the permit has held back, over all of its batches.
+  held: List<Held> = [],
+}
+
+fn Explorer.new(plan: Plan<V>) -> Explorer<V> {
+  Explorer {
+    plan,
+    index: plan.network.graph.index(plan.direction),
+    items: ByRegion.new(plan.stripes),
+    offers: ByRegion.new(plan.stripes),
+  }
+}
+
+// Sorts a batch's items by region, and returns how many links lead on from their places.
+inline fn Explorer.take_in(edit self, batch: [Item<Visit>]) -> Size {
+  index = @index.value
+  for item in batch { index.prefetch_place(item.value.place) }
+  for item in batch { @items.add(item.value.place, item) }
+  for item in batch { index.prefetch_links_at(item.value.place) }
+  batch.sum(item => index.links_at(item.value.place).size)
+}
+
+// Finds which of the items' places are due, and returns how many of those are being redone.
+inline fn Explorer.expand(edit self, edit permit: Permit) -> Size {
+  graph = @plan.network.graph.value
+  index = @index.value
+  var redone = 0
+  @items.hand_over((region, share) => {
+    expansion = Regions.expand(region, share, edit permit)
+    redone += expansion.redone
+    @held.extend(expansion.held)
+    for here in expansion.due {
+      for number in index.links_at(here.place) { graph.links.prefetch(number) }
+      @due.push(here)
+    }
+  })
+
+  redone
+}
+
+// Makes an offer along each link of the places that are due, and nearer than the destination.
+inline fn Explorer.follow_links(edit self, allows: fn(V) -> Bool) {
+  if @plan.destination is some(place) {
+    goal = Regions.way_to(@plan.stripes.region_of(place), place)
+    @due.retain(here => here.way.is_nearer(goal))
+  }
+
+  index = @index.value
+  for here in @due {
+    for number in index.links_at(here.place) {
+      if @plan.offer_along(number, here.way, allows) is some(offer) {
+        @offers.add(offer.place, offer)
+      }
+    }
+  }
+
+  @due.clear()
+}
+
+// Enters the offers in their labels, and pushes the places that they improve. Returns how many.
+inline fn Explorer.enter_offers(edit self, edit worker: Worker<Visit>) -> Size {
+  var pushed = 0
+  @offers.hand_over((region, share) => {
+    found = Regions.enter(region, share)
+    pushed += found.size
+    push_all(edit worker, found)
+  })
+
+  pushed
 }
 
 // Continues a way by a link, unless that's barred or goes over the budget.

@@ -82,6 +82,14 @@ unique type Permit {
   added_items: Int = 0,
 }
 
+// Notes a batch that was popped, and tops up if its places' links might cost more than is left.
+inline fn Permit.count_popped(edit self, item_count: Size, link_count: Size) {
+  @added_items -= item_count
+  if @quota.links_left < link_count { Pacing.top_up(edit self, link_count) }
+}
+
+inline fn Permit.count_pushed(edit self, item_count: Size) { @added_items += item_count }
+
 // Knows when a round has ended, and keeps the items that are held back until then.
 pub locked type Pacer {
   // How many items are in the queue, apart from those that were added under the permits that are
