@@ -34,7 +34,7 @@ const lengths_per_cost = 1 << 32
 // A way's cost and length as one number, for when it matters how much nearer one way is.
 pub fn Way.distance(self) -> i128 { i128(@cost) * lengths_per_cost + @length }
 
-proof fn nearer_is_less_distant(way: Way, other: Way) {
+pub proof fn nearer_is_less_distant(way: Way, other: Way) {
   require 0 <= way.length < lengths_per_cost and 0 <= other.length < lengths_per_cost
   claim way.is_nearer(other) == (way.distance() < other.distance())
 }
