@@ -1,10 +1,10 @@
-type Slot = Int where 0 <= it < 1000
+type Offset = Int where 0 <= it < 1000
 
-test "each slot has a label of its own, however they're set up" (slots: List<Slot>) {
+test "each offset has a label of its own, however they're set up" (offsets: List<Offset>) {
   var labels = each(Labels.all_at_once(1000), Labels.as_needed(1000))
-  for slot in slots { _ = labels.at(slot).offer(Way.at_start(slot)) }
-  for slot in 0..1000 {
-    expect labels.way_at(slot) == if slots.has(slot) { Way.at_start(slot) } else { no_way }
+  for offset in offsets { _ = labels.at(offset).offer(Way.at_start(offset)) }
+  for offset in 0..1000 {
+    expect labels.way_at(offset) == if offsets.has(offset) { Way.at_start(offset) } else { no_way }
   }
 }
 

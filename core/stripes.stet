@@ -1,4 +1,5 @@
 // Divides a network's places among some regions, so that each region can have a lock of its own.
+// A place's *offset* is where it is in its region. src/demo/layout.stet does the same for the demo.
 
 // With this many blocks in each region, a search's frontier is spread over all the regions, and yet
 // places with close numbers mostly share one.
@@ -23,7 +24,7 @@ pub spec fn Stripes.region(self, place: Int) -> Int {
   place / (1 << @block_bits) % (1 << @region_bits)
 }
 
-pub spec fn Stripes.slot(self, place: Int) -> Int {
+pub spec fn Stripes.offset(self, place: Int) -> Int {
   block_size = 1 << @block_bits
   place / block_size / (1 << @region_bits) * block_size + place % block_size
 }
@@ -34,15 +35,15 @@ pub fn Stripes.region_of(self, place: Int) -> Int {
   (place >> @block_bits) & (@region_count() - 1)
 }
 
-// Where a place is in its region.
-pub fn Stripes.slot_of(self, place: Int) -> Int {
-  claim if place >= 0 { result == @slot(place) }
+pub fn Stripes.offset_of(self, place: Int) -> Int {
+  claim if place >= 0 { result == @offset(place) }
 
   round = place >> (@block_bits + @region_bits)
   (round << @block_bits) | (place & ((1 << @block_bits) - 1))
 }
 
-pub proof fn no_slot_is_shared(stripes: Stripes, place: Size, other: Size) {
+pub proof fn no_offset_is_shared(stripes: Stripes, place: Size, other: Size) {
   require place != other
-  claim stripes.region(place) != stripes.region(other) or stripes.slot(place) != stripes.slot(other)
+  claim stripes.region(place) != stripes.region(other)
+    or stripes.offset(place) != stripes.offset(other)
 }

@@ -41,7 +41,7 @@ spec fn Answer.ways(self) -> [Way] {
 
 spec fn Plan.way_in(self, labels: [Labels], place: Int) -> Way {
   region = labels.get(@stripes.region(place)) else return no_way
-  region.way(@stripes.slot(place))
+  region.way(@stripes.offset(place))
 }
 
 spec fn Plan.goal_in(self, labels: [Labels]) -> Way {
@@ -174,5 +174,5 @@ fn Answer.way_to(self, place: Int) -> Way { @plan.way_to(@labels, place) }
 fn Plan.way_to(self, labels: [Labels], place: Int) -> Way {
   claim if place >= 0 { result == @way_in(labels, place) }
 
-  labels[@stripes.region_of(place)].way_at(@stripes.slot_of(place))
+  labels[@stripes.region_of(place)].way_at(@stripes.offset_of(place))
 }

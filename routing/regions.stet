@@ -61,13 +61,13 @@ fn into_labels(take regions: List<Region>) -> List<Labels> {
 // Most labels were last written by another core, so a batch's are first fetched side by side.
 Region is Regions {
   fn expand(edit self, _region: Int, items: [Item<Visit>], edit permit: Permit) -> Expansion {
-    for item in items { @labels.prefetch(@stripes.slot_of(item.value.place)) }
+    for item in items { @labels.prefetch(@stripes.offset_of(item.value.place)) }
     var due = List<Offer>(), held = List<Held>(), redone = 0
     due.reserve(items.size)
     index = @index.value
     for item in items {
       place = item.value.place
-      edit label = @labels.at(@stripes.slot_of(place))
+      edit label = @labels.at(@stripes.offset_of(place))
       if not label.is_due_at(item.priority) { continue }
       (distance, link_count) = (label.way.distance(), index.links_at(place).size)
       if permit.quota.admit(distance, link_count) {
@@ -83,25 +83,25 @@ Region is Regions {
   }
 
   fn enter(edit self, _region: Int, offers: [Offer]) -> List<Item<Visit>> {
-    for offer in offers { @labels.prefetch(@stripes.slot_of(offer.place)) }
+    for offer in offers { @labels.prefetch(@stripes.offset_of(offer.place)) }
     var found = List<Item<Visit>>()
     found.reserve(offers.size)
     for offer in offers { @enter_one(offer, edit found) }
     found
   }
 
-  fn way_to(self, _region: Int, place: Int) -> Way { @labels.way_at(@stripes.slot_of(place)) }
+  fn way_to(self, _region: Int, place: Int) -> Way { @labels.way_at(@stripes.offset_of(place)) }
 }
 
 inline fn Region.enter_one(edit self, offer: Offer, edit found: List<Item<Visit>>) {
-  // The offer only changes its own slot's way, even if that sets up a page.
-  spec slot = (old @stripes).slot_of(offer.place)
+  // The offer only changes its own place's way, even if that sets up a page.
+  spec offset = (old @stripes).offset_of(offer.place)
 
   claim every other: Int {
-    other == slot or @labels.way(other) == (old @labels).way(other)
+    other == offset or @labels.way(other) == (old @labels).way(other)
   }
 
-  if @labels.at(@stripes.slot_of(offer.place)).offer(offer.way) is some(priority) {
+  if @labels.at(@stripes.offset_of(offer.place)).offer(offer.way) is some(priority) {
     found.push(Item { priority, value: Visit { place: offer.place } })
   }
 }

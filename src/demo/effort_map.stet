@@ -28,7 +28,7 @@ pub spec fn EffortMap.efforts(self) -> [Int] {
 
 spec fn EffortMap.slot_effort(self, slot: Int) -> Int {
   region = @regions.get(@layout.region(slot)) else return unreachable
-  region.effort(@layout.place(slot))
+  region.effort(@layout.offset(slot))
 }
 
 pub fn EffortMap.new(
@@ -52,7 +52,7 @@ pub fn EffortMap.effort_at(self, junction: Size) -> Int {
 fn EffortMap.effort_in(self, slot: Int) -> Int {
   claim result == @slot_effort(slot)
 
-  @regions[@layout.region_of(slot)].get(@layout.place_of(slot))
+  @regions[@layout.region_of(slot)].get(@layout.offset_of(slot))
 }
 
 // Returns an easiest route to `goal`, or none if it can't be reached. The city and the limits have
@@ -125,7 +125,7 @@ fn EffortMap.agrees_in_run(self, other: EffortMap, index: Size, run_bits: Size) 
   count = min(1 << run_bits, @layout.slot_count - first)
   ours = @regions[@layout.region_of(first)]
   theirs = other.regions[other.layout.region_of(first)]
-  ours.agree(@layout.place_of(first), theirs, other.layout.place_of(first), count)
+  ours.agree(@layout.offset_of(first), theirs, other.layout.offset_of(first), count)
 }
 
 pub data Summary {
@@ -143,7 +143,7 @@ pub fn EffortMap.summary(self) -> Summary {
   surveys = parallel.filled_by(@layout.slot_count.ceil_div(run), index => {
     slot = index * run
     count = min(run, @layout.slot_count - slot)
-    @regions[@layout.region_of(slot)].survey(@layout.place_of(slot), u32(count))
+    @regions[@layout.region_of(slot)].survey(@layout.offset_of(slot), u32(count))
   })
 
   greatest_effort = surveys.map(survey => survey.greatest).max() else panic("a city isn't empty")

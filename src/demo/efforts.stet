@@ -1,10 +1,11 @@
-// The least effort that's known for each of some places, in four bytes each.
+// The least effort that's known for each of some slots, in four bytes each. A slot is known here by
+// its offset in its region.
 
 import ./grid { Slot, Steps }
 
 pub const unreachable = Int.max_value()
 
-// An entry is twice the effort, plus 1 once the place has been expanded. An effort of `too_large`
+// An entry is twice the effort, plus 1 once the slot has been expanded. An effort of `too_large`
 // or more is entered as that, and kept in `large`. Even the largest city's are a hundredth of it.
 const too_large = (1 << 31) - 1
 const never_reached = u32(2 * too_large)
@@ -12,81 +13,81 @@ const never_reached = u32(2 * too_large)
 pub type Efforts { entries: List<u32>, large: Map<Int, Int> }
   claim every _, effort in @large { too_large <= effort < unreachable }
 
-pub spec fn Efforts.effort(self, place: Int) -> Int {
+pub spec fn Efforts.effort(self, offset: Int) -> Int {
   claim 0 <= result <= unreachable
 
-  entry = @entries.get(place) else return unreachable
-  if entry / 2 < too_large { Int(entry / 2) } else { @large.get(place) else unreachable }
+  entry = @entries.get(offset) else return unreachable
+  if entry / 2 < too_large { Int(entry / 2) } else { @large.get(offset) else unreachable }
 }
 
-pub spec fn Efforts.is_expanded(self, place: Int) -> Bool {
-  @entries.get(place) is some(entry) and entry % 2 == 1
+pub spec fn Efforts.is_expanded(self, offset: Int) -> Bool {
+  @entries.get(offset) is some(entry) and entry % 2 == 1
 }
 
 pub fn Efforts.new(size: Size) -> Efforts {
-  claim every place: Int {
-    result.effort(place) == unreachable and not result.is_expanded(place)
+  claim every offset: Int {
+    result.effort(offset) == unreachable and not result.is_expanded(offset)
   }
 
   Efforts { entries: List.filled(size, never_reached), large: Map() }
 }
 
-pub inline fn Efforts.get(self, place: Int) -> Int {
-  claim result == @effort(place)
+pub inline fn Efforts.get(self, offset: Int) -> Int {
+  claim result == @effort(offset)
 
-  effort = Int(@entries[place] >> 1)
-  if effort < too_large { effort } else { @large_effort(place) }
+  effort = Int(@entries[offset] >> 1)
+  if effort < too_large { effort } else { @large_effort(offset) }
 }
 
-fn Efforts.large_effort(self, place: Int) -> Int { @large.get(place) else unreachable }
+fn Efforts.large_effort(self, offset: Int) -> Int { @large.get(offset) else unreachable }
 
-// Records the effort and returns true, if it's less than the place has.
-pub inline fn Efforts.improve(edit self, place: Int, effort: Size) -> Bool {
-  claim result == (effort < (old self).effort(place))
+// Records the effort and returns true, if it's less than the slot has.
+pub inline fn Efforts.improve(edit self, offset: Int, effort: Size) -> Bool {
+  claim result == (effort < (old self).effort(offset))
   claim every at: Int {
-    @effort(at) == if result and at == place { effort } else { (old self).effort(at) }
+    @effort(at) == if result and at == offset { effort } else { (old self).effort(at) }
   }
 
   claim every at: Int { @is_expanded(at) == (old self).is_expanded(at) }
 
-  if effort >= too_large { return @improve_large(place, effort) }
-  entry = @entries[place]
+  if effort >= too_large { return @improve_large(offset, effort) }
+  entry = @entries[offset]
   improved = u32(2 * effort) | (entry & 1)
-  @entries[place] = min(entry, improved)
+  @entries[offset] = min(entry, improved)
   improved < entry
 }
 
-fn Efforts.improve_large(edit self, place: Int, effort: Size) -> Bool {
+fn Efforts.improve_large(edit self, offset: Int, effort: Size) -> Bool {
   proved require effort >= too_large
 
-  if effort >= @get(place) { return false }
-  @large[place] = effort
+  if effort >= @get(offset) { return false }
+  @large[offset] = effort
   true
 }
 
-// Returns true if the place had been expanded before.
-pub inline fn Efforts.mark_expanded(edit self, place: Int) -> Bool {
-  claim result == (old self).is_expanded(place)
+// Returns true if the slot had been expanded before.
+pub inline fn Efforts.mark_expanded(edit self, offset: Int) -> Bool {
+  claim result == (old self).is_expanded(offset)
   claim every at: Int {
-    @is_expanded(at) == (at == place or (old self).is_expanded(at))
+    @is_expanded(at) == (at == offset or (old self).is_expanded(at))
   }
 
   claim every at: Int { @effort(at) == (old self).effort(at) }
 
-  entry = @entries[place]
-  @entries[place] = entry | 1
+  entry = @entries[offset]
+  @entries[offset] = entry | 1
   entry & 1 == 1
 }
 
-// Starts to fetch the entries for a place and its neighbors. Of the two that are north and south of
-// it, at most one is in another cache line, and the sum of their steps leads there.
-pub inline fn Efforts.prefetch_around(self, place: Slot, steps: Steps) {
-  @entries.prefetch(place + steps[0])
-  @entries.prefetch(place + steps[2])
-  @entries.prefetch(place + steps[1] + steps[3])
+// Starts to fetch the entries for a slot and its neighbors. Of the two that are north and south
+// of it, at most one is in another cache line, and the sum of their steps leads there.
+pub inline fn Efforts.prefetch_around(self, offset: Slot, steps: Steps) {
+  @entries.prefetch(offset + steps[0])
+  @entries.prefetch(offset + steps[2])
+  @entries.prefetch(offset + steps[1] + steps[3])
 }
 
-// Whether two runs of places have the same efforts.
+// Whether two runs of slots have the same efforts.
 pub fn Efforts.agree(self, from: Size, other: Efforts, other_from: Size, count: Size) -> Bool {
   claim result == every at in 0..count { @effort(from + at) == other.effort(other_from + at) }
 
@@ -114,7 +115,7 @@ simd fn differences(these: [u32], those: [u32]) -> u32 {
 
 pub data Survey { reached: Int = 0, greatest: Int = 0 }
 
-// Counts the places in a run that have been reached, and finds their greatest effort.
+// Counts the slots in a run that have been reached, and finds their greatest effort.
 pub simd fn Efforts.survey(self, from: Size, count: u32) -> Survey {
   var reached = 0, greatest: u32 = 0
   for entry in @entries[from..from + count] {
@@ -123,8 +124,8 @@ pub simd fn Efforts.survey(self, from: Size, count: u32) -> Survey {
   }
 
   var survey = Survey { reached, greatest }
-  for place, effort in @large {
-    if from <= place < from + count and @entries[place] >= never_reached {
+  for offset, effort in @large {
+    if from <= offset < from + count and @entries[offset] >= never_reached {
       survey = Survey { reached: survey.reached + 1, greatest: max(survey.greatest, effort) }
     }
   }

@@ -1,6 +1,6 @@
-type Place = Int where 0 <= it < 3
+type Offset = Int where 0 <= it < 3
 type Scale = small | at_the_limit | huge
-type Step = improve(Place, Scale, u8) | expand(Place)
+type Step = improve(Offset, Scale, u8) | expand(Offset)
 
 fn effort_of(scale: Scale, amount: u8) -> Size {
   match scale {
@@ -14,15 +14,15 @@ test "efforts of any size agree with a plain list" (steps: List<Step>) {
   var table = Efforts.new(3), model = [unreachable; 3], expanded = [false; 3]
   for step in steps {
     match step {
-      :improve(place, scale, amount) => {
+      :improve(offset, scale, amount) => {
         effort = effort_of(scale, amount)
-        expect table.improve(place, effort) == (effort < model[place])
-        model[place] = min(model[place], effort)
+        expect table.improve(offset, effort) == (effort < model[offset])
+        model[offset] = min(model[offset], effort)
       }
-      :expand(place) => expect table.mark_expanded(place) == replace(edit expanded[place], true)
+      :expand(offset) => expect table.mark_expanded(offset) == replace(edit expanded[offset], true)
     }
 
-    for place in 0..3 { expect table.get(place) == model[place] }
+    for offset in 0..3 { expect table.get(offset) == model[offset] }
     reached = model.filter(effort => effort != unreachable)
     expect table.survey(0, 3) == Survey { reached: reached.size, greatest: reached.max() else 0 }
   }

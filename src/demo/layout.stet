@@ -1,4 +1,9 @@
 // Divides a city's slots among some regions, so that each region can have a lock of its own.
+// A slot's *offset* is where it is in its region.
+//
+// The arithmetic is that of core/stripes.stet, which is private to the package, and the demo only
+// uses what an importer could. The two are also tuned differently: this one has larger blocks,
+// regions with no room to spare, and offsets that are known to fit in 30 bits.
 
 import ./grid { Slot }
 
@@ -12,7 +17,7 @@ pub type Layout { pub readonly slot_count: Size, region_bits: Bits, pub readonly
 pub fn Layout.new(slot_count: Size, min_regions: Int) -> Layout {
   claim result.slot_count == slot_count
   claim if min_regions == 1 {
-    every slot: Slot { result.region(slot) == 0 and result.place(slot) == slot }
+    every slot: Slot { result.region(slot) == 0 and result.offset(slot) == slot }
   }
 
   region_bits = u64(min_regions - 1).bit_width()
@@ -33,7 +38,7 @@ pub spec fn Layout.region(self, slot: Int) -> Int {
   slot / (1 << @block_bits) % (1 << @region_bits)
 }
 
-pub spec fn Layout.place(self, slot: Int) -> Int {
+pub spec fn Layout.offset(self, slot: Int) -> Int {
   block_size = 1 << @block_bits
   slot / block_size / (1 << @region_bits) * block_size + slot % block_size
 }
@@ -44,9 +49,8 @@ pub fn Layout.region_of(self, slot: Slot) -> Int {
   (slot >> @block_bits) & (@region_count() - 1)
 }
 
-// Where a slot is in its region.
-pub fn Layout.place_of(self, slot: Slot) -> Slot {
-  claim result == @place(slot)
+pub fn Layout.offset_of(self, slot: Slot) -> Slot {
+  claim result == @offset(slot)
 
   round = slot >> (@block_bits + @region_bits)
   (round << @block_bits) | (slot & (@block_size() - 1))
@@ -59,5 +63,5 @@ pub proof fn runs_stay_together(layout: Layout, run_bits: Size, slot: Size) {
   require run_bits <= layout.block_bits
 
   claim layout.region(slot) == layout.region(first)
-  claim layout.place(slot) == layout.place(first) + slot - first
+  claim layout.offset(slot) == layout.offset(first) + slot - first
 }

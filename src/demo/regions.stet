@@ -83,22 +83,22 @@ simd fn expand_all(
   // Most of these entries were last written by another core, so fetch them side by side.
   for arrival in arrivals {
     slot = slot_of(arrival)
-    table.prefetch_around(layout.place_of(slot), moves.grid.steps_from(slot))
+    table.prefetch_around(layout.offset_of(slot), moves.grid.steps_from(slot))
   }
 
   var redone = 0, count = 0
   for arrival in arrivals {
     slot = slot_of(arrival)
-    place = layout.place_of(slot)
+    offset = layout.offset_of(slot)
     effort: Size = arrival.priority
     is_best = if arrival.value < unentered {
-      table.get(place) == effort
+      table.get(offset) == effort
     } else {
-      table.improve(place, effort)
+      table.improve(offset, effort)
     }
 
     if not is_best { continue }
-    redone += Int(table.mark_expanded(place))
+    redone += Int(table.mark_expanded(offset))
     count += moves.follow(slot, effort, edit out[count..count + 4])
   }
 
@@ -107,7 +107,7 @@ simd fn expand_all(
     arrival = out[at]
     if layout.region_of(arrival.value) == region {
       out[kept] = arrival
-      kept += Int(table.improve(layout.place_of(arrival.value), arrival.priority))
+      kept += Int(table.improve(layout.offset_of(arrival.value), arrival.priority))
     } else {
       out[kept] = unentered_arrival(arrival.priority, arrival.value)
       kept += 1

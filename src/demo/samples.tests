@@ -54,7 +54,7 @@ pub fn map_of(start: Size, all: [Int], min_regions: Int = 1) -> EffortMap {
   for junction, effort in all {
     slot = slots.slot_of(junction)
     if effort == efforts.unreachable { continue }
-    _ = regions[shares.region_of(slot)].improve(shares.place_of(slot), effort)
+    _ = regions[shares.region_of(slot)].improve(shares.offset_of(slot), effort)
   }
 
   EffortMap.new(start, slots, shares, regions)
