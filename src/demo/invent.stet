@@ -4,7 +4,7 @@
 import random
 import shading
 import ./city { City, Side }
-import ./junctions { PackedJunction, StreetCode, clear_code, no_street }
+import ./junctions { PackedJunction, StreetCode, clear_code, no_street, stairs_code }
 import ./noise { Axis }
 import ./streets { Surface }
 
@@ -171,6 +171,6 @@ inline fn street(
 
   is_steep = rise.abs() > 140 * Int(meters)
   has_stairs = luck < 22 + 38 * Int(is_steep)
-  lane = StreetCode.new(meters, surface, clear_code + u32(has_stairs))
+  lane = StreetCode.new(meters, surface, if has_stairs { stairs_code } else { clear_code })
   StreetCode { bits: lane.bits * u32(luck >= 8) }
 }

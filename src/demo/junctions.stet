@@ -49,7 +49,7 @@ pub fn StreetCode.street(self) -> Street? {
   if @meters() == 0 { return none }
   obstacle: Obstacle = match @obstacle() {
     0..=255 => :curb(u8(@obstacle()))
-    256 => :clear
+    junctions.clear_code => :clear
     else => :stairs
   }
 
