@@ -7,7 +7,7 @@
 
 part of multiqueue
 
-claim never uses Crew.request_scan except [announce_items, Worker.wait_for_work]
+claim never uses Crew.request_scan except [announce_items, Worker.find_work]
 claim never uses Crew.rest except [Worker.rest]
 
 // A worker that takes up a request has to scan afresh, so no other function may end its rest.
@@ -22,24 +22,26 @@ inline fn announce_items<T: Copy + Owned>(was_found_empty: Bool) {
   if was_found_empty { Crew<T>.request_scan() }
 }
 
-// Rests and scans in turn, until it has taken a batch, it's canceled or the work is over.
-fn Worker.wait_for_work(edit self) {
-  proved require @hand.is_out_of_work(@setup.heap_count) and @progress == :running
-  claim @hand.has_same_balance(old @hand) and @hand.outgoing.size == 0
-  claim @hand.incoming.size() <= @buffer.items
-  claim last Crew<T>.progress returned latest and latest == @progress
+// Scans and rests in turn, until it has taken a batch, it's canceled or the work is over.
+inline fn Worker.find_work(edit self) {
+  proved require @hand.incoming.is_empty()
+  claim @hand.has_same_balance(old @hand) and @hand.incoming.size() <= @buffer.items
+  claim @follows_crew(old self) and @keeps_ending(old self)
 
   // No call is dropped while there may be work.
-  claim if @progress is :running { Crew<T>.request_scan called }
-
-  loop {
-    @rest()
-    if @progress is not :running { return }
-    if not tasks.may_wait() or @try_refill() { break }
+  claim if @progress is :running {
+    after Crew<T>.rest(_) returned _ { Crew<T>.request_scan called }
   }
 
-  // It may be the only one that was woken, and it hasn't found the heaps empty.
-  Crew<T>.request_scan()
+  // The roster relies on this order: flush, find every heap empty, and only then rest.
+  var was_called_back = false
+  while @progress is :running and tasks.may_wait() and not @try_refill() {
+    @rest()
+    was_called_back = @progress is :running
+  }
+
+  // It may be the only one that was woken, and it hasn't found the heaps empty since.
+  if was_called_back { Crew<T>.request_scan() }
 }
 
 // Waits until it takes up a request for a scan, or all the work is over.

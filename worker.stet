@@ -38,9 +38,7 @@ pub unique type Worker<T: Copy + Owned> {
   claim every method { @index == old @index and identical(@setup, old @setup) }
   claim if @progress is :finished { @hand.items().size == 0 }
   claim if @progress is :incomplete { @hand.incoming.is_empty() }
-  claim every method except [pop, pop_batch, refill, wait_for_work, rest] {
-    @progress == old @progress
-  }
+  claim every method except [pop, pop_batch, refill, find_work, rest] { @progress == old @progress }
 
 // Only these functions make these calls, so their claims cover all of them.
 claim never uses Heaps.insert except [Worker.flush_to]
@@ -203,8 +201,7 @@ fn Worker.refill(edit self) fails Canceled | WorkerLost {
   claim (fails WorkerLost(_)) == (@progress is :incomplete)
   claim @follows_crew(old self) and @keeps_ending(old self)
 
-  // The roster relies on this order: flush, find every heap empty, and only then rest.
-  if @progress is :running and tasks.may_wait() and not @try_refill() { @wait_for_work() }
+  @find_work()
   if not @hand.incoming.is_empty() or @progress is :finished { return }
 
   @flush()
